@@ -9,14 +9,21 @@ import server/auth
 import server/config
 import server/http
 import server/members
+import server/private_rows
 import server/saved_state
+import ./access
 import ./routes/accounts
 import ./routes/audits
+import ./routes/teams
 import ./state { database }
+
+// An audit's rows can only be read for someone who has a seat on it, or by the store's rules.
+claim never uses private_rows.read_as except [access.find_viewer, state.State.rules]
 
 fn add_routes(edit router: http.Router<Text>) {
   accounts.add_routes(edit router)
   audits.add_routes(edit router)
+  teams.add_routes(edit router)
   router.health("/healthz", () => true)
 }
 
@@ -25,7 +32,7 @@ fn sign_in(request: http.SignInRequest) -> auth.SignIn<Text> {
 }
 
 // HOSTS lists the names that the server answers to, and DATA is the folder for its data.
-fn main() {
+pub fn main() {
   system.private_file_modes()  // so that this machine's other users can't read what it saves
   host = settings.host("HOST") else "127.0.0.1"
   port = settings.port("PORT") else 8080

@@ -1,31 +1,41 @@
-// These tests run the real server on a simulated network, disk and clock.
+// Tests of the whole server. Those of one group of routes are beside it, in routes/.
 import server/access_test { Customer }
 import server/request_search
-import server/scenarios { TestClient, anonymous, as_user, kill, start }
+import server/scenarios { anonymous, kill, start }
+import ./scenes { Scene, new_audit, sign_up, with_server }
 
 with scenarios
-
-fn with_server(scene: fn()) { scenarios.run(main, scene) }
-
-fn sign_up(name: Str) -> TestClient {
-  as_user(name).with_login(anonymous().post("/join", "name={name}&password={name}+password", :form))
-}
-
-const new_audit = `{"company":"Acme","year_end":"2026-12-31"}`
 
 test "an audit is opened once for each idempotency key, even across a crash" {
   with_server(() => {
     pat = sign_up("pat").with_header("idempotency-key", "k")
-    id = pat.post("/audits", new_audit).text_at("id")
+    id = pat.post("/audits", new_audit("acme")).text_at("id")
 
     kill()
     start([])
-    expect pat.post("/audits", new_audit).text_at("id") == id
-    expect anonymous().post("/audits", new_audit).status() == 401
+    expect pat.post("/audits", new_audit("acme")).text_at("id") == id
+    expect anonymous().post("/audits", new_audit("acme")).status() == 401
   })
 }
 
-fn set_up_customer(name: Str) -> Customer { Customer { people: [sign_up(name)] } }
+fn set_up_customer(name: Str) -> Customer {
+  (audit, spare) = (Scene(name), sign_up("{name}spare"))
+  spare_id = audit.add("{name}spare", "partner").text_at("id")
+  others = [audit.manager, audit.auditor, audit.reviewer, audit.client]
+  Customer {
+    people: [audit.partner] + others,
+    refused: others.map(person => (person, "POST DELETE /audits/:id/team/*")),
+    leavers: [(spare, audit.partner.new_request("DELETE", "{audit.path}/team/{spare_id}", ""))],
+  }
+}
+
+// This finds every route by itself, and fails if one audit's people can see or change another's.
+test "each route keeps audits apart" {
+  set_time_limit(5m)
+
+  // One person may work on many audits, so a partner can add any account by its name.
+  access_test.run(with_server, set_up_customer, [:shared_input("POST /audits/:id/team", "name")])
+}
 
 // This sends thousands of generated requests, and fails if one breaks a rule in state.stet, causes
 // a panic or gets a 500.

@@ -3,9 +3,23 @@ import server/private_rows { Private }
 import server/saved_state { Tx }
 import server/store
 import ./audit { Audit }
+import ./team { Role, Seat }
 
-// Each row's owner is the id of its audit.
-pub type State { pub audits: store.Table<Text, Private<Audit>> = store.Table() }
+pub const max_team_size = 200
+
+pub data SeatIndexes { member: store.Index<Text> }
+
+pub SeatIndexes is store.Indexes<(Text, Text), Private<Seat>> {
+  fn add_keys(edit self, key: (Text, Text), _seat: Private<Seat>) { @member.add(key.1) }
+}
+
+// Each key begins with the id of an audit, which is also the row's owner.
+pub type State {
+  pub audits: store.Table<Text, Private<Audit>> = store.Table(),
+  // By audit and member.
+  pub seats: store.Table<(Text, Text), Private<Seat>, store.InMemory, SeatIndexes> = store.Table(),
+}
+
 pub State is store.Tables
 
 pub const database = saved_state.Database<State>.new()
@@ -14,10 +28,35 @@ pub State is saved_state.Stored {
   keeps_members = true
 
   fn rules(before: State, after: State, edit tx: Tx) {
-    State { audits } = after  // A new table won't compile until it's listed here.
+    State { audits, seats } = after  // A new table won't compile until it's listed here.
 
     audits_stay = audits.all_changes(before.audits, (_, _, audit) => audit is not none)
     kept_audits = tx.keeps_rule("an audit is never removed", audits_stay)
     proved require kept_audits
+
+    partner_picks_team = seats.all_changes(before.seats, ((id, _), _, _) => {
+      not before.audits.has(id) or before.role_of(id, tx.user_id) == :partner
+    })
+
+    kept_team = tx.keeps_rule("only a partner changes an audit's team", partner_picks_team)
+    proved require kept_team
+
+    roles_stay = seats.all_changes(before.seats, (_, was, now) => {
+      was is none or contents(was)?.role == contents(now)?.role
+    })
+
+    kept_roles = tx.keeps_rule("nobody ever has two roles on one audit", roles_stay)
+    proved require kept_roles
   }
+}
+
+// The rules read every audit's rows. This is private, so that no route can.
+fn contents<T: Copy>(stored: Private<T>?) -> T? {
+  row = try stored
+  row.read(private_rows.read_as(row.owner))
+}
+
+fn State.role_of(self, audit_id: Str, member_id: Str) -> Role? {
+  seat = try contents(@seats.get((audit_id, member_id)))
+  if seat.is_active { seat.role } else { none }
 }

@@ -1,0 +1,63 @@
+// Who may do what. Handlers look inside rows only through these functions, and don't test the
+// caller themselves.
+import error
+import server/private_rows { Private, Reader }
+import ./audit { Audit }
+import ./state { State }
+import ./team { Person, Role, Seat }
+
+pub type Action = see_audit | manage_team
+
+table may(role: Role, action: Action) -> Bool {
+  _        | :see_audit   => true
+  :partner | :manage_team => true
+  _        | _            => false
+}
+
+// Someone who is on an audit now.
+pub check Viewer { reader: Reader, pub readonly person: Person, pub readonly role: Role }
+
+// Someone who isn't on the audit gets 404, as if it didn't exist. Inside a change, pass
+// `tx.user_id`, so that the proofs of the rules know who it is.
+pub fn viewer(state: State, member_id: Str, audit_id: Str, action: Action) -> Viewer {
+  found = error.found(find_viewer(state, member_id, audit_id))
+  found.permit(action)
+  found
+}
+
+pub fn find_viewer(state: State, member_id: Str, audit_id: Str) -> Viewer? {
+  claim if result is some(found) {
+    found.reader.owner == audit_id and state.seats.has((audit_id, member_id))
+  }
+
+  reader = private_rows.read_as(audit_id)
+  stored = try state.seats.get((audit_id, member_id))
+  seat = try stored.read(reader)
+  if not seat.is_active { return none }
+  Viewer { reader, person: Person { id: member_id, name: seat.name }, role: seat.role }
+}
+
+pub fn Viewer.permit(self, action: Action) {
+  if not may(@role, action) {
+    fail error.forbidden("the {@role} of an audit can't do that", code: "wrong_role")
+  }
+}
+
+pub fn Viewer.audit_id(self) -> Str { @reader.owner }
+
+fn Viewer.open<T: Copy>(self, stored: Private<T>) -> T {
+  stored.read(@reader) else panic("a row is owned by the audit in its key")
+}
+
+pub fn Viewer.audit(self, state: State) -> Audit {
+  @open(state.audits.get(@audit_id()) else panic("a seat's audit exists"))
+}
+
+pub fn Viewer.seat(self, state: State, member_id: Str) -> Seat? {
+  @open(try state.seats.get((@audit_id(), member_id)))
+}
+
+// Every seat, including those of people who were removed, with each member's id.
+pub fn Viewer.seats(self, state: State) -> List<(Text, Seat)> {
+  state.seats.all().under(@audit_id()).to_list().map((((_, id), stored)) => (id, @open(stored)))
+}

@@ -1,0 +1,66 @@
+// Adding people to an audit, and removing them.
+import error
+import json { Json }
+import server/http { Request, Response, SignedIn }
+import server/private_rows { Private }
+import server/verbs { Verbs }
+import /src/access
+import /src/state { database, max_team_size }
+import /src/team { Role, Seat }
+import /src/words { Name }
+
+pub fn add_routes(edit router: http.Router<Text>) {
+  router.read("GET /audits/:id/team", list)
+  router.write("POST /audits/:id/team", add)
+  router.write("DELETE /audits/:id/team/:member_id", remove)
+}
+
+data Member is Json { id: Text, name: Text, role: Role }
+data Team is Json { members: List<Member> }
+
+fn list(caller: SignedIn<Text>, request: Request, id: Str) -> Team {
+  database.read(request, state => {
+    seats = access.viewer(state, caller.id, id, :see_audit).seats(state)
+    members = seats.filter_map(((member_id, seat)) => {
+      if seat.is_active { Member { id: member_id, name: seat.name, role: seat.role } } else { none }
+    })
+
+    Team { members }
+  })
+}
+
+data NewMember is Json { name: Name, role: Role }
+
+fn add(caller: SignedIn<Text>, request: Request, id: Str, new: NewMember) -> Response {
+  database.write(request, caller, (state, tx) => {
+    viewer = access.viewer(state, tx.user_id, id, :manage_team)
+    member = error.check_field("name", tx.members.by_name(new.name), "isn't the name of an account")
+    if viewer.seat(state, member.id) is some(seat) {
+      if seat.role != new.role {
+        fail error.conflict("they can only ever be this audit's {seat.role}", code: "role_is_fixed")
+      }
+    } else if state.seats.count_under(id) >= max_team_size {
+      fail error.conflict("an audit can have {max_team_size} people", code: "too_many")
+    }
+
+    state.seats.put((id, member.id), Private(id, Seat { name: member.name, role: new.role }))
+    http.json_of(201, Member { id: member.id, name: member.name, role: new.role })
+  })
+}
+
+// Removing someone who has already been removed succeeds, and changes nothing.
+fn remove(caller: SignedIn<Text>, request: Request, id: Str, member_id: Str) -> Response {
+  database.write(request, caller, (state, tx) => {
+    viewer = access.viewer(state, tx.user_id, id, :manage_team)
+    seat = error.found(viewer.seat(state, member_id))
+
+    // So an audit always has a partner.
+    if member_id == tx.user_id {
+      fail error.conflict("only another partner can remove you", code: "own_seat")
+    }
+
+    state.seats.put((id, member_id), Private(id, Seat { ..seat, is_active: false }))
+    tx.withhold_stored_responses(member_id)
+    http.empty(204)
+  })
+}

@@ -1,0 +1,47 @@
+// Helpers for the tests that run the real server on a simulated network, disk and clock.
+import json
+import server/scenarios { Reply, TestClient, anonymous, as_user }
+import ./main
+
+pub fn with_server(scene: fn()) { scenarios.run(main.main, scene) }
+
+pub fn sign_up(name: Str) -> TestClient {
+  as_user(name).with_login(anonymous().post("/join", "name={name}&password={name}+password", :form))
+}
+
+// A refusal's status and code, such as "409 too_many".
+pub fn refusal(reply: Reply) -> Text { "{reply.status()} {reply.text_at("error")}" }
+
+pub fn new_audit(company: Str) -> Text { `{"company":"` + company + `","year_end":"2026-12-31"}` }
+
+// An audit with one person in each role.
+pub data Scene {
+  path: Text,
+  partner: TestClient,
+  manager: TestClient,
+  auditor: TestClient,
+  reviewer: TestClient,
+  client: TestClient,
+}
+
+pub fn Scene.new(company: Str = "acme") -> Scene {
+  partner = sign_up("{company}partner")
+  scene = Scene {
+    path: "/audits/{partner.post("/audits", new_audit(company)).text_at("id")}",
+    partner,
+    manager: sign_up("{company}manager"),
+    auditor: sign_up("{company}auditor"),
+    reviewer: sign_up("{company}reviewer"),
+    client: sign_up("{company}client"),
+  }
+
+  for role in ["manager", "auditor", "reviewer", "client"] {
+    expect scene.add("{company}{role}", role).status() == 201
+  }
+
+  scene
+}
+
+pub fn Scene.add(self, name: Str, role: Str) -> Reply {
+  @partner.post("{@path}/team", json.object().put("name", name).put("role", role).finish())
+}

@@ -1,0 +1,37 @@
+// These tests break each rule in `State.rules` on purpose. The routes never do, so nothing else
+// would notice if a rule were weakened or removed.
+import time
+
+// Returns the rule that `user_id` breaks by this edit. The audit "a" has a member in each role,
+// whose id is that role's name.
+fn broken_rule(user_id: Str, make_edit: fn(edit State)) -> Text? {
+  var before = State {}
+  year_end = time.Date.of(2026, 12, 31) else panic("that's a date")
+  before.audits.put("a", Private("a", Audit { company: "acme", year_end }))
+  for role in Role.all { before.seat(role.name, role) }
+
+  var after = copy before, tx = saved_state.fake_tx(user_id, Moment.epoch())
+  make_edit(edit after)
+  saved_state.run_rules(before, after, edit tx)
+  tx.broken_rule.map(rule => "{rule.text()}")
+}
+
+fn State.seat(edit self, member_id: Str, role: Role) {
+  @seats.put(("a", member_id), Private("a", Seat { name: member_id, role }))
+}
+
+test "an audit is never removed" {
+  expect broken_rule("partner", state => state.audits.remove("a")) == "an audit is never removed"
+}
+
+test "only a partner changes an audit's team" {
+  expect broken_rule("partner", state => state.seat("sam", :auditor)) is none
+  expect broken_rule(each("manager", "client", "sam", ""), state => state.seat("sam", :auditor))
+    == "only a partner changes an audit's team"
+}
+
+test "nobody ever has two roles on one audit" {
+  rule = "nobody ever has two roles on one audit"
+  expect broken_rule("partner", state => state.seat("auditor", :reviewer)) == rule
+  expect broken_rule("partner", state => state.seats.remove(("a", "auditor"))) == rule
+}
