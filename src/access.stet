@@ -1,16 +1,19 @@
 // Who may do what. Handlers look inside rows only through these functions, and don't test the
 // caller themselves.
 import error
+import time
 import server/private_rows { Private, Reader }
-import ./audit { Audit }
+import ./audit { Audit, Limits }
+import ./statements { Statements }
 import ./state { State }
 import ./team { Person, Role, Seat }
 
-pub type Action = see_audit | manage_team
+pub type Action = see_audit | see_workpapers | manage_team
 
 table may(role: Role, action: Action) -> Bool {
   _        | :see_audit   => true
   :partner | :manage_team => true
+  :auditor or :manager or :partner or :reviewer | :see_workpapers => true
   _        | _            => false
 }
 
@@ -49,8 +52,19 @@ fn Viewer.open<T: Copy>(self, stored: Private<T>) -> T {
   stored.read(@reader) else panic("a row is owned by the audit in its key")
 }
 
-pub fn Viewer.audit(self, state: State) -> Audit {
+fn Viewer.audit(self, state: State) -> Audit {
   @open(state.audits.get(@audit_id()) else panic("a seat's audit exists"))
+}
+
+// An audit as the viewer may see it. The client doesn't get its limits.
+pub data AuditView { company: Text, year_end: time.Date, statements: Statements, limits: Limits? }
+
+pub fn Viewer.audit_view(self, state: State) -> AuditView {
+  claim if @role is :client { result.limits is none }
+
+  Audit { company, year_end, terms } = @audit(state)
+  limits: Limits? = if may(@role, :see_workpapers) { terms.limits } else { none }
+  AuditView { company, year_end, statements: terms.statements, limits }
 }
 
 pub fn Viewer.seat(self, state: State, member_id: Str) -> Seat? {

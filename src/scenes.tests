@@ -2,6 +2,7 @@
 import json
 import server/scenarios { Reply, TestClient, anonymous, as_user }
 import ./main
+import ./samples
 
 pub fn with_server(scene: fn()) { scenarios.run(main.main, scene) }
 
@@ -12,7 +13,9 @@ pub fn sign_up(name: Str) -> TestClient {
 // A refusal's status and code, such as "409 too_many".
 pub fn refusal(reply: Reply) -> Text { "{reply.status()} {reply.text_at("error")}" }
 
-pub fn new_audit(company: Str) -> Text { `{"company":"` + company + `","year_end":"2026-12-31"}` }
+pub fn new_audit(company: Str) -> Text {
+  `{"company":"` + company + `","year_end":"2026-12-31","terms":` + samples.terms_json + "}"
+}
 
 // An audit with one person in each role.
 pub data Scene {

@@ -1,13 +1,14 @@
 // These tests break each rule in `State.rules` on purpose. The routes never do, so nothing else
 // would notice if a rule were weakened or removed.
 import time
+import ./samples
 
 // Returns the rule that `user_id` breaks by this edit. The audit "a" has a member in each role,
 // whose id is that role's name.
 fn broken_rule(user_id: Str, make_edit: fn(edit State)) -> Text? {
   var before = State {}
   year_end = time.Date.of(2026, 12, 31) else panic("that's a date")
-  before.audits.put("a", Private("a", Audit { company: "acme", year_end }))
+  before.audits.put("a", Private("a", Audit { company: "acme", year_end, terms: samples.terms() }))
   for role in Role.all { before.seat(role.name, role) }
 
   var after = copy before, tx = saved_state.fake_tx(user_id, Moment.epoch())

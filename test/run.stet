@@ -9,6 +9,13 @@ data Login is Json { name: Text, password: Text }
 data Joined is Json { token: Text }
 data Opened is Json { id: Text }
 
+const new_audit = `
+  {"company": "Acme", "year_end": "2026-12-31", "terms": {
+    "statements": {"lines": {"reserves": {"kind": "equity", "balance": 0}}},
+    "limits": {"profit": 100, "assets": 250}
+  }}
+  `
+
 // Starts the server, and waits until it says that it's ready.
 fn start() -> exec.Child {
   program = settings.program("PROGRAM") else panic("PROGRAM isn't set")
@@ -24,7 +31,7 @@ fn main() {
   login = Login { name: "ann", password: "a long password" }
   token = api.post_json<Joined>("/join", json.encode(login)).token
   api.auth = web.bearer_from_secret(copy token, url)
-  _ = api.post_json<Opened>("/audits", `{"company":"Acme","year_end":"2026-12-31"}`)
+  _ = api.post_json<Opened>("/audits", new_audit)
 
   // On Windows, :term is a kill.
   stopped = exec.stop(server, :term, 10s)

@@ -4,8 +4,9 @@ import time
 import server/http { Created, Reply, Request, Response, SignedIn }
 import server/private_rows { Private }
 import server/verbs { Verbs }
-import /src/access
-import /src/audit { Audit }
+import /src/access { AuditView }
+import /src/audit { Audit, Limits, Terms }
+import /src/statements { Statements }
 import /src/state { database }
 import /src/team { Role, Seat }
 import /src/words { Name }
@@ -17,7 +18,7 @@ pub fn add_routes(edit router: http.Router<Text>) {
   router.read("GET /audits/:id", show)
 }
 
-data NewAudit is Json { company: Name, year_end: time.Date }
+data NewAudit is Json { company: Name, year_end: time.Date, terms: Terms }
 data Opened is Json { id: Text }
 
 // Whoever opens an audit is its first partner.
@@ -25,7 +26,8 @@ fn open(caller: SignedIn<Text>, request: Request, new: NewAudit) -> Response {
   database.write(request, caller, (state, tx) => {
     id = tx.new_id()
     member = tx.members.get(tx.user_id) else panic("accounts are never removed")
-    state.audits.insert(id, Private(id, Audit { company: new.company, year_end: new.year_end }))
+    audit = Audit { company: new.company, year_end: new.year_end, terms: new.terms }
+    state.audits.insert(id, Private(id, audit))
     state.seats.insert((id, tx.user_id), Private(id, Seat { name: member.name, role: :partner }))
     Created(Opened { id }).respond()
   })
@@ -38,16 +40,25 @@ fn list(caller: SignedIn<Text>, request: Request, wanted: Wanted) -> Page<Headin
     seats = state.seats.all_with_key(it => it.member, caller.id)
     Page.of(seats.page(wanted.from, wanted.limit, ((id, _), _) => {
       viewer = try access.find_viewer(state, caller.id, id)
-      audit = viewer.audit(state)
+      audit = viewer.audit_view(state)
       Heading { id, company: audit.company, year_end: audit.year_end, your_role: viewer.role }
     }))
   })
 }
 
-fn show(caller: SignedIn<Text>, request: Request, id: Str) -> Heading {
+data Details is Json {
+  id: Text,
+  company: Text,
+  year_end: time.Date,
+  your_role: Role,
+  statements: Statements,
+  limits: Limits?,
+}
+
+fn show(caller: SignedIn<Text>, request: Request, id: Str) -> Details {
   database.read(request, state => {
     viewer = access.viewer(state, caller.id, id, :see_audit)
-    audit = viewer.audit(state)
-    Heading { id, company: audit.company, year_end: audit.year_end, your_role: viewer.role }
+    AuditView { company, year_end, statements, limits } = viewer.audit_view(state)
+    Details { id, company, year_end, your_role: viewer.role, statements, limits }
   })
 }

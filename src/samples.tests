@@ -1,0 +1,24 @@
+// A small company that the tests share. It has assets of 10,000, liabilities of 6,000, equity of
+// 4,000 with its profit, and a profit of 1,000.
+import json
+import ./audit { Terms }
+
+pub const terms_json = `
+  {
+    "statements": {
+      "lines": {
+        "cash": {"kind": "asset", "balance": 1000},
+        "receivables": {"kind": "asset", "balance": 3000},
+        "plant": {"kind": "asset", "balance": 6000},
+        "payables": {"kind": "liability", "balance": 2100},
+        "loan": {"kind": "liability", "balance": 3900},
+        "reserves": {"kind": "equity", "balance": 3000},
+        "sales": {"kind": "income", "balance": 9000},
+        "costs": {"kind": "expense", "balance": 8000}
+      }
+    },
+    "limits": {"profit": 100, "assets": 250}
+  }
+  `
+
+pub fn terms() -> Terms { json.decode<Terms>(terms_json) }

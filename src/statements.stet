@@ -1,0 +1,31 @@
+// The company's draft financial statements, before any correction.
+import json { Json }
+import ./entry { Money, max_amount }
+import ./words { Name }
+
+// `debit_sign` is 1 if a debit raises the line's balance, and -1 if it lowers it.
+pub table Kind | debit_sign: Int {
+  asset        | 1
+  liability    | -1
+  equity       | -1
+  income       | -1
+  expense      | 1
+}
+
+pub type Balance = Money
+  where -max_amount <= it <= max_amount, "must be within 1,000,000,000,000 of zero"
+
+// A balance is as the statements show it, so a liability or an expense is usually positive.
+pub data Line { kind: Kind, balance: Balance }
+
+pub type Lines = Map<Name, Line> where it.size <= 500, "must have at most 500 lines"
+
+// The equity lines leave out this year's profit, as in a trial balance.
+pub data Statements { lines: Lines }
+  where is_balanced(lines), "must have assets + expenses = liabilities + equity + income"
+
+pub Statements is Json
+
+fn is_balanced(lines: Lines) -> Bool {
+  lines.values().sum(line => line.balance * line.kind.debit_sign) == 0
+}
