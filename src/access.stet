@@ -3,18 +3,21 @@
 import error
 import time
 import server/private_rows { Private, Reader }
-import ./audit { Audit, Limits }
+import ./audit { Audit, Limits, Terms }
+import ./difference { Difference }
 import ./statements { Statements }
 import ./state { State }
 import ./team { Person, Role, Seat }
 
-pub type Action = see_audit | see_workpapers | manage_team
+pub type Action = see_audit | see_workpapers | manage_team | propose
 
+// The reviewer only looks, so that they never review their own work.
 table may(role: Role, action: Action) -> Bool {
-  _        | :see_audit   => true
-  :partner | :manage_team => true
+  _                                | :see_audit                   => true
   :auditor or :manager or :partner or :reviewer | :see_workpapers => true
-  _        | _            => false
+  :auditor or :manager or :partner | :propose                     => true
+  :partner                         | :manage_team                 => true
+  _                                | _                            => false
 }
 
 // Someone who is on an audit now.
@@ -56,6 +59,11 @@ fn Viewer.audit(self, state: State) -> Audit {
   @open(state.audits.get(@audit_id()) else panic("a seat's audit exists"))
 }
 
+pub fn Viewer.terms(self, state: State) -> Terms {
+  @permit(:see_workpapers)
+  @audit(state).terms
+}
+
 // An audit as the viewer may see it. The client doesn't get its limits.
 pub data AuditView { company: Text, year_end: time.Date, statements: Statements, limits: Limits? }
 
@@ -74,4 +82,10 @@ pub fn Viewer.seat(self, state: State, member_id: Str) -> Seat? {
 // Every seat, including those of people who were removed, with each member's id.
 pub fn Viewer.seats(self, state: State) -> List<(Text, Seat)> {
   state.seats.all().under(@audit_id()).to_list().map((((_, id), stored)) => (id, @open(stored)))
+}
+
+pub fn Viewer.read_difference(self, stored: Private<Difference>) -> Difference { @open(stored) }
+
+pub fn Viewer.difference(self, state: State, number: Int) -> Difference {
+  @open(error.found(state.differences.get((@audit_id(), number))))
 }

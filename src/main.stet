@@ -14,6 +14,7 @@ import server/saved_state
 import ./access
 import ./routes/accounts
 import ./routes/audits
+import ./routes/differences
 import ./routes/teams
 import ./state { database }
 
@@ -24,6 +25,7 @@ fn add_routes(edit router: http.Router<Text>) {
   accounts.add_routes(edit router)
   audits.add_routes(edit router)
   teams.add_routes(edit router)
+  differences.add_routes(edit router)
   router.health("/healthz", () => true)
 }
 

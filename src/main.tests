@@ -21,10 +21,12 @@ test "an audit is opened once for each idempotency key, even across a crash" {
 fn set_up_customer(name: Str) -> Customer {
   (audit, spare) = (Scene(name), sign_up("{name}spare"))
   spare_id = audit.add("{name}spare", "partner").text_at("id")
+  expect audit.propose("costs", "payables", 60).status() == 201
   others = [audit.manager, audit.auditor, audit.reviewer, audit.client]
   Customer {
     people: [audit.partner] + others,
-    refused: others.map(person => (person, "POST DELETE /audits/:id/team/*")),
+    refused: others.map(person => (person, "POST DELETE /audits/:id/team/*"))
+      + [audit.reviewer, audit.client].map(person => (person, "POST /audits/:id/differences")),
     leavers: [(spare, audit.partner.new_request("DELETE", "{audit.path}/team/{spare_id}", ""))],
   }
 }

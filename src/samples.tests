@@ -2,6 +2,9 @@
 // 4,000 with its profit, and a profit of 1,000.
 import json
 import ./audit { Terms }
+import ./difference { Difference }
+import ./entry { Amount, Entry, Posting }
+import ./words { Name }
 
 pub const terms_json = `
   {
@@ -22,3 +25,18 @@ pub const terms_json = `
   `
 
 pub fn terms() -> Terms { json.decode<Terms>(terms_json) }
+
+pub fn entry(debited: Name, credited: Name, amount: Amount) -> Entry {
+  Entry.of([
+    Posting { line: debited, side: :debit, amount },
+    Posting { line: credited, side: :credit, amount },
+  ])
+}
+
+pub fn difference(debited: Name, credited: Name, amount: Amount) -> Difference {
+  Difference {
+    description: "an error",
+    entry: entry(debited, credited, amount),
+    proposed_by: "ann",
+  }
+}

@@ -1,6 +1,7 @@
 // Helpers for the tests that run the real server on a simulated network, disk and clock.
 import json
 import server/scenarios { Reply, TestClient, anonymous, as_user }
+import ./entry { Amount }
 import ./main
 import ./samples
 
@@ -47,4 +48,13 @@ pub fn Scene.new(company: Str = "acme") -> Scene {
 
 pub fn Scene.add(self, name: Str, role: Str) -> Reply {
   @partner.post("{@path}/team", json.object().put("name", name).put("role", role).finish())
+}
+
+pub fn proposal(debited: Str, credited: Str, amount: Amount) -> Text {
+  postings = samples.entry(debited, credited, amount).postings
+  json.object().put("description", "an error").put("postings", postings).finish()
+}
+
+pub fn Scene.propose(self, debited: Str, credited: Str, amount: Amount) -> Reply {
+  @auditor.post("{@path}/differences", proposal(debited, credited, amount))
 }

@@ -3,6 +3,7 @@ import server/private_rows { Private }
 import server/saved_state { Tx }
 import server/store
 import ./audit { Audit }
+import ./difference { Difference }
 import ./team { Role, Seat }
 
 pub const max_team_size = 200
@@ -18,6 +19,8 @@ pub type State {
   pub audits: store.Table<Text, Private<Audit>> = store.Table(),
   // By audit and member.
   pub seats: store.Table<(Text, Text), Private<Seat>, store.InMemory, SeatIndexes> = store.Table(),
+  // By audit and number. An audit's are numbered from 1.
+  pub differences: store.Table<(Text, Int), Private<Difference>> = store.Table(),
 }
 
 pub State is store.Tables
@@ -28,7 +31,8 @@ pub State is saved_state.Stored {
   keeps_members = true
 
   fn rules(before: State, after: State, edit tx: Tx) {
-    State { audits, seats } = after  // A new table won't compile until it's listed here.
+    // A new table won't compile until it's listed here.
+    State { audits, seats, differences } = after
 
     audits_stay = audits.all_changes(before.audits, (_, _, audit) => audit is not none)
     kept_audits = tx.keeps_rule("an audit is never removed", audits_stay)
@@ -47,6 +51,20 @@ pub State is saved_state.Stored {
 
     kept_roles = tx.keeps_rule("nobody ever has two roles on one audit", roles_stay)
     proved require kept_roles
+
+    auditors_propose = differences.all_changes(before.differences, ((id, _), was, _) => {
+      was is not none or before.role_of(id, tx.user_id) is some(:auditor | :manager | :partner)
+    })
+
+    kept_proposers = tx.keeps_rule("only the audit team proposes corrections", auditors_propose)
+    proved require kept_proposers
+
+    entries_stay = differences.all_changes(before.differences, (_, was, now) => {
+      was is none or contents(was)?.entry == contents(now)?.entry
+    })
+
+    kept_entries = tx.keeps_rule("a correction is never changed or removed", entries_stay)
+    proved require kept_entries
   }
 }
 

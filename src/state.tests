@@ -1,6 +1,7 @@
 // These tests break each rule in `State.rules` on purpose. The routes never do, so nothing else
 // would notice if a rule were weakened or removed.
 import time
+import ./entry { Amount }
 import ./samples
 
 // Returns the rule that `user_id` breaks by this edit. The audit "a" has a member in each role,
@@ -10,6 +11,7 @@ fn broken_rule(user_id: Str, make_edit: fn(edit State)) -> Text? {
   year_end = time.Date.of(2026, 12, 31) else panic("that's a date")
   before.audits.put("a", Private("a", Audit { company: "acme", year_end, terms: samples.terms() }))
   for role in Role.all { before.seat(role.name, role) }
+  before.propose(1, 10)
 
   var after = copy before, tx = saved_state.fake_tx(user_id, Moment.epoch())
   make_edit(edit after)
@@ -19,6 +21,10 @@ fn broken_rule(user_id: Str, make_edit: fn(edit State)) -> Text? {
 
 fn State.seat(edit self, member_id: Str, role: Role) {
   @seats.put(("a", member_id), Private("a", Seat { name: member_id, role }))
+}
+
+fn State.propose(edit self, number: Int, amount: Amount) {
+  @differences.put(("a", number), Private("a", samples.difference("costs", "cash", amount)))
 }
 
 test "an audit is never removed" {
@@ -35,4 +41,16 @@ test "nobody ever has two roles on one audit" {
   rule = "nobody ever has two roles on one audit"
   expect broken_rule("partner", state => state.seat("auditor", :reviewer)) == rule
   expect broken_rule("partner", state => state.seats.remove(("a", "auditor"))) == rule
+}
+
+test "only the audit team proposes corrections" {
+  expect broken_rule(each("auditor", "manager", "partner"), state => state.propose(2, 10)) is none
+  expect broken_rule(each("reviewer", "client", "sam"), state => state.propose(2, 10))
+    == "only the audit team proposes corrections"
+}
+
+test "a correction is never changed or removed" {
+  rule = "a correction is never changed or removed"
+  expect broken_rule("partner", state => state.propose(1, 11)) == rule
+  expect broken_rule("partner", state => state.differences.remove(("a", 1))) == rule
 }

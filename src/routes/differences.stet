@@ -1,0 +1,93 @@
+// Proposing corrections.
+import error
+import json { Json }
+import server/http { Request, Response, SignedIn }
+import server/private_rows { Private }
+import server/verbs { Verbs }
+import /src/access
+import /src/difference { Difference, max_differences }
+import /src/entry { Entry, Posting, Postings }
+import /src/state { database }
+import /src/statements { Statements }
+import /src/words { Note }
+import ./paging { Page, Wanted }
+
+pub fn add_routes(edit router: http.Router<Text>) {
+  router.write("POST /audits/:id/differences", propose)
+  router.read("GET /audits/:id/differences", list)
+  router.read("GET /audits/:id/differences/:number", show)
+}
+
+data DifferenceReply is Json {
+  number: Int,
+  description: Text,
+  postings: List<Posting>,
+  proposed_by: Text,
+}
+
+fn reply_for(number: Int, difference: Difference) -> DifferenceReply {
+  DifferenceReply {
+    number,
+    description: difference.description,
+    postings: difference.entry.postings,
+    proposed_by: difference.proposed_by,
+  }
+}
+
+data Proposal is Json { description: Note, postings: Postings }
+
+fn propose(caller: SignedIn<Text>, request: Request, id: Str, proposal: Proposal) -> Response {
+  database.write(request, caller, (state, tx) => {
+    viewer = access.viewer(state, tx.user_id, id, :propose)
+    entry = checked_entry(viewer.terms(state).statements, proposal.postings)
+    number = state.differences.count_under(id) + 1
+    if number > max_differences {
+      fail error.conflict("an audit can have {max_differences} differences", code: "too_many")
+    }
+
+    difference = Difference {
+      description: proposal.description,
+      entry,
+      proposed_by: viewer.person.name,
+    }
+
+    state.differences.insert((id, number), Private(id, difference))
+    http.json_of(201, reply_for(number, difference))
+  })
+}
+
+fn checked_entry(statements: Statements, postings: Postings) -> Entry {
+  if postings.find_where(posting => not statements.lines.has(posting.line)) is some(at) {
+    fail error.bad_request("postings[{at}].line isn't in the statements", code: "unknown_line")
+  }
+
+  Entry.of(postings) catch e {
+    fail match e {
+      :unbalanced(debits, credits) =>
+        error.bad_request("the debits are {debits} and the credits {credits}", code: "unbalanced")
+      :too_large => error.bad_request("the debits are over 1,000,000,000,000", code: "too_large")
+    }
+  }
+}
+
+fn list(
+  caller: SignedIn<Text>,
+  request: Request,
+  id: Str,
+  wanted: Wanted,
+) -> Page<DifferenceReply> {
+  database.read(request, state => {
+    viewer = access.viewer(state, caller.id, id, :see_audit)
+    rows = state.differences.all().under(id)
+    Page.of(rows.page(wanted.from, wanted.limit, ((_, number), stored) => {
+      reply_for(number, viewer.read_difference(stored))
+    }))
+  })
+}
+
+fn show(caller: SignedIn<Text>, request: Request, id: Str, number: Int) -> DifferenceReply {
+  database.read(request, state => {
+    viewer = access.viewer(state, caller.id, id, :see_audit)
+    reply_for(number, viewer.difference(state, number))
+  })
+}
