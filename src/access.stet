@@ -9,13 +9,14 @@ import ./statements { Statements }
 import ./state { State }
 import ./team { Person, Role, Seat }
 
-pub type Action = see_audit | see_workpapers | manage_team | propose
+pub type Action = see_audit | see_workpapers | manage_team | propose | answer | withdraw
 
 // The reviewer only looks, so that they never review their own work.
 table may(role: Role, action: Action) -> Bool {
   _                                | :see_audit                   => true
   :auditor or :manager or :partner or :reviewer | :see_workpapers => true
-  :auditor or :manager or :partner | :propose                     => true
+  :auditor or :manager or :partner | :propose or :withdraw        => true
+  :client                          | :answer                      => true
   :partner                         | :manage_team                 => true
   _                                | _                            => false
 }

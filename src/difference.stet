@@ -1,7 +1,28 @@
 // An error found in an audit, with the correction that's proposed for it.
+import json { Json }
 import ./entry { Entry }
 import ./words { Note }
 
 pub const max_differences = 1_000
 
-pub data Difference { description: Note, entry: Entry, proposed_by: Text }
+// A client who disputes a difference denies that it's an error. One who waives it agrees, but won't
+// correct it. It's withdrawn if the auditors find that it wasn't an error after all.
+pub type Status = open | accepted | disputed | waived | withdrawn
+
+pub table Answer | status: Status {
+  accept         | :accepted
+  dispute        | :disputed
+  waive          | :waived
+}
+
+pub Status is Json
+pub Answer is Json
+
+// `reason` is the one that was given for the status.
+pub data Difference {
+  description: Note,
+  entry: Entry,
+  proposed_by: Text,
+  status: Status = :open,
+  reason: Note? = none,
+}

@@ -22,11 +22,17 @@ fn set_up_customer(name: Str) -> Customer {
   (audit, spare) = (Scene(name), sign_up("{name}spare"))
   spare_id = audit.add("{name}spare", "partner").text_at("id")
   expect audit.propose("costs", "payables", 60).status() == 201
-  others = [audit.manager, audit.auditor, audit.reviewer, audit.client]
+  expect audit.answer(1, "waive").status() == 200
   Customer {
-    people: [audit.partner] + others,
-    refused: others.map(person => (person, "POST DELETE /audits/:id/team/*"))
-      + [audit.reviewer, audit.client].map(person => (person, "POST /audits/:id/differences")),
+    people: [audit.partner, audit.manager, audit.auditor, audit.reviewer, audit.client],
+    refused: [
+      (audit.partner, "PUT /audits/:id/differences/:number/answer"),
+      (audit.manager, "POST PUT DELETE /audits/:id/team/*"),
+      (audit.auditor, "POST PUT DELETE /audits/:id/team/*"),
+      (audit.reviewer, "POST PUT DELETE /audits/:id/team/*"),
+      (audit.reviewer, "POST PUT DELETE /audits/:id/differences/*"),
+      (audit.client, "POST DELETE /audits/:id/*"),
+    ],
     leavers: [(spare, audit.partner.new_request("DELETE", "{audit.path}/team/{spare_id}", ""))],
   }
 }

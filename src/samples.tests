@@ -2,7 +2,7 @@
 // 4,000 with its profit, and a profit of 1,000.
 import json
 import ./audit { Terms }
-import ./difference { Difference }
+import ./difference { Difference, Status }
 import ./entry { Amount, Entry, Posting }
 import ./words { Name }
 
@@ -33,10 +33,16 @@ pub fn entry(debited: Name, credited: Name, amount: Amount) -> Entry {
   ])
 }
 
-pub fn difference(debited: Name, credited: Name, amount: Amount) -> Difference {
+pub fn difference(
+  debited: Name,
+  credited: Name,
+  amount: Amount,
+  status: Status = :waived,
+) -> Difference {
   Difference {
     description: "an error",
     entry: entry(debited, credited, amount),
     proposed_by: "ann",
+    status,
   }
 }

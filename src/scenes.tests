@@ -58,3 +58,11 @@ pub fn proposal(debited: Str, credited: Str, amount: Amount) -> Text {
 pub fn Scene.propose(self, debited: Str, credited: Str, amount: Amount) -> Reply {
   @auditor.post("{@path}/differences", proposal(debited, credited, amount))
 }
+
+pub fn Scene.answer(self, number: Int, answer: Str) -> Reply {
+  @client.put("{@path}/differences/{number}/answer", json.object().put("answer", answer).finish())
+}
+
+pub fn Scene.withdraw(self, by: TestClient, number: Int) -> Reply {
+  by.post("{@path}/differences/{number}/withdrawal", `{"reason":"we misread the invoice"}`)
+}

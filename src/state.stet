@@ -52,12 +52,16 @@ pub State is saved_state.Stored {
     kept_roles = tx.keeps_rule("nobody ever has two roles on one audit", roles_stay)
     proved require kept_roles
 
-    auditors_propose = differences.all_changes(before.differences, ((id, _), was, _) => {
-      was is not none or before.role_of(id, tx.user_id) is some(:auditor | :manager | :partner)
+    right_role = differences.all_changes(before.differences, ((id, _), _, now) => {
+      role = before.role_of(id, tx.user_id)
+      match contents(now)?.status {
+        some(:accepted | :disputed | :waived) => role == :client
+        some(:open | :withdrawn) | none => role is some(:auditor | :manager | :partner)
+      }
     })
 
-    kept_proposers = tx.keeps_rule("only the audit team proposes corrections", auditors_propose)
-    proved require kept_proposers
+    kept_sides = tx.keeps_rule("the audit team proposes, and only the client answers", right_role)
+    proved require kept_sides
 
     entries_stay = differences.all_changes(before.differences, (_, was, now) => {
       was is none or contents(was)?.entry == contents(now)?.entry

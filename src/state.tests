@@ -1,6 +1,7 @@
 // These tests break each rule in `State.rules` on purpose. The routes never do, so nothing else
 // would notice if a rule were weakened or removed.
 import time
+import ./difference { Status }
 import ./entry { Amount }
 import ./samples
 
@@ -23,8 +24,8 @@ fn State.seat(edit self, member_id: Str, role: Role) {
   @seats.put(("a", member_id), Private("a", Seat { name: member_id, role }))
 }
 
-fn State.propose(edit self, number: Int, amount: Amount) {
-  @differences.put(("a", number), Private("a", samples.difference("costs", "cash", amount)))
+fn State.propose(edit self, number: Int, amount: Amount, status: Status = :open) {
+  @differences.put(("a", number), Private("a", samples.difference("costs", "cash", amount, status)))
 }
 
 test "an audit is never removed" {
@@ -43,10 +44,13 @@ test "nobody ever has two roles on one audit" {
   expect broken_rule("partner", state => state.seats.remove(("a", "auditor"))) == rule
 }
 
-test "only the audit team proposes corrections" {
+test "the audit team proposes, and only the client answers" {
+  rule = "the audit team proposes, and only the client answers"
   expect broken_rule(each("auditor", "manager", "partner"), state => state.propose(2, 10)) is none
-  expect broken_rule(each("reviewer", "client", "sam"), state => state.propose(2, 10))
-    == "only the audit team proposes corrections"
+  expect broken_rule(each("reviewer", "client", "sam"), state => state.propose(2, 10)) == rule
+  expect broken_rule("client", state => state.propose(1, 10, :accepted)) is none
+  expect broken_rule("partner", state => state.propose(1, 10, :accepted)) == rule
+  expect broken_rule("client", state => state.propose(1, 10, :withdrawn)) == rule
 }
 
 test "a correction is never changed or removed" {

@@ -1,13 +1,13 @@
-// Proposing corrections.
+// Proposing corrections, answering them and withdrawing them.
 import error
 import json { Json }
 import server/http { Request, Response, SignedIn }
 import server/private_rows { Private }
 import server/verbs { Verbs }
-import /src/access
-import /src/difference { Difference, max_differences }
+import /src/access { Viewer }
+import /src/difference { Answer, Difference, Status, max_differences }
 import /src/entry { Entry, Posting, Postings }
-import /src/state { database }
+import /src/state { State, database }
 import /src/statements { Statements }
 import /src/words { Note }
 import ./paging { Page, Wanted }
@@ -16,6 +16,8 @@ pub fn add_routes(edit router: http.Router<Text>) {
   router.write("POST /audits/:id/differences", propose)
   router.read("GET /audits/:id/differences", list)
   router.read("GET /audits/:id/differences/:number", show)
+  router.write("PUT /audits/:id/differences/:number/answer", answer)
+  router.write("POST /audits/:id/differences/:number/withdrawal", withdraw)
 }
 
 data DifferenceReply is Json {
@@ -23,6 +25,8 @@ data DifferenceReply is Json {
   description: Text,
   postings: List<Posting>,
   proposed_by: Text,
+  status: Status,
+  reason: Text?,
 }
 
 fn reply_for(number: Int, difference: Difference) -> DifferenceReply {
@@ -31,6 +35,8 @@ fn reply_for(number: Int, difference: Difference) -> DifferenceReply {
     description: difference.description,
     postings: difference.entry.postings,
     proposed_by: difference.proposed_by,
+    status: difference.status,
+    reason: difference.reason,
   }
 }
 
@@ -90,4 +96,50 @@ fn show(caller: SignedIn<Text>, request: Request, id: Str, number: Int) -> Diffe
     viewer = access.viewer(state, caller.id, id, :see_audit)
     reply_for(number, viewer.difference(state, number))
   })
+}
+
+data NewAnswer is Json { answer: Answer, reason: Note? }
+
+// The client can change their answer at any time.
+fn answer(
+  caller: SignedIn<Text>,
+  request: Request,
+  id: Str,
+  number: Int,
+  new: NewAnswer,
+) -> Response {
+  database.write(request, caller, (state, tx) => {
+    viewer = access.viewer(state, tx.user_id, id, :answer)
+    current = standing_difference(state, viewer, number)
+    answered = Difference { ..current, status: new.answer.status, reason: new.reason }
+    state.differences.put((id, number), Private(id, answered))
+    http.json_of(200, reply_for(number, answered))
+  })
+}
+
+data Withdrawal is Json { reason: Note }
+
+fn withdraw(
+  caller: SignedIn<Text>,
+  request: Request,
+  id: Str,
+  number: Int,
+  withdrawal: Withdrawal,
+) -> Response {
+  database.write(request, caller, (state, tx) => {
+    viewer = access.viewer(state, tx.user_id, id, :withdraw)
+    current = standing_difference(state, viewer, number)
+    withdrawn = Difference { ..current, status: :withdrawn, reason: withdrawal.reason }
+    state.differences.put((id, number), Private(id, withdrawn))
+    http.json_of(200, reply_for(number, withdrawn))
+  })
+}
+
+fn standing_difference(state: State, viewer: Viewer, number: Int) -> Difference {
+  difference = viewer.difference(state, number)
+  if difference.status is :withdrawn {
+    fail error.conflict("this difference was withdrawn", code: "withdrawn")
+  }
+
+  difference
 }

@@ -43,3 +43,36 @@ test "corrections proposed at once get their own numbers, and are listed in page
     expect first.int_at("items.size") == 2 and second.int_at("items.0.number") == 3
   })
 }
+
+test "the client accepts, disputes or waives a correction, and can change their mind" {
+  with_server(() => {
+    audit = Scene()
+    expect audit.propose("costs", "payables", 60).text_at("status") == "open"
+
+    path = "{audit.path}/differences/1"
+    dispute = `{"answer":"dispute","reason":"it's next year's"}`
+    expect refusal(audit.partner.put("{path}/answer", dispute)) == "403 wrong_role"
+    expect audit.client.put("{path}/answer", dispute).text_at("status") == "disputed"
+    expect audit.auditor.get(path).text_at("reason") == "it's next year's"
+    expect audit.answer(1, "waive").text_at("status") == "waived"
+    expect audit.answer(1, "accept").text_at("status") == "accepted"
+    expect not audit.auditor.get(path).contains("reason")
+    expect audit.answer(1, "withdrawn").status() == 400
+  })
+}
+
+test "a withdrawal is final, even if the client answers at the same time" {
+  with_server(() => {
+    audit = Scene()
+    _ = audit.propose("costs", "payables", 60)
+    expect refusal(audit.withdraw(audit.client, 1)) == "403 wrong_role"
+
+    _ = simulate(only: [], () => tasks.map_index(2, i => {
+      if i == 0 { audit.answer(1, "waive") } else { audit.withdraw(audit.auditor, 1) }
+    }))
+
+    expect audit.client.get("{audit.path}/differences/1").text_at("status") == "withdrawn"
+    expect refusal(audit.answer(1, "accept")) == "409 withdrawn"
+    expect refusal(audit.withdraw(audit.auditor, 1)) == "409 withdrawn"
+  })
+}
