@@ -3,6 +3,7 @@
 import error
 import time
 import server/private_rows { Private, Reader }
+import ./assessment { Assessment, assess }
 import ./audit { Audit, Limits, Terms }
 import ./difference { Difference }
 import ./statements { Statements }
@@ -89,4 +90,9 @@ pub fn Viewer.read_difference(self, stored: Private<Difference>) -> Difference {
 
 pub fn Viewer.difference(self, state: State, number: Int) -> Difference {
   @open(error.found(state.differences.get((@audit_id(), number))))
+}
+
+pub fn Viewer.assessment(self, state: State) -> Assessment {
+  rows = state.differences.all().under(@audit_id()).to_list()
+  assess(@terms(state), rows.map((((_, number), stored)) => (number, @open(stored))))
 }

@@ -15,6 +15,7 @@ import ./access
 import ./routes/accounts
 import ./routes/audits
 import ./routes/differences
+import ./routes/summaries
 import ./routes/teams
 import ./state { database }
 
@@ -26,6 +27,7 @@ fn add_routes(edit router: http.Router<Text>) {
   audits.add_routes(edit router)
   teams.add_routes(edit router)
   differences.add_routes(edit router)
+  summaries.add_routes(edit router)
   router.health("/healthz", () => true)
 }
 

@@ -1,6 +1,7 @@
 // A small company that the tests share. It has assets of 10,000, liabilities of 6,000, equity of
 // 4,000 with its profit, and a profit of 1,000.
 import json
+import ./assessment { Assessment, assess }
 import ./audit { Terms }
 import ./difference { Difference, Status }
 import ./entry { Amount, Entry, Posting }
@@ -45,4 +46,8 @@ pub fn difference(
     proposed_by: "ann",
     status,
   }
+}
+
+pub fn assessed(differences: [Difference]) -> Assessment {
+  assess(terms(), List.filled_by(differences.size, at => (at + 1, differences[at])))
 }

@@ -20,6 +20,7 @@ pub fn new_audit(company: Str) -> Text {
 
 // An audit with one person in each role.
 pub data Scene {
+  company: Text,
   path: Text,
   partner: TestClient,
   manager: TestClient,
@@ -31,6 +32,7 @@ pub data Scene {
 pub fn Scene.new(company: Str = "acme") -> Scene {
   partner = sign_up("{company}partner")
   scene = Scene {
+    company,
     path: "/audits/{partner.post("/audits", new_audit(company)).text_at("id")}",
     partner,
     manager: sign_up("{company}manager"),
@@ -50,13 +52,13 @@ pub fn Scene.add(self, name: Str, role: Str) -> Reply {
   @partner.post("{@path}/team", json.object().put("name", name).put("role", role).finish())
 }
 
-pub fn proposal(debited: Str, credited: Str, amount: Amount) -> Text {
+pub fn Scene.proposal(self, debited: Str, credited: Str, amount: Amount) -> Text {
   postings = samples.entry(debited, credited, amount).postings
-  json.object().put("description", "an error").put("postings", postings).finish()
+  json.object().put("description", "an error at {@company}").put("postings", postings).finish()
 }
 
 pub fn Scene.propose(self, debited: Str, credited: Str, amount: Amount) -> Reply {
-  @auditor.post("{@path}/differences", proposal(debited, credited, amount))
+  @auditor.post("{@path}/differences", @proposal(debited, credited, amount))
 }
 
 pub fn Scene.answer(self, number: Int, answer: Str) -> Reply {

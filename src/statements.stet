@@ -1,6 +1,6 @@
 // The company's draft financial statements, before any correction.
 import json { Json }
-import ./entry { Money, max_amount }
+import ./entry { Entry, Money, max_amount }
 import ./words { Name }
 
 // `debit_sign` is 1 if a debit raises the line's balance, and -1 if it lowers it.
@@ -28,4 +28,22 @@ pub Statements is Json
 
 fn is_balanced(lines: Lines) -> Bool {
   lines.values().sum(line => line.balance * line.kind.debit_sign) == 0
+}
+
+fn Statements.kind_of(self, line: Str) -> Kind {
+  @lines.get(line)?.kind else panic("an entry only names lines that are in the statements")
+}
+
+pub type Total = profit | total_assets
+
+// What a debit of 1 to a line of this kind adds to a total.
+table per_debit(total: Total, kind: Kind) -> Int {
+  :profit       | :income or :expense => -1
+  :total_assets | :asset              => 1
+  _             | _                   => 0
+}
+
+// What booking the entry would add to a total.
+pub fn Statements.change_in(self, total: Total, entry: Entry) -> Money {
+  entry.postings.sum(posting => posting.signed_amount() * per_debit(total, @kind_of(posting.line)))
 }

@@ -1,6 +1,6 @@
 import tasks
 import server/scenarios
-import /src/scenes { Scene, proposal, refusal, with_server }
+import /src/scenes { Scene, refusal, with_server }
 
 with scenarios
 
@@ -21,7 +21,7 @@ test "a correction is refused if it's a cent out, or names a line that isn't the
   with_server(() => {
     audit = Scene()
     path = "{audit.path}/differences"
-    a_cent_out = proposal("costs", "payables", 60).replace("60.00}]", "60.01}]")
+    a_cent_out = audit.proposal("costs", "payables", 60).replace("60.00}]", "60.01}]")
     refused = audit.auditor.post(path, a_cent_out)
     expect refusal(refused) == "400 unbalanced"
     expect refused.text_at("message") == "the debits are 60.00 and the credits 60.01"

@@ -1,0 +1,115 @@
+// Judges the combined effect of the errors that are left uncorrected. Every amount is what a
+// correction would add to a figure, so an overstated profit shows as a negative one.
+import json { Json }
+import ./audit { Limits, Terms }
+import ./difference { Difference, Status }
+import ./entry { Amount, Money }
+
+// What one difference's correction does.
+pub data Item { number: Int, description: Text, status: Status, profit: Money, assets: Money }
+
+pub fn Item.is_uncorrected(self) -> Bool {
+  // An error counts until the client accepts it, even if they dispute it or say nothing.
+  claim result == (@status is not :accepted and @status is not :withdrawn)
+
+  @status is :open | :disputed | :waived
+}
+
+// The totals that have limits.
+pub type Measure = profit | assets
+
+pub fn Item.amount(self, measure: Measure) -> Money {
+  match measure {
+    :profit => @profit
+    :assets => @assets
+  }
+}
+
+pub data Assessment { limits: Limits, items: List<Item> }
+
+// `differences` is all of an audit's, each with its number.
+pub fn assess(terms: Terms, differences: [(Int, Difference)]) -> Assessment {
+  claim result.limits == terms.limits and result.items.size == differences.size
+  claim every at, (number, difference) in differences {
+    result.items[at].number == number
+      and result.items[at].status == difference.status
+      and result.items[at].profit == terms.statements.change_in(:profit, difference.entry)
+      and result.items[at].assets == terms.statements.change_in(:total_assets, difference.entry)
+  }
+
+  items = differences.map(((number, difference)) => Item {
+    number,
+    description: difference.description,
+    status: difference.status,
+    profit: terms.statements.change_in(:profit, difference.entry),
+    assets: terms.statements.change_in(:total_assets, difference.entry),
+  })
+
+  Assessment { limits: terms.limits, items }
+}
+
+pub fn Assessment.limit(self, measure: Measure) -> Amount {
+  match measure {
+    :profit => @limits.profit
+    :assets => @limits.assets
+  }
+}
+
+pub fn Assessment.uncorrected(self) -> List<Item> { @items.filter(item => item.is_uncorrected()) }
+
+// The uncorrected errors in one measure, both separately and combined.
+pub data Tally is Json {
+  increases: Money,
+  decreases: Money,
+  net: Money,
+  limit: Money,
+  is_within_limit: Bool,
+}
+
+pub fn Assessment.tally(self, measure: Measure) -> Tally {
+  claim result.net.units == @cents_left(measure)
+  claim result.is_within_limit == (result.net.abs() <= @limit(measure))
+
+  // No error is hidden by another that offsets it.
+  claim result.increases + result.decreases == result.net
+  claim every item in @items {
+    if item.is_uncorrected() { result.decreases <= item.amount(measure) <= result.increases }
+  }
+
+  left = @uncorrected()
+  net = left.sum(item => item.amount(measure))
+  Tally {
+    increases: left.sum(item => max(item.amount(measure), 0)),
+    decreases: left.sum(item => min(item.amount(measure), 0)),
+    net,
+    limit: @limit(measure),
+    is_within_limit: net.abs() <= @limit(measure),
+  }
+}
+
+spec fn Assessment.cents_left(self, measure: Measure) -> Int {
+  @items.sum(item => match (item.status, measure) {
+    (:accepted | :withdrawn, _) => 0
+    (_, :profit) => item.profit.units
+    (_, :assets) => item.assets.units
+  })
+}
+
+pub fn Assessment.is_over_a_limit_alone(self, item: Item) -> Bool {
+  Measure.all.any(measure => item.amount(measure).abs() > @limit(measure))
+}
+
+pub type Conclusion = within_limits | outside_limits
+pub Conclusion is Json
+
+pub fn Assessment.conclusion(self) -> Conclusion {
+  claim (result is :within_limits) == @is_within_limits()
+
+  is_within = @tally(:profit).is_within_limit and @tally(:assets).is_within_limit
+  if is_within { :within_limits } else { :outside_limits }
+}
+
+pub spec fn Assessment.is_within_limits(self) -> Bool {
+  @cents_left(:profit).abs() <= @limits.profit.units
+    and @cents_left(:assets).abs() <= @limits.assets.units
+}

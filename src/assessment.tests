@@ -1,0 +1,33 @@
+import ./samples { assessed, difference }
+
+test "only errors that the client hasn't accepted are totaled" {
+  assessment = assessed([
+    difference("costs", "payables", 1, :open),
+    difference("costs", "payables", 2, :disputed),
+    difference("sales", "receivables", 4, :waived),
+    difference("sales", "receivables", 8, :accepted),
+    difference("sales", "receivables", 16, :withdrawn),
+  ])
+
+  expect assessment.tally(:profit).net == -7 and assessment.tally(:assets).net == -4
+}
+
+test "errors that offset each other are shown separately and combined" {
+  assessment =
+    assessed([difference("costs", "payables", 500), difference("receivables", "sales", 480)])
+  expect assessment.tally(:profit)
+    == Tally { increases: 480, decreases: -500, net: -20, limit: 100, is_within_limit: true }
+  expect assessment.items.all(item => assessment.is_over_a_limit_alone(item))
+  expect assessment.conclusion() == :outside_limits  // They don't offset in the assets.
+}
+
+test "a total that's exactly at its limit is within it, in either direction" {
+  (debited, credited) = each(("costs", "payables"), ("payables", "costs"))
+  expect assessed([difference(debited, credited, 100)]).conclusion() == :within_limits
+  expect assessed([difference(debited, credited, 100.01)]).conclusion() == :outside_limits
+}
+
+test "no errors, or a move between two assets, leave the totals at zero" {
+  expect assessed([]).conclusion() == :within_limits
+  expect assessed([difference("plant", "cash", 900)]).tally(:assets).increases == 0
+}
