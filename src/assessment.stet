@@ -2,11 +2,18 @@
 // correction would add to a figure, so an overstated profit shows as a negative one.
 import json { Json }
 import ./audit { Limits, Terms }
-import ./difference { Difference, Status }
+import ./difference { Difference, Status, Year }
 import ./entry { Amount, Money }
 
 // What one difference's correction does.
-pub data Item { number: Int, description: Text, status: Status, profit: Money, assets: Money }
+pub data Item {
+  number: Int,
+  description: Text,
+  year: Year,
+  status: Status,
+  profit: Money,
+  assets: Money,
+}
 
 pub fn Item.is_uncorrected(self) -> Bool {
   // An error counts until the client accepts it, even if they dispute it or say nothing.
@@ -40,6 +47,7 @@ pub fn assess(terms: Terms, differences: [(Int, Difference)]) -> Assessment {
   items = differences.map(((number, difference)) => Item {
     number,
     description: difference.description,
+    year: difference.year(),
     status: difference.status,
     profit: terms.statements.change_in(:profit, difference.entry),
     assets: terms.statements.change_in(:total_assets, difference.entry),
@@ -61,6 +69,8 @@ pub fn Assessment.uncorrected(self) -> List<Item> { @items.filter(item => item.i
 pub data Tally is Json {
   increases: Money,
   decreases: Money,
+  this_year: Money,
+  last_year: Money,
   net: Money,
   limit: Money,
   is_within_limit: Bool,
@@ -72,6 +82,7 @@ pub fn Assessment.tally(self, measure: Measure) -> Tally {
 
   // No error is hidden by another that offsets it.
   claim result.increases + result.decreases == result.net
+  claim result.this_year + result.last_year == result.net
   claim every item in @items {
     if item.is_uncorrected() { result.decreases <= item.amount(measure) <= result.increases }
   }
@@ -81,6 +92,8 @@ pub fn Assessment.tally(self, measure: Measure) -> Tally {
   Tally {
     increases: left.sum(item => max(item.amount(measure), 0)),
     decreases: left.sum(item => min(item.amount(measure), 0)),
+    this_year: left.sum(item => if item.year is :this { item.amount(measure) } else { 0 }),
+    last_year: left.sum(item => if item.year is :last { item.amount(measure) } else { 0 }),
     net,
     limit: @limit(measure),
     is_within_limit: net.abs() <= @limit(measure),

@@ -15,8 +15,16 @@ test "only errors that the client hasn't accepted are totaled" {
 test "errors that offset each other are shown separately and combined" {
   assessment =
     assessed([difference("costs", "payables", 500), difference("receivables", "sales", 480)])
-  expect assessment.tally(:profit)
-    == Tally { increases: 480, decreases: -500, net: -20, limit: 100, is_within_limit: true }
+  expect assessment.tally(:profit) == Tally {
+    increases: 480,
+    decreases: -500,
+    this_year: -20,
+    last_year: 0,
+    net: -20,
+    limit: 100,
+    is_within_limit: true,
+  }
+
   expect assessment.items.all(item => assessment.is_over_a_limit_alone(item))
   expect assessment.conclusion() == :outside_limits  // They don't offset in the assets.
 }

@@ -18,11 +18,21 @@ pub table Answer | status: Status {
 pub Status is Json
 pub Answer is Json
 
-// `reason` is the one that was given for the status.
+// The year in which an error was made.
+pub type Year = this | last
+pub Year is Json
+
+// `entry` corrects this year's statements. If the error is last year's, `last_years_entry` is the
+// correction that wasn't made then. `reason` is the one that was given for the status.
 pub data Difference {
   description: Note,
   entry: Entry,
+  last_years_entry: Entry? = none,
   proposed_by: Text,
   status: Status = :open,
   reason: Note? = none,
+}
+
+pub fn Difference.year(self) -> Year {
+  if @last_years_entry is none { :this } else { :last }
 }

@@ -12,6 +12,10 @@ pub type Amount = Money where 0 < it <= max_amount, "must be from 0.01 to 1,000,
 
 pub type Side = debit | credit
 
+pub fn Side.opposite(self) -> Side {
+  if self is :debit { :credit } else { :debit }
+}
+
 pub data Posting is Json { line: Name, side: Side, amount: Amount }
 
 // Debits are positive, and credits are negative.

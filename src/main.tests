@@ -22,6 +22,7 @@ fn set_up_customer(name: Str) -> Customer {
   (audit, spare) = (Scene(name), sign_up("{name}spare"))
   spare_id = audit.add("{name}spare", "partner").text_at("id")
   expect audit.propose("costs", "payables", 60).status() == 201
+  expect audit.propose_last_year("receivables", "sales", 5).status() == 201
   expect audit.answer(1, "waive").status() == 200
   Customer {
     people: [audit.partner, audit.manager, audit.auditor, audit.reviewer, audit.client],

@@ -19,7 +19,8 @@ pub const terms_json = `
         "reserves": {"kind": "equity", "balance": 3000},
         "sales": {"kind": "income", "balance": 9000},
         "costs": {"kind": "expense", "balance": 8000}
-      }
+      },
+      "retained_earnings": "reserves"
     },
     "limits": {"profit": 100, "assets": 250}
   }

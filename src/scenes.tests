@@ -61,6 +61,11 @@ pub fn Scene.propose(self, debited: Str, credited: Str, amount: Amount) -> Reply
   @auditor.post("{@path}/differences", @proposal(debited, credited, amount))
 }
 
+pub fn Scene.propose_last_year(self, debited: Str, credited: Str, amount: Amount) -> Reply {
+  body = `{"year":"last",` + @proposal(debited, credited, amount).trim_prefix("\{")
+  @auditor.post("{@path}/differences", body)
+}
+
 pub fn Scene.answer(self, number: Int, answer: Str) -> Reply {
   @client.put("{@path}/differences/{number}/answer", json.object().put("answer", answer).finish())
 }

@@ -1,6 +1,6 @@
 // The company's draft financial statements, before any correction.
 import json { Json }
-import ./entry { Entry, Money, max_amount }
+import ./entry { Entry, Money, Posting, Side, max_amount }
 import ./words { Name }
 
 // `debit_sign` is 1 if a debit raises the line's balance, and -1 if it lowers it.
@@ -20,9 +20,11 @@ pub data Line { kind: Kind, balance: Balance }
 
 pub type Lines = Map<Name, Line> where it.size <= 500, "must have at most 500 lines"
 
-// The equity lines leave out this year's profit, as in a trial balance.
-pub data Statements { lines: Lines }
-  where is_balanced(lines), "must have assets + expenses = liabilities + equity + income"
+// The equity lines leave out this year's profit, as in a trial balance. `retained_earnings` names
+// the one that holds the profits of earlier years.
+pub data Statements { lines: Lines, retained_earnings: Name }
+  where is_balanced(lines), "must have assets + expenses = liabilities + equity + income",
+    lines.get(retained_earnings)?.kind == :equity, "must name an equity line as retained_earnings"
 
 pub Statements is Json
 
@@ -46,4 +48,26 @@ table per_debit(total: Total, kind: Kind) -> Int {
 // What booking the entry would add to a total.
 pub fn Statements.change_in(self, total: Total, entry: Entry) -> Money {
   entry.postings.sum(posting => posting.signed_amount() * per_debit(total, @kind_of(posting.line)))
+}
+
+// This year's correction for an error that was left in last year's statements, and has reversed
+// since. What was missing from last year's income or expenses was booked in this year's, so the
+// correction moves it back to retained earnings. The assets and liabilities are right by now.
+//
+// Returns none if last year's correction had no income or expense in it.
+pub fn Statements.reversal(self, last_year: Entry) -> Entry? {
+  var postings = last_year.postings
+    .filter(posting => @kind_of(posting.line) is :income | :expense)
+    .map(posting => Posting { ..posting, side: posting.side.opposite() })
+
+  excess = postings.sum(posting => posting.signed_amount())
+  if excess != 0 {
+    side: Side = if excess > 0 { :credit } else { :debit }
+    postings.push(Posting { line: @retained_earnings, side, amount: excess.abs() })
+  }
+
+  if postings.is_empty() { return none }
+  Entry.of(postings) catch _ {
+    panic("a reversal balances, and is no larger than its entry")
+  }
 }

@@ -1,7 +1,11 @@
+import ./entry { Amount }
 import ./samples
 
 fn problem(lines: Str) -> Text {
-  _ = json.decode<Statements>(`{"lines":{` + lines + "}}") catch e { return "{e}" }
+  _ = json.decode<Statements>(`{"retained_earnings":"reserves","lines":{` + lines + "}}") catch e {
+    return "{e}"
+  }
+
   "none"
 }
 
@@ -16,4 +20,35 @@ test "a line can't be listed twice" {
   line = `"reserves":{"kind":"equity","balance":0}`
   expect problem(line) == "none"
   expect problem("{line},{line}") != "none"
+}
+
+test "retained earnings have to be an equity line" {
+  expect problem(each("", `"reserves":{"kind":"asset","balance":0}`)).contains("an equity line")
+}
+
+test "a cost that was missed last year comes out of this year's costs" {
+  statements = samples.terms().statements
+  expect statements.reversal(samples.entry("costs", "payables", 70))?.postings
+    == samples.entry("reserves", "costs", 70).postings.reversed()
+  expect statements.reversal(samples.entry("plant", "cash", 70)) is none
+}
+
+type SampleLine = cash | payables | reserves | sales | costs
+
+test "a reversal undoes last year's effect on profit, and leaves the assets alone" (
+  moves: [(SampleLine, SampleLine, u16); 3],
+) {
+  statements = samples.terms().statements
+  postings = moves.flat_map(((debited, credited, cents)) => {
+    samples.entry(debited.name, credited.name, Amount(Money.units(Int(cents) + 1))).postings
+  })
+
+  last_year = Entry.of(postings)
+  reversal = statements.reversal(last_year) else {
+    expect postings.all(posting => posting.line != "sales" and posting.line != "costs")
+    return
+  }
+
+  expect statements.change_in(:profit, reversal) == -statements.change_in(:profit, last_year)
+  expect reversal.postings.all(posting => posting.line != "cash" and posting.line != "payables")
 }

@@ -11,7 +11,7 @@ data Opened is Json { id: Text }
 
 const new_audit = `
   {"company": "Acme", "year_end": "2026-12-31", "terms": {
-    "statements": {"lines": {"reserves": {"kind": "equity", "balance": 0}}},
+    "statements": {"lines": {"reserves": {"kind": "equity", "balance": 0}}, "retained_earnings": "reserves"},
     "limits": {"profit": 100, "assets": 250}
   }}
   `

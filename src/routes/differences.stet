@@ -5,7 +5,7 @@ import server/http { Request, Response, SignedIn }
 import server/private_rows { Private }
 import server/verbs { Verbs }
 import /src/access { Viewer }
-import /src/difference { Answer, Difference, Status, max_differences }
+import /src/difference { Answer, Difference, Status, Year, max_differences }
 import /src/entry { Entry, Posting, Postings }
 import /src/state { State, database }
 import /src/statements { Statements }
@@ -23,7 +23,9 @@ pub fn add_routes(edit router: http.Router<Text>) {
 data DifferenceReply is Json {
   number: Int,
   description: Text,
+  year: Year,
   postings: List<Posting>,
+  last_years_postings: List<Posting>?,
   proposed_by: Text,
   status: Status,
   reason: Text?,
@@ -33,33 +35,41 @@ fn reply_for(number: Int, difference: Difference) -> DifferenceReply {
   DifferenceReply {
     number,
     description: difference.description,
+    year: difference.year(),
     postings: difference.entry.postings,
+    last_years_postings: difference.last_years_entry?.postings,
     proposed_by: difference.proposed_by,
     status: difference.status,
     reason: difference.reason,
   }
 }
 
-data Proposal is Json { description: Note, postings: Postings }
+// For one of last year's errors, `postings` is the correction as it was proposed last year.
+data Proposal is Json { description: Note, year: Year = :this, postings: Postings }
 
 fn propose(caller: SignedIn<Text>, request: Request, id: Str, proposal: Proposal) -> Response {
   database.write(request, caller, (state, tx) => {
     viewer = access.viewer(state, tx.user_id, id, :propose)
-    entry = checked_entry(viewer.terms(state).statements, proposal.postings)
+    difference = proposal.difference(viewer.terms(state).statements, viewer.person.name)
     number = state.differences.count_under(id) + 1
     if number > max_differences {
       fail error.conflict("an audit can have {max_differences} differences", code: "too_many")
     }
 
-    difference = Difference {
-      description: proposal.description,
-      entry,
-      proposed_by: viewer.person.name,
-    }
-
     state.differences.insert((id, number), Private(id, difference))
     http.json_of(201, reply_for(number, difference))
   })
+}
+
+fn Proposal.difference(self, statements: Statements, proposed_by: Str) -> Difference {
+  entry = checked_entry(statements, @postings)
+  if @year is :this {
+    return Difference { description: @description, entry, proposed_by }
+  }
+
+  reversal = statements.reversal(entry)
+    else fail error.bad_request("it has no income or expense to reverse", code: "no_reversal")
+  Difference { description: @description, entry: reversal, last_years_entry: entry, proposed_by }
 }
 
 fn checked_entry(statements: Statements, postings: Postings) -> Entry {

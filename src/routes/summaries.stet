@@ -4,7 +4,7 @@ import server/http { Request, SignedIn }
 import server/verbs { Verbs }
 import /src/access
 import /src/assessment { Conclusion, Tally }
-import /src/difference { Status }
+import /src/difference { Status, Year }
 import /src/entry { Money }
 import /src/state { database }
 
@@ -22,6 +22,7 @@ data Summary is Json {
 data Uncorrected is Json {
   number: Int,
   description: Text,
+  year: Year,
   status: Status,
   profit: Money,
   assets: Money,
@@ -38,6 +39,7 @@ fn summary(caller: SignedIn<Text>, request: Request, id: Str) -> Summary {
       uncorrected: assessment.uncorrected().map(item => Uncorrected {
         number: item.number,
         description: item.description,
+        year: item.year,
         status: item.status,
         profit: item.profit,
         assets: item.assets,

@@ -24,3 +24,22 @@ test "the summary follows the client's answers, and is kept from the client" {
     expect refusal(audit.client.get("{audit.path}/summary")) == "403 wrong_role"
   })
 }
+
+test "last year's error reverses into this year's profit, but not its assets" {
+  with_server(() => {
+    audit = Scene()
+    last_year = audit.propose_last_year("receivables", "sales", 70)
+    expect last_year.json_at("postings.0") == `{"line":"sales","side":"debit","amount":70.00}`
+    expect last_year.json_at("postings.1") == `{"line":"reserves","side":"credit","amount":70.00}`
+    expect last_year.text_at("last_years_postings.0.line") == "receivables"
+    expect refusal(audit.propose_last_year("plant", "cash", 70)) == "400 no_reversal"
+
+    // Each is within the limit of 100, but together they aren't.
+    _ = audit.propose("costs", "payables", 40)
+    summary = audit.manager.get("{audit.path}/summary")
+    expect summary.json_at("profit.this_year") == "-40.00"
+    expect summary.json_at("profit.last_year") == "-70.00"
+    expect summary.json_at("profit.net") == "-110.00" and summary.json_at("assets.net") == "0.00"
+    expect summary.text_at("conclusion") == "outside_limits"
+  })
+}
