@@ -7,6 +7,7 @@ import ./assessment { Assessment, assess }
 import ./audit { Audit, Limits, Terms }
 import ./difference { Difference }
 import ./statements { Statements }
+import ./loan { Condition }
 import ./state { State }
 import ./team { Person, Role, Seat }
 
@@ -67,14 +68,26 @@ pub fn Viewer.terms(self, state: State) -> Terms {
 }
 
 // An audit as the viewer may see it. The client doesn't get its limits.
-pub data AuditView { company: Text, year_end: time.Date, statements: Statements, limits: Limits? }
+pub data AuditView {
+  company: Text,
+  year_end: time.Date,
+  statements: Statements,
+  conditions: List<Condition>,
+  limits: Limits?,
+}
 
 pub fn Viewer.audit_view(self, state: State) -> AuditView {
   claim if @role is :client { result.limits is none }
 
   Audit { company, year_end, terms } = @audit(state)
   limits: Limits? = if may(@role, :see_workpapers) { terms.limits } else { none }
-  AuditView { company, year_end, statements: terms.statements, limits }
+  AuditView {
+    company,
+    year_end,
+    statements: terms.statements,
+    conditions: terms.conditions,
+    limits,
+  }
 }
 
 pub fn Viewer.seat(self, state: State, member_id: Str) -> Seat? {

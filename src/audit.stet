@@ -2,6 +2,7 @@
 import json { Json }
 import time
 import ./entry { Amount }
+import ./loan { Condition }
 import ./statements { Statements }
 import ./words { Name }
 
@@ -9,7 +10,16 @@ import ./words { Name }
 // materiality, and keep them from the client.
 pub data Limits is Json { profit: Amount, assets: Amount }
 
+pub type Conditions = List<Condition>
+  where it.size <= 20, "must have at most 20 conditions",
+    Set.of(it.map(condition => condition.name)).size == it.size, "can't have a name twice"
+
 // What the errors are judged against.
-pub data Terms is Json { statements: Statements, limits: Limits }
+pub data Terms { statements: Statements, limits: Limits, conditions: Conditions = [] }
+  where conditions.all(
+    each => each.numerator.fits(statements) and each.denominator.fits(statements)
+  ), "has a condition that names neither a line nor a total"
+
+pub Terms is Json
 
 pub data Audit { company: Name, year_end: time.Date, terms: Terms }

@@ -1,5 +1,6 @@
 // A small company that the tests share. It has assets of 10,000, liabilities of 6,000, equity of
-// 4,000 with its profit, and a profit of 1,000.
+// 4,000 with its profit, and a profit of 1,000. A missed bill of over 78.43 breaks its gearing
+// condition.
 import json
 import ./assessment { Assessment, assess }
 import ./audit { Terms }
@@ -22,7 +23,23 @@ pub const terms_json = `
       },
       "retained_earnings": "reserves"
     },
-    "limits": {"profit": 100, "assets": 250}
+    "limits": {"profit": 100, "assets": 250},
+    "conditions": [
+      {
+        "name": "gearing",
+        "numerator": {"add": ["total_liabilities"]},
+        "denominator": {"add": ["total_equity"]},
+        "must_be": "at_most",
+        "limit": 1.55
+      },
+      {
+        "name": "current ratio",
+        "numerator": {"add": ["cash", "receivables"]},
+        "denominator": {"add": ["payables"]},
+        "must_be": "at_least",
+        "limit": 1.5
+      }
+    ]
   }
   `
 

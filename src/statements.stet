@@ -18,7 +18,9 @@ pub type Balance = Money
 // A balance is as the statements show it, so a liability or an expense is usually positive.
 pub data Line { kind: Kind, balance: Balance }
 
-pub type Lines = Map<Name, Line> where it.size <= 500, "must have at most 500 lines"
+pub type Lines = Map<Name, Line>
+  where it.size <= 500, "must have at most 500 lines",
+    Total.all.all(total => not it.has(total.name)), "can't give a line the name of a total"
 
 // The equity lines leave out this year's profit, as in a trial balance. `retained_earnings` names
 // the one that holds the profits of earlier years.
@@ -36,13 +38,24 @@ fn Statements.kind_of(self, line: Str) -> Kind {
   @lines.get(line)?.kind else panic("an entry only names lines that are in the statements")
 }
 
-pub type Total = profit | total_assets
+pub type Total = profit | total_assets | total_liabilities | total_equity
 
-// What a debit of 1 to a line of this kind adds to a total.
-table per_debit(total: Total, kind: Kind) -> Int {
-  :profit       | :income or :expense => -1
-  :total_assets | :asset              => 1
-  _             | _                   => 0
+// What a debit of 1 to a line of this kind adds to a total. Equity includes this year's profit.
+pub table per_debit(total: Total, kind: Kind) -> Int {
+  :profit            | :income or :expense            => -1
+  :total_assets      | :asset                         => 1
+  :total_liabilities | :liability                     => -1
+  :total_equity      | :equity or :income or :expense => -1
+  _                  | _                              => 0
+}
+
+// Every debit moves the two sides of the balance sheet apart by its amount, so a correction that
+// balances keeps them equal.
+claim every kind: Kind {
+  per_debit(:total_assets, kind)
+      - per_debit(:total_liabilities, kind)
+      - per_debit(:total_equity, kind)
+    == 1
 }
 
 // What booking the entry would add to a total.

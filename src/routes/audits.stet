@@ -7,6 +7,7 @@ import server/verbs { Verbs }
 import /src/access { AuditView }
 import /src/audit { Audit, Limits, Terms }
 import /src/statements { Statements }
+import /src/loan { Condition }
 import /src/state { database }
 import /src/team { Role, Seat }
 import /src/words { Name }
@@ -52,13 +53,14 @@ data Details is Json {
   year_end: time.Date,
   your_role: Role,
   statements: Statements,
+  conditions: List<Condition>,
   limits: Limits?,
 }
 
 fn show(caller: SignedIn<Text>, request: Request, id: Str) -> Details {
   database.read(request, state => {
     viewer = access.viewer(state, caller.id, id, :see_audit)
-    AuditView { company, year_end, statements, limits } = viewer.audit_view(state)
-    Details { id, company, year_end, your_role: viewer.role, statements, limits }
+    AuditView { company, year_end, statements, conditions, limits } = viewer.audit_view(state)
+    Details { id, company, year_end, your_role: viewer.role, statements, conditions, limits }
   })
 }
