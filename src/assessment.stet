@@ -4,6 +4,7 @@ import json { Json }
 import ./audit { Limits, Terms }
 import ./difference { Difference, Status, Year }
 import ./entry { Amount, Money }
+import ./loan { Condition, Ratio }
 
 // What one difference's correction does.
 pub data Item {
@@ -13,6 +14,7 @@ pub data Item {
   status: Status,
   profit: Money,
   assets: Money,
+  ratios: List<Ratio>,  // One for each of the assessment's loans, in order.
 }
 
 pub fn Item.is_uncorrected(self) -> Bool {
@@ -32,17 +34,31 @@ pub fn Item.amount(self, measure: Measure) -> Money {
   }
 }
 
-pub data Assessment { limits: Limits, items: List<Item> }
+// A loan condition, and its ratio in the draft statements.
+pub data Loan { condition: Condition, draft: Ratio }
+
+pub data Assessment { limits: Limits, loans: List<Loan>, items: List<Item> }
+  where every item in items { item.ratios.size == loans.size }
 
 // `differences` is all of an audit's, each with its number.
 pub fn assess(terms: Terms, differences: [(Int, Difference)]) -> Assessment {
   claim result.limits == terms.limits and result.items.size == differences.size
+  claim result.loans.map(loan => loan.condition) == terms.conditions
   claim every at, (number, difference) in differences {
     result.items[at].number == number
       and result.items[at].status == difference.status
       and result.items[at].profit == terms.statements.change_in(:profit, difference.entry)
       and result.items[at].assets == terms.statements.change_in(:total_assets, difference.entry)
   }
+
+  figures = terms.conditions.map(condition => {
+    (condition.numerator.figure(terms.statements), condition.denominator.figure(terms.statements))
+  })
+
+  loans = List.filled_by(figures.size, at => Loan {
+    condition: terms.conditions[at],
+    draft: Ratio { numerator: figures[at].0.draft, denominator: figures[at].1.draft },
+  })
 
   items = differences.map(((number, difference)) => Item {
     number,
@@ -51,9 +67,13 @@ pub fn assess(terms: Terms, differences: [(Int, Difference)]) -> Assessment {
     status: difference.status,
     profit: terms.statements.change_in(:profit, difference.entry),
     assets: terms.statements.change_in(:total_assets, difference.entry),
+    ratios: figures.map(((numerator, denominator)) => Ratio {
+      numerator: numerator.change(difference.entry),
+      denominator: denominator.change(difference.entry),
+    }),
   })
 
-  Assessment { limits: terms.limits, items }
+  Assessment { limits: terms.limits, loans, items }
 }
 
 pub fn Assessment.limit(self, measure: Measure) -> Amount {
@@ -112,17 +132,60 @@ pub fn Assessment.is_over_a_limit_alone(self, item: Item) -> Bool {
   Measure.all.any(measure => item.amount(measure).abs() > @limit(measure))
 }
 
+// What each of these items does to one loan's ratio.
+fn changes(items: [Item], loan: Size) -> List<Ratio> { items.map(item => item.ratios[loan]) }
+
+fn Assessment.accepted(self) -> List<Item> { @items.filter(item => item.status is :accepted) }
+
+// The errors that haven't been withdrawn, whatever the client answered.
+fn Assessment.standing(self) -> List<Item> { @items.filter(item => item.status is not :withdrawn) }
+
+// A loan's ratio in the statements that the client will publish, with what they've accepted.
+pub fn Assessment.reported(self, loan: Size) -> Ratio {
+  @loans[loan].draft.plus(changes(@accepted(), loan))
+}
+
+// The same ratio, if every error were corrected.
+pub fn Assessment.corrected(self, loan: Size) -> Ratio {
+  @loans[loan].draft.plus(changes(@standing(), loan))
+}
+
+// Whether the uncorrected errors hide a breach of this loan's condition, or make one appear.
+pub fn Assessment.is_misreported(self, loan: Size) -> Bool {
+  claim result == not @is_truly_reported(loan)
+
+  condition = @loans[loan].condition
+  condition.is_met(@reported(loan)) != condition.is_met(@corrected(loan))
+}
+
+spec fn Assessment.is_truly_reported(self, loan: Int) -> Bool {
+  @is_met_with(loan, @items.filter(item => item.status is :accepted))
+    == @is_met_with(loan, @items.filter(item => item.status is not :withdrawn))
+}
+
+// Whether a loan's condition is met once just these items are booked.
+spec fn Assessment.is_met_with(self, loan: Int, booked: [Item]) -> Bool {
+  Loan { condition, draft } = @loans.get(loan) else return true
+  condition.holds(
+    draft.numerator.units + booked.sum(item => item.ratios.get(loan)?.numerator.units else 0),
+    draft.denominator.units + booked.sum(item => item.ratios.get(loan)?.denominator.units else 0),
+  )
+}
+
 pub type Conclusion = within_limits | outside_limits
 pub Conclusion is Json
 
 pub fn Assessment.conclusion(self) -> Conclusion {
   claim (result is :within_limits) == @is_within_limits()
 
-  is_within = @tally(:profit).is_within_limit and @tally(:assets).is_within_limit
+  is_within = @tally(:profit).is_within_limit
+    and @tally(:assets).is_within_limit
+    and every loan in 0..@loans.size { not @is_misreported(loan) }
   if is_within { :within_limits } else { :outside_limits }
 }
 
 pub spec fn Assessment.is_within_limits(self) -> Bool {
   @cents_left(:profit).abs() <= @limits.profit.units
     and @cents_left(:assets).abs() <= @limits.assets.units
+    and every loan in 0..@loans.size { @is_truly_reported(loan) }
 }

@@ -30,7 +30,7 @@ test "errors that offset each other are shown separately and combined" {
 }
 
 test "a total that's exactly at its limit is within it, in either direction" {
-  (debited, credited) = each(("costs", "payables"), ("payables", "costs"))
+  (debited, credited) = each(("costs", "cash"), ("cash", "costs"))
   expect assessed([difference(debited, credited, 100)]).conclusion() == :within_limits
   expect assessed([difference(debited, credited, 100.01)]).conclusion() == :outside_limits
 }
@@ -38,4 +38,19 @@ test "a total that's exactly at its limit is within it, in either direction" {
 test "no errors, or a move between two assets, leave the totals at zero" {
   expect assessed([]).conclusion() == :within_limits
   expect assessed([difference("plant", "cash", 900)]).tally(:assets).increases == 0
+}
+
+test "a small error that hides a breach is outside the limits" {
+  expect assessed([difference("costs", "payables", 78.43)]).conclusion() == :within_limits
+
+  hidden = assessed([difference("costs", "payables", 78.44)])
+  expect hidden.tally(:profit).is_within_limit and hidden.is_misreported(0)
+  expect hidden.conclusion() == :outside_limits
+}
+
+test "a breach that the statements show is within the limits, unless it isn't real" {
+  breach = difference("costs", "payables", 80, :accepted)
+  expect assessed([breach]).conclusion() == :within_limits
+  expect assessed([breach, difference("costs", "payables", 5)]).conclusion() == :within_limits
+  expect assessed([breach, difference("payables", "costs", 5)]).conclusion() == :outside_limits
 }

@@ -3,9 +3,10 @@ import json { Json }
 import server/http { Request, SignedIn }
 import server/verbs { Verbs }
 import /src/access
-import /src/assessment { Conclusion, Tally }
+import /src/assessment { Assessment, Conclusion, Item, Tally }
 import /src/difference { Status, Year }
 import /src/entry { Money }
+import /src/loan { Condition, Direction, Quotient, Ratio }
 import /src/state { database }
 
 pub fn add_routes(edit router: http.Router<Text>) {
@@ -16,8 +17,22 @@ data Summary is Json {
   conclusion: Conclusion,
   profit: Tally,
   assets: Tally,
+  conditions: List<ConditionSummary>,
   uncorrected: List<Uncorrected>,
 }
+
+data ConditionSummary is Json {
+  name: Text,
+  must_be: Direction,
+  limit: Quotient,
+  draft: Outcome,
+  reported: Outcome,
+  corrected: Outcome,
+  is_misreported: Bool,
+}
+
+data Outcome { numerator: Money, denominator: Money, ratio: Quotient?, is_met: Bool }
+Outcome is Json { writes_null = true }
 
 data Uncorrected is Json {
   number: Int,
@@ -27,24 +42,64 @@ data Uncorrected is Json {
   profit: Money,
   assets: Money,
   is_over_a_limit_alone: Bool,
+  if_corrected_alone: Map<Text, Outcome>,  // For each condition that it moves.
 }
 
 fn summary(caller: SignedIn<Text>, request: Request, id: Str) -> Summary {
   database.read(request, state => {
-    assessment = access.viewer(state, caller.id, id, :see_workpapers).assessment(state)
-    Summary {
-      conclusion: assessment.conclusion(),
-      profit: assessment.tally(:profit),
-      assets: assessment.tally(:assets),
-      uncorrected: assessment.uncorrected().map(item => Uncorrected {
-        number: item.number,
-        description: item.description,
-        year: item.year,
-        status: item.status,
-        profit: item.profit,
-        assets: item.assets,
-        is_over_a_limit_alone: assessment.is_over_a_limit_alone(item),
-      }),
-    }
+    summary_of(access.viewer(state, caller.id, id, :see_workpapers).assessment(state))
   })
+}
+
+fn summary_of(assessment: Assessment) -> Summary {
+  reported = List.filled_by(assessment.loans.size, at => assessment.reported(at))
+  Summary {
+    conclusion: assessment.conclusion(),
+    profit: assessment.tally(:profit),
+    assets: assessment.tally(:assets),
+    conditions: List.filled_by(assessment.loans.size, at => condition_summary(assessment, at)),
+    uncorrected: assessment.uncorrected().map(item => uncorrected(assessment, item, reported)),
+  }
+}
+
+fn condition_summary(assessment: Assessment, at: Size) -> ConditionSummary {
+  condition = assessment.loans[at].condition
+  ConditionSummary {
+    name: condition.name,
+    must_be: condition.must_be,
+    limit: condition.limit,
+    draft: outcome(condition, assessment.loans[at].draft),
+    reported: outcome(condition, assessment.reported(at)),
+    corrected: outcome(condition, assessment.corrected(at)),
+    is_misreported: assessment.is_misreported(at),
+  }
+}
+
+fn uncorrected(assessment: Assessment, item: Item, reported: [Ratio]) -> Uncorrected {
+  var if_corrected_alone = Map<Text, Outcome>()
+  for at, change in item.ratios {
+    if change.numerator == 0 and change.denominator == 0 { continue }
+    condition = assessment.loans[at].condition
+    if_corrected_alone[condition.name] = outcome(condition, reported[at].plus([change]))
+  }
+
+  Uncorrected {
+    number: item.number,
+    description: item.description,
+    year: item.year,
+    status: item.status,
+    profit: item.profit,
+    assets: item.assets,
+    is_over_a_limit_alone: assessment.is_over_a_limit_alone(item),
+    if_corrected_alone,
+  }
+}
+
+fn outcome(condition: Condition, ratio: Ratio) -> Outcome {
+  Outcome {
+    numerator: ratio.numerator,
+    denominator: ratio.denominator,
+    ratio: ratio.quotient(),
+    is_met: condition.is_met(ratio),
+  }
 }

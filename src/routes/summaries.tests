@@ -43,3 +43,24 @@ test "last year's error reverses into this year's profit, but not its assets" {
     expect summary.text_at("conclusion") == "outside_limits"
   })
 }
+
+test "a loan ratio is shown with each error alone, and with them all" {
+  with_server(() => {
+    audit = Scene()
+    _ = audit.propose("costs", "payables", 90)
+    _ = audit.propose("plant", "costs", 50)
+    _ = audit.propose("cash", "loan", 10)
+    _ = audit.answer(3, "accept")
+
+    summary = audit.partner.get("{audit.path}/summary")
+    expect summary.json_at("conditions.0.draft.ratio") == "1.5000"
+    expect summary.json_at("conditions.0.reported.ratio") == "1.5025"
+    expect summary.json_at("conditions.0.corrected")
+      == `{"numerator":6100.00,"denominator":3960.00,"ratio":1.5404,"is_met":true}`
+    expect summary.json_at("uncorrected.0.if_corrected_alone.gearing")
+      == `{"numerator":6100.00,"denominator":3910.00,"ratio":1.5601,"is_met":false}`
+    expect summary.json_at("uncorrected.1.if_corrected_alone")
+      == `{"gearing":{"numerator":6010.00,"denominator":4050.00,"ratio":1.4840,"is_met":true}}`
+    expect summary.text_at("conclusion") == "within_limits"
+  })
+}
