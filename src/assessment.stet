@@ -76,6 +76,19 @@ pub fn assess(terms: Terms, differences: [(Int, Difference)]) -> Assessment {
   Assessment { limits: terms.limits, loans, items }
 }
 
+// How things would stand if the client accepted these corrections.
+pub fn Assessment.after_accepting(self, numbers: [Int]) -> Assessment {
+  items = @items.map(item => {
+    if item.is_uncorrected() and numbers.has(item.number) {
+      Item { ..item, status: :accepted }
+    } else {
+      item
+    }
+  })
+
+  Assessment { ..self, items }
+}
+
 pub fn Assessment.limit(self, measure: Measure) -> Amount {
   match measure {
     :profit => @limits.profit

@@ -38,7 +38,7 @@ pub fn Ratio.quotient(self) -> Quotient? {
 
 // How far the numerator is on the right side of the limit, in ten-thousandths of a cent. Nothing is
 // divided, so it's exact, and each correction moves it by the same amount whatever else is booked.
-fn Condition.headroom(self, ratio: Ratio) -> i128 {
+pub fn Condition.headroom(self, ratio: Ratio) -> i128 {
   excess = i128(ratio.numerator.units) * 10_000 - i128(@limit.units) * ratio.denominator.units
   match @must_be {
     :at_least => excess

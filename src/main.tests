@@ -32,7 +32,7 @@ fn set_up_customer(name: Str) -> Customer {
       (audit.auditor, "POST PUT DELETE /audits/:id/team/*"),
       (audit.reviewer, "POST PUT DELETE /audits/:id/team/*"),
       (audit.reviewer, "POST PUT DELETE /audits/:id/differences/*"),
-      (audit.client, "GET /audits/:id/summary"),
+      (audit.client, "GET /audits/:id/summary /audits/:id/suggestion"),
       (audit.client, "POST DELETE /audits/:id/*"),
     ],
     leavers: [(spare, audit.partner.new_request("DELETE", "{audit.path}/team/{spare_id}", ""))],

@@ -1,4 +1,4 @@
-// What the uncorrected errors add up to.
+// What the uncorrected errors add up to, and which of them to correct.
 import json { Json }
 import server/http { Request, SignedIn }
 import server/verbs { Verbs }
@@ -8,9 +8,11 @@ import /src/difference { Status, Year }
 import /src/entry { Money }
 import /src/loan { Condition, Direction, Quotient, Ratio }
 import /src/state { database }
+import /src/suggestion { Suggestion, suggest }
 
 pub fn add_routes(edit router: http.Router<Text>) {
   router.read("GET /audits/:id/summary", summary)
+  router.read("GET /audits/:id/suggestion", suggestion)
 }
 
 data Summary is Json {
@@ -102,4 +104,20 @@ fn outcome(condition: Condition, ratio: Ratio) -> Outcome {
     ratio: ratio.quotient(),
     is_met: condition.is_met(ratio),
   }
+}
+
+data SuggestionReply is Json { accept: List<Suggested>, is_fewest: Bool, afterward: Summary }
+data Suggested is Json { number: Int, description: Text }
+
+fn suggestion(caller: SignedIn<Text>, request: Request, id: Str) -> SuggestionReply {
+  database.read(request, state => {
+    assessment = access.viewer(state, caller.id, id, :see_workpapers).assessment(state)
+    Suggestion { numbers, is_fewest } = suggest(assessment)
+    chosen = assessment.items.filter(item => numbers.has(item.number))
+    SuggestionReply {
+      accept: chosen.map(item => Suggested { number: item.number, description: item.description }),
+      is_fewest,
+      afterward: summary_of(assessment.after_accepting(numbers)),
+    }
+  })
 }

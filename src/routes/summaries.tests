@@ -64,3 +64,18 @@ test "a loan ratio is shown with each error alone, and with them all" {
     expect summary.text_at("conclusion") == "within_limits"
   })
 }
+
+test "once the client accepts what's suggested, the totals are as it foretold" {
+  with_server(() => {
+    audit = Scene()
+    _ = audit.propose("costs", "cash", 30)
+    _ = audit.propose("sales", "receivables", 400)
+
+    suggestion = audit.manager.get("{audit.path}/suggestion")
+    expect suggestion.int_at("accept.size") == 1 and suggestion.int_at("accept.0.number") == 2
+    expect suggestion.text_at("afterward.conclusion") == "within_limits"
+
+    _ = audit.answer(2, "accept")
+    expect audit.manager.get("{audit.path}/summary").body == suggestion.json_at("afterward")
+  })
+}

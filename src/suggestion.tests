@@ -1,0 +1,56 @@
+import ./by_hand { Books, SampleError }
+import ./difference as differences { Difference }
+import ./samples { assessed, difference }
+
+fn suggested(errors: [Difference]) -> List<Int> { suggest(assessed(errors)).numbers }
+
+test "nothing is suggested while the totals are within limits" {
+  expect suggested([]) == [] and suggested([difference("costs", "cash", 100)]) == []
+}
+
+test "the largest error isn't suggested if another offsets it" {
+  expect suggested([
+    difference("costs", "cash", 900),
+    difference("cash", "costs", 890),
+    difference("costs", "cash", 110),
+  ]) == [3]
+}
+
+test "a correction is suggested if it would show a breach that's hidden" {
+  expect suggested([difference("plant", "cash", 5), difference("costs", "payables", 80)]) == [2]
+}
+
+test "a ratio that's left exactly at its limit doesn't show a breach" {
+  // Borrowing 200 takes gearing to exactly 1.55.
+  expect suggested([difference("cash", "loan", 200), difference("cash", "loan", 0.01)]) == [1, 2]
+}
+
+// Works out the conclusion as an auditor would, by booking the corrections and reading the sample
+// company's statements. The errors in the bit set `extra` are taken as accepted.
+fn is_within_by_hand(errors: [SampleError], extra: Int) -> Bool {
+  var reported = Books(), corrected = Books()
+  for at, error in errors {
+    if error.status is :withdrawn { continue }
+    corrected.book(error)
+    if error.status is :accepted or (extra >> at) % 2 == 1 { reported.book(error) }
+  }
+
+  (corrected.profit() - reported.profit()).abs() <= 100
+    and (corrected.assets() - reported.assets()).abs() <= 250
+    and corrected.conditions_met() == reported.conditions_met()
+}
+
+test "the conclusion and the suggestion agree with booking every mix by hand" (
+  errors: [SampleError; 6],
+) {
+  assessment = assessed(errors.map(error => error.difference()))
+  expect (assessment.conclusion() is :within_limits) == is_within_by_hand(errors, 0)
+
+  var fewest = 6
+  for mix in 0..64 {
+    if is_within_by_hand(errors, mix) { fewest = min(fewest, mix.count_ones()) }
+  }
+
+  numbers = suggest(assessment).numbers
+  expect numbers.size == fewest and is_within_by_hand(errors, numbers.sum(n => 1 << (n - 1)))
+}
