@@ -151,7 +151,9 @@ fn changes(items: [Item], loan: Size) -> List<Ratio> { items.map(item => item.ra
 fn Assessment.accepted(self) -> List<Item> { @items.filter(item => item.status is :accepted) }
 
 // The errors that haven't been withdrawn, whatever the client answered.
-fn Assessment.standing(self) -> List<Item> { @items.filter(item => item.status is not :withdrawn) }
+pub fn Assessment.standing(self) -> List<Item> {
+  @items.filter(item => item.status is not :withdrawn)
+}
 
 // A loan's ratio in the statements that the client will publish, with what they've accepted.
 pub fn Assessment.reported(self, loan: Size) -> Ratio {
@@ -177,7 +179,7 @@ spec fn Assessment.is_truly_reported(self, loan: Int) -> Bool {
 }
 
 // Whether a loan's condition is met once just these items are booked.
-spec fn Assessment.is_met_with(self, loan: Int, booked: [Item]) -> Bool {
+pub spec fn Assessment.is_met_with(self, loan: Int, booked: [Item]) -> Bool {
   Loan { condition, draft } = @loans.get(loan) else return true
   condition.holds(
     draft.numerator.units + booked.sum(item => item.ratios.get(loan)?.numerator.units else 0),

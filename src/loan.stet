@@ -39,10 +39,19 @@ pub fn Ratio.quotient(self) -> Quotient? {
 // How far the numerator is on the right side of the limit, in ten-thousandths of a cent. Nothing is
 // divided, so it's exact, and each correction moves it by the same amount whatever else is booked.
 pub fn Condition.headroom(self, ratio: Ratio) -> i128 {
+  claim result == @exact_headroom(ratio.numerator.units, ratio.denominator.units)
+
   excess = i128(ratio.numerator.units) * 10_000 - i128(@limit.units) * ratio.denominator.units
   match @must_be {
     :at_least => excess
     :at_most => -excess
+  }
+}
+
+pub spec fn Condition.exact_headroom(self, numerator: Int, denominator: Int) -> Int {
+  match @must_be {
+    :at_least => numerator * 10_000 - @limit.units * denominator
+    :at_most => @limit.units * denominator - numerator * 10_000
   }
 }
 

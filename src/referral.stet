@@ -1,0 +1,160 @@
+// Finds the errors that have to reach the partner, because they can change whether a loan condition
+// is met. Neither the client's answer nor an offsetting error keeps one off the list.
+import ./assessment { Assessment, Item }
+
+// `conditions` names those that are at stake, and that this error moves.
+pub data Referral { number: Int, conditions: List<Text> }
+
+pub fn referrals(assessment: Assessment) -> List<Referral> {
+  claim every item in assessment.items {
+    every loan in 0..assessment.loans.size {
+      if item.status is not :withdrawn
+          and straddles(assessment, loan)
+          and shift(assessment, loan, item) != 0 {
+        result.any(referral => referral.number == item.number)
+      }
+    }
+  }
+
+  loans = List.filled_by(assessment.loans.size, loan => Size(loan))
+  at_stake = loans.filter(loan => is_at_stake(assessment, loan))
+  assessment.standing().filter_map(item => {
+    moved =
+      at_stake.filter(loan => assessment.loans[loan].condition.headroom(item.ratios[loan]) != 0)
+    if moved.is_empty() { return none }
+    Referral {
+      number: item.number,
+      conditions: moved.map(loan => assessment.loans[loan].condition.name),
+    }
+  })
+}
+
+// Whether some mix of corrections meets the condition and another breaks it. The worst mix is all
+// those that take headroom away, and the best is all those that add it, so no other needs trying.
+fn is_at_stake(assessment: Assessment, loan: Size) -> Bool {
+  claim result == straddles(assessment, loan)
+
+  condition = assessment.loans[loan].condition
+  draft = condition.headroom(assessment.loans[loan].draft)
+  standing = assessment.standing()
+  worst = draft + standing.sum(item => min(condition.headroom(item.ratios[loan]), 0))
+  best = draft + standing.sum(item => max(condition.headroom(item.ratios[loan]), 0))
+  worst < 0 <= best
+}
+
+// If booking one more correction changes whether a condition is met, whichever others are booked,
+// then it's referred.
+pub proof fn decisive_error_is_referred(
+  assessment: Assessment,
+  loan: Size,
+  booked: [Int],
+  number: Int,
+) {
+  require loan < assessment.loans.size
+  require assessment.is_met_with(loan, mix(assessment, booked))
+    != assessment.is_met_with(loan, mix(assessment, booked + [number]))
+  claim referrals(assessment).any(referral => referral.number == number)
+
+  mix_is_between(assessment, loan, booked)
+  mix_is_between(assessment, loan, booked + [number])
+  if every item in assessment.items {
+    if item.number == number and item.status is not :withdrawn {
+      shift(assessment, loan, item) == 0
+    }
+  } {
+    sum_same(
+      assessment.items,
+      item => if is_in(item, booked) { shift(assessment, loan, item) } else { 0 },
+      item => if is_in(item, booked + [number]) { shift(assessment, loan, item) } else { 0 },
+    )
+  }
+}
+
+// If any two mixes differ on whether a condition is met, then every error that moves it is
+// referred, including those that offset the others.
+pub proof fn offsetting_errors_are_referred(
+  assessment: Assessment,
+  loan: Size,
+  one: [Int],
+  other: [Int],
+) {
+  require loan < assessment.loans.size
+  require assessment.is_met_with(loan, mix(assessment, one))
+    != assessment.is_met_with(loan, mix(assessment, other))
+  claim every item in assessment.items {
+    if item.status is not :withdrawn and shift(assessment, loan, item) != 0 {
+      referrals(assessment).any(referral => referral.number == item.number)
+    }
+  }
+
+  mix_is_between(assessment, loan, one)
+  mix_is_between(assessment, loan, other)
+}
+
+spec fn is_in(item: Item, booked: [Int]) -> Bool {
+  item.status is not :withdrawn and booked.has(item.number)
+}
+
+spec fn mix(assessment: Assessment, booked: [Int]) -> [Item] {
+  assessment.items.filter(item => is_in(item, booked))
+}
+
+spec fn draft_headroom(assessment: Assessment, loan: Int) -> Int {
+  found = assessment.loans.get(loan) else return 0
+  found.condition.exact_headroom(found.draft.numerator.units, found.draft.denominator.units)
+}
+
+// What booking one item adds to a loan's headroom.
+spec fn shift(assessment: Assessment, loan: Int, item: Item) -> Int {
+  found = assessment.loans.get(loan) else return 0
+  change = item.ratios.get(loan) else return 0
+  found.condition.exact_headroom(change.numerator.units, change.denominator.units)
+}
+
+spec fn worst_shift(assessment: Assessment, loan: Int) -> Int {
+  assessment.items.sum(item => if item.status is :withdrawn {
+    0
+  } else {
+    min(shift(assessment, loan, item), 0)
+  })
+}
+
+spec fn best_shift(assessment: Assessment, loan: Int) -> Int {
+  assessment.items.sum(item => if item.status is :withdrawn {
+    0
+  } else {
+    max(shift(assessment, loan, item), 0)
+  })
+}
+
+spec fn straddles(assessment: Assessment, loan: Int) -> Bool {
+  draft = draft_headroom(assessment, loan)
+  draft + worst_shift(assessment, loan) < 0 <= draft + best_shift(assessment, loan)
+}
+
+proof fn mix_is_between(assessment: Assessment, loan: Size, booked: [Int]) {
+  require loan < assessment.loans.size
+
+  spec moved = assessment.items.sum(item => if is_in(item, booked) {
+    shift(assessment, loan, item)
+  } else {
+    0
+  })
+
+  claim assessment.is_met_with(loan, mix(assessment, booked))
+    == (draft_headroom(assessment, loan) + moved >= 0)
+  claim worst_shift(assessment, loan) <= moved <= best_shift(assessment, loan)
+
+  shifts_add_up(assessment, loan, mix(assessment, booked))
+}
+
+proof fn shifts_add_up(assessment: Assessment, loan: Size, items: [Item]) {
+  require loan < assessment.loans.size
+  claim items.sum(item => shift(assessment, loan, item))
+    == assessment.loans[loan].condition.exact_headroom(
+      items.sum(item => item.ratios.get(loan)?.numerator.units else 0),
+      items.sum(item => item.ratios.get(loan)?.denominator.units else 0),
+    )
+
+  if items.size > 0 { shifts_add_up(assessment, loan, items[..items.size - 1]) }
+}
