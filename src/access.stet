@@ -8,19 +8,29 @@ import ./audit { Audit, Limits, Terms }
 import ./difference { Difference }
 import ./statements { Statements }
 import ./loan { Condition }
+import ./sign_off { SignOff }
 import ./state { State }
 import ./team { Person, Role, Seat }
 
-pub type Action = see_audit | see_workpapers | manage_team | propose | answer | withdraw
+pub type Action =
+  | see_audit
+  | see_workpapers
+  | manage_team
+  | propose
+  | answer
+  | withdraw
+  | review
+  | sign
 
-// The reviewer only looks, so that they never review their own work.
+// The reviewer only looks and signs, so that they never review their own work.
 table may(role: Role, action: Action) -> Bool {
-  _                                | :see_audit                   => true
+  _                                 | :see_audit                  => true
   :auditor or :manager or :partner or :reviewer | :see_workpapers => true
-  :auditor or :manager or :partner | :propose or :withdraw        => true
-  :client                          | :answer                      => true
-  :partner                         | :manage_team                 => true
-  _                                | _                            => false
+  :auditor or :manager or :partner  | :propose or :withdraw       => true
+  :manager or :partner or :reviewer | :sign                       => true
+  :client                           | :answer                     => true
+  :partner                          | :manage_team or :review     => true
+  _                                 | _                           => false
 }
 
 // Someone who is on an audit now.
@@ -108,4 +118,18 @@ pub fn Viewer.difference(self, state: State, number: Int) -> Difference {
 pub fn Viewer.assessment(self, state: State) -> Assessment {
   rows = state.differences.all().under(@audit_id()).to_list()
   assess(@terms(state), rows.map((((_, number), stored)) => (number, @open(stored))))
+}
+
+pub fn Viewer.sign_off(self, state: State) -> SignOff {
+  @permit(:see_workpapers)
+  @stored_sign_off(state)
+}
+
+fn Viewer.stored_sign_off(self, state: State) -> SignOff {
+  @open(state.sign_offs.get(@audit_id()) else panic("every audit has a sign-off"))
+}
+
+// Clears the audit's reviews and signatures. The client can set this off without seeing them.
+pub fn Viewer.reopen(self, edit state: State) {
+  state.sign_offs.put(@audit_id(), Private(@audit_id(), @stored_sign_off(state).reopened()))
 }

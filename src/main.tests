@@ -24,6 +24,9 @@ fn set_up_customer(name: Str) -> Customer {
   expect audit.propose("costs", "payables", 60).status() == 201
   expect audit.propose_last_year("receivables", "sales", 5).status() == 201
   expect audit.answer(1, "waive").status() == 200
+  expect audit.answer(2, "accept").status() == 200
+  expect audit.review([1]).status() == 204
+  audit.sign_off()
   Customer {
     people: [audit.partner, audit.manager, audit.auditor, audit.reviewer, audit.client],
     refused: [
@@ -32,7 +35,7 @@ fn set_up_customer(name: Str) -> Customer {
       (audit.auditor, "POST PUT DELETE /audits/:id/team/*"),
       (audit.reviewer, "POST PUT DELETE /audits/:id/team/*"),
       (audit.reviewer, "POST PUT DELETE /audits/:id/differences/*"),
-      (audit.client, "GET /audits/:id/summary /audits/:id/suggestion"),
+      (audit.client, "GET /audits/:id/summary /audits/:id/suggestion /audits/:id/sign-off"),
       (audit.client, "POST DELETE /audits/:id/*"),
     ],
     leavers: [(spare, audit.partner.new_request("DELETE", "{audit.path}/team/{spare_id}", ""))],

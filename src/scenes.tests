@@ -73,3 +73,22 @@ pub fn Scene.answer(self, number: Int, answer: Str) -> Reply {
 pub fn Scene.withdraw(self, by: TestClient, number: Int) -> Reply {
   by.post("{@path}/differences/{number}/withdrawal", `{"reason":"we misread the invoice"}`)
 }
+
+pub fn Scene.progress(self) -> Reply { @manager.get("{@path}/sign-off") }
+
+// A body that names the current revision.
+fn Scene.current(self) -> json.Writer {
+  json.object().put("revision", @progress().int_at("revision"))
+}
+
+pub fn Scene.review(self, numbers: List<Int>) -> Reply {
+  @partner.post("{@path}/reviews", @current().put("differences", numbers).finish())
+}
+
+pub fn Scene.sign(self, by: TestClient, conclusion: Str = "within_limits") -> Reply {
+  by.post("{@path}/signatures", @current().put("conclusion", conclusion).finish())
+}
+
+pub fn Scene.sign_off(self, conclusion: Str = "within_limits") {
+  for signer in [@manager, @partner, @reviewer] { expect @sign(signer, conclusion).status() == 201 }
+}

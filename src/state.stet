@@ -4,6 +4,7 @@ import server/saved_state { Tx }
 import server/store
 import ./audit { Audit }
 import ./difference { Difference }
+import ./sign_off { SignOff }
 import ./team { Role, Seat }
 
 pub const max_team_size = 200
@@ -21,6 +22,7 @@ pub type State {
   pub seats: store.Table<(Text, Text), Private<Seat>, store.InMemory, SeatIndexes> = store.Table(),
   // By audit and number. An audit's are numbered from 1.
   pub differences: store.Table<(Text, Int), Private<Difference>> = store.Table(),
+  pub sign_offs: store.Table<Text, Private<SignOff>> = store.Table(),
 }
 
 pub State is store.Tables
@@ -32,7 +34,7 @@ pub State is saved_state.Stored {
 
   fn rules(before: State, after: State, edit tx: Tx) {
     // A new table won't compile until it's listed here.
-    State { audits, seats, differences } = after
+    State { audits, seats, differences, sign_offs } = after
 
     audits_stay = audits.all_changes(before.audits, (_, _, audit) => audit is not none)
     kept_audits = tx.keeps_rule("an audit is never removed", audits_stay)
@@ -69,6 +71,21 @@ pub State is saved_state.Stored {
 
     kept_entries = tx.keeps_rule("a correction is never changed or removed", entries_stay)
     proved require kept_entries
+
+    errors_reopen =
+      differences.all_changes(before.differences, ((id, _), _, _) => is_reopened(before, after, id))
+    kept_reopening = tx.keeps_rule("a new or changed error reopens the conclusion", errors_reopen)
+    proved require kept_reopening
+
+    own_signatures = sign_offs.all_changes(before.sign_offs, (id, was, now) => {
+      contents(now) is some(sign_off) and sign_off.signatures.all(signature => {
+        (signature.by.id == tx.user_id and before.role_of(id, tx.user_id) == signature.role)
+          or (contents(was) is some(earlier) and earlier.signatures.has(signature))
+      })
+    })
+
+    kept_signatures = tx.keeps_rule("people sign only as themselves", own_signatures)
+    proved require kept_signatures
   }
 }
 
@@ -81,4 +98,12 @@ fn contents<T: Copy>(stored: Private<T>?) -> T? {
 fn State.role_of(self, audit_id: Str, member_id: Str) -> Role? {
   seat = try contents(@seats.get((audit_id, member_id)))
   if seat.is_active { seat.role } else { none }
+}
+
+fn is_reopened(before: State, after: State, audit_id: Str) -> Bool {
+  contents(before.sign_offs.get(audit_id)) is some(was)
+    and contents(after.sign_offs.get(audit_id)) is some(now)
+    and now.revision > was.revision
+    and now.signatures.is_empty()
+    and now.reviews.is_empty()
 }

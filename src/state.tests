@@ -4,6 +4,8 @@ import time
 import ./difference { Status }
 import ./entry { Amount }
 import ./samples
+import ./sign_off { Signature }
+import ./team { Person }
 
 // Returns the rule that `user_id` breaks by this edit. The audit "a" has a member in each role,
 // whose id is that role's name.
@@ -12,7 +14,9 @@ fn broken_rule(user_id: Str, make_edit: fn(edit State)) -> Text? {
   year_end = time.Date.of(2026, 12, 31) else panic("that's a date")
   before.audits.put("a", Private("a", Audit { company: "acme", year_end, terms: samples.terms() }))
   for role in Role.all { before.seat(role.name, role) }
+  before.sign_offs.put("a", Private("a", SignOff()))
   before.propose(1, 10)
+  before.sign("manager")
 
   var after = copy before, tx = saved_state.fake_tx(user_id, Moment.epoch())
   make_edit(edit after)
@@ -24,8 +28,29 @@ fn State.seat(edit self, member_id: Str, role: Role) {
   @seats.put(("a", member_id), Private("a", Seat { name: member_id, role }))
 }
 
-fn State.propose(edit self, number: Int, amount: Amount, status: Status = :open) {
+fn State.sign_off(self) -> SignOff { contents(@sign_offs.get("a")) else panic("it has one") }
+
+fn State.put_difference(edit self, number: Int, amount: Amount, status: Status = :open) {
   @differences.put(("a", number), Private("a", samples.difference("costs", "cash", amount, status)))
+}
+
+fn State.propose(edit self, number: Int, amount: Amount, status: Status = :open) {
+  @put_difference(number, amount, status)
+  @sign_offs.put("a", Private("a", @sign_off().reopened()))
+}
+
+// Adds the next signature, in this member's name.
+fn State.sign(edit self, member_id: Str) {
+  var sign_off = @sign_off()
+  signature = Signature {
+    by: Person { id: member_id, name: member_id },
+    role: sign_off.next_signer() else panic("it isn't signed off"),
+    conclusion: :within_limits,
+    at: Moment.epoch(),
+  }
+
+  sign_off.sign(signature, sign_off.revision, samples.assessed([])) catch e { panic("{e}") }
+  @sign_offs.put("a", Private("a", sign_off))
 }
 
 test "an audit is never removed" {
@@ -57,4 +82,15 @@ test "a correction is never changed or removed" {
   rule = "a correction is never changed or removed"
   expect broken_rule("partner", state => state.propose(1, 11)) == rule
   expect broken_rule("partner", state => state.differences.remove(("a", 1))) == rule
+}
+
+test "a new or changed error reopens the conclusion" {
+  expect broken_rule("auditor", state => state.put_difference(each(1, 2), 10, :withdrawn))
+    == "a new or changed error reopens the conclusion"
+}
+
+test "people sign only as themselves" {
+  expect broken_rule("partner", state => state.sign("partner")) is none
+  expect broken_rule("manager", state => state.sign("partner")) == "people sign only as themselves"
+  expect broken_rule("auditor", state => state.sign("auditor")) == "people sign only as themselves"
 }

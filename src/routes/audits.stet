@@ -8,6 +8,7 @@ import /src/access { AuditView }
 import /src/audit { Audit, Limits, Terms }
 import /src/statements { Statements }
 import /src/loan { Condition }
+import /src/sign_off { SignOff }
 import /src/state { database }
 import /src/team { Role, Seat }
 import /src/words { Name }
@@ -30,6 +31,7 @@ fn open(caller: SignedIn<Text>, request: Request, new: NewAudit) -> Response {
     audit = Audit { company: new.company, year_end: new.year_end, terms: new.terms }
     state.audits.insert(id, Private(id, audit))
     state.seats.insert((id, tx.user_id), Private(id, Seat { name: member.name, role: :partner }))
+    state.sign_offs.insert(id, Private(id, SignOff()))
     Created(Opened { id }).respond()
   })
 }

@@ -57,6 +57,7 @@ fn propose(caller: SignedIn<Text>, request: Request, id: Str, proposal: Proposal
     }
 
     state.differences.insert((id, number), Private(id, difference))
+    viewer.reopen(edit state)
     http.json_of(201, reply_for(number, difference))
   })
 }
@@ -110,7 +111,7 @@ fn show(caller: SignedIn<Text>, request: Request, id: Str, number: Int) -> Diffe
 
 data NewAnswer is Json { answer: Answer, reason: Note? }
 
-// The client can change their answer at any time.
+// The client can change their answer at any time. Repeating it changes nothing.
 fn answer(
   caller: SignedIn<Text>,
   request: Request,
@@ -122,7 +123,11 @@ fn answer(
     viewer = access.viewer(state, tx.user_id, id, :answer)
     current = standing_difference(state, viewer, number)
     answered = Difference { ..current, status: new.answer.status, reason: new.reason }
-    state.differences.put((id, number), Private(id, answered))
+    if answered != current {
+      state.differences.put((id, number), Private(id, answered))
+      viewer.reopen(edit state)
+    }
+
     http.json_of(200, reply_for(number, answered))
   })
 }
@@ -141,6 +146,7 @@ fn withdraw(
     current = standing_difference(state, viewer, number)
     withdrawn = Difference { ..current, status: :withdrawn, reason: withdrawal.reason }
     state.differences.put((id, number), Private(id, withdrawn))
+    viewer.reopen(edit state)
     http.json_of(200, reply_for(number, withdrawn))
   })
 }

@@ -1,0 +1,77 @@
+import tasks
+import server/scenarios
+import /src/scenes { Scene, refusal, with_server }
+
+with scenarios
+
+test "errors that offset on a loan condition reach the partner before anyone signs off" {
+  with_server(() => {
+    audit = Scene()
+    _ = audit.propose("costs", "payables", 80)
+    _ = audit.propose("payables", "costs", 80)
+    _ = audit.answer(1, "waive")
+    expect audit.progress().json_at("unanswered") == "[2]"
+    expect refusal(audit.sign(audit.manager)) == "409 unanswered"
+
+    _ = audit.answer(2, "dispute")
+    expect refusal(audit.sign(audit.auditor)) == "403 wrong_role"
+    expect refusal(audit.sign(audit.partner)) == "409 out_of_turn"
+    expect audit.sign(audit.manager).status() == 201
+    expect refusal(audit.sign(audit.partner)) == "409 unreviewed"
+    expect audit.progress().json_at("referrals.1.conditions") == `["gearing"]`
+
+    expect audit.review([1, 2]).status() == 204
+    expect audit.progress().json_at("referrals.0.reviewed_by") == `["acmepartner"]`
+    expect audit.sign(audit.partner).status() == 201
+    expect audit.progress().json_at("conclusion") == "null"
+    expect audit.sign(audit.reviewer).text_at("by.name") == "acmereviewer"
+    expect audit.progress().text_at("conclusion") == "within_limits"
+  })
+}
+
+test "totals outside the limits can only be signed as that" {
+  with_server(() => {
+    audit = Scene()
+    _ = audit.propose("cash", "sales", 101)
+    _ = audit.answer(1, "waive")
+    expect refusal(audit.sign(audit.manager)) == "409 wrong_conclusion"
+
+    audit.sign_off("outside_limits")
+    expect audit.progress().text_at("conclusion") == "outside_limits"
+  })
+}
+
+test "a new error, a new answer or a withdrawal reopens a signed audit" {
+  with_server(() => {
+    audit = Scene()
+    _ = audit.propose("costs", "payables", 80)
+    _ = audit.answer(1, "accept")
+    _ = audit.review([1])
+    audit.sign_off()
+    signed = audit.progress().body
+    expect audit.answer(1, "accept").status() == 200 and audit.progress().body == signed
+
+    _ = match each(0..3) {
+      0 => audit.propose("plant", "cash", 0.01)
+      1 => audit.answer(1, "waive")
+      else => audit.withdraw(audit.partner, 1)
+    }
+
+    reopened = audit.progress()
+    expect reopened.json_at("conclusion") == "null" and reopened.int_at("signatures.size") == 0
+    expect reopened.text_at("next_signer") == "manager" and not reopened.contains("acmepartner")
+  })
+}
+
+test "an error that's proposed as the reviewer signs leaves the audit open" {
+  with_server(() => {
+    audit = Scene()
+    _ = audit.sign(audit.manager)
+    _ = audit.sign(audit.partner)
+    _ = simulate(only: [], () => tasks.map_index(2, i => {
+      if i == 0 { audit.sign(audit.reviewer) } else { audit.propose("costs", "cash", 1) }
+    }))
+
+    expect audit.progress().int_at("signatures.size") == 0
+  })
+}
