@@ -7,6 +7,7 @@ import server/verbs { Verbs }
 import /src/access { Viewer }
 import /src/difference { Answer, Difference, Status, Year, max_differences }
 import /src/entry { Entry, Posting, Postings }
+import /src/referral { referrals }
 import /src/state { State, database }
 import /src/statements { Statements }
 import /src/words { Note }
@@ -144,6 +145,12 @@ fn withdraw(
   database.write(request, caller, (state, tx) => {
     viewer = access.viewer(state, tx.user_id, id, :withdraw)
     current = standing_difference(state, viewer, number)
+
+    // Otherwise withdrawing an error would be a way to keep it from the partner.
+    if referrals(viewer.assessment(state)).any(referral => referral.number == number) {
+      viewer.permit(:review)
+    }
+
     withdrawn = Difference { ..current, status: :withdrawn, reason: withdrawal.reason }
     state.differences.put((id, number), Private(id, withdrawn))
     viewer.reopen(edit state)

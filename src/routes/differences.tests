@@ -76,3 +76,15 @@ test "a withdrawal is final, even if the client answers at the same time" {
     expect refusal(audit.withdraw(audit.auditor, 1)) == "409 withdrawn"
   })
 }
+
+test "only a partner can withdraw an error that bears on whether a loan condition is met" {
+  with_server(() => {
+    audit = Scene()
+    for _ in 0..2 { _ = audit.propose("costs", "payables", 40) }
+    expect refusal(audit.withdraw(each(audit.auditor, audit.manager), 1)) == "403 wrong_role"
+    expect audit.withdraw(audit.partner, 1).status() == 200
+
+    // The other can't break the condition alone.
+    expect audit.withdraw(audit.auditor, 2).status() == 200
+  })
+}
