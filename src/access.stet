@@ -1,6 +1,7 @@
 // Who may do what. Handlers look inside rows only through these functions, and don't test the
 // caller themselves.
 import error
+import json { Json }
 import time
 import server/private_rows { Private, Reader }
 import ./assessment { Assessment, assess }
@@ -11,11 +12,13 @@ import ./loan { Condition }
 import ./sign_off { SignOff }
 import ./state { State }
 import ./team { Person, Role, Seat }
+import ./words { Name }
 
 pub type Action =
   | see_audit
   | see_workpapers
   | manage_team
+  | revise_terms
   | propose
   | answer
   | withdraw
@@ -24,13 +27,13 @@ pub type Action =
 
 // The reviewer only looks and signs, so that they never review their own work.
 table may(role: Role, action: Action) -> Bool {
-  _                                 | :see_audit                  => true
-  :auditor or :manager or :partner or :reviewer | :see_workpapers => true
-  :auditor or :manager or :partner  | :propose or :withdraw       => true
-  :manager or :partner or :reviewer | :sign                       => true
-  :client                           | :answer                     => true
-  :partner                          | :manage_team or :review     => true
-  _                                 | _                           => false
+  _                                 | :see_audit                               => true
+  :auditor or :manager or :partner or :reviewer | :see_workpapers              => true
+  :auditor or :manager or :partner  | :propose or :withdraw                    => true
+  :manager or :partner or :reviewer | :sign                                    => true
+  :client                           | :answer                                  => true
+  :partner                          | :manage_team or :revise_terms or :review => true
+  _                                 | _                                        => false
 }
 
 // Someone who is on an audit now.
@@ -78,26 +81,16 @@ pub fn Viewer.terms(self, state: State) -> Terms {
 }
 
 // An audit as the viewer may see it. The client doesn't get its limits.
-pub data AuditView {
-  company: Text,
-  year_end: time.Date,
-  statements: Statements,
-  conditions: List<Condition>,
-  limits: Limits?,
-}
+pub data AuditView { company: Name, year_end: time.Date, terms: TermsView }
+pub data TermsView is Json { statements: Statements, limits: Limits?, conditions: List<Condition> }
 
 pub fn Viewer.audit_view(self, state: State) -> AuditView {
-  claim if @role is :client { result.limits is none }
+  claim if @role is :client { result.terms.limits is none }
 
   Audit { company, year_end, terms } = @audit(state)
   limits: Limits? = if may(@role, :see_workpapers) { terms.limits } else { none }
-  AuditView {
-    company,
-    year_end,
-    statements: terms.statements,
-    conditions: terms.conditions,
-    limits,
-  }
+  view = TermsView { statements: terms.statements, limits, conditions: terms.conditions }
+  AuditView { company, year_end, terms: view }
 }
 
 pub fn Viewer.seat(self, state: State, member_id: Str) -> Seat? {
@@ -115,9 +108,14 @@ pub fn Viewer.difference(self, state: State, number: Int) -> Difference {
   @open(error.found(state.differences.get((@audit_id(), number))))
 }
 
-pub fn Viewer.assessment(self, state: State) -> Assessment {
+// All of the audit's differences, each with its number.
+pub fn Viewer.differences(self, state: State) -> List<(Int, Difference)> {
   rows = state.differences.all().under(@audit_id()).to_list()
-  assess(@terms(state), rows.map((((_, number), stored)) => (number, @open(stored))))
+  rows.map((((_, number), stored)) => (number, @open(stored)))
+}
+
+pub fn Viewer.assessment(self, state: State) -> Assessment {
+  assess(@terms(state), @differences(state))
 }
 
 pub fn Viewer.sign_off(self, state: State) -> SignOff {

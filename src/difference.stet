@@ -1,6 +1,7 @@
 // An error found in an audit, with the correction that's proposed for it.
 import json { Json }
 import ./entry { Entry }
+import ./statements { Statements }
 import ./words { Note }
 
 pub const max_differences = 1_000
@@ -35,4 +36,12 @@ pub data Difference {
 
 pub fn Difference.year(self) -> Year {
   if @last_years_entry is none { :this } else { :last }
+}
+
+// Whether each line that it names is in both sets of statements, with the same kind.
+pub fn Difference.means_the_same_in(self, before: Statements, after: Statements) -> Bool {
+  postings = @entry.postings + (@last_years_entry?.postings else [])
+  postings.all(
+    posting => before.lines.get(posting.line)?.kind == after.lines.get(posting.line)?.kind
+  )
 }

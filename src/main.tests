@@ -2,6 +2,7 @@
 import server/access_test { Customer }
 import server/request_search
 import server/scenarios { anonymous, kill, start }
+import ./samples
 import ./scenes { Scene, new_audit, sign_up, with_server }
 
 with scenarios
@@ -21,6 +22,10 @@ test "an audit is opened once for each idempotency key, even across a crash" {
 fn set_up_customer(name: Str) -> Customer {
   (audit, spare) = (Scene(name), sign_up("{name}spare"))
   spare_id = audit.add("{name}spare", "partner").text_at("id")
+  expect audit.partner.delete("{audit.path}/team/{spare_id}").status() == 204
+  expect audit.add("{name}spare", "partner").status() == 201
+  revised = samples.terms_json.replace("250", "300")
+  expect audit.partner.put("{audit.path}/terms", revised).status() == 204
   expect audit.propose("costs", "payables", 60).status() == 201
   expect audit.propose_last_year("receivables", "sales", 5).status() == 201
   expect audit.answer(1, "waive").status() == 200
@@ -30,13 +35,16 @@ fn set_up_customer(name: Str) -> Customer {
   Customer {
     people: [audit.partner, audit.manager, audit.auditor, audit.reviewer, audit.client],
     refused: [
-      (audit.partner, "PUT /audits/:id/differences/:number/answer"),
-      (audit.manager, "POST PUT DELETE /audits/:id/team/*"),
-      (audit.auditor, "POST PUT DELETE /audits/:id/team/*"),
-      (audit.reviewer, "POST PUT DELETE /audits/:id/team/*"),
-      (audit.reviewer, "POST PUT DELETE /audits/:id/differences/*"),
-      (audit.client, "GET /audits/:id/summary /audits/:id/suggestion /audits/:id/sign-off"),
+      (audit.partner, "PUT /audits/:id/* except /audits/:id/terms"),
+      (
+        audit.manager,
+        "POST PUT DELETE /audits/:id/* except /audits/:id/differences/* /audits/:id/signatures",
+      ),
+      (audit.auditor, "POST PUT DELETE /audits/:id/* except /audits/:id/differences/*"),
+      (audit.reviewer, "POST PUT DELETE /audits/:id/* except /audits/:id/signatures"),
       (audit.client, "POST DELETE /audits/:id/*"),
+      (audit.client, "PUT /audits/:id/terms"),
+      (audit.client, "GET /audits/:id/summary /audits/:id/suggestion /audits/:id/sign-off"),
     ],
     leavers: [(spare, audit.partner.new_request("DELETE", "{audit.path}/team/{spare_id}", ""))],
   }

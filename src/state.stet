@@ -77,6 +77,16 @@ pub State is saved_state.Stored {
     kept_reopening = tx.keeps_rule("a new or changed error reopens the conclusion", errors_reopen)
     proved require kept_reopening
 
+    terms_reopen = audits.all_changes(before.audits, (id, was, _) => {
+      was is none or (before.role_of(id, tx.user_id) == :partner and is_reopened(before, after, id))
+    })
+
+    kept_terms = tx.keeps_rule(
+      "only a partner revises the terms, and that reopens the conclusion",
+      terms_reopen,
+    )
+    proved require kept_terms
+
     own_signatures = sign_offs.all_changes(before.sign_offs, (id, was, now) => {
       contents(now) is some(sign_off) and sign_off.signatures.all(signature => {
         (signature.by.id == tx.user_id and before.role_of(id, tx.user_id) == signature.role)

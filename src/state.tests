@@ -1,6 +1,7 @@
 // These tests break each rule in `State.rules` on purpose. The routes never do, so nothing else
 // would notice if a rule were weakened or removed.
 import time
+import ./audit { Limits, Terms }
 import ./difference { Status }
 import ./entry { Amount }
 import ./samples
@@ -36,8 +37,10 @@ fn State.put_difference(edit self, number: Int, amount: Amount, status: Status =
 
 fn State.propose(edit self, number: Int, amount: Amount, status: Status = :open) {
   @put_difference(number, amount, status)
-  @sign_offs.put("a", Private("a", @sign_off().reopened()))
+  @reopen()
 }
+
+fn State.reopen(edit self) { @sign_offs.put("a", Private("a", @sign_off().reopened())) }
 
 // Adds the next signature, in this member's name.
 fn State.sign(edit self, member_id: Str) {
@@ -93,4 +96,24 @@ test "people sign only as themselves" {
   expect broken_rule("partner", state => state.sign("partner")) is none
   expect broken_rule("manager", state => state.sign("partner")) == "people sign only as themselves"
   expect broken_rule("auditor", state => state.sign("auditor")) == "people sign only as themselves"
+}
+
+fn State.raise_limit(edit self) {
+  var audit = contents(@audits.get("a")) else panic("it's there")
+  audit.terms = Terms { ..audit.terms, limits: Limits { profit: 999, assets: 999 } }
+  @audits.put("a", Private("a", audit))
+}
+
+test "only a partner revises the terms, and that reopens the conclusion" {
+  rule = "only a partner revises the terms, and that reopens the conclusion"
+  expect broken_rule("partner", state => state.raise_limit()) == rule
+  expect broken_rule("partner", state => {
+    state.raise_limit()
+    state.reopen()
+  }) is none
+
+  expect broken_rule("manager", state => {
+    state.raise_limit()
+    state.reopen()
+  }) == rule
 }

@@ -1,11 +1,12 @@
-// Opening, listing and showing audits.
+// Opening, listing and showing audits, and revising their terms.
+import error
 import json { Json }
 import time
 import server/http { Created, Reply, Request, Response, SignedIn }
 import server/private_rows { Private }
 import server/verbs { Verbs }
-import /src/access { AuditView }
-import /src/audit { Audit, Limits, Terms }
+import /src/access { AuditView, TermsView }
+import /src/audit { Audit, Terms }
 import /src/statements { Statements }
 import /src/loan { Condition }
 import /src/sign_off { SignOff }
@@ -18,6 +19,7 @@ pub fn add_routes(edit router: http.Router<Text>) {
   router.write("POST /audits", open)
   router.read("GET /audits", list)
   router.read("GET /audits/:id", show)
+  router.write("PUT /audits/:id/terms", revise_terms)
 }
 
 data NewAudit is Json { company: Name, year_end: time.Date, terms: Terms }
@@ -54,15 +56,35 @@ data Details is Json {
   company: Text,
   year_end: time.Date,
   your_role: Role,
-  statements: Statements,
-  conditions: List<Condition>,
-  limits: Limits?,
+  terms: TermsView,
 }
 
 fn show(caller: SignedIn<Text>, request: Request, id: Str) -> Details {
   database.read(request, state => {
     viewer = access.viewer(state, caller.id, id, :see_audit)
-    AuditView { company, year_end, statements, conditions, limits } = viewer.audit_view(state)
-    Details { id, company, year_end, your_role: viewer.role, statements, conditions, limits }
+    AuditView { company, year_end, terms } = viewer.audit_view(state)
+    Details { id, company, year_end, your_role: viewer.role, terms }
+  })
+}
+
+fn revise_terms(caller: SignedIn<Text>, request: Request, id: Str, terms: Terms) -> Response {
+  database.write(request, caller, (state, tx) => {
+    viewer = access.viewer(state, tx.user_id, id, :revise_terms)
+    current = viewer.terms(state)
+    if terms == current { return http.empty(204) }
+
+    for (number, difference) in viewer.differences(state) {
+      if not difference.means_the_same_in(current.statements, terms.statements) {
+        fail error.conflict(
+          "difference {number} uses a line that would go, or change its kind",
+          code: "line_in_use",
+        )
+      }
+    }
+
+    AuditView { company, year_end, .. } = viewer.audit_view(state)
+    state.audits.put(id, Private(id, Audit { company, year_end, terms }))
+    viewer.reopen(edit state)
+    http.empty(204)
   })
 }

@@ -1,16 +1,17 @@
 import server/scenarios
-import /src/scenes { Scene, new_audit, sign_up, with_server }
+import /src/scenes { Scene, new_audit, refusal, sign_up, with_server }
 
 with scenarios
 
 test "the client sees the statements, but not the limits" {
   with_server(() => {
     audit = Scene()
-    expect audit.auditor.get(audit.path).json_at("limits") == `{"profit":100.00,"assets":250.00}`
+    expect audit.auditor.get(audit.path).json_at("terms.limits")
+      == `{"profit":100.00,"assets":250.00}`
 
     seen = audit.client.get(audit.path)
-    expect seen.json_at("statements.lines.cash") == `{"kind":"asset","balance":1000.00}`
-    expect seen.text_at("conditions.0.name") == "gearing"
+    expect seen.json_at("terms.statements.lines.cash") == `{"kind":"asset","balance":1000.00}`
+    expect seen.text_at("terms.conditions.0.name") == "gearing"
     expect not seen.contains("limits")
   })
 }
@@ -34,5 +35,41 @@ test "an audit isn't opened with a condition that could be misread" {
 
     refused = sign_up("pat").post("/audits", new_audit("acme").replace(original, changed))
     expect refused.status() == 400 and refused.contains(problem)
+  })
+}
+
+test "revising the terms reopens a signed audit, and the errors are judged by the new ones" {
+  with_server(() => {
+    audit = Scene()
+    _ = audit.propose("costs", "cash", 60)
+    _ = audit.answer(1, "waive")
+    audit.sign_off()
+
+    (path, terms) = ("{audit.path}/terms", audit.partner.get(audit.path).json_at("terms"))
+    expect audit.partner.put(path, terms).status() == 204
+    expect audit.progress().int_at("signatures.size") == 3
+
+    stricter = terms.replace(`"profit":100.00`, `"profit":50`)
+    expect refusal(audit.manager.put(path, stricter)) == "403 wrong_role"
+    expect audit.partner.put(path, stricter).status() == 204
+    expect audit.progress().int_at("signatures.size") == 0
+    expect audit.partner.get("{audit.path}/summary").text_at("conclusion") == "outside_limits"
+  })
+}
+
+test "a line that a difference names can't be removed or change its kind" {
+  with_server(() => {
+    audit = Scene()
+    (path, terms) = ("{audit.path}/terms", audit.partner.get(audit.path).json_at("terms"))
+    _ = if each(true, false) {
+      audit.propose("costs", "plant", 5)
+    } else {
+      audit.propose_last_year("costs", "plant", 5)
+    }
+
+    changed = each(`"land":{"kind":"asset"`, `"plant":{"kind":"expense"`)
+    expect refusal(audit.partner.put(path, terms.replace(`"plant":{"kind":"asset"`, changed)))
+      == "409 line_in_use"
+    expect audit.partner.put(path, terms.replace(`"loan"`, `"bond"`)).status() == 204
   })
 }
