@@ -8,6 +8,7 @@ import ./assessment { Assessment, assess }
 import ./audit { Audit, Limits, Terms }
 import ./difference { Difference }
 import ./statements { Statements }
+import ./history { Deed, Event }
 import ./loan { Condition }
 import ./sign_off { SignOff }
 import ./state { State }
@@ -130,4 +131,17 @@ fn Viewer.stored_sign_off(self, state: State) -> SignOff {
 // Clears the audit's reviews and signatures. The client can set this off without seeing them.
 pub fn Viewer.reopen(self, edit state: State) {
   state.sign_offs.put(@audit_id(), Private(@audit_id(), @stored_sign_off(state).reopened()))
+}
+
+pub fn Viewer.read_event(self, stored: Private<Event>) -> Event {
+  @permit(:see_workpapers)
+  @open(stored)
+}
+
+// Adds to the audit's history. Call it last in a change, so that it has the new revision.
+pub fn Viewer.record(self, edit state: State, at: Moment, take deed: Deed) {
+  revision = @stored_sign_off(state).revision
+  event = Event { at, by: @person, role: @role, revision, deed }
+  number = state.history.count_under(@audit_id()) + 1
+  state.history.insert((@audit_id(), number), Private(@audit_id(), event))
 }

@@ -15,6 +15,7 @@ import ./access
 import ./routes/accounts
 import ./routes/audits
 import ./routes/differences
+import ./routes/histories
 import ./routes/sign_offs
 import ./routes/summaries
 import ./routes/teams
@@ -30,6 +31,7 @@ fn add_routes(edit router: http.Router<Text>) {
   differences.add_routes(edit router)
   summaries.add_routes(edit router)
   sign_offs.add_routes(edit router)
+  histories.add_routes(edit router)
   router.health("/healthz", () => true)
 }
 

@@ -45,6 +45,7 @@ fn set_up_customer(name: Str) -> Customer {
       (audit.client, "POST DELETE /audits/:id/*"),
       (audit.client, "PUT /audits/:id/terms"),
       (audit.client, "GET /audits/:id/summary /audits/:id/suggestion /audits/:id/sign-off"),
+      (audit.client, "GET /audits/:id/history"),
     ],
     leavers: [(spare, audit.partner.new_request("DELETE", "{audit.path}/team/{spare_id}", ""))],
   }

@@ -82,7 +82,10 @@ fn Scene.current(self) -> json.Writer {
 }
 
 pub fn Scene.review(self, numbers: List<Int>) -> Reply {
-  @partner.post("{@path}/reviews", @current().put("differences", numbers).finish())
+  @partner.post(
+    "{@path}/reviews",
+    @current().put("differences", numbers).put("note", "seen").finish(),
+  )
 }
 
 pub fn Scene.sign(self, by: TestClient, conclusion: Str = "within_limits") -> Reply {

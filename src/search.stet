@@ -91,6 +91,8 @@ fn best_gains(gap: Gap) -> List<i128> {
 // Tries to close every gap with at most `room` more picks, none of them before `first`. If it
 // can't, the picks are left as they were.
 fn Search.extend(edit self, gaps: [Gap], first: Size, room: Int) -> Bool {
+  claim terminates
+
   if @picks.closes_all() { return true }
   for choice in first..@choices {
     if @budget == 0 or @is_out_of_reach(choice, room) { return false }

@@ -4,6 +4,7 @@ import server/saved_state { Tx }
 import server/store
 import ./audit { Audit }
 import ./difference { Difference }
+import ./history { Event }
 import ./sign_off { SignOff }
 import ./team { Role, Seat }
 
@@ -23,6 +24,8 @@ pub type State {
   // By audit and number. An audit's are numbered from 1.
   pub differences: store.Table<(Text, Int), Private<Difference>> = store.Table(),
   pub sign_offs: store.Table<Text, Private<SignOff>> = store.Table(),
+  // By audit, and then in the order that things were done.
+  pub history: store.Table<(Text, Int), Private<Event>> = store.Table(),
 }
 
 pub State is store.Tables
@@ -34,7 +37,7 @@ pub State is saved_state.Stored {
 
   fn rules(before: State, after: State, edit tx: Tx) {
     // A new table won't compile until it's listed here.
-    State { audits, seats, differences, sign_offs } = after
+    State { audits, seats, differences, sign_offs, history } = after
 
     audits_stay = audits.all_changes(before.audits, (_, _, audit) => audit is not none)
     kept_audits = tx.keeps_rule("an audit is never removed", audits_stay)
@@ -96,6 +99,14 @@ pub State is saved_state.Stored {
 
     kept_signatures = tx.keeps_rule("people sign only as themselves", own_signatures)
     proved require kept_signatures
+
+    is_recorded = history.all_old_rows(before.history, _ => false)
+      and audits.all_changes(before.audits, (id, _, _) => has_new_event(before, after, id))
+      and seats.all_changes(before.seats, ((id, _), _, _) => has_new_event(before, after, id))
+      and sign_offs.all_changes(before.sign_offs, (id, _, _) => has_new_event(before, after, id))
+    kept_history =
+      tx.keeps_rule("every change is added to the history, and stays there", is_recorded)
+    proved require kept_history
   }
 }
 
@@ -116,4 +127,8 @@ fn is_reopened(before: State, after: State, audit_id: Str) -> Bool {
     and now.revision > was.revision
     and now.signatures.is_empty()
     and now.reviews.is_empty()
+}
+
+fn has_new_event(before: State, after: State, audit_id: Str) -> Bool {
+  after.history.count_under(audit_id) > before.history.count_under(audit_id)
 }

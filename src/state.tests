@@ -4,13 +4,14 @@ import time
 import ./audit { Limits, Terms }
 import ./difference { Status }
 import ./entry { Amount }
+import ./history { Deed, TeamChange }
 import ./samples
 import ./sign_off { Signature }
 import ./team { Person }
 
 // Returns the rule that `user_id` breaks by this edit. The audit "a" has a member in each role,
-// whose id is that role's name.
-fn broken_rule(user_id: Str, make_edit: fn(edit State)) -> Text? {
+// whose id is that role's name. The edit is added to the history, unless `is_recorded` is false.
+fn broken_rule(user_id: Str, make_edit: fn(edit State), is_recorded: Bool = true) -> Text? {
   var before = State {}
   year_end = time.Date.of(2026, 12, 31) else panic("that's a date")
   before.audits.put("a", Private("a", Audit { company: "acme", year_end, terms: samples.terms() }))
@@ -18,15 +19,24 @@ fn broken_rule(user_id: Str, make_edit: fn(edit State)) -> Text? {
   before.sign_offs.put("a", Private("a", SignOff()))
   before.propose(1, 10)
   before.sign("manager")
+  before.record(1, "partner")
 
   var after = copy before, tx = saved_state.fake_tx(user_id, Moment.epoch())
   make_edit(edit after)
+  if is_recorded { after.record(2, user_id) }
   saved_state.run_rules(before, after, edit tx)
   tx.broken_rule.map(rule => "{rule.text()}")
 }
 
 fn State.seat(edit self, member_id: Str, role: Role) {
   @seats.put(("a", member_id), Private("a", Seat { name: member_id, role }))
+}
+
+fn State.record(edit self, number: Int, member_id: Str) {
+  deed: Deed = :added_person(TeamChange { name: "sam", role: :auditor })
+  by = Person { id: member_id, name: member_id }
+  event = Event { at: Moment.epoch(), by, role: :partner, revision: 1, deed }
+  @history.put(("a", number), Private("a", event))
 }
 
 fn State.sign_off(self) -> SignOff { contents(@sign_offs.get("a")) else panic("it has one") }
@@ -116,4 +126,11 @@ test "only a partner revises the terms, and that reopens the conclusion" {
     state.raise_limit()
     state.reopen()
   }) == rule
+}
+
+test "every change is added to the history, and stays there" {
+  rule = "every change is added to the history, and stays there"
+  expect broken_rule("partner", state => state.seat("sam", :auditor), is_recorded: false) == rule
+  expect broken_rule("partner", state => state.propose(2, 10), is_recorded: false) == rule
+  expect broken_rule("partner", state => state.record(1, "manager")) == rule
 }

@@ -9,6 +9,7 @@ import /src/access { AuditView, TermsView }
 import /src/audit { Audit, Terms }
 import /src/statements { Statements }
 import /src/loan { Condition }
+import /src/history { TermsSet }
 import /src/sign_off { SignOff }
 import /src/state { database }
 import /src/team { Role, Seat }
@@ -34,6 +35,9 @@ fn open(caller: SignedIn<Text>, request: Request, new: NewAudit) -> Response {
     state.audits.insert(id, Private(id, audit))
     state.seats.insert((id, tx.user_id), Private(id, Seat { name: member.name, role: :partner }))
     state.sign_offs.insert(id, Private(id, SignOff()))
+
+    viewer = access.viewer(state, tx.user_id, id, :revise_terms)
+    viewer.record(edit state, tx.now, :set_terms(TermsSet { terms: new.terms }))
     Created(Opened { id }).respond()
   })
 }
@@ -85,6 +89,7 @@ fn revise_terms(caller: SignedIn<Text>, request: Request, id: Str, terms: Terms)
     AuditView { company, year_end, .. } = viewer.audit_view(state)
     state.audits.put(id, Private(id, Audit { company, year_end, terms }))
     viewer.reopen(edit state)
+    viewer.record(edit state, tx.now, :set_terms(TermsSet { terms }))
     http.empty(204)
   })
 }

@@ -7,6 +7,7 @@ import server/verbs { Verbs }
 import /src/access { Viewer }
 import /src/difference { Answer, Difference, Status, Year, max_differences }
 import /src/entry { Entry, Posting, Postings }
+import /src/history { StatusSet }
 import /src/referral { referrals }
 import /src/state { State, database }
 import /src/statements { Statements }
@@ -58,7 +59,7 @@ fn propose(caller: SignedIn<Text>, request: Request, id: Str, proposal: Proposal
     }
 
     state.differences.insert((id, number), Private(id, difference))
-    viewer.reopen(edit state)
+    reopen_for(edit state, viewer, tx.now, number, difference)
     http.json_of(201, reply_for(number, difference))
   })
 }
@@ -126,7 +127,7 @@ fn answer(
     answered = Difference { ..current, status: new.answer.status, reason: new.reason }
     if answered != current {
       state.differences.put((id, number), Private(id, answered))
-      viewer.reopen(edit state)
+      reopen_for(edit state, viewer, tx.now, number, answered)
     }
 
     http.json_of(200, reply_for(number, answered))
@@ -153,7 +154,7 @@ fn withdraw(
 
     withdrawn = Difference { ..current, status: :withdrawn, reason: withdrawal.reason }
     state.differences.put((id, number), Private(id, withdrawn))
-    viewer.reopen(edit state)
+    reopen_for(edit state, viewer, tx.now, number, withdrawn)
     http.json_of(200, reply_for(number, withdrawn))
   })
 }
@@ -165,4 +166,11 @@ fn standing_difference(state: State, viewer: Viewer, number: Int) -> Difference 
   }
 
   difference
+}
+
+// Reopens the conclusion because of a new or changed difference, and records why.
+fn reopen_for(edit state: State, viewer: Viewer, now: Moment, number: Int, difference: Difference) {
+  viewer.reopen(edit state)
+  change = StatusSet { difference: number, status: difference.status, reason: difference.reason }
+  viewer.record(edit state, now, :set_status(change))
 }

@@ -4,13 +4,15 @@ import json { Json }
 import server/http { Request, Response, SignedIn }
 import server/private_rows { Private }
 import server/verbs { Verbs }
-import /src/access { Viewer }
+import /src/access
 import /src/assessment { Conclusion }
 import /src/difference { Status, max_differences }
+import /src/history { Reviewed, Signed }
 import /src/referral { referrals }
 import /src/sign_off { Refusal, SignOff, Signature }
-import /src/state { State, database }
+import /src/state { database }
 import /src/team { Role }
+import /src/words { Note }
 
 pub fn add_routes(edit router: http.Router<Text>) {
   router.read("GET /audits/:id/sign-off", show)
@@ -65,7 +67,7 @@ fn show(caller: SignedIn<Text>, request: Request, id: Str) -> Progress {
 }
 
 type Numbers = List<Int> where 1 <= it.size <= max_differences, "must have 1 to 1,000 numbers"
-data NewReview is Json { revision: Int, differences: Numbers }
+data NewReview is Json { revision: Int, differences: Numbers, note: Note? }
 
 fn review(caller: SignedIn<Text>, request: Request, id: Str, new: NewReview) -> Response {
   database.write(request, caller, (state, tx) => {
@@ -77,6 +79,8 @@ fn review(caller: SignedIn<Text>, request: Request, id: Str, new: NewReview) -> 
     }
 
     state.sign_offs.put(id, Private(id, sign_off))
+    reviewed = Reviewed { differences: new.differences, note: new.note }
+    viewer.record(edit state, tx.now, :reviewed(reviewed))
     http.empty(204)
   })
 }
@@ -99,6 +103,13 @@ fn sign(caller: SignedIn<Text>, request: Request, id: Str, new: NewSignature) ->
 
     sign_off.sign(signature, new.revision, assessment) catch refusal { fail error_for(refusal) }
     state.sign_offs.put(id, Private(id, sign_off))
+    signed = Signed {
+      conclusion: new.conclusion,
+      profit: assessment.tally(:profit).net,
+      assets: assessment.tally(:assets).net,
+    }
+
+    viewer.record(edit state, tx.now, :signed(signed))
     http.json_of(201, signature)
   })
 }

@@ -5,6 +5,7 @@ import server/http { Request, Response, SignedIn }
 import server/private_rows { Private }
 import server/verbs { Verbs }
 import /src/access
+import /src/history { TeamChange }
 import /src/state { database, max_team_size }
 import /src/team { Role, Seat }
 import /src/words { Name }
@@ -44,6 +45,11 @@ fn add(caller: SignedIn<Text>, request: Request, id: Str, new: NewMember) -> Res
     }
 
     state.seats.put((id, member.id), Private(id, Seat { name: member.name, role: new.role }))
+    viewer.record(edit state, tx.now, :added_person(TeamChange {
+      name: member.name,
+      role: new.role,
+    }))
+
     http.json_of(201, Member { id: member.id, name: member.name, role: new.role })
   })
 }
@@ -59,7 +65,14 @@ fn remove(caller: SignedIn<Text>, request: Request, id: Str, member_id: Str) -> 
       fail error.conflict("only another partner can remove you", code: "own_seat")
     }
 
+    if not seat.is_active { return http.empty(204) }
+
     state.seats.put((id, member_id), Private(id, Seat { ..seat, is_active: false }))
+    viewer.record(edit state, tx.now, :removed_person(TeamChange {
+      name: seat.name,
+      role: seat.role,
+    }))
+
     tx.withhold_stored_responses(member_id)
     http.empty(204)
   })

@@ -1,0 +1,32 @@
+// The record of who did what on an audit. It keeps the answers, reviews and signatures that later
+// changes replace.
+import json { Json }
+import ./assessment { Conclusion }
+import ./audit { Terms }
+import ./difference { Status }
+import ./entry { Money }
+import ./team { Person, Role }
+import ./words { Note }
+
+// `revision` is the audit's, once this was done.
+pub data Event { at: Moment, by: Person, role: Role, revision: Int, deed: Deed }
+
+pub type Deed =
+  | set_terms(TermsSet)
+  | added_person(TeamChange)
+  | removed_person(TeamChange)
+  | set_status(StatusSet)
+  | reviewed(Reviewed)
+  | signed(Signed)
+
+pub Deed is Json { tag = :member("type") }
+
+pub data TermsSet { terms: Terms }
+pub data TeamChange { name: Text, role: Role }
+
+// A difference is proposed as `open`.
+pub data StatusSet { difference: Int, status: Status, reason: Note? }
+pub data Reviewed { differences: List<Int>, note: Note? }
+
+// `profit` and `assets` are the net uncorrected totals that were signed for.
+pub data Signed { conclusion: Conclusion, profit: Money, assets: Money }

@@ -1,0 +1,28 @@
+import server/scenarios
+import /src/scenes { Scene, refusal, with_server }
+
+with scenarios
+
+test "the history keeps the answers, reviews and signatures that were replaced" {
+  with_server(() => {
+    audit = Scene()
+    _ = audit.propose("costs", "payables", 60)
+    _ = audit.answer(1, "waive")
+    _ = audit.review([1])
+    audit.sign_off()
+    _ = audit.answer(1, "accept")
+
+    // The audit was opened and four people were added before these.
+    history = audit.reviewer.get("{audit.path}/history")
+    expect history.int_at("items.size") == 12
+    expect history.json_at("items.0.deed.terms.limits.profit") == "100.00"
+    expect history.json_at("items.6.deed")
+      == `{"type":"set_status","difference":1,"status":"waived"}`
+    expect history.json_at("items.7.deed") == `{"type":"reviewed","differences":[1],"note":"seen"}`
+    expect history.json_at("items.10.deed")
+      == `{"type":"signed","conclusion":"within_limits","profit":-60.00,"assets":0.00}`
+    expect history.text_at("items.10.by") == "acmereviewer"
+    expect history.int_at("items.10.revision") == 3 and history.int_at("items.11.revision") == 4
+    expect refusal(audit.client.get("{audit.path}/history")) == "403 wrong_role"
+  })
+}
