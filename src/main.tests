@@ -19,6 +19,25 @@ test "an audit is opened once for each idempotency key, even across a crash" {
   })
 }
 
+// This runs many times, each with a different crash, power loss or disk fault inside `simulate`.
+test "whatever fails, a new error is saved together with the reopening, and only once" {
+  with_server(() => {
+    audit = Scene()
+    audit.sign_off()
+    path = "{audit.path}/differences"
+    auditor = audit.auditor.with_header("idempotency-key", "k")
+    body = audit.proposal("costs", "cash", 5)
+    reply = simulate(() => auditor.post(path, body))
+
+    saved = auditor.get(path).int_at("items.size")
+    if reply.end is :status(201) { expect saved == 1 }
+    expect audit.progress().int_at("signatures.size") == if saved == 0 { 3 } else { 0 }
+
+    expect auditor.post(path, body).int_at("number") == 1
+    expect auditor.get(path).int_at("items.size") == 1
+  })
+}
+
 fn set_up_customer(name: Str) -> Customer {
   (audit, spare) = (Scene(name), sign_up("{name}spare"))
   spare_id = audit.add("{name}spare", "partner").text_at("id")

@@ -10,10 +10,24 @@ import ./team { Role, Seat }
 
 pub const max_team_size = 200
 
+// How many changes one account can make. Setting terms stores far more than the others, so it
+// counts as several.
+const max_changes = 50_000
+const changes_per_terms = 20
+
 pub data SeatIndexes { member: store.Index<Text> }
 
 pub SeatIndexes is store.Indexes<(Text, Text), Private<Seat>> {
   fn add_keys(edit self, key: (Text, Text), _seat: Private<Seat>) { @member.add(key.1) }
+}
+
+pub data HistoryIndexes { author: store.Index<Text> }
+
+pub HistoryIndexes is store.Indexes<(Text, Int), Private<Event>> {
+  fn add_keys(edit self, _key: (Text, Int), stored: Private<Event>) {
+    event = stored.read_for_index(@author)
+    @author.add_amount(event.by.id, if event.deed is :set_terms(_) { changes_per_terms } else { 1 })
+  }
 }
 
 // Each key begins with the id of an audit, which is also the row's owner.
@@ -25,7 +39,8 @@ pub type State {
   pub differences: store.Table<(Text, Int), Private<Difference>> = store.Table(),
   pub sign_offs: store.Table<Text, Private<SignOff>> = store.Table(),
   // By audit, and then in the order that things were done.
-  pub history: store.Table<(Text, Int), Private<Event>> = store.Table(),
+  pub history: store.Table<(Text, Int), Private<Event>, store.InMemory, HistoryIndexes> =
+    store.Table(),
 }
 
 pub State is store.Tables
@@ -107,6 +122,12 @@ pub State is saved_state.Stored {
     kept_history =
       tx.keeps_rule("every change is added to the history, and stays there", is_recorded)
     proved require kept_history
+
+    // A request may break this rule, so it isn't one to prove. Its message makes that a 409.
+    changes = history.sum_by(it => it.author, tx.user_id)
+    within_quota =
+      changes <= max_changes or changes == before.history.sum_by(it => it.author, tx.user_id)
+    tx.guard_rule("an account has a quota", within_quota, message: "you've made too many changes")
   }
 }
 

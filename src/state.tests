@@ -134,3 +134,9 @@ test "every change is added to the history, and stays there" {
   expect broken_rule("partner", state => state.propose(2, 10), is_recorded: false) == rule
   expect broken_rule("partner", state => state.record(1, "manager")) == rule
 }
+
+test "an account has a quota" {
+  expect broken_rule("sam", state => for i in 1..50_000 { state.record(2 + i, "sam") }) is none
+  expect broken_rule("sam", state => for i in 0..50_000 { state.record(3 + i, "sam") })
+    == "you've made too many changes"
+}

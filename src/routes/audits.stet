@@ -17,10 +17,14 @@ import /src/words { Name }
 import ./paging { Page, Wanted }
 
 pub fn add_routes(edit router: http.Router<Text>) {
-  router.write("POST /audits", open)
   router.read("GET /audits", list)
   router.read("GET /audits/:id", show)
-  router.write("PUT /audits/:id/terms", revise_terms)
+
+  // These carry a whole set of statements.
+  router.with(http.Options { max_body: 1 << 20 }, group => {
+    group.write("POST /audits", open)
+    group.write("PUT /audits/:id/terms", revise_terms)
+  })
 }
 
 data NewAudit is Json { company: Name, year_end: time.Date, terms: Terms }

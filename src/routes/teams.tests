@@ -1,5 +1,5 @@
 import tasks
-import server/scenarios
+import server/scenarios { wait }
 import /src/scenes { Scene, refusal, sign_up, with_server }
 
 with scenarios
@@ -48,5 +48,22 @@ test "an audit keeps a partner, even when two remove each other at once" {
     }))
 
     expect statuses.sorted() == [204, 404]
+  })
+}
+
+test "an audit can have 200 people, counting those who were removed" {
+  set_time_limit(120s)
+  with_server(() => {
+    audit = Scene()
+    for i in 5..200 {
+      wait(1h)  // Signing up has a rate limit.
+      _ = sign_up("person{i}")
+      member_id = audit.add("person{i}", "auditor").text_at("id")
+      if i % 2 == 0 { _ = audit.partner.delete("{audit.path}/team/{member_id}") }
+    }
+
+    _ = sign_up("sam")
+    expect refusal(audit.add("sam", "auditor")) == "409 too_many"
+    expect audit.add("person6", "auditor").status() == 201
   })
 }
