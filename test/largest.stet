@@ -1,0 +1,168 @@
+// Takes the largest audit that the limits allow through every route of the built server, with a
+// crash before the end. Every name, list and amount is as large as it can be.
+import exec
+import json { Json }
+import random
+import settings
+import unix
+import web
+
+type Money = Decimal(2)
+
+const line_count = 500
+const condition_count = 20
+const difference_count = 1_000
+const longest_note = 4_000
+
+fn line_name(at: Int) -> Text { "{at}".pad_start(100, '0') }
+
+// The lines are in pairs that balance, so every other one is an asset or an expense.
+fn largest_terms(profit_limit: Int) -> Text {
+  kinds = ["asset", "equity", "expense", "income", "asset", "liability"]
+  lines = List.filled_by(line_count, at => {
+    "\"{line_name(at)}\":\{\"kind\":\"{kinds[at % 6]}\",\"balance\":1000000000000}"
+  })
+
+  conditions = List.filled_by(condition_count, at => {
+    "\{\"name\":\"{line_name(at)}\",\"numerator\":{formula(at * 7, "total_equity")},"
+      + "\"denominator\":{formula(at * 11 + 50, "profit")},"
+      + "\"must_be\":\"{if at % 2 == 0 { "at_most" } else { "at_least" }}\",\"limit\":{at + 1}}"
+  })
+
+  statements = "\{\"lines\":\{{lines.join(",")}},\"retained_earnings\":\"{line_name(1)}\"}"
+  limits = "\{\"profit\":{profit_limit},\"assets\":1}"
+  "\{\"statements\":{statements},\"limits\":{limits},\"conditions\":[{conditions.join(",")}]}"
+}
+
+fn formula(first: Int, total: Str) -> Text {
+  add = List.filled_by(99, at => line_name(first + at)) + [total]
+  subtract = List.filled_by(100, at => line_name(first + 100 + at))
+  json.object().put("add", add).put("subtract", subtract).finish()
+}
+
+data Posting is Json { line: Text, side: Text, amount: Money }
+
+fn largest_proposal(edit rng: random.Rng) -> Text {
+  var postings = List<Posting>()
+  for side in ["debit", "credit"] {
+    for _ in 0..25 {
+      postings.push(Posting {
+        line: line_name(rng.below(line_count)),
+        side,
+        amount: 40_000_000_000,
+      })
+    }
+  }
+
+  json.object().put("description", "a".repeat(longest_note)).put("postings", postings).finish()
+}
+
+// Starts the server, and waits until it says that it's ready.
+fn start() -> exec.Child {
+  program = settings.program("PROGRAM") else panic("PROGRAM isn't set")
+  options = exec.Start { output: :pipe, error: :inherit, overrides: exec.any_environment() }
+  :started(server) = exec.start(program, options) else panic("the server didn't start")
+  if Exec.stream(server, :output)?.next() is none { panic("the server didn't start") }
+  server
+}
+
+data Joined is Json { token: Text }
+
+fn sign_up(name: Str) -> web.Client {
+  url = settings.url("URL") else panic("URL isn't set")
+  var client = web.Client { site: web.site(url) }
+  login = json.object().put("name", name).put("password", "a long password").finish()
+  client.auth = web.bearer_from_secret(client.post_json<Joined>("/join", login).token, url)
+  client
+}
+
+// Sends a request that has to succeed, and prints how long it took if that's noticeable.
+fn send(client: web.Client, method: Str, path: Url, body: Str = "") -> List<u8> {
+  started = Clock.monotonic()
+  response =
+    client.request(path, web.Request { method, body: :bytes("application/json", body.bytes) })
+  took = Clock.monotonic() - started
+  if took > 50ms {
+    Console.print("{method} {Str(path)}: {took}, {response.body.size} bytes")
+  }
+
+  response.body
+}
+
+data Opened is Json { id: Text }
+data Numbered is Json { number: Int }
+data Summary is Json { conclusion: Text, uncorrected: List<Numbered> }
+data Suggestion is Json { accept: List<Numbered> }
+data Progress is Json { revision: Int, conclusion: Text?, referrals: List<Numbered> }
+
+fn main() {
+  var server = start(), rng = random.new(1)
+  (partner, manager) = (sign_up("partner"), sign_up("manager"))
+  (reviewer, client) = (sign_up("reviewer"), sign_up("client"))
+
+  opening = `{"company":"Acme","year_end":"2026-12-31","terms":` + largest_terms(2) + "}"
+  id = json.decode<Opened>(send(partner, "POST", "/audits", opening)).id
+  for role in ["manager", "reviewer", "client"] {
+    member = json.object().put("name", role).put("role", role).finish()
+    _ = send(partner, "POST", "/audits/{id}/team", member)
+  }
+
+  for number in 1..=difference_count {
+    _ = send(manager, "POST", "/audits/{id}/differences", largest_proposal(edit rng))
+    _ = send(client, "PUT", "/audits/{id}/differences/{number}/answer", `{"answer":"waive"}`)
+  }
+
+  one_more = web.Request {
+    method: "POST",
+    body: :bytes("application/json", largest_proposal(edit rng).bytes),
+  }
+
+  if manager.send("/audits/{id}/differences", one_more)
+      is not :response(web.Response { status: 409, .. }) {
+    panic("a difference over the limit wasn't refused")
+  }
+
+  _ = send(partner, "PUT", "/audits/{id}/terms", largest_terms(1))
+  _ = send(partner, "POST", "/audits/{id}/differences/1/withdrawal", `{"reason":"a slip"}`)
+  summary = json.decode<Summary>(send(manager, "GET", "/audits/{id}/summary"))
+  if summary.conclusion != "outside_limits" or summary.uncorrected.size != difference_count - 1 {
+    panic("the summary is wrong")
+  }
+
+  for suggested in json.decode<Suggestion>(send(manager, "GET", "/audits/{id}/suggestion")).accept {
+    _ = send(
+      client,
+      "PUT",
+      "/audits/{id}/differences/{suggested.number}/answer",
+      `{"answer":"accept"}`,
+    )
+  }
+
+  progress = json.decode<Progress>(send(partner, "GET", "/audits/{id}/sign-off"))
+  referred = progress.referrals.map(referral => referral.number)
+  review = json.object().put("revision", progress.revision).put("differences", referred).finish()
+  _ = send(partner, "POST", "/audits/{id}/reviews", review)
+
+  signature =
+    json.object().put("revision", progress.revision).put("conclusion", "within_limits").finish()
+  _ = send(manager, "POST", "/audits/{id}/signatures", signature)
+  _ = send(partner, "POST", "/audits/{id}/signatures", signature)
+  _ = send(reviewer, "POST", "/audits/{id}/signatures", signature)
+
+  // It's all really on the disk.
+  _ = exec.stop(server, :kill, 0s)
+  server = start()
+  signed = json.decode<Progress>(send(reviewer, "GET", "/audits/{id}/sign-off"))
+  if signed.conclusion != "within_limits" { panic("the signatures are lost") }
+
+  _ = send(client, "GET", "/audits")
+  _ = send(client, "GET", "/audits/{id}")
+  _ = send(client, "GET", "/audits/{id}/differences?limit=200")
+  _ = send(reviewer, "GET", "/audits/{id}/history?limit=200")
+
+  // On Windows, :term is a kill.
+  stopped = exec.stop(server, :term, 10s)
+  if stopped is not :exited(0) and Process.system() is not :windows {
+    panic("the server didn't stop cleanly")
+  }
+}
