@@ -60,17 +60,20 @@ pub fn assess(terms: Terms, differences: [(Int, Difference)]) -> Assessment {
     draft: Ratio { numerator: figures[at].0.draft, denominator: figures[at].1.draft },
   })
 
-  items = differences.map(((number, difference)) => Item {
-    number,
-    description: difference.description,
-    year: difference.year(),
-    status: difference.status,
-    profit: terms.statements.change_in(:profit, difference.entry),
-    assets: terms.statements.change_in(:total_assets, difference.entry),
-    ratios: figures.map(((numerator, denominator)) => Ratio {
-      numerator: numerator.change(difference.entry),
-      denominator: denominator.change(difference.entry),
-    }),
+  items = differences.map(((number, difference)) => {
+    movements = terms.statements.movements(difference.entry)
+    Item {
+      number,
+      description: difference.description,
+      year: difference.year(),
+      status: difference.status,
+      profit: terms.statements.change_in(:profit, difference.entry),
+      assets: terms.statements.change_in(:total_assets, difference.entry),
+      ratios: figures.map(((numerator, denominator)) => Ratio {
+        numerator: numerator.change(movements),
+        denominator: denominator.change(movements),
+      }),
+    }
   })
 
   Assessment { limits: terms.limits, loans, items }

@@ -1,7 +1,7 @@
 // The figures that a loan agreement defines, such as net debt.
 import json { Json }
-import ./entry { Entry, Money }
-import ./statements { Statements, Total, per_debit }
+import ./entry { Money }
+import ./statements { Movement, Statements, Total, per_debit }
 import ./words { Name }
 
 // Each is the name of a line or of a `Total`.
@@ -20,17 +20,17 @@ pub fn Formula.fits(self, statements: Statements) -> Bool {
 // A formula that has been worked out for one set of statements.
 pub type Figure {
   pub readonly draft: Money,
-  weights: Map<Text, Int>,  // What a debit of 1 to each line adds to the figure.
+  weights: List<Int>,  // What a debit of 1 to each line adds to the figure, in the lines' order.
 }
 
 pub fn Formula.figure(self, statements: Statements) -> Figure {
   totals = Total.all.map(total => (total, @sign_of(total.name)))
-  var draft: Money = 0, weights = Map<Text, Int>()
+  var draft: Money = 0, weights = List<Int>()
   for name, line in statements.lines {
     weight = @sign_of(name) * line.kind.debit_sign
       + totals.sum(((total, sign)) => sign * per_debit(total, line.kind))
     draft += line.balance * line.kind.debit_sign * weight
-    weights[name] = weight
+    weights.push(weight)
   }
 
   Figure { draft, weights }
@@ -46,10 +46,7 @@ fn Formula.sign_of(self, name: Str) -> Int {
   }
 }
 
-// What booking the entry would add to the figure.
-pub fn Figure.change(self, entry: Entry) -> Money {
-  entry.postings.sum(posting => {
-    weight = @weights.get(posting.line) else panic("an entry only names lines in the statements")
-    posting.signed_amount() * weight
-  })
+// What booking an entry would add to the figure.
+pub fn Figure.change(self, movements: [Movement]) -> Money {
+  movements.sum(movement => movement.signed_amount * @weights[movement.line])
 }

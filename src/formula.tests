@@ -1,7 +1,12 @@
+import ./entry { Amount }
 import ./samples
 
 fn figure(formula: Str) -> Figure {
   json.decode<Formula>(formula).figure(samples.terms().statements)
+}
+
+fn booking(debited: Name, credited: Name, amount: Amount) -> List<Movement> {
+  samples.terms().statements.movements(samples.entry(debited, credited, amount))
 }
 
 test "the totals come from the lines, and equity includes this year's profit" {
@@ -9,18 +14,18 @@ test "the totals come from the lines, and equity includes this year's profit" {
   expect figure(`{"add":["total_liabilities"]}`).draft == 6_000
   expect figure(`{"add":["total_equity"]}`).draft == 4_000
   expect figure(`{"add":["profit"]}`).draft == 1_000
-  expect figure(`{"add":["total_equity"]}`).change(samples.entry("costs", "payables", 5)) == -5
+  expect figure(`{"add":["total_equity"]}`).change(booking("costs", "payables", 5)) == -5
 }
 
 test "a formula adds and subtracts lines as the statements show them" {
   net_debt = figure(`{"add":["loan"],"subtract":["cash"]}`)
   expect net_debt.draft == 2_900
-  expect net_debt.change(samples.entry("plant", "loan", 5)) == 5
-  expect net_debt.change(samples.entry("cash", "loan", 5)) == 0
+  expect net_debt.change(booking("plant", "loan", 5)) == 5
+  expect net_debt.change(booking("cash", "loan", 5)) == 0
 
   before_costs = figure(`{"add":["profit","costs"]}`)
   expect before_costs.draft == 9_000
-  expect before_costs.change(samples.entry("costs", "cash", 5)) == 0
+  expect before_costs.change(booking("costs", "cash", 5)) == 0
 }
 
 test "a formula has to name something, and only once" {

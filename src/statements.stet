@@ -38,6 +38,17 @@ fn Statements.kind_of(self, line: Str) -> Kind {
   @lines.get(line)?.kind else panic("an entry only names lines that are in the statements")
 }
 
+// A posting whose line has been looked up, so that each of many figures needn't do it again.
+pub data Movement { line: Size, signed_amount: Money }
+
+pub fn Statements.movements(self, entry: Entry) -> List<Movement> {
+  entry.postings.map(posting => Movement {
+    line: @lines.position(posting.line)
+      else panic("an entry only names lines that are in the statements"),
+    signed_amount: posting.signed_amount(),
+  })
+}
+
 pub type Total = profit | total_assets | total_liabilities | total_equity
 
 // What a debit of 1 to a line of this kind adds to a total. Equity includes this year's profit.
