@@ -14,8 +14,9 @@ pub type Conditions = List<Condition>
   where it.size <= 20, "must have at most 20 conditions",
     Set.of(it.map(condition => condition.name)).size == it.size, "can't have a name twice"
 
-// What the errors are judged against.
-pub data Terms { statements: Statements, limits: Limits, conditions: Conditions = [] }
+// What the errors are judged against. `conditions` has no default, so that leaving it out of a
+// revision can't drop them unnoticed.
+pub data Terms { statements: Statements, limits: Limits, conditions: Conditions }
   where conditions.all(
     each => each.numerator.fits(statements) and each.denominator.fits(statements)
   ), "has a condition that names neither a line nor a total"

@@ -49,6 +49,9 @@ test "revising the terms reopens a signed audit, and the errors are judged by th
     expect audit.partner.put(path, terms).status() == 204
     expect audit.progress().int_at("signatures.size") == 3
 
+    (without_conditions, _) = terms.cut_text(`,"conditions"`)
+    expect audit.partner.put(path, without_conditions + "}").status() == 400
+
     stricter = terms.replace(`"profit":100.00`, `"profit":50`)
     expect refusal(audit.manager.put(path, stricter)) == "403 wrong_role"
     expect audit.partner.put(path, stricter).status() == 204
