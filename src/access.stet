@@ -7,11 +7,11 @@ import server/private_rows { Private, Reader }
 import ./assessment { Assessment, assess }
 import ./audit { Audit, Limits, Terms }
 import ./difference { Difference }
-import ./statements { Statements }
 import ./history { Deed, Event }
 import ./loan { Condition }
 import ./sign_off { SignOff }
 import ./state { State }
+import ./statements { Statements }
 import ./team { Person, Role, Seat }
 import ./words { Name }
 
@@ -50,7 +50,11 @@ pub fn viewer(state: State, member_id: Str, audit_id: Str, action: Action) -> Vi
 
 pub fn find_viewer(state: State, member_id: Str, audit_id: Str) -> Viewer? {
   claim if result is some(found) {
-    found.reader.owner == audit_id and state.seats.has((audit_id, member_id))
+    found.reader.owner == audit_id
+      and state.seats.row((audit_id, member_id)) is some(stored)
+      and stored.read(found.reader) is some(seat)
+      and seat.is_active
+      and seat.role == found.role
   }
 
   reader = private_rows.read_as(audit_id)

@@ -98,6 +98,8 @@ fn Search.extend(edit self, gaps: [Gap], first: Size, room: Int) -> Bool {
     if @budget == 0 or @is_out_of_reach(choice, room) { return false }
     @budget -= 1
     @picks.add(gaps, choice)
+
+    // allow(deep-input): each level picks one more choice, so there are no more levels than choices.
     if @extend(gaps, choice + 1, room - 1) { return true }
     @picks.remove_at(gaps, @picks.picked.size - 1)
   }

@@ -86,7 +86,7 @@ pub fn SignOff.review(
 
 // `revision` is the one that the signer looked at.
 pub fn SignOff.sign(edit self, signature: Signature, revision: Int, assessment: Assessment) {
-  claim @revision == old @revision and @reviews == old @reviews
+  claim @revision == old @revision and identical(@reviews, old @reviews)
   claim @signatures == if succeeds { old @signatures + [signature] } else { old @signatures }
 
   // A signature is refused for these reasons, and no others.

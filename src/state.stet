@@ -106,10 +106,12 @@ pub State is saved_state.Stored {
     proved require kept_terms
 
     own_signatures = sign_offs.all_changes(before.sign_offs, (id, was, now) => {
-      contents(now) is some(sign_off) and sign_off.signatures.all(signature => {
-        (signature.by.id == tx.user_id and before.role_of(id, tx.user_id) == signature.role)
-          or (contents(was) is some(earlier) and earlier.signatures.has(signature))
-      })
+      sign_off = contents(now) else return false
+      newest = sign_off.signatures.last() else return true
+      earlier = contents(was) else return false
+      is_own = newest.by.id == tx.user_id and before.role_of(id, tx.user_id) == newest.role
+      sign_off.signatures == earlier.signatures
+        or (is_own and sign_off.signatures == earlier.signatures + [newest])
     })
 
     kept_signatures = tx.keeps_rule("people sign only as themselves", own_signatures)

@@ -1,5 +1,9 @@
+import json
+import ./assessment { assess }
+import ./audit { Terms }
 import ./by_hand { Books, SampleError }
 import ./difference as differences { Difference }
+import ./entry { max_amount }
 import ./samples { assessed, difference }
 
 fn suggested(errors: [Difference]) -> List<Int> { suggest(assessed(errors)).numbers }
@@ -53,4 +57,16 @@ test "the conclusion and the suggestion agree with booking every mix by hand" (
 
   numbers = suggest(assessment).numbers
   expect numbers.size == fewest and is_within_by_hand(errors, numbers.sum(n => 1 << (n - 1)))
+}
+
+test "the largest errors, all one way and each counted many times over, don't overflow" {
+  heaviest = `{"add":["sales","profit","total_equity"],"subtract":["payables","total_liabilities"]}`
+  terms = json.decode<Terms>(
+    samples.terms_json.replace(`{"add": ["total_equity"]}`, heaviest).replace("1.55", "1000000")
+  )
+
+  errors = List.filled_by(1_000, at => (at + 1, difference("sales", "payables", max_amount)))
+  assessment = assess(terms, errors)
+  expect assessment.corrected(0).denominator == 8_000 - 2_100 - max_amount * 5_000
+  expect suggest(assessment).numbers.size == 1_000
 }
