@@ -28,3 +28,28 @@
    different people and all signed the same figures. It's never signed as within limits when it isn't.
 6. A new error after signing reopens the conclusion.
 7. Nobody outside an audit sees or changes it, and only the client answers for the client.
+
+## Other rules that a user would notice
+
+- An error that the client hasn't answered counts as uncorrected, and nobody can sign until they have.
+- The client can change an answer at any time, even after signing. Any change reopens the
+  conclusion, even one to the reason alone. Repeating an answer, or the same terms, changes nothing.
+- A correction can't be edited. Withdraw it and propose another. A withdrawal is final, and the
+  correction then counts as not booked, even if the client had accepted it.
+- The client sees each difference's description and the reason for a withdrawal.
+- One of last year's errors is refused if it has no income or expense line, since nothing reverses.
+- Revised statements are still the draft. If accepted corrections are in their balances, the ratios
+  count those twice. A line that any difference names can't be removed, or change its kind.
+- A ratio is shown to four places, and as null if its denominator isn't positive or it's too large
+  to hold. Whether a condition is met never depends on that rounding.
+- A review counts only for the partner who made it. Reviews close once a partner has signed.
+- Anyone can sign up, and a partner can add any account by name without asking it. The service knows
+  accounts and not people, so the firm has to see that the reviewer is really someone else.
+- Someone who is removed can only come back in the same role, and a signature of theirs stands. A
+  partner can't remove themselves. Accounts and audits can't be deleted or renamed.
+- Amounts are in one currency, to two places. A balance, a limit or a correction's debits can be up
+  to 1,000,000,000,000. A condition's limit has four places, and can be up to 1,000,000.
+- An audit can have 500 lines, 20 conditions, 1,000 differences and 200 people, counting those that
+  were withdrawn or removed. A correction has 2 to 50 postings, and a formula can add 100 names and
+  subtract 100. A name can have 100 bytes, and a description, a reason or a note 4,000.
+- An account can make 50,000 changes. Opening an audit or revising its terms counts as 20.

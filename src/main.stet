@@ -1,6 +1,16 @@
 // A service that takes the errors found in an audit through the client's answer and the partner's
 // review, to a signed conclusion. routes/ has the HTTP API, state.stet has the stored data, and
 // access.stet says who may do what.
+//
+// What must never happen, and what stops it:
+// - A correction doesn't balance. `Entry`'s claim rules that out.
+// - An uncorrected error is left out of the totals, or hidden by another. See `Assessment.tally`.
+// - An error that decides a loan condition misses the partner. referral.stet proves that it's
+//   referred, and `SignOff.sign` that the partner reviews it before signing.
+// - A suggestion leaves the totals outside their limits. `suggest` checks each one.
+// - An audit is signed by the wrong people, or for the wrong conclusion. See `SignOff`'s claims.
+// - Signatures outlast a new error. `State.rules` refuses that, whichever route tries.
+// - An outsider reads an audit. The claim below, and `access.find_viewer`'s, refuse that.
 
 import cores
 import settings
