@@ -72,10 +72,10 @@ pub State is saved_state.Stored {
     kept_roles = tx.keeps_rule("nobody ever has two roles on one audit", roles_stay)
     proved require kept_roles
 
-    right_role = differences.all_changes(before.differences, ((id, _), _, now) => {
+    right_role = differences.all_changes(before.differences, ((id, _), was, now) => {
       role = before.role_of(id, tx.user_id)
       match contents(now)?.status {
-        some(:accepted | :disputed | :waived) => role == :client
+        some(:accepted | :disputed | :waived) => role == :client and was is not none
         some(:open | :withdrawn) | none => role is some(:auditor | :manager | :partner)
       }
     })

@@ -87,6 +87,7 @@ test "the audit team proposes, and only the client answers" {
   expect broken_rule(each("auditor", "manager", "partner"), state => state.propose(2, 10)) is none
   expect broken_rule(each("reviewer", "client", "sam"), state => state.propose(2, 10)) == rule
   expect broken_rule("client", state => state.propose(1, 10, :accepted)) is none
+  expect broken_rule("client", state => state.propose(2, 10, :accepted)) == rule
   expect broken_rule("partner", state => state.propose(1, 10, :accepted)) == rule
   expect broken_rule("client", state => state.propose(1, 10, :withdrawn)) == rule
 }
