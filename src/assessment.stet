@@ -81,6 +81,13 @@ pub fn assess(terms: Terms, differences: [(Int, Difference)]) -> Assessment {
 
 // How things would stand if the client accepted these corrections.
 pub fn Assessment.after_accepting(self, numbers: [Int]) -> Assessment {
+  // `suggest`'s claim rests on this, so it mustn't accept more than it's told to.
+  claim result.limits == @limits and result.loans == @loans and result.items.size == @items.size
+  claim every at, item in @items {
+    is_chosen = numbers.has(item.number) and item.status is not :withdrawn
+    result.items[at] == Item { ..item, status: if is_chosen { :accepted } else { item.status } }
+  }
+
   items = @items.map(item => {
     if item.is_uncorrected() and numbers.has(item.number) {
       Item { ..item, status: :accepted }
@@ -99,7 +106,12 @@ pub fn Assessment.limit(self, measure: Measure) -> Amount {
   }
 }
 
-pub fn Assessment.uncorrected(self) -> List<Item> { @items.filter(item => item.is_uncorrected()) }
+pub fn Assessment.uncorrected(self) -> List<Item> {
+  claim result
+    == @items.filter(item => item.status is not :accepted and item.status is not :withdrawn)
+
+  @items.filter(item => item.is_uncorrected())
+}
 
 // The uncorrected errors in one measure, both separately and combined.
 pub data Tally is Json {
@@ -114,7 +126,16 @@ pub data Tally is Json {
 
 pub fn Assessment.tally(self, measure: Measure) -> Tally {
   claim result.net.units == @cents_left(measure)
-  claim result.is_within_limit == (result.net.abs() <= @limit(measure))
+  claim result.limit == if measure is :profit { @limits.profit } else { @limits.assets }
+  claim result.is_within_limit == (result.net.abs() <= result.limit)
+
+  // Each part has all of its own errors, in full, and no others.
+  claim result.increases.units == @items.sum(item => max(item.cents_left(measure), 0))
+  claim result.decreases.units == @items.sum(item => min(item.cents_left(measure), 0))
+  claim result.this_year.units
+    == @items.filter(item => item.year is :this).sum(item => item.cents_left(measure))
+  claim result.last_year.units
+    == @items.filter(item => item.year is :last).sum(item => item.cents_left(measure))
 
   // No error is hidden by another that offsets it.
   claim result.increases + result.decreases == result.net
@@ -137,14 +158,20 @@ pub fn Assessment.tally(self, measure: Measure) -> Tally {
 }
 
 spec fn Assessment.cents_left(self, measure: Measure) -> Int {
-  @items.sum(item => match (item.status, measure) {
+  @items.sum(item => item.cents_left(measure))
+}
+
+spec fn Item.cents_left(self, measure: Measure) -> Int {
+  match (@status, measure) {
     (:accepted | :withdrawn, _) => 0
-    (_, :profit) => item.profit.units
-    (_, :assets) => item.assets.units
-  })
+    (_, :profit) => @profit.units
+    (_, :assets) => @assets.units
+  }
 }
 
 pub fn Assessment.is_over_a_limit_alone(self, item: Item) -> Bool {
+  claim result == (item.profit.abs() > @limits.profit or item.assets.abs() > @limits.assets)
+
   Measure.all.any(measure => item.amount(measure).abs() > @limit(measure))
 }
 

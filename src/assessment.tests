@@ -29,6 +29,14 @@ test "errors that offset each other are shown separately and combined" {
   expect assessment.conclusion() == :outside_limits  // They don't offset in the assets.
 }
 
+test "several errors on each side are all shown, under the year that they were made in" {
+  (up, down) = (difference("cash", "sales", 5), difference("costs", "cash", 5))
+  last_years = Difference { ..down, last_years_entry: up.entry }
+  tally = assessed([up, up, down, last_years]).tally(:profit)
+  expect tally.increases == 10 and tally.decreases == -10
+  expect tally.this_year == 5 and tally.last_year == -5
+}
+
 test "a total that's exactly at its limit is within it, in either direction" {
   (debited, credited) = each(("costs", "cash"), ("cash", "costs"))
   expect assessed([difference(debited, credited, 100)]).conclusion() == :within_limits
