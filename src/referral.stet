@@ -16,17 +16,48 @@ pub fn referrals(assessment: Assessment) -> List<Referral> {
     }
   }
 
-  loans = List.filled_by(assessment.loans.size, loan => Size(loan))
-  at_stake = loans.filter(loan => is_at_stake(assessment, loan))
-  assessment.standing().filter_map(item => {
-    moved =
-      at_stake.filter(loan => assessment.loans[loan].condition.headroom(item.ratios[loan]) != 0)
-    if moved.is_empty() { return none }
-    Referral {
-      number: item.number,
-      conditions: moved.map(loan => assessment.loans[loan].condition.name),
+  // No other error is referred, and each referral names just its own conditions.
+  claim every referral in result {
+    not referral.conditions.is_empty() and any item in assessment.items {
+      item.number == referral.number and referral.conditions == at_stake_for(assessment, item)
     }
+  }
+
+  at_stake = loans_at_stake(assessment)
+  assessment.standing().filter_map(item => {
+    conditions = conditions_moved(assessment, at_stake, item)
+    if conditions.is_empty() { none } else { Referral { number: item.number, conditions } }
   })
+}
+
+fn loans_at_stake(assessment: Assessment) -> List<Size> {
+  claim result == range_list(0, assessment.loans.size).filter(loan => straddles(assessment, loan))
+
+  loans = List.filled_by(assessment.loans.size, loan => Size(loan))
+  prove loans == range_list(0, assessment.loans.size)
+  loans.filter(loan => is_at_stake(assessment, loan))
+}
+
+fn conditions_moved(assessment: Assessment, loans: [Size], item: Item) -> List<Text> {
+  claim result == names_moved(assessment, loans, item)
+  claim result.is_empty() == loans.all(loan => shift(assessment, loan, item) == 0)
+
+  moved = loans.filter(loan => assessment.loans[loan].condition.headroom(item.ratios[loan]) != 0)
+  prove moved == loans.filter(loan => shift(assessment, loan, item) != 0)
+  moved.map(loan => assessment.loans[loan].condition.name)
+}
+
+spec fn names_moved(assessment: Assessment, loans: [Int], item: Item) -> [Text] {
+  loans
+    .filter(loan => shift(assessment, loan, item) != 0)
+    .map(loan => assessment.loans.get(loan)?.condition.name else "")
+}
+
+// The names of the conditions that are at stake, and that this error moves.
+spec fn at_stake_for(assessment: Assessment, item: Item) -> [Text] {
+  if item.status is :withdrawn { return [] }
+  at_stake = range_list(0, assessment.loans.size).filter(loan => straddles(assessment, loan))
+  names_moved(assessment, at_stake, item)
 }
 
 // Whether some mix of corrections meets the condition and another breaks it. The worst mix is all
@@ -89,6 +120,21 @@ pub proof fn offsetting_errors_are_referred(
 
   mix_is_between(assessment, loan, one)
   mix_is_between(assessment, loan, other)
+}
+
+// A condition is only at stake if one mix of corrections really breaks it, and another meets it.
+pub proof fn stake_is_real(assessment: Assessment, loan: Size) {
+  require loan < assessment.loans.size and straddles(assessment, loan)
+
+  spec standing = assessment.items.filter(item => item.status is not :withdrawn)
+  spec worst = standing.filter(item => shift(assessment, loan, item) < 0)
+  spec best = standing.filter(item => shift(assessment, loan, item) > 0)
+  claim not assessment.is_met_with(loan, worst) and assessment.is_met_with(loan, best)
+
+  prove worst.sum(item => shift(assessment, loan, item)) == worst_shift(assessment, loan)
+  prove best.sum(item => shift(assessment, loan, item)) == best_shift(assessment, loan)
+  shifts_add_up(assessment, loan, worst)
+  shifts_add_up(assessment, loan, best)
 }
 
 spec fn is_in(item: Item, booked: [Int]) -> Bool {

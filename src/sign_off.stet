@@ -74,6 +74,19 @@ pub fn SignOff.review(
       or (review.0 == partner_id and numbers.has(review.1) and revision == @revision)
   }
 
+  // Each number is recorded, and no earlier review is lost.
+  claim if succeeds { numbers.all(number => @reviews.has((partner_id, number))) }
+  claim @reviews.has_all(old @reviews)
+  claim if fails { @reviews == old @reviews }
+
+  // A review is refused for these reasons, and no others.
+  claim succeeds
+    == (revision == @revision
+      and @signatures.all(signature => signature.role is not :partner)
+      and numbers.all(number => {
+        assessment.items.any(item => item.number == number and item.status is not :withdrawn)
+      }))
+
   if revision != @revision { fail Refusal.stale_revision }
   if @signatures.size >= 2 { fail Refusal.out_of_turn }
   standing = Set.of(assessment.standing().map(item => item.number))
