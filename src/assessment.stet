@@ -2,6 +2,7 @@
 // correction would add to a figure, so an overstated profit shows as a negative one.
 import json { Json }
 import ./audit { Limits, Terms }
+import ./books
 import ./difference { Difference, Status, Year }
 import ./entry { Amount, Money }
 import ./loan { Condition, Ratio }
@@ -47,8 +48,11 @@ pub fn assess(terms: Terms, differences: [(Int, Difference)]) -> Assessment {
   claim every at, (number, difference) in differences {
     result.items[at].number == number
       and result.items[at].status == difference.status
-      and result.items[at].profit == terms.statements.change_in(:profit, difference.entry)
-      and result.items[at].assets == terms.statements.change_in(:total_assets, difference.entry)
+      and (result.items[at].year is :last) == (difference.last_years_entry is not none)
+      and result.items[at].profit.units
+        == books.change_in(terms.statements, :profit, difference.entry.postings)
+      and result.items[at].assets.units
+        == books.change_in(terms.statements, :total_assets, difference.entry.postings)
   }
 
   figures = terms.conditions.map(condition => {

@@ -1,5 +1,6 @@
 // The company's draft financial statements, before any correction.
 import json { Json }
+import ./books
 import ./entry { Entry, Money, Posting, Side, max_amount }
 import ./words { Name }
 
@@ -71,6 +72,9 @@ claim every kind: Kind {
 
 // What booking the entry would add to a total.
 pub fn Statements.change_in(self, total: Total, entry: Entry) -> Money {
+  claim result.units == books.change_in(self, total, entry.postings)
+
+  proof books.total_moves(self, total, entry.postings)
   entry.postings.sum(posting => posting.signed_amount() * per_debit(total, @kind_of(posting.line)))
 }
 
