@@ -5,7 +5,9 @@ import ./audit { Limits, Terms }
 import ./books
 import ./difference { Difference, Status, Year }
 import ./entry { Amount, Money }
+import ./formula
 import ./loan { Condition, Ratio }
+import ./statements { Statements }
 
 // What one difference's correction does.
 pub data Item {
@@ -43,17 +45,7 @@ pub data Assessment { limits: Limits, loans: List<Loan>, items: List<Item> }
 
 // `differences` is all of an audit's, each with its number.
 pub fn assess(terms: Terms, differences: [(Int, Difference)]) -> Assessment {
-  claim result.limits == terms.limits and result.items.size == differences.size
-  claim result.loans.map(loan => loan.condition) == terms.conditions
-  claim every at, (number, difference) in differences {
-    result.items[at].number == number
-      and result.items[at].status == difference.status
-      and (result.items[at].year is :last) == (difference.last_years_entry is not none)
-      and result.items[at].profit.units
-        == books.change_in(terms.statements, :profit, difference.entry.postings)
-      and result.items[at].assets.units
-        == books.change_in(terms.statements, :total_assets, difference.entry.postings)
-  }
+  claim result.is_of(terms, differences)
 
   figures = terms.conditions.map(condition => {
     (condition.numerator.figure(terms.statements), condition.denominator.figure(terms.statements))
@@ -66,6 +58,30 @@ pub fn assess(terms: Terms, differences: [(Int, Difference)]) -> Assessment {
 
   items = differences.map(((number, difference)) => {
     movements = terms.statements.movements(difference.entry)
+    prove every at, condition in terms.conditions {
+      figures[at].0.exact_change(movements) == books.change_in_figure(
+        terms.statements, condition.numerator, difference.entry.postings,
+      )
+        and figures[at].1.exact_change(movements) == books.change_in_figure(
+          terms.statements, condition.denominator, difference.entry.postings,
+        )
+    } by {
+      formula.change_is_booking(
+        figures[at].0,
+        condition.numerator,
+        terms.statements,
+        movements,
+        difference.entry.postings,
+      )
+      formula.change_is_booking(
+        figures[at].1,
+        condition.denominator,
+        terms.statements,
+        movements,
+        difference.entry.postings,
+      )
+    }
+
     Item {
       number,
       description: difference.description,
@@ -81,6 +97,38 @@ pub fn assess(terms: Terms, differences: [(Int, Difference)]) -> Assessment {
   })
 
   Assessment { limits: terms.limits, loans, items }
+}
+
+// Whether it has each condition and each difference, with the figures that the books would show.
+pub spec fn Assessment.is_of(self, terms: Terms, differences: [(Int, Difference)]) -> Bool {
+  @limits == terms.limits
+    and @loans.size == terms.conditions.size
+    and @items.size == differences.size
+    and every at, condition in terms.conditions { @loans[at].is_of(terms.statements, condition) }
+    and every at, (number, difference) in differences {
+      @items[at].number == number and @items[at].is_of(terms, difference)
+    }
+}
+
+spec fn Loan.is_of(self, statements: Statements, condition: Condition) -> Bool {
+  @condition == condition
+    and @draft.numerator.units == books.figure(statements, condition.numerator, [])
+    and @draft.denominator.units == books.figure(statements, condition.denominator, [])
+}
+
+spec fn Item.is_of(self, terms: Terms, difference: Difference) -> Bool {
+  (statements, postings) = (terms.statements, difference.entry.postings)
+  @status == difference.status
+    and (@year is :last) == (difference.last_years_entry is not none)
+    and @profit.units == books.change_in(statements, :profit, postings)
+    and @assets.units == books.change_in(statements, :total_assets, postings)
+    and @ratios.size == terms.conditions.size
+    and every at, condition in terms.conditions {
+      @ratios[at].numerator.units
+          == books.change_in_figure(statements, condition.numerator, postings)
+        and @ratios[at].denominator.units
+          == books.change_in_figure(statements, condition.denominator, postings)
+    }
 }
 
 // How things would stand if the client accepted these corrections.

@@ -4,7 +4,8 @@
 part proofs/books
 
 import ./entry { Posting }
-import ./statements { Kind, Statements, Total, per_debit }
+import ./formula { Formula }
+import ./statements { Kind, Line, Statements, Total, per_debit }
 
 // A debit raises an asset or an expense, and a credit raises any other line.
 spec fn effect(kind: Kind, posting: Posting) -> Int {
@@ -39,4 +40,19 @@ pub spec fn total(statements: Statements, which: Total, booked: [Posting]) -> In
 // What booking the postings adds to a total.
 pub spec fn change_in(statements: Statements, which: Total, booked: [Posting]) -> Int {
   total(statements, which, booked) - total(statements, which, [])
+}
+
+spec fn named(statements: Statements, name: Str, booked: [Posting]) -> Int {
+  which = Total.from_name(name) else return balance(statements, name, booked)
+  total(statements, which, booked)
+}
+
+pub spec fn figure(statements: Statements, formula: Formula, booked: [Posting]) -> Int {
+  formula.add.sum(name => named(statements, name, booked))
+    - formula.subtract.sum(name => named(statements, name, booked))
+}
+
+// What booking the postings adds to a figure.
+pub spec fn change_in_figure(statements: Statements, formula: Formula, booked: [Posting]) -> Int {
+  figure(statements, formula, booked) - figure(statements, formula, [])
 }

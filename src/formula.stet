@@ -1,7 +1,10 @@
 // The figures that a loan agreement defines, such as net debt.
+part proofs/formula
+
 import json { Json }
-import ./entry { Money }
-import ./statements { Movement, Statements, Total, per_debit }
+import ./books
+import ./entry { Money, Posting }
+import ./statements { Kind, Movement, Statements, Total, per_debit }
 import ./words { Name }
 
 // Each is the name of a line or of a `Total`.
@@ -24,11 +27,33 @@ pub type Figure {
 }
 
 pub fn Formula.figure(self, statements: Statements) -> Figure {
+  claim result.draft.units == books.figure(statements, self, [])
+  claim result.weighs(self, statements)
+
+  proof books.figure_in_draft(statements, self)
   totals = Total.all.map(total => (total, @sign_of(total.name)))
   var draft: Money = 0, weights = List<Int>()
+  spec lines = statements.lines.entry_list()
   for name, line in statements.lines {
+    invariant weights.size + _rest.size() == lines.size
+    invariant every at, each in weights { each == books.weight(statements, self, lines[at].key) }
+    invariant draft.units == lines[..weights.size].sum(
+      each => books.draft_debits(each.value) * books.weight(statements, self, each.key)
+    )
+
     weight = @sign_of(name) * line.kind.debit_sign
       + totals.sum(((total, sign)) => sign * per_debit(total, line.kind))
+    prove weight == books.weight(statements, self, name) by {
+      weight_by_signs(self, statements, name, line.kind)
+      prove totals.size == 4
+      prove every at, total in Total.all {
+        totals[at].0 == total and totals[at].1 == @sign(total.name)
+      }
+
+      prove totals.sum(((total, sign)) => sign * per_debit(total, line.kind))
+        == Total.all.sum(total => @sign(total.name) * per_debit(total, line.kind))
+    }
+
     draft += line.balance * line.kind.debit_sign * weight
     weights.push(weight)
   }
@@ -36,7 +61,18 @@ pub fn Formula.figure(self, statements: Statements) -> Figure {
   Figure { draft, weights }
 }
 
+pub spec fn Figure.weighs(self, formula: Formula, statements: Statements) -> Bool {
+  @weights == statements.lines.entry_list().map(line => books.weight(statements, formula, line.key))
+}
+
+spec fn Formula.sign(self, name: Str) -> Int {
+  (if @add.any(each => each == name) { 1 } else { 0 })
+    - (if @subtract.any(each => each == name) { 1 } else { 0 })
+}
+
 fn Formula.sign_of(self, name: Str) -> Int {
+  claim result == @sign(name)
+
   if @add.any(each => each == name) {
     1
   } else if @subtract.any(each => each == name) {
@@ -48,5 +84,11 @@ fn Formula.sign_of(self, name: Str) -> Int {
 
 // What booking an entry would add to the figure.
 pub fn Figure.change(self, movements: [Movement]) -> Money {
+  claim result.units == @exact_change(movements)
+
   movements.sum(movement => movement.signed_amount * @weights[movement.line])
+}
+
+pub spec fn Figure.exact_change(self, movements: [Movement]) -> Int {
+  movements.sum(movement => movement.signed_amount.units * (@weights.get(movement.line) else 0))
 }

@@ -43,11 +43,20 @@ fn Statements.kind_of(self, line: Str) -> Kind {
 pub data Movement { line: Size, signed_amount: Money }
 
 pub fn Statements.movements(self, entry: Entry) -> List<Movement> {
+  claim @are_movements_of(result, entry.postings)
+
   entry.postings.map(posting => Movement {
     line: @lines.position(posting.line)
       else panic("an entry only names lines that are in the statements"),
     signed_amount: posting.signed_amount(),
   })
+}
+
+pub spec fn Statements.are_movements_of(self, movements: [Movement], postings: [Posting]) -> Bool {
+  movements.size == postings.size and every at, posting in postings {
+    @lines.position(posting.line) == movements[at].line
+      and movements[at].signed_amount.units == books.debited(posting)
+  }
 }
 
 pub type Total = profit | total_assets | total_liabilities | total_equity
