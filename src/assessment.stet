@@ -5,7 +5,6 @@ import ./audit { Limits, Terms }
 import ./books
 import ./difference { Difference, Status, Year }
 import ./entry { Amount, Money }
-import ./formula
 import ./loan { Condition, Ratio }
 import ./statements { Statements }
 
@@ -58,30 +57,6 @@ pub fn assess(terms: Terms, differences: [(Int, Difference)]) -> Assessment {
 
   items = differences.map(((number, difference)) => {
     movements = terms.statements.movements(difference.entry)
-    prove every at, condition in terms.conditions {
-      figures[at].0.exact_change(movements) == books.change_in_figure(
-        terms.statements, condition.numerator, difference.entry.postings,
-      )
-        and figures[at].1.exact_change(movements) == books.change_in_figure(
-          terms.statements, condition.denominator, difference.entry.postings,
-        )
-    } by {
-      formula.change_is_booking(
-        figures[at].0,
-        condition.numerator,
-        terms.statements,
-        movements,
-        difference.entry.postings,
-      )
-      formula.change_is_booking(
-        figures[at].1,
-        condition.denominator,
-        terms.statements,
-        movements,
-        difference.entry.postings,
-      )
-    }
-
     Item {
       number,
       description: difference.description,
@@ -209,7 +184,7 @@ pub fn Assessment.tally(self, measure: Measure) -> Tally {
   }
 }
 
-spec fn Assessment.cents_left(self, measure: Measure) -> Int {
+pub spec fn Assessment.cents_left(self, measure: Measure) -> Int {
   @items.sum(item => item.cents_left(measure))
 }
 
@@ -239,12 +214,25 @@ pub fn Assessment.standing(self) -> List<Item> {
 
 // A loan's ratio in the statements that the client will publish, with what they've accepted.
 pub fn Assessment.reported(self, loan: Size) -> Ratio {
+  claim @is_ratio_with(result, loan, @items.filter(item => item.status is :accepted))
+
   @loans[loan].draft.plus(changes(@accepted(), loan))
 }
 
 // The same ratio, if every error were corrected.
 pub fn Assessment.corrected(self, loan: Size) -> Ratio {
+  claim @is_ratio_with(result, loan, @items.filter(item => item.status is not :withdrawn))
+
   @loans[loan].draft.plus(changes(@standing(), loan))
+}
+
+spec fn Assessment.is_ratio_with(self, ratio: Ratio, loan: Int, booked: [Item]) -> Bool {
+  Loan { draft, .. } = @loans.get(loan) else return false
+  ratio.numerator.units
+      == draft.numerator.units + booked.sum(item => item.ratios.get(loan)?.numerator.units else 0)
+    and ratio.denominator.units
+      == draft.denominator.units
+        + booked.sum(item => item.ratios.get(loan)?.denominator.units else 0)
 }
 
 // Whether the uncorrected errors hide a breach of this loan's condition, or make one appear.
@@ -255,7 +243,7 @@ pub fn Assessment.is_misreported(self, loan: Size) -> Bool {
   condition.is_met(@reported(loan)) != condition.is_met(@corrected(loan))
 }
 
-spec fn Assessment.is_truly_reported(self, loan: Int) -> Bool {
+pub spec fn Assessment.is_truly_reported(self, loan: Int) -> Bool {
   @is_met_with(loan, @items.filter(item => item.status is :accepted))
     == @is_met_with(loan, @items.filter(item => item.status is not :withdrawn))
 }

@@ -22,6 +22,7 @@ import server/members
 import server/private_rows
 import server/saved_state
 import ./access
+import ./outcomes
 import ./routes/accounts
 import ./routes/audits
 import ./routes/differences

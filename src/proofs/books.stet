@@ -156,3 +156,26 @@ pub proof fn weight_of_distinct(statements: Statements, names: [Text], line: Str
     weight_of_distinct(statements, names[..names.size - 1], line, kind)
   }
 }
+
+pub proof fn total_changes_add(statements: Statements, which: Total, a: [Posting], b: [Posting]) {
+  claim change_in(statements, which, a + b)
+    == change_in(statements, which, a) + change_in(statements, which, b)
+
+  total_moves(statements, which, a)
+  total_moves(statements, which, b)
+  total_moves(statements, which, a + b)
+}
+
+pub proof fn figure_changes_add(
+  statements: Statements,
+  formula: Formula,
+  a: [Posting],
+  b: [Posting],
+) {
+  claim change_in_figure(statements, formula, a + b)
+    == change_in_figure(statements, formula, a) + change_in_figure(statements, formula, b)
+
+  figure_moves(statements, formula, a)
+  figure_moves(statements, formula, b)
+  figure_moves(statements, formula, a + b)
+}

@@ -19,6 +19,8 @@ pub proof fn change_is_booking(
   postings: [Posting],
 ) {
   require figure.weighs(formula, statements), statements.are_movements_of(movements, postings)
+
+  about figure.weighs(formula, statements), statements.are_movements_of(movements, postings)
   claim figure.exact_change(movements) == books.change_in_figure(statements, formula, postings)
 
   books.figure_moves(statements, formula, postings)
