@@ -1,4 +1,6 @@
 // The company's draft financial statements, before any correction.
+part proofs/statements
+
 import json { Json }
 import ./books
 import ./entry { Entry, Money, Posting, Side, max_amount }
@@ -93,18 +95,51 @@ pub fn Statements.change_in(self, total: Total, entry: Entry) -> Money {
 //
 // Returns none if last year's correction had no income or expense in it.
 pub fn Statements.reversal(self, last_year: Entry) -> Entry? {
+  claim (result is none) == last_year.postings.all(posting => not @is_in_profit(posting.line))
+  claim if result is some(entry) { @is_reversal(entry.postings, last_year.postings) }
+
+  // Last year's error comes out of this year's profit in full, and moves no other total.
+  claim if result is some(entry) {
+    every total: Total {
+      books.change_in(self, total, entry.postings)
+        == if total is :profit { -books.change_in(self, :profit, last_year.postings) } else { 0 }
+    }
+  }
+
   var postings = last_year.postings
     .filter(posting => @kind_of(posting.line) is :income | :expense)
     .map(posting => Posting { ..posting, side: posting.side.opposite() })
 
+  prove postings == @turned(last_year.postings)
   excess = postings.sum(posting => posting.signed_amount())
+  prove excess.units == postings.sum(books.debited)
   if excess != 0 {
     side: Side = if excess > 0 { :credit } else { :debit }
     postings.push(Posting { line: @retained_earnings, side, amount: excess.abs() })
   }
 
+  proof reversal_is_right(self, last_year.postings, postings)
   if postings.is_empty() { return none }
   Entry.of(postings) catch _ {
     panic("a reversal balances, and is no larger than its entry")
+  }
+}
+
+spec fn Statements.is_in_profit(self, line: Str) -> Bool {
+  @lines.get(line)?.kind is some(:income | :expense)
+}
+
+// Each income or expense line moves back by what last year's correction would have moved it,
+// retained earnings take what it would have added to profit, and no other line moves.
+pub spec fn Statements.is_reversal(self, postings: [Posting], last_year: [Posting]) -> Bool {
+  every name, line in @lines {
+    books.balance(self, name, postings) - line.balance.units
+      == if @is_in_profit(name) {
+        line.balance.units - books.balance(self, name, last_year)
+      } else if name == @retained_earnings {
+        books.change_in(self, :profit, last_year)
+      } else {
+        0
+      }
   }
 }

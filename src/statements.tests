@@ -52,3 +52,13 @@ test "a reversal undoes last year's effect on profit, and leaves the assets alon
   expect statements.change_in(:profit, reversal) == -statements.change_in(:profit, last_year)
   expect reversal.postings.all(posting => posting.line != "cash" and posting.line != "payables")
 }
+
+test "the longest and largest correction reverses into one that still fits" {
+  share = Amount(Money.units(max_amount.units / 25))
+  postings = List.filled(25, Posting { line: "costs", side: :debit, amount: share })
+    + List.filled(24, Posting { line: "sales", side: :credit, amount: share })
+    + [Posting { line: "payables", side: :credit, amount: share }]
+  reversal = samples.terms().statements.reversal(Entry.of(postings)) else panic("it has costs")
+  expect reversal.postings.size == 50
+  expect reversal.postings.last() == Posting { line: "reserves", side: :debit, amount: share }
+}
