@@ -84,7 +84,9 @@ pub State is saved_state.Stored {
     proved require kept_sides
 
     entries_stay = differences.all_changes(before.differences, (_, was, now) => {
-      was is none or contents(was)?.entry == contents(now)?.entry
+      earlier = contents(was) else return true
+      contents(now) is some(later)
+        and later == Difference { ..earlier, status: later.status, reason: later.reason }
     })
 
     kept_entries = tx.keeps_rule("a correction is never changed or removed", entries_stay)
@@ -94,6 +96,27 @@ pub State is saved_state.Stored {
       differences.all_changes(before.differences, ((id, _), _, _) => is_reopened(before, after, id))
     kept_reopening = tx.keeps_rule("a new or changed error reopens the conclusion", errors_reopen)
     proved require kept_reopening
+
+    statuses_move_on = differences.all_changes(before.differences, (_, was, now) => {
+      earlier = contents(was) else return true
+      earlier.status is not :withdrawn and contents(now)?.status != :open
+    })
+
+    kept_statuses =
+      tx.keeps_rule("a withdrawal is final, and an answer is never wiped", statuses_move_on)
+    proved require kept_statuses
+
+    last_year_reverses = differences.all_changes(before.differences, ((id, _), was, now) => {
+      if was is not none { return true }
+      difference = contents(now) else return true
+      last_year = difference.last_years_entry else return true
+      contents(audits.get(id)) is some(audit)
+        and audit.terms.statements.reversal(last_year) == difference.entry
+    })
+
+    kept_reversals =
+      tx.keeps_rule("last year's error is corrected by its reversal", last_year_reverses)
+    proved require kept_reversals
 
     terms_reopen = audits.all_changes(before.audits, (id, was, _) => {
       was is none or (before.role_of(id, tx.user_id) == :partner and is_reopened(before, after, id))

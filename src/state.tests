@@ -12,6 +12,16 @@ import ./team { Person }
 // Returns the rule that `user_id` breaks by this edit. The audit "a" has a member in each role,
 // whose id is that role's name. The edit is added to the history, unless `is_recorded` is false.
 fn broken_rule(user_id: Str, make_edit: fn(edit State), is_recorded: Bool = true) -> Text? {
+  rule_broken_after(_ => {}, user_id, make_edit, is_recorded)
+}
+
+// The same, for an edit that comes after `set_up`.
+fn rule_broken_after(
+  set_up: fn(edit State),
+  user_id: Str,
+  make_edit: fn(edit State),
+  is_recorded: Bool = true,
+) -> Text? {
   var before = State {}
   year_end = time.Date.of(2026, 12, 31) else panic("that's a date")
   before.audits.put("a", Private("a", Audit { company: "acme", year_end, terms: samples.terms() }))
@@ -20,6 +30,7 @@ fn broken_rule(user_id: Str, make_edit: fn(edit State), is_recorded: Bool = true
   before.propose(1, 10)
   before.sign("manager")
   before.record(1, "partner")
+  set_up(edit before)
 
   var after = copy before, tx = saved_state.fake_tx(user_id, Moment.epoch())
   make_edit(edit after)
@@ -96,6 +107,53 @@ test "a correction is never changed or removed" {
   rule = "a correction is never changed or removed"
   expect broken_rule("partner", state => state.propose(1, 11)) == rule
   expect broken_rule("partner", state => state.differences.remove(("a", 1))) == rule
+}
+
+// Replaces a difference, and reopens the conclusion.
+fn State.replace(edit self, number: Int, difference: Difference) {
+  @differences.put(("a", number), Private("a", difference))
+  @reopen()
+}
+
+test "an answer changes nothing else about a difference" {
+  waived = samples.difference("costs", "cash", 10)
+  expect broken_rule("client", state => state.replace(1, Difference { ..waived, reason: "small" }))
+    is none
+
+  changed = each(
+    Difference { ..waived, last_years_entry: waived.entry },
+    Difference { ..waived, description: "no error" },
+    Difference { ..waived, proposed_by: "sam" },
+  )
+
+  expect broken_rule("client", state => state.replace(1, changed))
+    == "a correction is never changed or removed"
+}
+
+test "a withdrawal is final, and an answer is never wiped" {
+  rule = "a withdrawal is final, and an answer is never wiped"
+  (user_id, status) = each(("partner", Status.open), ("client", Status.accepted))
+  expect rule_broken_after(
+    state => state.propose(1, 10, :withdrawn),
+    user_id,
+    state => state.propose(1, 10, status),
+  ) == rule
+  expect rule_broken_after(
+    state => state.propose(1, 10, :waived),
+    "partner",
+    state => state.propose(1, 10, :open),
+  ) == rule
+}
+
+test "last year's error is corrected by its reversal" {
+  missed = samples.difference("costs", "payables", 10, :open)
+  not_reversed = Difference { ..missed, last_years_entry: missed.entry }
+  expect broken_rule("auditor", state => state.replace(2, not_reversed))
+    == "last year's error is corrected by its reversal"
+
+  entry = samples.terms().statements.reversal(missed.entry) else panic("it has a cost")
+  expect broken_rule("auditor", state => state.replace(2, Difference { ..not_reversed, entry }))
+    is none
 }
 
 test "a new or changed error reopens the conclusion" {
