@@ -51,6 +51,7 @@ pub fn viewer(state: State, member_id: Str, audit_id: Str, action: Action) -> Vi
 pub fn find_viewer(state: State, member_id: Str, audit_id: Str) -> Viewer? {
   claim if result is some(found) {
     found.reader.owner == audit_id
+      and found.person.id == member_id
       and state.seats.row((audit_id, member_id)) is some(stored)
       and stored.read(found.reader) is some(seat)
       and seat.is_active

@@ -76,6 +76,7 @@ pub fn assess(terms: Terms, differences: [(Int, Difference)]) -> Assessment {
 
 // Whether it has each condition and each difference, with the figures that the books would show.
 pub spec fn Assessment.is_of(self, terms: Terms, differences: [(Int, Difference)]) -> Bool {
+  opaque
   @limits == terms.limits
     and @loans.size == terms.conditions.size
     and @items.size == differences.size

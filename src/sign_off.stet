@@ -77,7 +77,7 @@ pub fn SignOff.review(
   // Each number is recorded, and no earlier review is lost.
   claim if succeeds { numbers.all(number => @reviews.has((partner_id, number))) }
   claim @reviews.has_all(old @reviews)
-  claim if fails { @reviews == old @reviews }
+  claim if fails { identical(@reviews, old @reviews) }
 
   // A review is refused for these reasons, and no others.
   claim succeeds
@@ -101,6 +101,9 @@ pub fn SignOff.review(
 pub fn SignOff.sign(edit self, signature: Signature, revision: Int, assessment: Assessment) {
   claim @revision == old @revision and identical(@reviews, old @reviews)
   claim @signatures == if succeeds { old @signatures + [signature] } else { old @signatures }
+
+  // The reviews stay, in the words that the store's rules use.
+  claim @reviews.has_all(old @reviews) and @reviews.all(review => (old @reviews).has(review))
 
   // A signature is refused for these reasons, and no others.
   claim succeeds

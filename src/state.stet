@@ -140,6 +140,33 @@ pub State is saved_state.Stored {
     kept_signatures = tx.keeps_rule("people sign only as themselves", own_signatures)
     proved require kept_signatures
 
+    own_reviews = sign_offs.all_changes(before.sign_offs, (id, was, now) => {
+      sign_off = contents(now) else return false
+      earlier = contents(was) else return sign_off.reviews.is_empty()
+      may_review = before.role_of(id, tx.user_id) == :partner
+        and earlier.signatures.all(each => each.role is not :partner)
+      sign_off.reviews.all(review => {
+        earlier.reviews.has(review) or (may_review and review.0 == tx.user_id)
+      })
+    })
+
+    kept_reviews =
+      tx.keeps_rule("a partner reviews as themselves, before one has signed", own_reviews)
+    proved require kept_reviews
+
+    // So a revision's number never comes round again, and nothing outlasts its revision.
+    revisions_rise = sign_offs.all_changes(before.sign_offs, (id, was, now) => {
+      earlier = contents(was) else return true
+      sign_off = contents(now) else return false
+      if sign_off.revision != earlier.revision { return is_reopened(before, after, id) }
+      sign_off.signatures.size >= earlier.signatures.size
+        and sign_off.reviews.has_all(earlier.reviews)
+    })
+
+    kept_revisions =
+      tx.keeps_rule("reviews and signatures last until the revision goes up", revisions_rise)
+    proved require kept_revisions
+
     is_recorded = history.all_old_rows(before.history, _ => false)
       and audits.all_changes(before.audits, (id, _, _) => has_new_event(before, after, id))
       and seats.all_changes(before.seats, ((id, _), _, _) => has_new_event(before, after, id))
@@ -147,6 +174,16 @@ pub State is saved_state.Stored {
     kept_history =
       tx.keeps_rule("every change is added to the history, and stays there", is_recorded)
     proved require kept_history
+
+    // Every change has an event, so this also keeps outsiders from changing anything.
+    own_events = history.all_changes(before.history, ((id, _), _, now) => {
+      contents(now) is some(event)
+        and event.by.id == tx.user_id
+        and after.role_of(id, tx.user_id) == event.role
+    })
+
+    kept_authors = tx.keeps_rule("an event names its author, who is on the audit", own_events)
+    proved require kept_authors
 
     // A request may break this rule, so it isn't one to prove. Its message makes that a 409.
     changes = history.sum_by(it => it.author, tx.user_id)

@@ -46,7 +46,8 @@ fn State.seat(edit self, member_id: Str, role: Role) {
 fn State.record(edit self, number: Int, member_id: Str) {
   deed: Deed = :added_person(TeamChange { name: "sam", role: :auditor })
   by = Person { id: member_id, name: member_id }
-  event = Event { at: Moment.epoch(), by, role: :partner, revision: 1, deed }
+  role = @role_of("a", member_id) else :partner
+  event = Event { at: Moment.epoch(), by, role, revision: 1, deed }
   @history.put(("a", number), Private("a", event))
 }
 
@@ -167,6 +168,45 @@ test "people sign only as themselves" {
   expect broken_rule("auditor", state => state.sign("auditor")) == "people sign only as themselves"
 }
 
+fn State.review(edit self, member_id: Str) {
+  var sign_off = @sign_off()
+  assessment = samples.assessed([samples.difference("costs", "cash", 10)])
+  sign_off.review(member_id, sign_off.revision, [1], assessment) catch e { panic("{e}") }
+  @sign_offs.put("a", Private("a", sign_off))
+}
+
+test "a partner reviews as themselves, before one has signed" {
+  rule = "a partner reviews as themselves, before one has signed"
+  expect broken_rule("partner", state => state.review("partner")) is none
+  expect broken_rule("manager", state => state.review(each("partner", "manager"))) == rule
+  expect broken_rule("partner", state => state.review("another partner")) == rule
+}
+
+// Replaces the sign-off with one that has no reviews or signatures.
+fn State.wipe(edit self, revision: Int) {
+  var sign_off = SignOff()
+  for _ in 1..revision { sign_off = sign_off.reopened() }
+  @sign_offs.put("a", Private("a", sign_off))
+}
+
+test "reviews and signatures last until the revision goes up" {
+  rule = "reviews and signatures last until the revision goes up"
+  expect broken_rule("partner", state => state.wipe(revision: each(1, 2))) == rule
+  expect broken_rule("partner", state => state.wipe(revision: 3)) is none
+
+  // Here a review goes, and the manager's signature stays.
+  expect rule_broken_after(state => state.review("partner"), "partner", state => {
+    state.wipe(revision: 2)
+    state.sign("manager")
+  }) == rule
+
+  // Here the signature is carried into the next revision.
+  expect broken_rule("partner", state => {
+    state.wipe(revision: 3)
+    state.sign("manager")
+  }) == rule
+}
+
 fn State.raise_limit(edit self) {
   var audit = contents(@audits.get("a")) else panic("it's there")
   audit.terms = Terms { ..audit.terms, limits: Limits { profit: 999, assets: 999 } }
@@ -194,8 +234,15 @@ test "every change is added to the history, and stays there" {
   expect broken_rule("partner", state => state.record(1, "manager")) == rule
 }
 
+test "an event names its author, who is on the audit" {
+  rule = "an event names its author, who is on the audit"
+  expect broken_rule("manager", state => state.record(3, "partner")) == rule
+  expect broken_rule(each("sam", ""), state => state.reopen()) == rule
+}
+
 test "an account has a quota" {
-  expect broken_rule("sam", state => for i in 1..50_000 { state.record(2 + i, "sam") }) is none
-  expect broken_rule("sam", state => for i in 0..50_000 { state.record(3 + i, "sam") })
+  expect broken_rule("client", state => for i in 1..50_000 { state.record(2 + i, "client") })
+    is none
+  expect broken_rule("client", state => for i in 0..50_000 { state.record(3 + i, "client") })
     == "you've made too many changes"
 }
