@@ -116,11 +116,15 @@ pub fn Viewer.difference(self, state: State, number: Int) -> Difference {
 
 // All of the audit's differences, each with its number.
 pub fn Viewer.differences(self, state: State) -> List<(Int, Difference)> {
+  claim state.has_just(@reader.owner, result)
+
   rows = state.differences.all().under(@audit_id()).to_list()
   rows.map((((_, number), stored)) => (number, @open(stored)))
 }
 
 pub fn Viewer.assessment(self, state: State) -> Assessment {
+  claim if succeeds { state.is_assessed_by(@reader.owner, result) }
+
   assess(@terms(state), @differences(state))
 }
 

@@ -1,7 +1,7 @@
 // The record of who did what on an audit. It keeps the answers, reviews and signatures that later
 // changes replace.
 import json { Json }
-import ./assessment { Conclusion }
+import ./assessment { Assessment, Conclusion }
 import ./audit { Terms }
 import ./difference { Status }
 import ./entry { Money }
@@ -30,3 +30,15 @@ pub data Reviewed { differences: List<Int>, note: Note? }
 
 // `profit` and `assets` are the net uncorrected totals that were signed for.
 pub data Signed { conclusion: Conclusion, profit: Money, assets: Money }
+
+pub fn Signed.of(conclusion: Conclusion, assessment: Assessment) -> Signed {
+  claim result.conclusion == conclusion
+  claim result.profit.units == assessment.cents_left(:profit)
+  claim result.assets.units == assessment.cents_left(:assets)
+
+  Signed {
+    conclusion,
+    profit: assessment.tally(:profit).net,
+    assets: assessment.tally(:assets).net,
+  }
+}

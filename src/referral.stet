@@ -16,6 +16,10 @@ pub fn referrals(assessment: Assessment) -> List<Referral> {
     }
   }
 
+  claim every number: Int {
+    result.any(referral => referral.number == number) == is_referred(assessment, number)
+  }
+
   // No other error is referred, and each referral names just its own conditions.
   claim every referral in result {
     not referral.conditions.is_empty() and any item in assessment.items {
@@ -28,6 +32,13 @@ pub fn referrals(assessment: Assessment) -> List<Referral> {
     conditions = conditions_moved(assessment, at_stake, item)
     if conditions.is_empty() { none } else { Referral { number: item.number, conditions } }
   })
+}
+
+pub spec fn is_referred(assessment: Assessment, number: Int) -> Bool {
+  opaque
+  any item in assessment.items {
+    item.number == number and not at_stake_for(assessment, item).is_empty()
+  }
 }
 
 fn loans_at_stake(assessment: Assessment) -> List<Size> {

@@ -2,7 +2,7 @@
 import json { Json }
 import server/store
 import ./assessment { Assessment, Conclusion }
-import ./referral { referrals }
+import ./referral { is_referred, referrals }
 import ./team { Person, Role }
 
 pub data Signature is Json { by: Person, role: Role, conclusion: Conclusion, at: Moment }
@@ -102,7 +102,11 @@ pub fn SignOff.sign(edit self, signature: Signature, revision: Int, assessment: 
   claim @revision == old @revision and identical(@reviews, old @reviews)
   claim @signatures == if succeeds { old @signatures + [signature] } else { old @signatures }
 
-  // The reviews stay, in the words that the store's rules use.
+  // The same, in the words that the store's rules use.
+  claim if succeeds {
+    identical(@signatures.last(), some(signature)) and @is_fit(signature, assessment)
+  }
+
   claim @reviews.has_all(old @reviews) and @reviews.all(review => (old @reviews).has(review))
 
   // A signature is refused for these reasons, and no others.
@@ -110,11 +114,7 @@ pub fn SignOff.sign(edit self, signature: Signature, revision: Int, assessment: 
     == (revision == @revision
       and (old self).next_signer() == signature.role
       and (old @signatures).all(earlier => earlier.by.id != signature.by.id)
-      and assessment.items.all(item => item.status is not :open)
-      and (signature.conclusion is :within_limits) == assessment.is_within_limits()
-      and if signature.role is :partner {
-        referrals(assessment).all(referral => @reviews.has((signature.by.id, referral.number)))
-      })
+      and @is_fit(signature, assessment))
 
   if revision != @revision { fail Refusal.stale_revision }
   if @next_signer() != signature.role { fail Refusal.out_of_turn }
@@ -134,4 +134,16 @@ pub fn SignOff.sign(edit self, signature: Signature, revision: Int, assessment: 
   actual = assessment.conclusion()
   if signature.conclusion != actual { fail Refusal.wrong_conclusion(actual) }
   @signatures.push(signature)
+}
+
+// Whether a signature may stand on these figures.
+pub spec fn SignOff.is_fit(self, signature: Signature, assessment: Assessment) -> Bool {
+  opaque
+  (signature.conclusion is :within_limits) == assessment.is_within_limits()
+    and assessment.items.all(item => item.status is not :open)
+    and every number: Int {
+      if signature.role is :partner and is_referred(assessment, number) {
+        @reviews.has((signature.by.id, number))
+      }
+    }
 }

@@ -1,10 +1,14 @@
 // The stored data, and the rules that every change to it has to pass.
+part stored_figures
+
 import server/private_rows { Private }
 import server/saved_state { Tx }
 import server/store
+import ./assessment { Assessment }
 import ./audit { Audit }
 import ./difference { Difference }
 import ./history { Event }
+import ./referral
 import ./sign_off { SignOff }
 import ./team { Role, Seat }
 
@@ -184,6 +188,12 @@ pub State is saved_state.Stored {
 
     kept_authors = tx.keeps_rule("an event names its author, who is on the audit", own_events)
     proved require kept_authors
+
+    // These two are only proved, and don't run. Only the tests of the rules skip a proof.
+    if not tx.skips_proof {
+      proved require signatures_fit_the_figures(before, after)
+      proved require only_partners_withdraw_referrals(before, after, tx.user_id)
+    }
 
     // A request may break this rule, so it isn't one to prove. Its message makes that a 409.
     changes = history.sum_by(it => it.author, tx.user_id)

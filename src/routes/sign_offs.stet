@@ -4,13 +4,13 @@ import json { Json }
 import server/http { Request, Response, SignedIn }
 import server/private_rows { Private }
 import server/verbs { Verbs }
-import /src/access
+import /src/access { Viewer }
 import /src/assessment { Conclusion }
 import /src/difference { Status, max_differences }
 import /src/history { Reviewed, Signed }
 import /src/referral { referrals }
 import /src/sign_off { Refusal, SignOff, Signature }
-import /src/state { database }
+import /src/state { State, database }
 import /src/team { Role }
 import /src/words { Note }
 
@@ -92,8 +92,6 @@ data NewSignature is Json { revision: Int, conclusion: Conclusion }
 fn sign(caller: SignedIn<Text>, request: Request, id: Str, new: NewSignature) -> Response {
   database.write(request, caller, (state, tx) => {
     viewer = access.viewer(state, tx.user_id, id, :sign)
-    var sign_off = viewer.sign_off(state)
-    assessment = viewer.assessment(state)
     signature = Signature {
       by: viewer.person,
       role: viewer.role,
@@ -101,17 +99,32 @@ fn sign(caller: SignedIn<Text>, request: Request, id: Str, new: NewSignature) ->
       at: tx.now,
     }
 
-    sign_off.sign(signature, new.revision, assessment) catch refusal { fail error_for(refusal) }
+    var sign_off = viewer.sign_off(state)
+    signed = add_signature(edit sign_off, state, viewer, signature, new.revision)
     state.sign_offs.put(id, Private(id, sign_off))
-    signed = Signed {
-      conclusion: new.conclusion,
-      profit: assessment.tally(:profit).net,
-      assets: assessment.tally(:assets).net,
-    }
-
     viewer.record(edit state, tx.now, :signed(signed))
     http.json_of(201, signature)
   })
+}
+
+// Signs for the audit as it's stored, and returns what was signed for.
+fn add_signature(
+  edit sign_off: SignOff,
+  state: State,
+  viewer: Viewer,
+  signature: Signature,
+  revision: Int,
+) -> Signed {
+  claim if succeeds {
+    sign_off.revision == (old sign_off).revision
+      and identical(sign_off.reviews, (old sign_off).reviews)
+      and sign_off.signatures == (old sign_off).signatures + [signature]
+      and state.bears_out(viewer.audit_id(), sign_off)
+  }
+
+  assessment = viewer.assessment(state)
+  sign_off.sign(signature, revision, assessment) catch refusal { fail error_for(refusal) }
+  Signed.of(signature.conclusion, assessment)
 }
 
 fn error_for(refusal: Refusal) -> error.Error {

@@ -1,0 +1,66 @@
+// Ties signatures and withdrawals to the terms and the differences that are stored. Only claims use
+// this, since working it out would assess a whole audit again while other writers wait.
+part of state
+
+// Whoever adds a signature signs for the audit as it's stored.
+spec fn signatures_fit_the_figures(before: State, after: State) -> Bool {
+  every id: Text {
+    if inside(after.sign_offs.row(id)) is some(now)
+        and not now.signatures.is_empty()
+        and inside(before.sign_offs.row(id))?.signatures != now.signatures {
+      before.bears_out(id, now)
+    }
+  }
+}
+
+// Whether the newest signature may stand on this audit's stored figures.
+pub spec fn State.bears_out(self, audit_id: Str, sign_off: SignOff) -> Bool {
+  opaque
+  newest = sign_off.signatures.last() else return false
+  any assessment: Assessment {
+    @is_assessed_by(audit_id, assessment) and sign_off.is_fit(newest, assessment)
+  }
+}
+
+// Otherwise withdrawing an error would be a way to keep it from the partner.
+spec fn only_partners_withdraw_referrals(before: State, after: State, user_id: Str) -> Bool {
+  every id: Text {
+    every number: Int {
+      if inside(after.differences.row((id, number)))?.status == :withdrawn
+          and inside(before.differences.row((id, number)))?.status != :withdrawn
+          and inside(before.seats.row((id, user_id)))?.role != :partner {
+        any assessment: Assessment {
+          before.is_assessed_by(id, assessment) and not referral.is_referred(assessment, number)
+        }
+      }
+    }
+  }
+}
+
+// Whether it's the assessment of this audit's terms, and of all of its differences.
+pub spec fn State.is_assessed_by(self, audit_id: Str, assessment: Assessment) -> Bool {
+  opaque
+  audit = inside(@audits.row(audit_id)) else return false
+  any differences: List<(Int, Difference)> {
+    @has_just(audit_id, differences) and assessment.is_of(audit.terms, differences)
+  }
+}
+
+// Whether the list has each of the audit's differences once, and no others.
+pub spec fn State.has_just(self, audit_id: Str, differences: [(Int, Difference)]) -> Bool {
+  opaque
+  differences.all_distinct(each => each.0)
+    and every (number, difference) in differences {
+      inside(@differences.row((audit_id, number))) == difference
+    }
+    and every number: Int {
+      if @differences.row((audit_id, number)) is not none {
+        differences.any(each => each.0 == number)
+      }
+    }
+}
+
+spec fn inside<T: Copy>(stored: Private<T>?) -> T? {
+  row = stored else return none
+  row.read(private_rows.read_as(row.owner))
+}
