@@ -39,6 +39,7 @@ pub fn SignOff.next_signer(self) -> Role? { signer_after(@signatures.size) }
 pub fn SignOff.conclusion(self) -> Conclusion? {
   claim (result is not none)
     == (@signatures.map(each => each.role) == [:manager, :partner, :reviewer])
+  claim if result is some(signed) { @signatures.last()?.conclusion == signed }
 
   @signatures.get(2)?.conclusion
 }
@@ -58,6 +59,7 @@ pub type Refusal =
   | unreviewed(number: Int)
   | not_a_difference(number: Int)
   | wrong_conclusion(actual: Conclusion)
+  | signers_disagree
 
 // `revision` is the one that the partner looked at. Reviews close when a partner signs, so that the
 // independent reviewer sees them all.
@@ -114,6 +116,7 @@ pub fn SignOff.sign(edit self, signature: Signature, revision: Int, assessment: 
     == (revision == @revision
       and (old self).next_signer() == signature.role
       and (old @signatures).all(earlier => earlier.by.id != signature.by.id)
+      and (old @signatures).all(earlier => earlier.conclusion == signature.conclusion)
       and @is_fit(signature, assessment))
 
   if revision != @revision { fail Refusal.stale_revision }
@@ -133,6 +136,9 @@ pub fn SignOff.sign(edit self, signature: Signature, revision: Int, assessment: 
 
   actual = assessment.conclusion()
   if signature.conclusion != actual { fail Refusal.wrong_conclusion(actual) }
+
+  // The figures can't change within a revision, but a new release could judge them differently.
+  if @signatures.any(earlier => earlier.conclusion != actual) { fail Refusal.signers_disagree }
   @signatures.push(signature)
 }
 

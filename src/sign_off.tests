@@ -35,6 +35,14 @@ test "nobody signs before the client has answered, or for a conclusion that the 
   sign_off.sign(signature(:manager, :outside_limits), 1, over)
 }
 
+test "everyone signs for the same conclusion" {
+  var sign_off = SignOff()
+  sign_off.sign(signature(:manager), 1, assessed([]))
+
+  over = assessed([difference("plant", "sales", 101)])
+  expect sign_off.sign(signature(:partner, :outside_limits), 1, over) fails :signers_disagree
+}
+
 test "the partner who signs has reviewed each referred error themselves" {
   var sign_off = SignOff()
   offsetting = assessed([difference("costs", "payables", 80), difference("payables", "costs", 80)])

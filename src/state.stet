@@ -144,6 +144,16 @@ pub State is saved_state.Stored {
     kept_signatures = tx.keeps_rule("people sign only as themselves", own_signatures)
     proved require kept_signatures
 
+    signers_agree = sign_offs.all_changes(before.sign_offs, (_, was, now) => {
+      sign_off = contents(now) else return false
+      newest = sign_off.signatures.last() else return true
+      sign_off.signatures == contents(was)?.signatures
+        or sign_off.signatures.all(each => each.conclusion == newest.conclusion)
+    })
+
+    kept_agreement = tx.keeps_rule("everyone signs for the same conclusion", signers_agree)
+    proved require kept_agreement
+
     own_reviews = sign_offs.all_changes(before.sign_offs, (id, was, now) => {
       sign_off = contents(now) else return false
       earlier = contents(was) else return sign_off.reviews.is_empty()

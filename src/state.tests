@@ -1,5 +1,6 @@
 // These tests break each rule in `State.rules` on purpose. The routes never do, so nothing else
-// would notice if a rule were weakened or removed.
+// would notice if a rule were weakened or removed. The rule that signers agree has no test here,
+// since `SignOff.sign` is the only way to add a signature, and it won't add such a one.
 import time
 import ./audit { Limits, Terms }
 import ./difference { Status }
@@ -180,6 +181,13 @@ test "a partner reviews as themselves, before one has signed" {
   expect broken_rule("partner", state => state.review("partner")) is none
   expect broken_rule("manager", state => state.review(each("partner", "manager"))) == rule
   expect broken_rule("partner", state => state.review("another partner")) == rule
+
+  // This slips a review in under the partner's signature.
+  expect rule_broken_after(state => state.sign("partner"), "partner", state => {
+    state.wipe(revision: 2)
+    state.review("partner")
+    for signer in ["manager", "partner"] { state.sign(signer) }
+  }) == rule
 }
 
 // Replaces the sign-off with one that has no reviews or signatures.

@@ -119,6 +119,7 @@ fn add_signature(
     sign_off.revision == (old sign_off).revision
       and identical(sign_off.reviews, (old sign_off).reviews)
       and sign_off.signatures == (old sign_off).signatures + [signature]
+      and sign_off.signatures.all(each => each.conclusion == signature.conclusion)
       and state.bears_out(viewer.audit_id(), sign_off)
   }
 
@@ -142,5 +143,7 @@ fn error_for(refusal: Refusal) -> error.Error {
     )
     :wrong_conclusion(actual) =>
       error.conflict("the totals say that the conclusion is {actual}", code: "wrong_conclusion")
+    :signers_disagree =>
+      error.conflict("an earlier signature has another conclusion", code: "signers_disagree")
   }
 }
