@@ -82,6 +82,8 @@ fn Viewer.audit(self, state: State) -> Audit {
 }
 
 pub fn Viewer.terms(self, state: State) -> Terms {
+  claim succeeds == (@role is not :client)
+
   @permit(:see_workpapers)
   @audit(state).terms
 }
@@ -97,6 +99,31 @@ pub fn Viewer.audit_view(self, state: State) -> AuditView {
   limits: Limits? = if may(@role, :see_workpapers) { terms.limits } else { none }
   view = TermsView { statements: terms.statements, limits, conditions: terms.conditions }
   AuditView { company, year_end, terms: view }
+}
+
+// Other limits make no difference to the client's view of an audit, or to their being refused its
+// terms or its totals. Nothing calls this, and `stet prove` proves it.
+pub fn limits_are_hidden(edit state: State, client: Viewer, other: Limits) -> ProofOnly<Bool>
+    fails nothing {
+  claim result
+
+  if client.role is not :client { return proof_only(true) }
+  before = client.asks_for_limits(state)
+  audit = client.audit(state)
+  revised = Audit { ..audit, terms: Terms { ..audit.terms, limits: other } }
+  state.audits.put(client.audit_id(), Private(client.audit_id(), revised))
+  after = client.asks_for_limits(state)
+  proof_only(identical(before, after))
+}
+
+type Outcome<T> = replied(T) | refused(error.Error)
+
+fn outcome<T>(ask: fn() -> T fails error.Error) -> Outcome<T> {
+  :replied(ask() catch refusal { return :refused(refusal) })
+}
+
+fn Viewer.asks_for_limits(self, state: State) -> (AuditView, Outcome<Terms>, Outcome<Assessment>) {
+  (@audit_view(state), outcome(() => @terms(state)), outcome(() => @assessment(state)))
 }
 
 pub fn Viewer.seat(self, state: State, member_id: Str) -> Seat? {
@@ -123,12 +150,15 @@ pub fn Viewer.differences(self, state: State) -> List<(Int, Difference)> {
 }
 
 pub fn Viewer.assessment(self, state: State) -> Assessment {
+  claim succeeds == (@role is not :client)
   claim if succeeds { state.is_assessed_by(@reader.owner, result) }
 
   assess(@terms(state), @differences(state))
 }
 
 pub fn Viewer.sign_off(self, state: State) -> SignOff {
+  claim succeeds == (@role is not :client)
+
   @permit(:see_workpapers)
   @stored_sign_off(state)
 }
@@ -143,6 +173,8 @@ pub fn Viewer.reopen(self, edit state: State) {
 }
 
 pub fn Viewer.read_event(self, stored: Private<Event>) -> Event {
+  claim succeeds == (@role is not :client)
+
   @permit(:see_workpapers)
   @open(stored)
 }

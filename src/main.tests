@@ -1,7 +1,9 @@
 // Tests of the whole server. Those of one group of routes are beside it, in routes/.
+import json
 import server/access_test { Customer }
 import server/request_search
 import server/scenarios { anonymous, kill, start }
+import server/two_worlds
 import ./samples
 import ./scenes { Scene, new_audit, sign_up, with_server }
 
@@ -76,6 +78,45 @@ test "each route keeps audits apart" {
 
   // One person may work on many audits, so a partner can add any account by its name.
   access_test.run(with_server, set_up_customer, [:shared_input("POST /audits/:id/team", "name")])
+}
+
+// The error is within one world's limits and outside the other's, so they're also signed off with
+// different conclusions. Each refusal that the client can be given is compared too.
+test "nothing that the client is sent depends on the limits" {
+  set_time_limit(5m)
+  two_worlds.run(with_server, worlds => {
+    audit = Scene()
+    expect audit.propose("costs", "cash", 60).status() == 201
+    expect audit.propose("plant", "cash", 1).status() == 201
+    expect audit.withdraw(audit.auditor, 2).status() == 200
+
+    // The first of these changes nothing, so the revision and the history differ too.
+    (path, client) = ("{audit.path}/terms", audit.client)
+    stricter =
+      samples.terms_json.replace(`"profit": 100, "assets": 250`, `"profit": 7, "assets": 8`)
+    revised = worlds.secretly_either(
+      owner: audit.partner,
+      outsiders: [client, anonymous()],
+      () => audit.partner.put(path, samples.terms_json),
+      () => audit.partner.put(path, stricter),
+    )
+    expect revised.status() == 204
+
+    // The client guesses the limits, and tries everything that could confirm the guess.
+    expect client.put(path, samples.terms_json).status() == 403
+    expect audit.answer(1, "dispute").status() == 200
+    expect audit.answer(1, "waive").status() == 200
+    expect audit.answer(2, "waive").status() == 409
+    expect audit.answer(3, "waive").status() == 404
+    expect audit.withdraw(client, 1).status() == 403
+    for revision in 5..=8 {
+      signature = json.object().put("revision", revision).put("conclusion", "within_limits")
+      expect client.post("{audit.path}/signatures", signature.finish()).status() == 403
+    }
+
+    audit.sign_off(audit.manager.get("{audit.path}/summary").text_at("conclusion"))
+    worlds.also_get(["{audit.path}/differences?limit=1", "{audit.path}/history?limit=1"])
+  })
 }
 
 // This sends thousands of generated requests, and fails if one breaks a rule in state.stet, causes
