@@ -1,3 +1,4 @@
+import ./any_audit { AnyAudit }
 import ./samples { assessed, difference }
 
 test "only errors that the client hasn't accepted are totaled" {
@@ -61,4 +62,17 @@ test "a breach that the statements show is within the limits, unless it isn't re
   expect assessed([breach]).conclusion() == :within_limits
   expect assessed([breach, difference("costs", "payables", 5)]).conclusion() == :within_limits
   expect assessed([breach, difference("payables", "costs", 5)]).conclusion() == :outside_limits
+}
+
+test "any company's totals and ratios agree with booking its errors by hand" (audit: AnyAudit) {
+  assessment = audit.assessed()
+  expect (assessment.tally(:profit).net.units, assessment.tally(:assets).net.units)
+    == audit.added_by()
+  expect (assessment.conclusion() is :within_limits) == audit.is_within_limits()
+  for loan in 0..2 {
+    (reported, corrected) = (assessment.reported(loan), assessment.corrected(loan))
+    expect (reported.numerator.units, reported.denominator.units)
+      == audit.ratio(loan, audit.accepted())
+    expect (corrected.numerator.units, corrected.denominator.units) == audit.ratio(loan)
+  }
 }

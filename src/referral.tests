@@ -1,3 +1,4 @@
+import ./any_audit { AnyAudit }
 import ./by_hand { Books, SampleError }
 import ./difference as differences { Difference }
 import ./samples { assessed, difference }
@@ -45,4 +46,9 @@ test "the referrals agree with booking every mix by hand" (errors: [SampleError;
   }
 
   expect numbers.is_empty() == not does_any_matter
+}
+
+test "any company's referrals are just those that booking every mix finds" (audit: AnyAudit) {
+  found = referrals(audit.assessed()).map(referral => (referral.number, referral.conditions))
+  expect found == audit.referrals()
 }

@@ -1,4 +1,5 @@
 import json
+import ./any_audit { AnyAudit, mix_of }
 import ./assessment { assess }
 import ./audit { Terms }
 import ./by_hand { Books, SampleError }
@@ -57,6 +58,12 @@ test "the conclusion and the suggestion agree with booking every mix by hand" (
 
   numbers = suggest(assessment).numbers
   expect numbers.size == fewest and is_within_by_hand(errors, numbers.sum(n => 1 << (n - 1)))
+}
+
+test "any company's suggestion works, and no mix that works is shorter" (audit: AnyAudit) {
+  Suggestion { numbers, is_fewest } = suggest(audit.assessed())
+  expect audit.is_within_limits(mix_of(numbers))
+  expect is_fewest and numbers.size == audit.fewest_to_accept()
 }
 
 test "the largest errors, all one way and each counted many times over, don't overflow" {
