@@ -10,7 +10,7 @@ import ./loan { Condition, Direction, Quotient }
 import ./statements { Kind, Line, Statements }
 import ./words { Name }
 
-const error_count = 5
+pub const error_count = 5
 const every_error = (1 << error_count) - 1
 
 // The last line is retained earnings, and its balance is whatever makes the statements balance.
@@ -84,6 +84,8 @@ pub fn AnyAudit.year(self, at: Int) -> Year {
   reverses = @errors[at].debits().any(((line, _)) => @kind(line) is :income | :expense)
   if reverses { @errors[at].year } else { :this }
 }
+
+pub fn AnyAudit.status(self, at: Int) -> Status { @errors[at].status }
 
 pub fn AnyAudit.terms(self) -> Terms {
   draft = @books(0)

@@ -1,6 +1,7 @@
 // Helpers for the tests that run the real server on a simulated network, disk and clock.
 import json
 import server/scenarios { Reply, TestClient, anonymous, as_user }
+import ./any_audit { AnyAudit, error_count }
 import ./entry { Amount }
 import ./main
 import ./samples
@@ -43,6 +44,31 @@ pub fn Scene.new(company: Str = "acme") -> Scene {
 
   for role in ["manager", "auditor", "reviewer", "client"] {
     expect scene.add("{company}{role}", role).status() == 201
+  }
+
+  scene
+}
+
+// A generated audit, with its errors proposed, answered and withdrawn.
+pub fn Scene.of(drawn: AnyAudit) -> Scene {
+  scene = Scene()
+  expect scene.partner.put("{scene.path}/terms", json.encode(drawn.terms())).status() == 204
+  for at in 0..error_count {
+    proposal = json.object()
+      .put("description", "error {at + 1}")
+      .put("year", drawn.year(at))
+      .put("postings", drawn.postings(at))
+    expect scene.auditor.post("{scene.path}/differences", proposal.finish()).status() == 201
+
+    reply = match drawn.status(at) {
+      :open => continue
+      :accepted => scene.answer(at + 1, "accept")
+      :disputed => scene.answer(at + 1, "dispute")
+      :waived => scene.answer(at + 1, "waive")
+      :withdrawn => scene.withdraw(scene.partner, at + 1)
+    }
+
+    expect reply.status() == 200
   }
 
   scene

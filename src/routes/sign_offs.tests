@@ -1,5 +1,7 @@
+import json
 import tasks
 import server/scenarios
+import /src/any_audit { AnyAudit, error_count }
 import /src/scenes { Scene, refusal, with_server }
 
 with scenarios
@@ -73,5 +75,62 @@ test "an error that's proposed as the reviewer signs leaves the audit open" {
     }))
 
     expect audit.progress().int_at("signatures.size") == 0
+  })
+}
+
+test "nobody reviews or signs a revision other than the one that they name" {
+  with_server(() => {
+    audit = Scene()
+    _ = audit.propose("costs", "payables", 80)
+    _ = audit.answer(1, "accept")
+    expect audit.progress().int_at("revision") == 3
+
+    revision = each(2, 4)
+    review = json.object().put("revision", revision).put("differences", [1]).finish()
+    expect refusal(audit.partner.post("{audit.path}/reviews", review)) == "409 stale_revision"
+
+    signature = json.object().put("revision", revision).put("conclusion", "within_limits").finish()
+    expect refusal(audit.manager.post("{audit.path}/signatures", signature)) == "409 stale_revision"
+  })
+}
+
+test "any company's audit can be signed off, once the partner has seen just its referrals" (
+  drawn: AnyAudit,
+) {
+  with_server(() => {
+    audit = Scene.of(drawn)
+    (progress, referrals) = (audit.progress(), drawn.referrals())
+    expect progress.int_at("referrals.size") == referrals.size
+    for row, (number, conditions) in referrals {
+      expect progress.int_at("referrals.{row}.number") == number
+      expect progress.text_at("referrals.{row}.description") == "error {number}"
+      expect progress.text_at("referrals.{row}.status") == drawn.status(number - 1).name
+      expect progress.json_at("referrals.{row}.conditions") == json.encode(conditions)
+      expect refusal(audit.withdraw(audit.manager, number)) == "403 wrong_role"
+    }
+
+    for at in 0..error_count {
+      if drawn.status(at) is :open { expect audit.answer(at + 1, "waive").status() == 200 }
+    }
+
+    (right, wrong) = if drawn.is_within_limits() {
+      ("within_limits", "outside_limits")
+    } else {
+      ("outside_limits", "within_limits")
+    }
+
+    expect refusal(audit.sign(audit.manager, wrong)) == "409 wrong_conclusion"
+    expect audit.sign(audit.manager, right).status() == 201
+    for row, (number, _) in referrals {
+      expect refusal(audit.sign(audit.partner, right)) == "409 unreviewed"
+      expect audit.progress().json_at("referrals.{row}.reviewed_by") == "[]"
+      expect audit.review([number]).status() == 204
+    }
+
+    for signer in [audit.partner, audit.reviewer] {
+      expect audit.sign(signer, right).status() == 201
+    }
+
+    expect audit.progress().text_at("conclusion") == right
   })
 }

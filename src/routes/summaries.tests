@@ -1,4 +1,7 @@
-import server/scenarios
+import json
+import server/scenarios { Reply }
+import /src/any_audit { AnyAudit, error_count, mix_of }
+import /src/entry { Money }
 import /src/scenes { Scene, refusal, with_server }
 
 with scenarios
@@ -77,5 +80,56 @@ test "once the client accepts what's suggested, the totals are as it foretold" {
 
     _ = audit.answer(2, "accept")
     expect audit.manager.get("{audit.path}/summary").body == suggestion.json_at("afterward")
+  })
+}
+
+fn cents(reply: Reply, path: Str) -> Int { json.decode<Money>(reply.json_at(path)).units }
+
+test "any company's summary and suggestion agree with booking its errors by hand" (
+  drawn: AnyAudit,
+) {
+  with_server(() => {
+    audit = Scene.of(drawn)
+    summary = audit.reviewer.get("{audit.path}/summary")
+    expect (summary.text_at("conclusion") == "within_limits") == drawn.is_within_limits()
+    expect (cents(summary, "profit.net"), cents(summary, "assets.net")) == drawn.added_by()
+
+    left = List
+      .filled_by(error_count, at => at)
+      .filter(at => drawn.status(at) is :open | :disputed | :waived)
+    expect summary.int_at("uncorrected.size") == left.size
+    for row, at in left {
+      path = "uncorrected.{row}"
+      expect summary.int_at("{path}.number") == at + 1
+      expect summary.text_at("{path}.year") == drawn.year(at).name
+      expect summary.text_at("{path}.status") == drawn.status(at).name
+      expect (cents(summary, "{path}.profit"), cents(summary, "{path}.assets"))
+        == drawn.added_by(1 << at)
+    }
+
+    all = mix_of(left.map(at => at + 1)) | drawn.accepted()
+    for loan, condition in drawn.terms().conditions {
+      path = "conditions.{loan}"
+      expect summary.text_at("{path}.name") == condition.name
+      expect summary.text_at("{path}.must_be") == condition.must_be.name
+      expect summary.json_at("{path}.limit") == json.encode(condition.limit)
+      expect summary.json_at("{path}.is_misreported")
+        == "{drawn.is_met(loan, drawn.accepted()) != drawn.is_met(loan)}"
+      for (name, mix) in [("draft", 0), ("reported", drawn.accepted()), ("corrected", all)] {
+        expect (
+          cents(summary, "{path}.{name}.numerator"),
+          cents(summary, "{path}.{name}.denominator"),
+        ) == drawn.ratio(loan, mix)
+        expect summary.json_at("{path}.{name}.is_met") == "{drawn.is_met(loan, mix)}"
+      }
+    }
+
+    suggestion = audit.reviewer.get("{audit.path}/suggestion")
+    numbers = List.filled_by(
+      suggestion.int_at("accept.size"),
+      at => suggestion.int_at("accept.{at}.number"),
+    )
+    expect drawn.is_within_limits(mix_of(numbers)) and numbers.size == drawn.fewest_to_accept()
+    expect suggestion.json_at("is_fewest") == "true"
   })
 }
