@@ -5,7 +5,7 @@ import time
 import ./audit { Limits, Terms }
 import ./difference { Status }
 import ./entry { Amount }
-import ./history { Deed, TeamChange }
+import ./history { Deed, TeamChange, TermsSet }
 import ./samples
 import ./sign_off { Signature }
 import ./team { Person }
@@ -45,7 +45,10 @@ fn State.seat(edit self, member_id: Str, role: Role) {
 }
 
 fn State.record(edit self, number: Int, member_id: Str) {
-  deed: Deed = :added_person(TeamChange { name: "sam", role: :auditor })
+  @record_deed(number, member_id, :added_person(TeamChange { name: "sam", role: :auditor }))
+}
+
+fn State.record_deed(edit self, number: Int, member_id: Str, deed: Deed) {
   by = Person { id: member_id, name: member_id }
   role = @role_of("a", member_id) else :partner
   event = Event { at: Moment.epoch(), by, role, revision: 1, deed }
@@ -87,6 +90,15 @@ test "only a partner changes an audit's team" {
   expect broken_rule("partner", state => state.seat("sam", :auditor)) is none
   expect broken_rule(each("manager", "client", "sam", ""), state => state.seat("sam", :auditor))
     == "only a partner changes an audit's team"
+}
+
+test "someone who was removed has no role" {
+  removed = Private("a", Seat { name: "partner", role: :partner, is_active: false })
+  expect rule_broken_after(
+    state => state.seats.put(("a", "partner"), removed),
+    "partner",
+    state => state.seat("partner", :partner),
+  ) == "only a partner changes an audit's team"
 }
 
 test "nobody ever has two roles on one audit" {
@@ -161,6 +173,12 @@ test "last year's error is corrected by its reversal" {
 test "a new or changed error reopens the conclusion" {
   expect broken_rule("auditor", state => state.put_difference(each(1, 2), 10, :withdrawn))
     == "a new or changed error reopens the conclusion"
+
+  // Here the revision goes up, but a review or a signature is there in the new one.
+  expect broken_rule("partner", state => {
+    state.propose(2, 10)
+    if each(true, false) { state.review("partner") } else { state.sign("partner") }
+  }) == "a new or changed error reopens the conclusion"
 }
 
 test "people sign only as themselves" {
@@ -253,4 +271,13 @@ test "an account has a quota" {
     is none
   expect broken_rule("client", state => for i in 0..50_000 { state.record(3 + i, "client") })
     == "you've made too many changes"
+}
+
+test "setting the terms counts as 20 changes" {
+  deed: Deed = :set_terms(TermsSet { terms: samples.terms() })
+  (count, rule) = each((2_499, none), (2_500, some("you've made too many changes")))
+  expect broken_rule(
+    "partner",
+    state => for i in 0..count { state.record_deed(3 + i, "partner", deed) },
+  ) == rule
 }

@@ -29,6 +29,8 @@ test "an audit isn't opened with a condition that could be misread" {
   with_server(() => {
     (original, changed, problem) = each(
       (`["payables"]`, `["payable"]`, "neither a line nor a total"),
+      (`["cash", "receivables"]`, `["cash", "receivable"]`, "neither a line nor a total"),
+      (`["payables"]`, `["payables"], "subtract": ["loans"]`, "neither a line nor a total"),
       (`"current ratio"`, `"gearing"`, "a name twice"),
       (`"plant"`, `"profit"`, "the name of a total"),
     )
@@ -74,5 +76,14 @@ test "a line that a difference names can't be removed or change its kind" {
     expect refusal(audit.partner.put(path, terms.replace(`"plant":{"kind":"asset"`, changed)))
       == "409 line_in_use"
     expect audit.partner.put(path, terms.replace(`"loan"`, `"bond"`)).status() == 204
+  })
+}
+
+test "the retained earnings that a reversal posts to can't be removed" {
+  with_server(() => {
+    audit = Scene()
+    _ = audit.propose_last_year("costs", "plant", 5)
+    renamed = audit.partner.get(audit.path).json_at("terms").replace("reserves", "earnings")
+    expect refusal(audit.partner.put("{audit.path}/terms", renamed)) == "409 line_in_use"
   })
 }

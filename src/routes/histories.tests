@@ -1,4 +1,5 @@
 import server/scenarios
+import /src/samples
 import /src/scenes { Scene, refusal, with_server }
 
 with scenarios
@@ -24,5 +25,26 @@ test "the history keeps the answers, reviews and signatures that were replaced" 
     expect history.text_at("items.10.by") == "acmereviewer"
     expect history.int_at("items.10.revision") == 3 and history.int_at("items.11.revision") == 4
     expect refusal(audit.client.get("{audit.path}/history")) == "403 wrong_role"
+  })
+}
+
+test "the history keeps each reason, each set of terms and who was removed" {
+  with_server(() => {
+    audit = Scene()
+    _ = audit.propose("costs", "payables", 60)
+    _ = audit.client.put("{audit.path}/differences/1/answer", `{"answer":"waive","reason":"small"}`)
+    expect audit.withdraw(audit.auditor, 1).text_at("reason") == "we misread the invoice"
+    _ = audit.partner.put("{audit.path}/terms", samples.terms_json.replace("250", "300"))
+    member_id = audit.add("acmeauditor", "auditor").text_at("id")
+    _ = audit.partner.delete("{audit.path}/team/{member_id}")
+
+    history = audit.reviewer.get("{audit.path}/history")
+    expect history.text_at("items.6.deed.reason") == "small"
+    expect history.text_at("items.7.deed.reason") == "we misread the invoice"
+    expect history.json_at("items.8.deed.terms.limits.assets") == "300.00"
+    expect history.json_at("items.9.deed")
+      == `{"type":"added_person","name":"acmeauditor","role":"auditor"}`
+    expect history.json_at("items.10.deed")
+      == `{"type":"removed_person","name":"acmeauditor","role":"auditor"}`
   })
 }

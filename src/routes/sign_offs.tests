@@ -27,6 +27,8 @@ test "errors that offset on a loan condition reach the partner before anyone sig
     expect audit.sign(audit.partner).status() == 201
     expect audit.progress().json_at("conclusion") == "null"
     expect audit.sign(audit.reviewer).text_at("by.name") == "acmereviewer"
+    expect [0, 1, 2].map(at => audit.progress().text_at("signatures.{at}.role"))
+      == ["manager", "partner", "reviewer"]
     expect audit.progress().text_at("conclusion") == "within_limits"
   })
 }
@@ -53,9 +55,13 @@ test "a new error, a new answer or a withdrawal reopens a signed audit" {
     signed = audit.progress().body
     expect audit.answer(1, "accept").status() == 200 and audit.progress().body == signed
 
-    _ = match each(0..3) {
+    _ = match each(0..4) {
       0 => audit.propose("plant", "cash", 0.01)
       1 => audit.answer(1, "waive")
+      2 => audit.client.put(
+        "{audit.path}/differences/1/answer",
+        `{"answer":"accept","reason":"ok"}`,
+      )
       else => audit.withdraw(audit.partner, 1)
     }
 

@@ -67,3 +67,16 @@ test "an audit can have 200 people, counting those who were removed" {
     expect audit.add("person6", "auditor").status() == 201
   })
 }
+
+test "someone who was removed can't read a reply again by repeating its request" {
+  with_server(() => {
+    audit = Scene()
+    auditor = audit.auditor.with_header("idempotency-key", "k")
+    (path, body) = ("{audit.path}/differences", audit.proposal("costs", "cash", 5))
+    expect auditor.post(path, body).contains("an error at acme")
+
+    member_id = audit.add("acmeauditor", "auditor").text_at("id")
+    expect audit.partner.delete("{audit.path}/team/{member_id}").status() == 204
+    expect not auditor.post(path, body).contains("an error at acme")
+  })
+}
