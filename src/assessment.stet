@@ -198,7 +198,9 @@ spec fn Item.cents_left(self, measure: Measure) -> Int {
 }
 
 pub fn Assessment.is_over_a_limit_alone(self, item: Item) -> Bool {
-  claim result == (item.profit.abs() > @limits.profit or item.assets.abs() > @limits.assets)
+  claim result
+    == (item.profit.units.abs() > @limits.profit.units
+      or item.assets.units.abs() > @limits.assets.units)
 
   Measure.all.any(measure => item.amount(measure).abs() > @limit(measure))
 }
