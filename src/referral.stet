@@ -45,7 +45,6 @@ fn loans_at_stake(assessment: Assessment) -> List<Size> {
   claim result == range_list(0, assessment.loans.size).filter(loan => straddles(assessment, loan))
 
   loans = List.filled_by(assessment.loans.size, loan => Size(loan))
-  prove loans == range_list(0, assessment.loans.size)
   loans.filter(loan => is_at_stake(assessment, loan))
 }
 

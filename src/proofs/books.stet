@@ -19,7 +19,6 @@ pub proof fn total_moves(statements: Statements, which: Total, booked: [Posting]
 
   if booked.last() is some(last) {
     earlier = booked[..booked.size - 1]
-    prove booked == earlier + [last]
     total_moves(statements, which, earlier)
     prove every kind: Kind {
       sum_of(statements, kind, booked) - sum_of(statements, kind, earlier)
@@ -161,8 +160,6 @@ pub proof fn total_changes_add(statements: Statements, which: Total, a: [Posting
   claim change_in(statements, which, a + b)
     == change_in(statements, which, a) + change_in(statements, which, b)
 
-  total_moves(statements, which, a)
-  total_moves(statements, which, b)
   total_moves(statements, which, a + b)
 }
 
@@ -175,7 +172,5 @@ pub proof fn figure_changes_add(
   claim change_in_figure(statements, formula, a + b)
     == change_in_figure(statements, formula, a) + change_in_figure(statements, formula, b)
 
-  figure_moves(statements, formula, a)
-  figure_moves(statements, formula, b)
   figure_moves(statements, formula, a + b)
 }

@@ -27,7 +27,6 @@ proof fn reversal_is_right(statements: Statements, last_year: [Posting], posting
       == if total is :profit { -books.change_in(statements, :profit, last_year) } else { 0 }
   }
 
-  books.total_moves(statements, :profit, last_year)
   turned_totals(statements, last_year, :profit)
   prove excess == books.change_in(statements, :profit, last_year)
   prove every name, line in statements.lines {
