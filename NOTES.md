@@ -25,9 +25,12 @@
 3. An error that changes whether a loan condition is met always reaches the partner.
 4. Making the suggested corrections brings the totals within limits.
 5. An audit is signed off only by a manager, a partner and an independent reviewer, who are three
-   different people and all signed the same figures. It's never signed as within limits when it isn't.
+   different people and all signed the same figures and conclusion. It's never signed as within
+   limits when it isn't.
 6. A new error after signing reopens the conclusion.
 7. Nobody outside an audit sees or changes it, and only the client answers for the client.
+8. Nothing that the service sends the client depends on the limits, unless the team writes them in a
+   description or a reason.
 
 ## Other rules that a user would notice
 
@@ -43,6 +46,8 @@
 - A ratio is shown to four places, and as null if its denominator isn't positive or it's too large
   to hold. Whether a condition is met never depends on that rounding.
 - A review counts only for the partner who made it. Reviews close once a partner has signed.
+- If a new release judges a part-signed audit differently, the next signature is refused, as
+  `signers_disagree`, until the conclusion is reopened.
 - Anyone can sign up, and a partner can add any account by name without asking it. The service knows
   accounts and not people, so the firm has to see that the reviewer is really someone else.
 - Someone who is removed can only come back in the same role, and a signature of theirs stands. A

@@ -106,31 +106,59 @@ A refusal is `{"error": code, "message": text}`. A write can be retried safely u
 
 ## What's proved, and what's tested
 
-Proved:
+Proved about the figures, for any company. The proofs compare the code with src/books.stet, which
+books each posting to its line and adds the lines up.
 - Every correction's debits equal its credits to the cent.
-- Given what each correction does to each figure, the net totals count every error that hasn't been
-  accepted or withdrawn, the increases and decreases add up to the net and hide none of them, and
-  the conclusion follows the rule above.
-- Given the same, if any two mixes of corrections differ on whether a loan condition is met, every
-  error that moves that condition is referred to the partner.
-- Given the errors and their effects, a signature is refused unless it's for the current revision,
-  the client has answered everything, and its conclusion is the one that the totals give. A partner's
-  is refused until they've reviewed each referral.
-- An audit has a conclusion only once three different accounts have signed, as manager, partner and
-  reviewer. Each signs as themselves, and nobody ever has two roles on one audit.
-- No route adds or changes an error, or changes the terms, without clearing the reviews and
-  signatures.
-- Only the team proposes or withdraws, only the client answers, and only a partner changes the people
-  or the terms. No correction's postings, and nothing in the history, are ever changed or removed.
+- What each correction does to profit, assets and each loan ratio is what booking it would do.
+- Last year's reversal takes that error out of this year's income and expenses in full, moves it to
+  retained earnings, and changes no other line.
+- The net totals count every error that hasn't been accepted or withdrawn. The increases, the
+  decreases and each year's part have all of their own errors in full, and no others.
+- The totals are within limits just when the statements with the accepted corrections, and the fully
+  corrected ones, are no further apart than the limits and agree on every loan condition.
+- If any two mixes of corrections differ on whether a loan condition is met, every error that moves
+  that condition is referred to the partner. No other error is, and each referral names just those
+  conditions.
 
-Checked on every call: accepting the suggested corrections brings the totals within limits.
+Proved about what's saved, for every route:
+- A signature is only added if the client has answered all of the audit's stored errors, and its
+  conclusion is the one that they and the stored terms give. A partner's also needs their own review
+  of each referral.
+- An audit has a conclusion only once three different accounts have signed for that same one, as
+  manager, partner and reviewer. Each signs as themselves, and nobody ever has two roles on an audit.
+- No error is added or changed, and no terms are, without raising the revision and clearing the
+  reviews and signatures. The revision never goes down, and they last until it goes up.
+- Only a partner reviews, in their own name, and only until a partner has signed.
+- Only the team proposes or withdraws, and only a partner withdraws a referred error. Only the
+  client answers, and only a partner changes the people or the terms.
+- Only a difference's status and reason ever change, and not once it's withdrawn. An answer is never
+  set back to open. One of last year's errors is stored with its reversal as the correction.
+- Every change adds an event to the history, in the name of whoever made it, who has to be on the
+  audit. No event is changed or removed.
+
+Also proved:
+- The functions that review and sign refuse only for the reasons that their claims list, such as a
+  stale revision. Otherwise they record what they're given.
+- The client's view of an audit is the same whatever its limits are, and so is the refusal that they
+  get for its full terms or its totals. They're refused its sign-off and its events too. This stops
+  at the functions in src/access.stet that the routes read through.
+
+The proofs cover calls that return, so they don't rule out a panic, which fails the request and
+saves nothing. They take the store's word for what it saves, and sign-in's for who is calling. They
+judge each change, and don't look again at rows that an earlier release saved.
+
+Checked on every call: that accepting the suggested corrections brings the totals within limits, and
+each account's quota.
 
 Only tested:
-- Working out what a correction does to profit, assets and the ratios, and last year's reversal.
-  Conclusions, referrals and suggestions are compared with a plain model that books every mix.
-- That a suggestion is the shortest possible. With over 16 uncorrected errors the search may stop
-  early, and `is_fewest` is then false.
-- That the routes pass all of an audit's stored errors to those rules, and send the right replies.
-- That outsiders see nothing, that the client doesn't see the limits or the team's pages, and that
-  only a partner reviews, or withdraws a referred error.
-- Crashes, disk faults, requests that race, and the largest audit.
+- That the routes pass on what was sent, such as the postings, an answer or a revision, and put the
+  right figures in their replies. Generated companies go through the server to sign-off, and are
+  compared with a plain model that books every mix.
+- That a suggestion is always found, and is the shortest possible. With over 16 uncorrected errors
+  the search may stop early, and `is_fewest` is then false.
+- That no whole reply to the client, refusals included, depends on the limits. The test plays one
+  audit under two sets of limits, and doesn't compare how long a reply takes.
+- That outsiders see nothing, and what an event says was done.
+- That unbalanced statements and unknown names are refused, and that revised terms keep each line
+  that a difference uses.
+- Crashes, disk faults, requests that race, and the largest audit and amounts.

@@ -5,12 +5,15 @@
 // What must never happen, and what stops it:
 // - A correction doesn't balance. `Entry`'s claim rules that out.
 // - An uncorrected error is left out of the totals, or hidden by another. See `Assessment.tally`.
-// - An error that decides a loan condition misses the partner. referral.stet proves that it's
-//   referred, and `SignOff.sign` that the partner reviews it before signing.
+// - A figure isn't what the books would show. See the claims of `assess` and `Statements.reversal`.
+// - An error that decides a loan condition misses the partner. outcomes.stet proves that it's
+//   referred, and stored_figures.stet that a partner reviews it or withdraws it.
 // - A suggestion leaves the totals outside their limits. `suggest` checks each one.
-// - An audit is signed by the wrong people, or for the wrong conclusion. See `SignOff`'s claims.
+// - An audit is signed by the wrong people, or for the wrong conclusion. See `SignOff`'s claims,
+//   `State.rules` and stored_figures.stet.
 // - Signatures outlast a new error. `State.rules` refuses that, whichever route tries.
 // - An outsider reads an audit. The claim below, and `access.find_viewer`'s, refuse that.
+// - The client learns the limits. See `access.limits_are_hidden`, and the test in main.tests.
 
 import cores
 import settings
