@@ -1,4 +1,5 @@
 import server/scenarios
+import /src/samples
 import /src/scenes { Scene, new_audit, refusal, sign_up, with_server }
 
 with scenarios
@@ -85,5 +86,44 @@ test "the retained earnings that a reversal posts to can't be removed" {
     _ = audit.propose_last_year("costs", "plant", 5)
     renamed = audit.partner.get(audit.path).json_at("terms").replace("reserves", "earnings")
     expect refusal(audit.partner.put("{audit.path}/terms", renamed)) == "409 line_in_use"
+  })
+}
+
+test "retained earnings can't move to another line, and leave last year's error behind" {
+  with_server(() => {
+    audit = Scene()
+    path = "{audit.path}/terms"
+
+    // The second condition is now on reserves, and anything over 50 out of them breaks it.
+    right = samples.terms_json
+      .replace(`"loan":`, `"capital": {"kind": "equity", "balance": 0}, "loan":`)
+      .replace(`["cash", "receivables"]`, `["reserves"]`)
+      .replace(`["payables"]`, `["cash"]`)
+      .replace("1.5\n", "2.95\n")
+    wrong = right.replace(`"retained_earnings": "reserves"`, `"retained_earnings": "capital"`)
+    expect audit.partner.put(path, wrong).status() == 204
+    expect audit.propose_last_year("costs", "payables", 80).text_at("postings.1.line") == "capital"
+
+    revised = audit.partner.put(path, right)
+    expect revised.status() == 409 and revised.text_at("error") == "line_in_use"
+
+    // The way to mend it is to withdraw the error, and propose it again under the right terms.
+    expect audit.withdraw(audit.auditor, 1).status() == 200
+    expect audit.partner.put(path, right).status() == 204
+    expect audit.propose_last_year("costs", "payables", 80).text_at("postings.1.line") == "reserves"
+    expect audit.manager.get("{audit.path}/summary").text_at("conclusion") == "outside_limits"
+    expect audit.progress().int_at("referrals.0.number") == 2
+  })
+}
+
+test "retained earnings can move while no reversal posts to them" {
+  with_server(() => {
+    audit = Scene()
+    _ = audit.propose("reserves", "cash", 5)
+    _ = audit.propose_last_year("costs", "sales", 5)
+    moved = samples.terms_json
+      .replace(`"loan":`, `"earnings": {"kind": "equity", "balance": 0}, "loan":`)
+      .replace(`"retained_earnings": "reserves"`, `"retained_earnings": "earnings"`)
+    expect audit.partner.put("{audit.path}/terms", moved).status() == 204
   })
 }
