@@ -45,3 +45,9 @@ pub fn Difference.means_the_same_in(self, before: Statements, after: Statements)
     posting => before.lines.get(posting.line)?.kind == after.lines.get(posting.line)?.kind
   )
 }
+
+// Whether proposing it under these statements would give the correction that it has.
+pub fn Difference.is_reversed_as_in(self, statements: Statements) -> Bool {
+  last_year = @last_years_entry else return true
+  statements.reversal(last_year) == @entry
+}

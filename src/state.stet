@@ -113,14 +113,29 @@ pub State is saved_state.Stored {
     last_year_reverses = differences.all_changes(before.differences, ((id, _), was, now) => {
       if was is not none { return true }
       difference = contents(now) else return true
-      last_year = difference.last_years_entry else return true
+      if difference.last_years_entry is none { return true }
       contents(audits.get(id)) is some(audit)
-        and audit.terms.statements.reversal(last_year) == difference.entry
+        and difference.is_reversed_as_in(audit.terms.statements)
     })
 
     kept_reversals =
       tx.keeps_rule("last year's error is corrected by its reversal", last_year_reverses)
     proved require kept_reversals
+
+    terms_fit_errors = audits.all_changes(before.audits, (id, was, now) => {
+      earlier = contents(was) else return true
+      later = contents(now) else return true
+      differences.all().under(id).to_list().all(((_, stored)) => {
+        difference = contents(stored) else return true
+        difference.means_the_same_in(earlier.terms.statements, later.terms.statements)
+          and (difference.status is :withdrawn
+            or difference.is_reversed_as_in(later.terms.statements))
+      })
+    })
+
+    kept_meanings =
+      tx.keeps_rule("revised terms give each error the correction that it has", terms_fit_errors)
+    proved require kept_meanings
 
     terms_reopen = audits.all_changes(before.audits, (id, was, _) => {
       was is none or (before.role_of(id, tx.user_id) == :partner and is_reopened(before, after, id))

@@ -1,6 +1,7 @@
 // These tests break each rule in `State.rules` on purpose. The routes never do, so nothing else
 // would notice if a rule were weakened or removed. The rule that signers agree has no test here,
 // since `SignOff.sign` is the only way to add a signature, and it won't add such a one.
+import json
 import time
 import ./audit { Limits, Terms }
 import ./difference { Status }
@@ -251,6 +252,40 @@ test "only a partner revises the terms, and that reopens the conclusion" {
     state.raise_limit()
     state.reopen()
   }) == rule
+}
+
+fn State.revise(edit self, terms_json: Str) {
+  var audit = contents(@audits.get("a")) else panic("it's there")
+  audit.terms = json.decode<Terms>(terms_json) catch e { panic("{e}") }
+  @audits.put("a", Private("a", audit))
+  @reopen()
+}
+
+test "revised terms give each error the correction that it has" {
+  rule = "revised terms give each error the correction that it has"
+  (original, changed, expected) = each(
+    (`"plant"`, `"land"`, none),
+    (`"cash"`, `"bank"`, some(rule)),
+    (`"costs": {"kind": "expense"`, `"costs": {"kind": "asset"`, some(rule)),
+  )
+
+  revised = samples.terms_json.replace(original, changed)
+  expect broken_rule("partner", state => state.revise(revised)) == expected
+}
+
+test "retained earnings only move once the reversals that post to them are withdrawn" {
+  rule = "revised terms give each error the correction that it has"
+  (status, expected) = each<(Status, Text?)>((:waived, rule), (:withdrawn, none))
+  missed = samples.difference("costs", "payables", 10, status)
+  entry = samples.terms().statements.reversal(missed.entry) else panic("it has a cost")
+  moved = samples.terms_json
+    .replace(`"loan":`, `"earnings": {"kind": "equity", "balance": 0}, "loan":`)
+    .replace(`"retained_earnings": "reserves"`, `"retained_earnings": "earnings"`)
+  expect rule_broken_after(
+    state => state.replace(2, Difference { ..missed, entry, last_years_entry: missed.entry }),
+    "partner",
+    state => state.revise(moved),
+  ) == expected
 }
 
 test "every change is added to the history, and stays there" {
