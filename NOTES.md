@@ -43,6 +43,8 @@
 - One of last year's errors is refused if it has no income or expense line, since nothing reverses.
 - Revised statements are still the draft. If accepted corrections are in their balances, the ratios
   count those twice. A line that any difference names can't be removed, or change its kind.
+- Retained earnings can't be moved to another line while a reversal posts to them. Withdraw that
+  error, revise the terms and propose it again.
 - A ratio is shown to four places, and as null if its denominator isn't positive or it's too large
   to hold. Whether a condition is met never depends on that rounding.
 - A review counts only for the partner who made it. Reviews close once a partner has signed.

@@ -133,6 +133,8 @@ Proved about what's saved, for every route:
   client answers, and only a partner changes the people or the terms.
 - Only a difference's status and reason ever change, and not once it's withdrawn. An answer is never
   set back to open. One of last year's errors is stored with its reversal as the correction.
+- Revised terms keep each line that a difference uses, and its kind. They leave each of last year's
+  errors reversing as it's stored, unless it was withdrawn.
 - Every change adds an event to the history, in the name of whoever made it, who has to be on the
   audit. No event is changed or removed.
 
@@ -159,6 +161,5 @@ Only tested:
 - That no whole reply to the client, refusals included, depends on the limits. The test plays one
   audit under two sets of limits, and doesn't compare how long a reply takes.
 - That outsiders see nothing, and what an event says was done.
-- That unbalanced statements and unknown names are refused, and that revised terms keep each line
-  that a difference uses.
+- That unbalanced statements and unknown names are refused.
 - Crashes, disk faults, requests that race, and the largest audit and amounts.

@@ -10,6 +10,7 @@ import ./difference { Difference }
 import ./history { Event }
 import ./referral
 import ./sign_off { SignOff }
+import ./statements { Statements }
 import ./team { Role, Seat }
 
 pub const max_team_size = 200
@@ -125,12 +126,7 @@ pub State is saved_state.Stored {
     terms_fit_errors = audits.all_changes(before.audits, (id, was, now) => {
       earlier = contents(was) else return true
       later = contents(now) else return true
-      differences.all().under(id).to_list().all(((_, stored)) => {
-        difference = contents(stored) else return true
-        difference.means_the_same_in(earlier.terms.statements, later.terms.statements)
-          and (difference.status is :withdrawn
-            or difference.is_reversed_as_in(later.terms.statements))
-      })
+      before.keeps_corrections(id, earlier.terms.statements, later.terms.statements)
     })
 
     kept_meanings =
@@ -237,6 +233,20 @@ fn contents<T: Copy>(stored: Private<T>?) -> T? {
 fn State.role_of(self, audit_id: Str, member_id: Str) -> Role? {
   seat = try contents(@seats.get((audit_id, member_id)))
   if seat.is_active { seat.role } else { none }
+}
+
+fn State.keeps_corrections(self, audit_id: Str, current: Statements, revised: Statements) -> Bool {
+  claim if @corrections_carry_over(audit_id, current, revised) { result }
+
+  for (_, number) in @differences.all().under(audit_id).keys() {
+    difference = contents(@differences.get((audit_id, number))) else continue
+    if not difference.means_the_same_in(current, revised) { return false }
+    if difference.status is not :withdrawn and not difference.is_reversed_as_in(revised) {
+      return false
+    }
+  }
+
+  true
 }
 
 fn is_reopened(before: State, after: State, audit_id: Str) -> Bool {

@@ -5,13 +5,13 @@ import time
 import server/http { Created, Reply, Request, Response, SignedIn }
 import server/private_rows { Private }
 import server/verbs { Verbs }
-import /src/access { AuditView, TermsView }
+import /src/access { AuditView, TermsView, Viewer }
 import /src/audit { Audit, Terms }
 import /src/statements { Statements }
 import /src/loan { Condition }
 import /src/history { TermsSet }
 import /src/sign_off { SignOff }
-import /src/state { database }
+import /src/state { State, database }
 import /src/team { Role, Seat }
 import /src/words { Name }
 import ./paging { Page, Wanted }
@@ -81,19 +81,34 @@ fn revise_terms(caller: SignedIn<Text>, request: Request, id: Str, terms: Terms)
     current = viewer.terms(state)
     if terms == current { return http.empty(204) }
 
-    for (number, difference) in viewer.differences(state) {
-      if not difference.means_the_same_in(current.statements, terms.statements) {
-        fail error.conflict(
-          "difference {number} uses a line that would go, or change its kind",
-          code: "line_in_use",
-        )
-      }
-    }
-
+    check_corrections(state, viewer, current.statements, terms.statements)
     AuditView { company, year_end, .. } = viewer.audit_view(state)
     state.audits.put(id, Private(id, Audit { company, year_end, terms }))
     viewer.reopen(edit state)
     viewer.record(edit state, tx.now, :set_terms(TermsSet { terms }))
     http.empty(204)
   })
+}
+
+// Refuses new statements under which one of the audit's corrections would be wrong.
+fn check_corrections(state: State, viewer: Viewer, current: Statements, revised: Statements) {
+  claim if succeeds {
+    state.corrections_carry_over(viewer.audit_id(), current, revised)
+  }
+
+  for (number, difference) in viewer.differences(state) {
+    if not difference.means_the_same_in(current, revised) {
+      fail error.conflict(
+        "difference {number} uses a line that would go, or change its kind",
+        code: "line_in_use",
+      )
+    }
+
+    if difference.status is not :withdrawn and not difference.is_reversed_as_in(revised) {
+      fail error.conflict(
+        "difference {number} reverses into other retained earnings, so withdraw it first",
+        code: "line_in_use",
+      )
+    }
+  }
 }
