@@ -1,5 +1,6 @@
 // Takes the largest audit that the limits allow through every route of the built server, with a
-// crash before the end. Every name, list and amount is as large as it can be.
+// crash before the end. Every name, list and amount is as large as it can be. Then a stranger
+// tries to fill the server's memory with more of them.
 import exec
 import json { Json }
 import random
@@ -60,7 +61,13 @@ fn largest_proposal(edit rng: random.Rng) -> Text {
 // Starts the server, and waits until it says that it's ready.
 fn start() -> exec.Child {
   program = settings.program("PROGRAM") else panic("PROGRAM isn't set")
-  options = exec.Start { output: :pipe, error: :inherit, overrides: exec.any_environment() }
+  options = exec.Start {
+    output: :pipe,
+    error: :inherit,
+    settings: [exec.EnvVar { name: "STET_MEMORY", value: "1G" }],
+    overrides: exec.any_environment(),
+  }
+
   :started(server) = exec.start(program, options) else panic("the server didn't start")
   if Exec.stream(server, :output)?.next() is none { panic("the server didn't start") }
   server
@@ -87,6 +94,15 @@ fn send(client: web.Client, method: Str, path: Url, body: Str = "") -> List<u8> 
   }
 
   response.body
+}
+
+// Repeats a request until it fails, and returns the status of that one.
+fn post_until_refused(client: web.Client, path: Url, body: Str) -> Int? {
+  request = web.Request { method: "POST", body: :bytes("application/json", body.bytes) }
+  loop {
+    :response(response) = client.send(path, request) else return none
+    if response.status >= 300 { return Int(response.status) }
+  }
 }
 
 data Opened is Json { id: Text }
@@ -159,6 +175,11 @@ fn main() {
   _ = send(client, "GET", "/audits/{id}")
   _ = send(client, "GET", "/audits/{id}/differences?limit=200")
   _ = send(reviewer, "GET", "/audits/{id}/history?limit=200")
+
+  // The stranger's quota runs out while there's still room for everyone else.
+  status = post_until_refused(sign_up("stranger"), "/audits", opening)
+  _ = send(partner, "POST", "/audits", opening)
+  if status != 409 { panic("the stranger wasn't stopped by their quota") }
 
   // On Windows, :term is a kill.
   stopped = exec.stop(server, :term, 10s)
