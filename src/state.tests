@@ -5,11 +5,12 @@ import json
 import time
 import ./audit { Limits, Terms }
 import ./difference { Status }
-import ./entry { Amount }
-import ./history { Deed, TeamChange, TermsSet }
+import ./entry { Amount, Entry, Posting }
+import ./history { Deed, Reviewed, StatusSet, TeamChange, TermsSet }
 import ./samples
 import ./sign_off { Signature }
 import ./team { Person }
+import ./words { Name }
 
 // Returns the rule that `user_id` breaks by this edit. The audit "a" has a member in each role,
 // whose id is that role's name. The edit is added to the history, unless `is_recorded` is false.
@@ -314,5 +315,66 @@ test "setting the terms counts as 20 changes" {
   expect broken_rule(
     "partner",
     state => for i in 0..count { state.record_deed(3 + i, "partner", deed) },
+  ) == rule
+}
+
+// Each part of a request that can be large, and is stored.
+type Bulk = terms | description | postings | last_years_postings | reason | note | numbers
+
+fn long_name(at: Int) -> Name { "{at}".pad_start(100, '0') }
+
+// Stores about this many bytes in the partner's name, nearly all of them in one kind of place.
+fn State.store_bulk(edit self, bulk: Bulk, total: Int) {
+  (text, small) = ("a".repeat(4_000), samples.difference("costs", "cash", 1))
+  proposed = Difference { ..small, proposed_by: "partner" }
+  entry = Entry.of(List.filled_by(40, at => Posting {
+    line: long_name(at),
+    side: if at % 2 == 0 { :debit } else { :credit },
+    amount: 1,
+  })) catch e {
+    panic("{e}")
+  }
+
+  lines = List.filled_by(490, at => "\"{long_name(at)}\":\{\"kind\":\"asset\",\"balance\":0},")
+  long_terms = samples.terms_json.replace(`"loan":`, lines.join("") + `"loan":`)
+  terms = json.decode<Terms>(long_terms) catch e { panic("{e}") }
+
+  for number in 3..3 + total / (if bulk is :terms { 49_000 } else { 4_000 }) {
+    match bulk {
+      :terms => @record_deed(number, "partner", :set_terms(TermsSet { terms }))
+      :description => @store(number, Difference { ..proposed, description: text })
+      :postings => @store(number, Difference { ..proposed, entry })
+      :last_years_postings => @store(number, Difference { ..proposed, last_years_entry: entry })
+      :reason => @record_deed(number, "partner", :set_status(StatusSet {
+        difference: 1,
+        status: :withdrawn,
+        reason: text,
+      }))
+      :note => @record_deed(number, "partner", :reviewed(Reviewed { differences: [1], note: text }))
+      :numbers => @record_deed(number, "partner", :reviewed(Reviewed {
+        differences: List.filled(500, 1),
+        note: none,
+      }))
+    }
+  }
+}
+
+fn State.store(edit self, number: Int, difference: Difference) {
+  @differences.put(("a", number), Private("a", difference))
+}
+
+test "an account can't go on past 100 MB, whatever it's made of, and nobody else is held up" {
+  set_time_limit(120s)
+  bulk = each(Bulk.all)
+  (total, user_id, rule) = each<(Int, Text, Text?)>(
+    (20_000_000, "partner", none),
+    (101_000_000, "partner", "you've stored too much"),
+    (101_000_000, "manager", none),
+  )
+
+  expect rule_broken_after(
+    state => state.store_bulk(bulk, total),
+    user_id,
+    state => state.propose(2, 10),
   ) == rule
 }
