@@ -59,4 +59,5 @@
 - An audit can have 500 lines, 20 conditions, 1,000 differences and 200 people, counting those that
   were withdrawn or removed. A correction has 2 to 50 postings, and a formula can add 100 names and
   subtract 100. A name can have 100 bytes, and a description, a reason or a note 4,000.
-- An account can make 50,000 changes. Opening an audit or revising its terms counts as 20.
+- An account can make 50,000 changes. Opening an audit or revising its terms counts as 20. It can
+  also store 100 MB, which is room for four of the largest audits. Past either, its changes get 409.

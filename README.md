@@ -150,7 +150,7 @@ saves nothing. They take the store's word for what it saves, and sign-in's for w
 judge each change, and don't look again at rows that an earlier release saved.
 
 Checked on every call: that accepting the suggested corrections brings the totals within limits, and
-each account's quota.
+each account's quotas.
 
 Only tested:
 - That the routes pass on what was sent, such as the postings, an answer or a revision, and put the

@@ -13,6 +13,7 @@
 // - An audit is signed by the wrong people, or for the wrong conclusion. See `SignOff`'s claims,
 //   `State.rules` and stored_figures.stet.
 // - Signatures outlast a new error. `State.rules` refuses that, whichever route tries.
+// - One account fills the server. `State.rules` has quotas on its changes and on their size.
 // - An outsider reads an audit. The claim below, and `access.find_viewer`'s, refuse that.
 // - The client learns the limits. See `access.limits_are_hidden`, and the test in main.tests.
 

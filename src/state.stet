@@ -1,6 +1,7 @@
 // The stored data, and the rules that every change to it has to pass.
 part stored_figures
 
+import bytes
 import server/private_rows { Private }
 import server/saved_state { Tx }
 import server/store
@@ -11,7 +12,7 @@ import ./history { Event }
 import ./referral
 import ./sign_off { SignOff }
 import ./statements { Statements }
-import ./team { Role, Seat }
+import ./team { Person, Role, Seat }
 
 pub const max_team_size = 200
 
@@ -20,18 +21,41 @@ pub const max_team_size = 200
 const max_changes = 50_000
 const changes_per_terms = 20
 
+// How much memory one account's changes can take. The largest audit takes under a quarter of this.
+const max_bytes = 100_000_000
+
+fn size_of<T: Owned>(row: T) -> Size {
+  Size(bytes.memory_size(row) else panic("a row holds only plain data"))
+}
+
 pub data SeatIndexes { member: store.Index<Text> }
 
 pub SeatIndexes is store.Indexes<(Text, Text), Private<Seat>> {
   fn add_keys(edit self, key: (Text, Text), _seat: Private<Seat>) { @member.add(key.1) }
 }
 
-pub data HistoryIndexes { author: store.Index<Text> }
+// By the name of whoever proposed it.
+pub data DifferenceIndexes { size: store.Index<Text> }
+
+pub DifferenceIndexes is store.Indexes<(Text, Int), Private<Difference>> {
+  fn add_keys(edit self, _key: (Text, Int), stored: Private<Difference>) {
+    difference = stored.read_for_index(@size)
+
+    // Someone else may have given the reason, so it counts with their event.
+    @size.add_amount(difference.proposed_by, size_of(Difference { ..difference, reason: none }))
+  }
+}
+
+// Both are by the id of the event's author.
+pub data HistoryIndexes { author: store.Index<Text>, size: store.Index<Text> }
 
 pub HistoryIndexes is store.Indexes<(Text, Int), Private<Event>> {
   fn add_keys(edit self, _key: (Text, Int), stored: Private<Event>) {
     event = stored.read_for_index(@author)
     @author.add_amount(event.by.id, if event.deed is :set_terms(_) { changes_per_terms } else { 1 })
+
+    // The audit's other rows may hold a second copy, as they do of terms and reasons.
+    @size.add_amount(event.by.id, 2 * size_of(event))
   }
 }
 
@@ -41,7 +65,10 @@ pub type State {
   // By audit and member.
   pub seats: store.Table<(Text, Text), Private<Seat>, store.InMemory, SeatIndexes> = store.Table(),
   // By audit and number. An audit's are numbered from 1.
-  pub differences: store.Table<(Text, Int), Private<Difference>> = store.Table(),
+  pub differences: store.Table<(
+    Text,
+    Int,
+  ), Private<Difference>, store.InMemory, DifferenceIndexes> = store.Table(),
   pub sign_offs: store.Table<Text, Private<SignOff>> = store.Table(),
   // By audit, and then in the order that things were done.
   pub history: store.Table<(Text, Int), Private<Event>, store.InMemory, HistoryIndexes> =
@@ -216,11 +243,17 @@ pub State is saved_state.Stored {
       proved require only_partners_withdraw_referrals(before, after, tx.user_id)
     }
 
-    // A request may break this rule, so it isn't one to prove. Its message makes that a 409.
+    // A request may break these rules, so they aren't ones to prove. A message makes that a 409.
     changes = history.sum_by(it => it.author, tx.user_id)
     within_quota =
       changes <= max_changes or changes == before.history.sum_by(it => it.author, tx.user_id)
     tx.guard_rule("an account has a quota", within_quota, message: "you've made too many changes")
+
+    has_room = history.all_changes(before.history, (_, _, now) => {
+      contents(now) is some(event) and after.bytes_stored_by(event.by) <= max_bytes
+    })
+
+    tx.guard_rule("an account's data has a limit", has_room, message: "you've stored too much")
   }
 }
 
@@ -247,6 +280,10 @@ fn State.keeps_corrections(self, audit_id: Str, current: Statements, revised: St
   }
 
   true
+}
+
+fn State.bytes_stored_by(self, person: Person) -> Int {
+  @history.sum_by(it => it.size, person.id) + @differences.sum_by(it => it.size, person.name)
 }
 
 fn is_reopened(before: State, after: State, audit_id: Str) -> Bool {
