@@ -378,3 +378,33 @@ test "an account can't go on past 100 MB, whatever it's made of, and nobody else
     state => state.propose(2, 10),
   ) == rule
 }
+
+test "a partner who has used up a quota can still remove someone, but not add them" {
+  set_time_limit(120s)
+  (is_by_size, rule) =
+    each((false, "you've made too many changes"), (true, "you've stored too much"))
+  is_active = each(true, false)
+  change = TeamChange { name: "auditor", role: :auditor }
+  expect rule_broken_after(
+    state => if is_by_size {
+      state.store_bulk(:description, 101_000_000)
+    } else {
+      for i in 0..50_000 { state.record(3 + i, "partner") }
+    },
+    "partner",
+    state => {
+      state.seats.put(("a", "auditor"), Private("a", Seat {
+        name: "auditor",
+        role: :auditor,
+        is_active,
+      }))
+
+      state.record_deed(
+        2,
+        "partner",
+        if is_active { :added_person(change) } else { :removed_person(change) },
+      )
+    },
+    is_recorded: false,
+  ) == if is_active { rule } else { none }
+}
