@@ -61,3 +61,5 @@
   subtract 100. A name can have 100 bytes, and a description, a reason or a note 4,000.
 - An account can make 50,000 changes. Opening an audit or revising its terms counts as 20. It can
   also store 100 MB, which is room for four of the largest audits. Past either, its changes get 409.
+- Removing someone counts as no change, and still works when a quota or the server's memory is used
+  up. On a full disk it can use the store's reserve.

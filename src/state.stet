@@ -8,7 +8,7 @@ import server/store
 import ./assessment { Assessment }
 import ./audit { Audit }
 import ./difference { Difference }
-import ./history { Event }
+import ./history { Deed, Event }
 import ./referral
 import ./sign_off { SignOff }
 import ./statements { Statements }
@@ -16,10 +16,16 @@ import ./team { Person, Role, Seat }
 
 pub const max_team_size = 200
 
-// How many changes one account can make. Setting terms stores far more than the others, so it
-// counts as several.
+// How many changes one account can make.
 const max_changes = 50_000
-const changes_per_terms = 20
+
+// Setting terms stores far more than the others. Removing someone has to work whatever the quota,
+// and can only be done once for each time that they were added.
+table changes_for(deed: Deed) -> Size {
+  :set_terms(_)      => 20
+  :removed_person(_) => 0
+  else               => 1
+}
 
 // How much memory one account's changes can take. The largest audit takes under a quarter of this.
 const max_bytes = 100_000_000
@@ -52,7 +58,7 @@ pub data HistoryIndexes { author: store.Index<Text>, size: store.Index<Text> }
 pub HistoryIndexes is store.Indexes<(Text, Int), Private<Event>> {
   fn add_keys(edit self, _key: (Text, Int), stored: Private<Event>) {
     event = stored.read_for_index(@author)
-    @author.add_amount(event.by.id, if event.deed is :set_terms(_) { changes_per_terms } else { 1 })
+    @author.add_amount(event.by.id, changes_for(event.deed))
 
     // The audit's other rows may hold a second copy, as they do of terms and reasons.
     @size.add_amount(event.by.id, 2 * size_of(event))
@@ -250,7 +256,8 @@ pub State is saved_state.Stored {
     tx.guard_rule("an account has a quota", within_quota, message: "you've made too many changes")
 
     has_room = history.all_changes(before.history, (_, _, now) => {
-      contents(now) is some(event) and after.bytes_stored_by(event.by) <= max_bytes
+      contents(now) is some(event)
+        and (event.deed is :removed_person(_) or after.bytes_stored_by(event.by) <= max_bytes)
     })
 
     tx.guard_rule("an account's data has a limit", has_room, message: "you've stored too much")

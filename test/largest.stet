@@ -1,6 +1,6 @@
 // Takes the largest audit that the limits allow through every route of the built server, with a
-// crash before the end. Every name, list and amount is as large as it can be. Then a stranger
-// tries to fill the server's memory with more of them.
+// crash before the end. Every name, list and amount is as large as it can be. Then strangers
+// try to fill the server's memory with more of them.
 import exec
 import json { Json }
 import random
@@ -64,7 +64,7 @@ fn start() -> exec.Child {
   options = exec.Start {
     output: :pipe,
     error: :inherit,
-    settings: [exec.EnvVar { name: "STET_MEMORY", value: "1G" }],
+    settings: [exec.EnvVar { name: "STET_MEMORY", value: "512M" }],
     overrides: exec.any_environment(),
   }
 
@@ -106,6 +106,8 @@ fn post_until_refused(client: web.Client, path: Url, body: Str) -> Int? {
 }
 
 data Opened is Json { id: Text }
+data Member is Json { id: Text, name: Text }
+data Team is Json { members: List<Member> }
 data Numbered is Json { number: Int }
 data Summary is Json { conclusion: Text, uncorrected: List<Numbered> }
 data Suggestion is Json { accept: List<Numbered> }
@@ -180,6 +182,21 @@ fn main() {
   status = post_until_refused(sign_up("stranger"), "/audits", opening)
   _ = send(partner, "POST", "/audits", opening)
   if status != 409 { panic("the stranger wasn't stopped by their quota") }
+
+  // Enough accounts can fill it between them. The partner can still take someone's access away.
+  small = `{"company":"A","year_end":"2026-12-31","terms":{"statements":{"lines":`
+    + `{"r":{"kind":"equity","balance":0}},"retained_earnings":"r"},`
+    + `"limits":{"profit":1,"assets":1},"conditions":[]}}`
+  crowd = List.filled_by(8, at => sign_up("stranger{at}"))
+  for body in [opening, small] {
+    for stranger in crowd { _ = post_until_refused(stranger, "/audits", body) }
+  }
+
+  if post_until_refused(partner, "/audits", small) != 507 { panic("the memory isn't full") }
+
+  team = json.decode<Team>(send(partner, "GET", "/audits/{id}/team"))
+  leaver = team.members.first_where(member => member.name == "client") else panic("they're on it")
+  _ = send(partner, "DELETE", "/audits/{id}/team/{leaver.id}")
 
   // On Windows, :term is a kill.
   stopped = exec.stop(server, :term, 10s)

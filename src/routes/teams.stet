@@ -74,6 +74,7 @@ fn remove(caller: SignedIn<Text>, request: Request, id: Str, member_id: Str) -> 
     }))
 
     tx.withhold_stored_responses(member_id)
+    tx.allow_when_full()
     http.empty(204)
   })
 }

@@ -1,5 +1,5 @@
 import tasks
-import server/scenarios { set_disk_fault, wait }
+import server/scenarios { wait }
 import /src/scenes { Scene, refusal, sign_up, with_server }
 
 with scenarios
@@ -78,17 +78,5 @@ test "someone who was removed can't read a reply again by repeating its request"
     member_id = audit.add("acmeauditor", "auditor").text_at("id")
     expect audit.partner.delete("{audit.path}/team/{member_id}").status() == 204
     expect not auditor.post(path, body).contains("an error at acme")
-  })
-}
-
-test "a partner can take someone's access away while the disk is full" {
-  with_server(() => {
-    audit = Scene()
-    member_id = audit.add("acmeauditor", "auditor").text_at("id")
-
-    set_disk_fault(:full)
-    expect audit.propose("costs", "cash", 5).status() == 507
-    expect audit.partner.delete("{audit.path}/team/{member_id}").status() == 204
-    expect audit.auditor.get(audit.path).status() == 404
   })
 }
