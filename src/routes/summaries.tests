@@ -133,3 +133,19 @@ test "any company's summary and suggestion agree with booking its errors by hand
     expect suggestion.json_at("is_fewest") == "true"
   })
 }
+
+test "a suggestion that may not be the shortest says so, and still works" {
+  set_time_limit(120s)
+  with_server(() => {
+    // Each is over one limit and doesn't move the other total, so all 24 have to be accepted.
+    audit = Scene()
+    for _ in 0..12 {
+      _ = audit.propose("costs", "reserves", 101)
+      _ = audit.propose("plant", "reserves", 251)
+    }
+
+    suggestion = audit.manager.get("{audit.path}/suggestion")
+    expect suggestion.json_at("is_fewest") == "false" and suggestion.int_at("accept.size") == 24
+    expect suggestion.text_at("afterward.conclusion") == "within_limits"
+  })
+}
