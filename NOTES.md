@@ -8,19 +8,38 @@
    books, so the auditors have to before they sign.
 3. **Do the limits apply to the net or to the gross?** To the net, with last year's reversals in it,
    since the spec judges "the combined effect". An error that's over a limit alone is flagged, but
-   doesn't decide the conclusion.
+   doesn't decide the conclusion. So costs and sales that are each 5,000 out are within a limit of
+   100 if they cancel.
 4. **Which errors "change whether a loan condition is met"?** The widest reading is taken. If
    booking any mix of the errors would change it, every error that moves that condition goes to the
    partner, even one that the client accepted.
 5. **What is a ratio whose denominator is zero or negative?** A condition is tested without
    dividing, as numerator against limit × denominator. So debt over negative equity breaks an
-   "at most", and a profit with no interest to cover meets an "at least". A loan agreement may say
-   otherwise.
+   "at most", and a profit with no interest to cover meets an "at least". But a loss of 10 on
+   equity of -200 also meets "a return of at least 0.1". A loan agreement may say otherwise.
+6. **May revised statements include the accepted corrections?** They're taken to be the draft still.
+   If a partner sends the client's updated trial balance, the ratios count those corrections twice,
+   with no warning, and that can hide a breach. A revision could instead say which ones it includes.
+7. **Who may withdraw an error?** Anyone on the team, unless it's referred at that moment. So an
+   auditor alone can take out one that's far over a limit, and it's then in no summary. One that the
+   client accepted counts as not booked, which is wrong if they've already booked it. Every
+   withdrawal could instead need the partner's review.
+8. **Has each of last year's errors really reversed?** The team's word is taken, if it has an income
+   or expense line. So one that only moved an amount between such lines, or to retained earnings, is
+   reversed too, and can offset a real error. Those could be refused instead.
+9. **May anyone sign up?** Yes, and each account has its own quota, so a stranger with about eight
+   accounts for each GB can fill the server's memory for good. They can also take a name before its
+   owner does, or add someone to audits that they can't leave. Sign-up could be by invitation.
+10. **What should happen at a limit?** The change is refused, and nothing ever frees room. So an
+    audit with 1,000 differences stays signed when another error is found, and one whose only
+    partner has used up a quota can't be signed or handed over.
+11. **Should the summary say which revision it shows?** Only the sign-off does. A signer who reads
+    that after the summary may sign for a change that came in between.
 
 ## Rules that must always hold
 
 1. Every proposed correction balances to the cent.
-2. No error that the client hasn't accepted is left out of the totals, and errors that offset each
+2. No error is left out of the totals unless it's accepted or withdrawn, and errors that offset each
    other are shown both separately and combined.
 3. An error that changes whether a loan condition is met always reaches the partner.
 4. Making the suggested corrections brings the totals within limits.
@@ -41,8 +60,7 @@
   correction then counts as not booked, even if the client had accepted it.
 - The client sees each difference's description and the reason for a withdrawal.
 - One of last year's errors is refused if it has no income or expense line, since nothing reverses.
-- Revised statements are still the draft. If accepted corrections are in their balances, the ratios
-  count those twice. A line that any difference names can't be removed, or change its kind.
+- A line that any difference names can't be removed, or change its kind.
 - Retained earnings can't be moved to another line while a reversal posts to them. Withdraw that
   error, revise the terms and propose it again.
 - A ratio is shown to four places, and as null if its denominator isn't positive or it's too large

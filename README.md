@@ -88,6 +88,7 @@ A refusal is `{"error": code, "message": text}`. A write can be retried safely u
 `?from=`.
 
 - **Statements** are the draft, before any correction, and have to balance as a trial balance does.
+  Leave accepted corrections out of revised ones too, or the ratios count them twice.
   A line's kind is `asset`, `liability`, `equity`, `income` or `expense`.
 - **A loan condition** is `at_least` or `at_most` a limit. Its numerator and denominator each `add`
   and `subtract` lines, or the totals `profit`, `total_assets`, `total_liabilities` and
@@ -102,7 +103,8 @@ A refusal is `{"error": code, "message": text}`. A write can be retried safely u
 - **The totals are within limits** if the net profit and the net assets are each no further from
   zero than their limit, and every condition is met, or broken, both as reported and as corrected.
 - **The revision** goes up with each new error, changed answer, withdrawal or change of terms. That
-  clears the reviews and signatures, which stay in the history.
+  clears the reviews and signatures, which stay in the history. To be sure of what you sign, get the
+  revision from `…/sign-off` before you read the summary.
 
 ## What's proved, and what's tested
 
@@ -161,5 +163,7 @@ Only tested:
 - That no whole reply to the client, refusals included, depends on the limits. The test plays one
   audit under two sets of limits, and doesn't compare how long a reply takes.
 - That outsiders see nothing, and what an event says was done.
-- That unbalanced statements and unknown names are refused.
+- That unbalanced statements and unknown names are refused, and the comparison of old and revised
+  terms, which the route shares with its rule.
 - Crashes, disk faults, requests that race, and the largest audit and amounts.
+- That someone can still be removed once a quota or the server's memory is used up.
