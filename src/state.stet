@@ -65,16 +65,16 @@ pub HistoryIndexes is store.Indexes<(Text, Int), Private<Event>> {
   }
 }
 
+pub type DifferenceTable =
+  store.Table<(Text, Int), Private<Difference>, store.InMemory, DifferenceIndexes>
+
 // Each key begins with the id of an audit, which is also the row's owner.
 pub type State {
   pub audits: store.Table<Text, Private<Audit>> = store.Table(),
   // By audit and member.
   pub seats: store.Table<(Text, Text), Private<Seat>, store.InMemory, SeatIndexes> = store.Table(),
   // By audit and number. An audit's are numbered from 1.
-  pub differences: store.Table<(
-    Text,
-    Int,
-  ), Private<Difference>, store.InMemory, DifferenceIndexes> = store.Table(),
+  pub differences: DifferenceTable = store.Table(),
   pub sign_offs: store.Table<Text, Private<SignOff>> = store.Table(),
   // By audit, and then in the order that things were done.
   pub history: store.Table<(Text, Int), Private<Event>, store.InMemory, HistoryIndexes> =
