@@ -43,6 +43,27 @@ pub const terms_json = `
   }
   `
 
+// The company in README.md's example. It has the same totals on fewer lines, and only the gearing.
+pub const example_json = `
+  {
+    "statements": {
+      "lines": {
+        "receivables": {"kind": "asset", "balance": 10000},
+        "payables": {"kind": "liability", "balance": 6000},
+        "reserves": {"kind": "equity", "balance": 3000},
+        "sales": {"kind": "income", "balance": 9000},
+        "costs": {"kind": "expense", "balance": 8000}
+      },
+      "retained_earnings": "reserves"
+    },
+    "limits": {"profit": 100, "assets": 250},
+    "conditions": [{
+      "name": "gearing", "must_be": "at_most", "limit": 1.55,
+      "numerator": {"add": ["total_liabilities"]}, "denominator": {"add": ["total_equity"]}
+    }]
+  }
+  `
+
 pub fn terms() -> Terms { json.decode<Terms>(terms_json) }
 
 pub fn entry(debited: Name, credited: Name, amount: Amount) -> Entry {

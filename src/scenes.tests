@@ -15,8 +15,8 @@ pub fn sign_up(name: Str) -> TestClient {
 // A refusal's status and code, such as "409 too_many".
 pub fn refusal(reply: Reply) -> Text { "{reply.status()} {reply.text_at("error")}" }
 
-pub fn new_audit(company: Str) -> Text {
-  `{"company":"` + company + `","year_end":"2026-12-31","terms":` + samples.terms_json + "}"
+pub fn new_audit(company: Str, terms: Str = samples.terms_json) -> Text {
+  `{"company":"` + company + `","year_end":"2026-12-31","terms":` + terms + "}"
 }
 
 // An audit with one person in each role.
@@ -30,11 +30,11 @@ pub data Scene {
   client: TestClient,
 }
 
-pub fn Scene.new(company: Str = "acme") -> Scene {
+pub fn Scene.new(company: Str = "acme", terms: Str = samples.terms_json) -> Scene {
   partner = sign_up("{company}partner")
   scene = Scene {
     company,
-    path: "/audits/{partner.post("/audits", new_audit(company)).text_at("id")}",
+    path: "/audits/{partner.post("/audits", new_audit(company, terms)).text_at("id")}",
     partner,
     manager: sign_up("{company}manager"),
     auditor: sign_up("{company}auditor"),
@@ -99,6 +99,10 @@ pub fn Scene.answer(self, number: Int, answer: Str) -> Reply {
 pub fn Scene.withdraw(self, by: TestClient, number: Int) -> Reply {
   by.post("{@path}/differences/{number}/withdrawal", `{"reason":"we misread the invoice"}`)
 }
+
+pub fn Scene.revise(self, terms: Str) -> Reply { @partner.put("{@path}/terms", terms) }
+
+pub fn Scene.summary(self) -> Reply { @manager.get("{@path}/summary") }
 
 pub fn Scene.progress(self) -> Reply { @manager.get("{@path}/sign-off") }
 

@@ -127,3 +127,30 @@ test "retained earnings can move while no reversal posts to them" {
     expect audit.partner.put("{audit.path}/terms", moved).status() == 204
   })
 }
+
+// The waived errors hide a breach of the gearing. Counting the accepted one twice would cover it.
+fn hidden_breach() -> Scene {
+  audit = Scene(terms: samples.example_json)
+  _ = audit.propose("payables", "costs", 60)
+  _ = audit.propose("costs", "payables", 95)
+  _ = audit.propose("reserves", "payables", 50)
+  for at, answer in ["accept", "waive", "waive"] {
+    expect audit.answer(at + 1, answer).status() == 200
+  }
+
+  audit
+}
+
+test "statements that may already include an accepted correction are refused" {
+  with_server(() => {
+    audit = hidden_breach()
+    summary = audit.summary()
+    expect summary.text_at("conclusion") == "outside_limits"
+    expect summary.json_at("conditions.0.corrected.ratio") == "1.5543"
+
+    refused = audit.revise(samples.example_json.replace("6000", "5940").replace("8000", "7940"))
+    expect audit.summary().body == summary.body and audit.progress().int_at("revision") == 7
+    expect refusal(refused) == "409 corrections_accepted"
+    expect refused.text_at("message").contains("leave the accepted corrections out of the balances")
+  })
+}
