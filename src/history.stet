@@ -1,6 +1,7 @@
 // The record of who did what on an audit. It keeps the answers, reviews and signatures that later
 // changes replace.
 import json { Json }
+import server/store
 import ./assessment { Assessment, Conclusion }
 import ./audit { Terms }
 import ./difference { Status }
@@ -21,7 +22,12 @@ pub type Deed =
 
 pub Deed is Json { tag = :member("type") }
 
-pub data TermsSet { terms: Terms }
+// `before_corrections` is the partner's word that the balances leave out the accepted corrections.
+// It's kept so that the store's rules can ask for it.
+pub data TermsSet { terms: Terms, before_corrections: Bool = false }
+pub TermsSet is Json { skip before_corrections }
+pub TermsSet is store.Row
+
 pub data TeamChange { name: Text, role: Role }
 
 // A difference is proposed as `open`.

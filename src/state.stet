@@ -176,6 +176,20 @@ pub State is saved_state.Stored {
     )
     proved require kept_terms
 
+    balances_stay_draft = audits.all_changes(before.audits, (id, was, now) => {
+      earlier = contents(was) else return true
+      later = contents(now) else return true
+      later.terms.statements.has_same_balances_as(earlier.terms.statements)
+        or says_before_corrections(before, after, id)
+        or not before.has_accepted_correction(id)
+    })
+
+    kept_draft = tx.keeps_rule(
+      "while a correction is accepted, new balances need the partner's word",
+      balances_stay_draft,
+    )
+    proved require kept_draft
+
     own_signatures = sign_offs.all_changes(before.sign_offs, (id, was, now) => {
       sign_off = contents(now) else return false
       newest = sign_off.signatures.last() else return true
@@ -289,6 +303,13 @@ fn State.keeps_corrections(self, audit_id: Str, current: Statements, revised: St
   true
 }
 
+fn State.has_accepted_correction(self, audit_id: Str) -> Bool {
+  @differences.all()
+    .under(audit_id)
+    .keys()
+    .any(key => { contents(@differences.get(key))?.status == :accepted })
+}
+
 fn State.bytes_stored_by(self, person: Person) -> Int {
   @history.sum_by(it => it.size, person.id) + @differences.sum_by(it => it.size, person.name)
 }
@@ -303,4 +324,10 @@ fn is_reopened(before: State, after: State, audit_id: Str) -> Bool {
 
 fn has_new_event(before: State, after: State, audit_id: Str) -> Bool {
   after.history.count_under(audit_id) > before.history.count_under(audit_id)
+}
+
+// Whether this change's own event says so. An earlier one's word doesn't count.
+fn says_before_corrections(before: State, after: State, audit_id: Str) -> Bool {
+  event = contents(after.history.get((audit_id, before.history.count_under(audit_id) + 1)))
+  event?.deed is some(:set_terms(set)) and set.before_corrections
 }

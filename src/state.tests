@@ -289,6 +289,34 @@ test "retained earnings only move once the reversals that post to them are withd
   ) == expected
 }
 
+fn State.record_word(edit self, number: Int, before_corrections: Bool) {
+  deed: Deed = :set_terms(TermsSet { terms: samples.terms(), before_corrections })
+  @record_deed(number, "partner", deed)
+}
+
+test "while a correction is accepted, new balances need the partner's word" {
+  rule = "while a correction is accepted, new balances need the partner's word"
+  (status, has_word) = (each(Status.all), each(true, false))
+  (revised, has_new_balances) = each(
+    (samples.terms_json.replace("2100", "2100.01").replace("3900", "3899.99"), true),
+    (samples.terms_json.replace(`"plant"`, `"land"`), true),
+    (samples.terms_json.replace("250", "300"), false),
+  )
+
+  expect rule_broken_after(
+    state => {
+      state.propose(2, 10, status)
+      state.record_word(2, before_corrections: true)  // This was for an earlier revision.
+    },
+    "partner",
+    state => {
+      state.revise(revised)
+      state.record_word(3, before_corrections: has_word)
+    },
+    is_recorded: false,
+  ) == if status is :accepted and has_new_balances and not has_word { rule } else { none }
+}
+
 test "every change is added to the history, and stays there" {
   rule = "every change is added to the history, and stays there"
   expect broken_rule("partner", state => state.seat("sam", :auditor), is_recorded: false) == rule

@@ -41,6 +41,16 @@ fn Statements.kind_of(self, line: Str) -> Kind {
   @lines.get(line)?.kind else panic("an entry only names lines that are in the statements")
 }
 
+// A line that's missing from either counts as 0.
+pub fn Statements.has_same_balances_as(self, other: Statements) -> Bool {
+  claim result == every name: Text {
+    books.balance(self, name, []) == books.balance(other, name, [])
+  }
+
+  @lines.all((name, line) => line.balance == (other.lines.get(name)?.balance else 0))
+    and other.lines.all((name, line) => @lines.has(name) or line.balance == 0)
+}
+
 // A posting whose line has been looked up, so that each of many figures needn't do it again.
 pub data Movement { line: Size, signed_amount: Money }
 

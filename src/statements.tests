@@ -26,6 +26,26 @@ test "retained earnings have to be an equity line" {
   expect problem(each("", `"reserves":{"kind":"asset","balance":0}`)).contains("an equity line")
 }
 
+// Statements with a balance, or no line at all, for each of two assets.
+fn with_assets(cash: Money?, plant: Money?) -> Statements {
+  var lines = Map<Name, Line>()
+  if cash is some(balance) { lines["cash"] = Line { kind: :asset, balance } }
+  if plant is some(balance) { lines["plant"] = Line { kind: :asset, balance } }
+  lines["reserves"] = Line { kind: :equity, balance: (cash else 0) + (plant else 0) }
+  Statements { lines, retained_earnings: "reserves" }
+}
+
+test "a missing line has the same balance as one of 0, and no other" {
+  (one, other) = each(
+    (with_assets(none, none), with_assets(5, -5)),
+    (with_assets(5, none), with_assets(none, 5)),
+    (with_assets(5, 0), with_assets(4.99, 0.01)),
+  )
+
+  expect not one.has_same_balances_as(other) and not other.has_same_balances_as(one)
+  expect with_assets(5, each(none, 0)).has_same_balances_as(with_assets(5, each(none, 0)))
+}
+
 test "a cost that was missed last year comes out of this year's costs" {
   statements = samples.terms().statements
   expect statements.reversal(samples.entry("costs", "payables", 70))?.postings
