@@ -17,9 +17,6 @@
    dividing, as numerator against limit × denominator. So debt over negative equity breaks an
    "at most", and a profit with no interest to cover meets an "at least". But a loss of 10 on
    equity of -200 also meets "a return of at least 0.1". A loan agreement may say otherwise.
-6. **May revised statements include the accepted corrections?** They're taken to be the draft still.
-   If a partner sends the client's updated trial balance, the ratios count those corrections twice,
-   with no warning, and that can hide a breach. A revision could instead say which ones it includes.
 7. **Who may withdraw an error?** Anyone on the team, unless it's referred at that moment. So an
    auditor alone can take out one that's far over a limit, and it's then in no summary. One that the
    client accepted counts as not booked, which is wrong if they've already booked it. Every
@@ -50,6 +47,8 @@
 7. Nobody outside an audit sees or changes it, and only the client answers for the client.
 8. Nothing that the service sends the client depends on the limits, unless the team writes them in a
    description or a reason.
+9. While a correction is accepted, no balance is revised without a partner's word that the new ones
+   are before corrections.
 
 ## Other rules that a user would notice
 
@@ -61,6 +60,8 @@
 - The client sees each difference's description and the reason for a withdrawal.
 - One of last year's errors is refused if it has no income or expense line, since nothing reverses.
 - A line that any difference names can't be removed, or change its kind.
+- Revised terms get `line_in_use` before `corrections_accepted`. A quota is tested last, as it is
+  for every change. The history doesn't show `before_corrections`.
 - Retained earnings can't be moved to another line while a reversal posts to them. Withdraw that
   error, revise the terms and propose it again.
 - A ratio is shown to four places, and as null if its denominator isn't positive or it's too large

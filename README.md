@@ -73,7 +73,7 @@ The roles on an audit are `auditor`, `manager`, `partner`, `reviewer` (the indep
 | `POST /join`, `POST /login` | anyone | `name`, `password`. The reply has a bearer `token`, which `POST /logout` ends |
 | `POST /audits` | any account | `company`, `year_end`, `terms` |
 | `GET /audits`, `GET …`, `GET …/team` | everyone on it | |
-| `PUT …/terms` | partner | `statements`, `limits`, `conditions` |
+| `PUT …/terms` | partner | `statements`, `limits`, `conditions`, and optionally `before_corrections` |
 | `POST …/team`, `DELETE …/team/:member_id` | partner | To add someone, their `name` and `role` |
 | `POST …/differences` | the team | `description`, `postings`, and optionally `year` (`this` or `last`) |
 | `GET …/differences`, `GET …/differences/:number` | everyone on it | |
@@ -88,8 +88,12 @@ A refusal is `{"error": code, "message": text}`. A write can be retried safely u
 `?from=`.
 
 - **Statements** are the draft, before any correction, and have to balance as a trial balance does.
-  Leave accepted corrections out of revised ones too, or the ratios count them twice.
   A line's kind is `asset`, `liability`, `equity`, `income` or `expense`.
+- **Revised statements** have to leave out the accepted corrections, or the ratios count them twice.
+  So while any is accepted, terms that change a balance get 409 `corrections_accepted`, unless the
+  body has `"before_corrections": true`. A missing line counts as 0. That's the partner's word for
+  one request, and nothing checks it. Nor can anything tell that balances already include a
+  correction which is accepted later.
 - **A loan condition** is `at_least` or `at_most` a limit. Its numerator and denominator each `add`
   and `subtract` lines, or the totals `profit`, `total_assets`, `total_liabilities` and
   `total_equity`, which includes this year's profit.
@@ -137,6 +141,8 @@ Proved about what's saved, for every route:
   set back to open. One of last year's errors is stored with its reversal as the correction.
 - Revised terms keep each line that a difference uses, and its kind. They leave each of last year's
   errors reversing as it's stored, unless it was withdrawn.
+- While a correction is accepted, a balance only changes if that same change records the partner's
+  word that the new ones are before corrections.
 - Every change adds an event to the history, in the name of whoever made it, who has to be on the
   audit. No event is changed or removed.
 
@@ -155,15 +161,15 @@ Checked on every call: that accepting the suggested corrections brings the total
 each account's quotas.
 
 Only tested:
-- That the routes pass on what was sent, such as the postings, an answer or a revision, and put the
-  right figures in their replies. Generated companies go through the server to sign-off, and are
-  compared with a plain model that books every mix.
+- That the routes pass on what was sent, such as the postings, an answer, a revision or
+  `before_corrections`, and put the right figures in their replies. Generated companies go through
+  the server to sign-off, and are compared with a plain model that books every mix.
 - That a suggestion is always found, and is the shortest possible. With over 16 uncorrected errors
   the search may stop early, and `is_fewest` is then false.
 - That no whole reply to the client, refusals included, depends on the limits. The test plays one
   audit under two sets of limits, and doesn't compare how long a reply takes.
 - That outsiders see nothing, and what an event says was done.
-- That unbalanced statements and unknown names are refused, and the comparison of old and revised
-  terms, which the route shares with its rule.
+- That unbalanced statements and unknown names are refused, and the comparison of the lines' kinds
+  in old and revised terms, which the route shares with its rule.
 - Crashes, disk faults, requests that race, and the largest audit and amounts.
 - That someone can still be removed once a quota or the server's memory is used up.

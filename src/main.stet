@@ -7,6 +7,7 @@
 // - An uncorrected error is left out of the totals, or hidden by another. See `Assessment.tally`.
 // - A figure isn't what the books would show. See the claims of `assess` and `Statements.reversal`.
 // - Revised terms make a stored correction wrong. `State.rules` refuses that.
+// - New balances count an accepted correction twice. `State.rules` needs a partner's word on that.
 // - An error that decides a loan condition misses the partner. outcomes.stet proves that it's
 //   referred, and stored_figures.stet that a partner reviews it or withdraws it.
 // - A suggestion leaves the totals outside their limits. `suggest` checks each one.

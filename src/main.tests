@@ -45,7 +45,7 @@ fn set_up_customer(name: Str) -> Customer {
   spare_id = audit.add("{name}spare", "partner").text_at("id")
   expect audit.partner.delete("{audit.path}/team/{spare_id}").status() == 204
   expect audit.add("{name}spare", "partner").status() == 201
-  revised = samples.terms_json.replace("250", "300")
+  revised = samples.terms_json.replace("250}", `300}, "before_corrections": true`)
   expect audit.partner.put("{audit.path}/terms", revised).status() == 204
   expect audit.propose("costs", "payables", 60).status() == 201
   expect audit.propose_last_year("receivables", "sales", 5).status() == 201

@@ -304,10 +304,13 @@ fn State.keeps_corrections(self, audit_id: Str, current: Statements, revised: St
 }
 
 fn State.has_accepted_correction(self, audit_id: Str) -> Bool {
-  @differences.all()
-    .under(audit_id)
-    .keys()
-    .any(key => { contents(@differences.get(key))?.status == :accepted })
+  claim result == not @has_none_accepted(audit_id)
+
+  for (_, number) in @differences.all().under(audit_id).keys() {
+    if contents(@differences.get((audit_id, number)))?.status == :accepted { return true }
+  }
+
+  false
 }
 
 fn State.bytes_stored_by(self, person: Person) -> Int {

@@ -76,6 +76,13 @@ pub spec fn State.corrections_carry_over(
   }
 }
 
+pub spec fn State.has_none_accepted(self, audit_id: Str) -> Bool {
+  opaque
+  every number: Int {
+    inside(@differences.row((audit_id, number)))?.status != :accepted
+  }
+}
+
 spec fn inside<T: Copy>(stored: Private<T>?) -> T? {
   row = stored else return none
   row.read(private_rows.read_as(row.owner))

@@ -1,5 +1,6 @@
 // Opening, listing and showing audits, and revising their terms.
 import error
+import format
 import json { Json }
 import time
 import server/http { Created, Reply, Request, Response, SignedIn }
@@ -75,17 +76,25 @@ fn show(caller: SignedIn<Text>, request: Request, id: Str) -> Details {
   })
 }
 
-fn revise_terms(caller: SignedIn<Text>, request: Request, id: Str, terms: Terms) -> Response {
+// Balances can't show whether they include the accepted corrections, so the partner has to say.
+data NewTerms is Json { terms: format.Flat<Terms>, before_corrections: Bool = false }
+
+fn revise_terms(caller: SignedIn<Text>, request: Request, id: Str, new: NewTerms) -> Response {
+  (terms, before_corrections) = (new.terms.value, new.before_corrections)
   database.write(request, caller, (state, tx) => {
     viewer = access.viewer(state, tx.user_id, id, :revise_terms)
     current = viewer.terms(state)
     if terms == current { return http.empty(204) }
 
     check_corrections(state, viewer, current.statements, terms.statements)
+    if not before_corrections {
+      check_balances(state, viewer, current.statements, terms.statements)
+    }
+
     AuditView { company, year_end, .. } = viewer.audit_view(state)
     state.audits.put(id, Private(id, Audit { company, year_end, terms }))
     viewer.reopen(edit state)
-    viewer.record(edit state, tx.now, :set_terms(TermsSet { terms }))
+    viewer.record(edit state, tx.now, :set_terms(TermsSet { terms, before_corrections }))
     http.empty(204)
   })
 }
@@ -110,5 +119,19 @@ fn check_corrections(state: State, viewer: Viewer, current: Statements, revised:
         code: "line_in_use",
       )
     }
+  }
+}
+
+// Refuses new balances that may have an accepted correction in them, which would then count twice.
+fn check_balances(state: State, viewer: Viewer, current: Statements, revised: Statements) {
+  claim succeeds
+    == (revised.has_same_balances_as(current) or state.has_none_accepted(viewer.audit_id()))
+
+  if revised.has_same_balances_as(current) { return }
+  if viewer.differences(state).any(((_, difference)) => difference.status is :accepted) {
+    fail error.conflict(
+      "leave the accepted corrections out of the balances, and set before_corrections to true",
+      code: "corrections_accepted",
+    )
   }
 }

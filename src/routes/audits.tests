@@ -1,3 +1,4 @@
+import tasks
 import server/scenarios
 import /src/samples
 import /src/scenes { Scene, new_audit, refusal, sign_up, with_server }
@@ -141,6 +142,10 @@ fn hidden_breach() -> Scene {
   audit
 }
 
+fn with_word(terms: Str, before_corrections: Bool = true) -> Text {
+  terms.replace(`"limits"`, "\"before_corrections\": {before_corrections}, \"limits\"")
+}
+
 test "statements that may already include an accepted correction are refused" {
   with_server(() => {
     audit = hidden_breach()
@@ -148,9 +153,87 @@ test "statements that may already include an accepted correction are refused" {
     expect summary.text_at("conclusion") == "outside_limits"
     expect summary.json_at("conditions.0.corrected.ratio") == "1.5543"
 
-    refused = audit.revise(samples.example_json.replace("6000", "5940").replace("8000", "7940"))
+    updated = samples.example_json.replace("6000", "5940").replace("8000", "7940")
+    refused = audit.revise(each(updated, with_word(updated, false)))
     expect audit.summary().body == summary.body and audit.progress().int_at("revision") == 7
     expect refusal(refused) == "409 corrections_accepted"
     expect refused.text_at("message").contains("leave the accepted corrections out of the balances")
+  })
+}
+
+test "new balances are taken on the partner's word, which is for that request alone" {
+  with_server(() => {
+    audit = hidden_breach()
+    looser = samples.example_json.replace(`"profit": 100`, `"profit": 120`)
+    expect audit.revise(looser).status() == 204
+
+    larger = looser.replace("10000", "10200").replace("9000", "9200")
+    expect audit.revise(with_word(larger)).status() == 204
+    summary = audit.summary()
+    expect summary.text_at("conclusion") == "within_limits"
+    expect summary.json_at("conditions.0.corrected.ratio") == "1.4787"
+    expect audit.progress().int_at("revision") == 9
+
+    history = audit.partner.get("{audit.path}/history")
+    for again in [larger, with_word(larger)] { expect audit.revise(again).status() == 204 }
+    expect audit.progress().int_at("revision") == 9 and audit.summary().body == summary.body
+    expect audit.partner.get("{audit.path}/history").body == history.body
+
+    expect refusal(audit.revise(looser)) == "409 corrections_accepted"
+    expect not history.contains("before_corrections")
+    expect not audit.partner.get(audit.path).contains("before_corrections")
+    expect audit.partner.post("/audits", new_audit("acme", with_word(larger))).status() == 400
+  })
+}
+
+test "only an accepted correction holds the balances, and a missing line counts as 0" {
+  with_server(() => {
+    audit = Scene()
+    _ = audit.propose("costs", "cash", 5)
+    answer = each("accept", "dispute", "waive")
+    expect audit.answer(1, answer).status() == 200
+
+    empty_line =
+      samples.terms_json.replace(`"loan":`, `"tax": {"kind": "asset", "balance": 0}, "loan":`)
+    for terms in [empty_line, samples.terms_json] { expect audit.revise(terms).status() == 204 }
+
+    renamed = samples.terms_json.replace(`"loan"`, `"bond"`)
+    if answer == "accept" {
+      expect refusal(audit.revise(renamed)) == "409 corrections_accepted"
+      expect audit.withdraw(audit.partner, 1).status() == 200
+    }
+
+    expect audit.revise(renamed).status() == 204
+  })
+}
+
+test "the other refusals of revised terms come first, and the partner's word lifts none" {
+  with_server(() => {
+    audit = Scene()
+    _ = audit.propose("costs", "plant", 5)
+    expect audit.answer(1, "accept").status() == 200
+
+    terms = with_word(samples.terms_json.replace(`"loan"`, `"bond"`), each(true, false))
+    expect refusal(audit.manager.put("{audit.path}/terms", terms)) == "403 wrong_role"
+    expect refusal(audit.revise(terms.replace(`"plant"`, `"land"`))) == "409 line_in_use"
+    expect audit.revise(terms.replace("2100", "2101")).status() == 400
+    expect audit.revise(terms.replace(`"gearing"`, `"current ratio"`)).status() == 400
+    expect audit.revise(terms.replace(`["payables"]`, `["payable"]`)).status() == 400
+    expect audit.revise(terms.replace("before_corrections", "before_correction")).status() == 400
+  })
+}
+
+test "new balances that race with an acceptance are only taken if they come first" {
+  with_server(() => {
+    audit = Scene()
+    _ = audit.propose("costs", "cash", 5)
+    renamed = samples.terms_json.replace(`"loan"`, `"bond"`)
+    replies = simulate(only: [], () => tasks.map_index(2, i => {
+      if i == 0 { audit.revise(renamed) } else { audit.answer(1, "accept") }
+    }))
+
+    // The audit was opened, four people were added and the error was proposed before these.
+    first = audit.partner.get("{audit.path}/history").text_at("items.6.deed.type")
+    expect replies[0].status() == if first == "set_terms" { 204 } else { 409 }
   })
 }
