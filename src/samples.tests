@@ -64,6 +64,10 @@ pub const example_json = `
   }
   `
 
+pub fn example_without_loan() -> Text {
+  example_json.cut_text(`"conditions"`).0 + `"conditions": []}`
+}
+
 pub fn terms() -> Terms { json.decode<Terms>(terms_json) }
 
 pub fn entry(debited: Name, credited: Name, amount: Amount) -> Entry {

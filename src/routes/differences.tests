@@ -1,5 +1,6 @@
 import tasks
 import server/scenarios
+import /src/samples
 import /src/scenes { Scene, refusal, with_server }
 
 with scenarios
@@ -86,5 +87,43 @@ test "only a partner can withdraw an error that bears on whether a loan conditio
 
     // The other can't break the condition alone.
     expect audit.withdraw(audit.auditor, 2).status() == 200
+  })
+}
+
+test "a large error that the client disputes only goes if a partner says so, and is still shown" {
+  with_server(() => {
+    audit = Scene(terms: samples.example_without_loan())
+    _ = audit.propose("sales", "receivables", 5_000)
+    expect audit.answer(1, "dispute").status() == 200
+    for by in [audit.auditor, audit.manager] {
+      refused = audit.withdraw(by, 1)
+      expect audit.summary().text_at("conclusion") == "outside_limits"
+      expect refusal(refused) == "403 wrong_role"
+    }
+
+    path = "{audit.path}/differences/1/withdrawal"
+    expect audit.partner.post(path, `{"reason":"The invoice was found"}`).status() == 200
+    summary = audit.summary()
+    expect summary.json_at("profit.net") == "0.00" and summary.json_at("assets.net") == "0.00"
+    expect summary.json_at("withdrawn")
+      == `[{"number":1,"description":"an error at acme","year":"this",`
+        + `"reason":"The invoice was found","profit":-5000.00,"assets":-5000.00}]`
+  })
+}
+
+test "an auditor can withdraw an error that's at the limit, but not one that's over or answered" {
+  with_server(() => {
+    audit = Scene(terms: samples.example_without_loan())
+    _ = audit.propose("costs", "payables", 100)
+    _ = audit.propose("costs", "payables", 100.01)
+    _ = audit.propose("costs", "payables", 10)
+    expect audit.answer(3, "waive").status() == 200
+
+    expect [1, 2, 3].map(number => audit.withdraw(audit.auditor, number).status())
+      == [200, 403, 403]
+    summary = audit.summary()
+    expect summary.int_at("withdrawn.size") == 1 and summary.int_at("withdrawn.0.number") == 1
+    expect summary.json_at("withdrawn.0.profit") == "-100.00"
+    expect summary.json_at("withdrawn.0.assets") == "0.00"
   })
 }
