@@ -87,6 +87,12 @@ pub fn AnyAudit.year(self, at: Int) -> Year {
 
 pub fn AnyAudit.status(self, at: Int) -> Status { @errors[at].status }
 
+pub fn AnyAudit.with_status(self, at: Int, status: Status) -> AnyAudit {
+  var changed = self
+  changed.errors[at].status = status
+  changed
+}
+
 pub fn AnyAudit.terms(self) -> Terms {
   draft = @books(0)
   lines = Map.of(
@@ -168,6 +174,16 @@ fn AnyAudit.books(self, mix: Int) -> List<Int> {
 pub fn AnyAudit.added_by(self, extra: Int = every_error) -> (Int, Int) {
   (before, after) = (@books(@accepted()), @books(@accepted() | extra))
   (after[6] - before[6], after[7] - before[7])
+}
+
+// The same for one error, whatever has become of it.
+pub fn AnyAudit.added_by_one(self, at: Int) -> (Int, Int) {
+  @with_status(at, :open).added_by(1 << at)
+}
+
+pub fn AnyAudit.is_over_a_limit(self, at: Int) -> Bool {
+  (profit, assets) = @added_by_one(at)
+  profit.abs() > Int(@limits[0]) + 1 or assets.abs() > Int(@limits[1]) + 1
 }
 
 pub fn AnyAudit.ratio(self, loan: Int, mix: Int = every_error) -> (Int, Int) {

@@ -260,7 +260,7 @@ pub State is saved_state.Stored {
     // These two are only proved, and don't run. Only the tests of the rules skip a proof.
     if not tx.skips_proof {
       proved require signatures_fit_the_figures(before, after)
-      proved require only_partners_withdraw_referrals(before, after, tx.user_id)
+      proved require others_only_withdraw_minor_errors(before, after, tx.user_id)
     }
 
     // A request may break these rules, so they aren't ones to prove. A message makes that a 409.

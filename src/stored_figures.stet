@@ -23,16 +23,28 @@ pub spec fn State.bears_out(self, audit_id: Str, sign_off: SignOff) -> Bool {
 }
 
 // Otherwise withdrawing an error would be a way to keep it from the partner.
-spec fn only_partners_withdraw_referrals(before: State, after: State, user_id: Str) -> Bool {
+spec fn others_only_withdraw_minor_errors(before: State, after: State, user_id: Str) -> Bool {
   every id: Text {
     every number: Int {
       if inside(after.differences.row((id, number)))?.status == :withdrawn
           and inside(before.differences.row((id, number)))?.status != :withdrawn
           and inside(before.seats.row((id, user_id)))?.role != :partner {
         any assessment: Assessment {
-          before.is_assessed_by(id, assessment) and not referral.is_referred(assessment, number)
+          before.is_assessed_by(id, assessment) and is_minor(assessment, number)
         }
       }
+    }
+  }
+}
+
+// Whether an error is unanswered, isn't referred, and is within both limits by itself.
+pub spec fn is_minor(assessment: Assessment, number: Int) -> Bool {
+  opaque
+  not referral.is_referred(assessment, number) and every item in assessment.items {
+    if item.number == number {
+      item.status is :open
+        and item.profit.units.abs() <= assessment.limits.profit.units
+        and item.assets.units.abs() <= assessment.limits.assets.units
     }
   }
 }

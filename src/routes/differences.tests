@@ -1,5 +1,6 @@
 import tasks
 import server/scenarios
+import /src/any_audit { AnyAudit, error_count }
 import /src/samples
 import /src/scenes { Scene, refusal, with_server }
 
@@ -125,5 +126,35 @@ test "an auditor can withdraw an error that's at the limit, but not one that's o
     expect summary.int_at("withdrawn.size") == 1 and summary.int_at("withdrawn.0.number") == 1
     expect summary.json_at("withdrawn.0.profit") == "-100.00"
     expect summary.json_at("withdrawn.0.assets") == "0.00"
+  })
+}
+
+test "in any audit, the rest of the team withdraw just the minor errors, and are told why not" (
+  drawn: AnyAudit,
+) {
+  with_server(() => {
+    audit = Scene.of(drawn)
+    var model = drawn
+    for at in 0..error_count {
+      if model.status(at) is :withdrawn { continue }
+      grounds = [
+        ("referred", model.referrals().any(((number, _)) => number == at + 1)),
+        ("answered", model.status(at) is not :open),
+        ("over a limit", model.is_over_a_limit(at)),
+      ]
+
+      reply = audit.withdraw(if at % 2 == 0 { audit.auditor } else { audit.manager }, at + 1)
+      if grounds.any(((_, applies)) => applies) {
+        expect refusal(reply) == "403 wrong_role"
+        message = reply.text_at("message")
+        expect message.contains("a partner can withdraw")
+        for (words, applies) in grounds { expect message.contains(words) == applies }
+        expect audit.withdraw(audit.partner, at + 1).status() == 200
+      } else {
+        expect reply.status() == 200
+      }
+
+      model = model.with_status(at, :withdrawn)
+    }
   })
 }

@@ -107,6 +107,18 @@ test "any company's summary and suggestion agree with booking its errors by hand
         == drawn.added_by(1 << at)
     }
 
+    withdrawn = List.filled_by(error_count, at => at).filter(at => drawn.status(at) is :withdrawn)
+    expect summary.int_at("withdrawn.size") == withdrawn.size
+    for row, at in withdrawn {
+      path = "withdrawn.{row}"
+      expect summary.int_at("{path}.number") == at + 1
+      expect summary.text_at("{path}.description") == "error {at + 1}"
+      expect summary.text_at("{path}.year") == drawn.year(at).name
+      expect summary.text_at("{path}.reason") == "we misread the invoice"
+      expect (cents(summary, "{path}.profit"), cents(summary, "{path}.assets"))
+        == drawn.added_by_one(at)
+    }
+
     all = mix_of(left.map(at => at + 1)) | drawn.accepted()
     for loan, condition in drawn.terms().conditions {
       path = "conditions.{loan}"
