@@ -17,10 +17,6 @@
    dividing, as numerator against limit × denominator. So debt over negative equity breaks an
    "at most", and a profit with no interest to cover meets an "at least". But a loss of 10 on
    equity of -200 also meets "a return of at least 0.1". A loan agreement may say otherwise.
-7. **Who may withdraw an error?** Anyone on the team, unless it's referred at that moment. So an
-   auditor alone can take out one that's far over a limit, and it's then in no summary. One that the
-   client accepted counts as not booked, which is wrong if they've already booked it. Every
-   withdrawal could instead need the partner's review.
 8. **Has each of last year's errors really reversed?** The team's word is taken, if it has an income
    or expense line. So one that only moved an amount between such lines, or to retained earnings, is
    reversed too, and can offset a real error. Those could be refused instead.
@@ -49,6 +45,8 @@
    description or a reason.
 9. While a correction is accepted, no balance is revised without a partner's word that the new ones
    are before corrections.
+10. Only a partner withdraws an error that is referred, answered or over a limit alone, and every
+    withdrawn error shows in the summary.
 
 ## Other rules that a user would notice
 
@@ -57,7 +55,9 @@
   conclusion, even one to the reason alone. Repeating an answer, or the same terms, changes nothing.
 - A correction can't be edited. Withdraw it and propose another. A withdrawal is final, and the
   correction then counts as not booked, even if the client had accepted it.
-- The client sees each difference's description and the reason for a withdrawal.
+- Who may withdraw an error goes by the terms and the other errors at that moment.
+- The client sees each difference's description and the reason for a withdrawal. They don't see who
+  withdrew it, which would hint at the limits.
 - One of last year's errors is refused if it has no income or expense line, since nothing reverses.
 - A line that any difference names can't be removed, or change its kind.
 - Revised terms get `line_in_use` before `corrections_accepted`. A quota is tested last, as it is

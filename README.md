@@ -104,6 +104,10 @@ A refusal is `{"error": code, "message": text}`. A write can be retried safely u
 - **The summary's amounts** are what correcting would add, so an overstated profit is negative. It
   has each error, the increases, the decreases, each year's part and the net. Each ratio is shown as
   in the `draft`, as it will be `reported` with the accepted corrections, and fully `corrected`.
+- **Only a partner withdraws** an error that's referred, that the client has answered, or that's
+  over a limit alone. The rest of the team get 403 `wrong_role`, which says why. The summary's
+  `withdrawn` lists every withdrawn error in number order, with its `number`, `description`, `year`,
+  `reason`, and the `profit` and `assets` that correcting it would have added. They're in no total.
 - **The totals are within limits** if the net profit and the net assets are each no further from
   zero than their limit, and every condition is met, or broken, both as reported and as corrected.
 - **The revision** goes up with each new error, changed answer, withdrawal or change of terms. That
@@ -135,8 +139,9 @@ Proved about what's saved, for every route:
 - No error is added or changed, and no terms are, without raising the revision and clearing the
   reviews and signatures. The revision never goes down, and they last until it goes up.
 - Only a partner reviews, in their own name, and only until a partner has signed.
-- Only the team proposes or withdraws, and only a partner withdraws a referred error. Only the
-  client answers, and only a partner changes the people or the terms.
+- Only the team proposes or withdraws, and only a partner withdraws an error that's referred,
+  answered or over a limit alone. Only the client answers, and only a partner changes the people or
+  the terms.
 - Only a difference's status and reason ever change, and not once it's withdrawn. An answer is never
   set back to open. One of last year's errors is stored with its reversal as the correction.
 - Revised terms keep each line that a difference uses, and its kind. They leave each of last year's
@@ -149,6 +154,8 @@ Proved about what's saved, for every route:
 Also proved:
 - The functions that review and sign refuse only for the reasons that their claims list, such as a
   stale revision. Otherwise they record what they're given.
+- The function that builds the summary lists each withdrawn error that it's given, by its number and
+  with its own amounts, and no other. The rest of each entry is only tested.
 - The client's view of an audit is the same whatever its limits are, and so is the refusal that they
   get for its full terms or its totals. They're refused its sign-off and its events too. This stops
   at the functions in src/access.stet that the routes read through.

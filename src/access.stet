@@ -9,8 +9,9 @@ import ./audit { Audit, Limits, Terms }
 import ./difference { Difference }
 import ./history { Deed, Event }
 import ./loan { Condition }
+import ./referral { referrals }
 import ./sign_off { SignOff }
-import ./state { State }
+import ./state { State, is_minor }
 import ./statements { Statements }
 import ./team { Person, Role, Seat }
 import ./words { Name }
@@ -69,6 +70,42 @@ pub fn Viewer.permit(self, action: Action) {
   if not may(@role, action) {
     fail error.forbidden("the {@role} of an audit can't do that", code: "wrong_role")
   }
+}
+
+// All but minor errors need a partner, or withdrawing one would be a way to keep it from them.
+pub fn Viewer.permit_withdrawal(self, state: State, number: Int) {
+  claim if succeeds and @role is not :partner {
+    any assessment: Assessment {
+      state.is_assessed_by(@reader.owner, assessment) and is_minor(assessment, number)
+    }
+  }
+
+  if @role is :partner { return }
+  if why_not_minor(@assessment(state), number) is some(why) {
+    fail error.forbidden("only a partner can withdraw this, since {why}", code: "wrong_role")
+  }
+}
+
+fn why_not_minor(assessment: Assessment, number: Int) -> error.Sentence? {
+  claim (result is none) == is_minor(assessment, number)
+
+  items = assessment.items.filter(item => item.number == number)
+  describe_grounds(
+    is_referred: referrals(assessment).any(referral => referral.number == number),
+    is_answered: items.any(item => item.status is not :open),
+    is_large: items.any(item => assessment.is_over_a_limit_alone(item)),
+  )
+}
+
+table describe_grounds(is_referred: Bool, is_answered: Bool, is_large: Bool) -> error.Sentence? {
+  false | false | false => none
+  true  | false | false => "it's referred"
+  false | true  | false => "the client has answered it"
+  false | false | true  => "it's over a limit alone"
+  true  | true  | false => "it's referred, and the client has answered it"
+  true  | false | true  => "it's referred, and it's over a limit alone"
+  false | true  | true  => "the client has answered it, and it's over a limit alone"
+  true  | true  | true  => "it's referred, the client has answered it, and it's over a limit alone"
 }
 
 pub fn Viewer.audit_id(self) -> Str { @reader.owner }

@@ -14,6 +14,7 @@ pub data Item {
   description: Text,
   year: Year,
   status: Status,
+  reason: Text?,
   profit: Money,
   assets: Money,
   ratios: List<Ratio>,  // One for each of the assessment's loans, in order.
@@ -62,6 +63,7 @@ pub fn assess(terms: Terms, differences: [(Int, Difference)]) -> Assessment {
       description: difference.description,
       year: difference.year(),
       status: difference.status,
+      reason: difference.reason,
       profit: terms.statements.change_in(:profit, difference.entry),
       assets: terms.statements.change_in(:total_assets, difference.entry),
       ratios: figures.map(((numerator, denominator)) => Ratio {

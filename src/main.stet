@@ -10,6 +10,8 @@
 // - New balances count an accepted correction twice. `State.rules` needs a partner's word on that.
 // - An error that decides a loan condition misses the partner. outcomes.stet proves that it's
 //   referred, and stored_figures.stet that a partner reviews it or withdraws it.
+// - A large or answered error vanishes. stored_figures.stet proves that only a partner withdraws
+//   it, and `summaries.summary_of` that it's still listed.
 // - A suggestion leaves the totals outside their limits. `suggest` checks each one.
 // - An audit is signed by the wrong people, or for the wrong conclusion. See `SignOff`'s claims,
 //   `State.rules` and stored_figures.stet.

@@ -119,6 +119,33 @@ test "nothing that the client is sent depends on the limits" {
   })
 }
 
+// The auditor's withdrawal works in one world. In the other the error is over a limit, so it's left
+// to the partner.
+test "the client can't tell from a withdrawal whether the error was over a limit" {
+  set_time_limit(5m)
+  two_worlds.run(with_server, worlds => {
+    audit = Scene()
+    expect audit.propose("costs", "cash", 60).status() == 201
+    withdrawn = worlds.secretly_either(
+      owner: audit.partner,
+      outsiders: [audit.client],
+      () => audit.withdraw(audit.auditor, 1),
+      () => {
+        stricter = samples.terms_json.replace(`"profit": 100`, `"profit": 7`)
+        expect audit.revise(stricter).status() == 204
+        expect audit.withdraw(audit.auditor, 1).status() == 403
+        audit.withdraw(audit.partner, 1)
+      },
+    )
+
+    expect withdrawn.status() == 200
+    expect audit.client.put("{audit.path}/terms", samples.terms_json).status() == 403
+    signature = `{"revision":3,"conclusion":"within_limits"}`
+    expect audit.client.post("{audit.path}/signatures", signature).status() == 403
+    expect audit.client.get("{audit.path}/differences/1").text_at("status") == "withdrawn"
+  })
+}
+
 // This sends thousands of generated requests, and fails if one breaks a rule in state.stet, causes
 // a panic or gets a 500.
 test "no sequence of requests breaks a rule" (seed: request_search.Seed) {

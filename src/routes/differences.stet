@@ -8,7 +8,6 @@ import /src/access { Viewer }
 import /src/difference { Answer, Difference, Status, Year, max_differences }
 import /src/entry { Entry, Posting, Postings }
 import /src/history { StatusSet }
-import /src/referral { referrals }
 import /src/state { State, database }
 import /src/statements { Statements }
 import /src/words { Note }
@@ -146,11 +145,7 @@ fn withdraw(
   database.write(request, caller, (state, tx) => {
     viewer = access.viewer(state, tx.user_id, id, :withdraw)
     current = standing_difference(state, viewer, number)
-
-    // Otherwise withdrawing an error would be a way to keep it from the partner.
-    if referrals(viewer.assessment(state)).any(referral => referral.number == number) {
-      viewer.permit(:review)
-    }
+    viewer.permit_withdrawal(state, number)
 
     withdrawn = Difference { ..current, status: :withdrawn, reason: withdrawal.reason }
     state.differences.put((id, number), Private(id, withdrawn))

@@ -70,12 +70,44 @@ test "a withdrawal is final, even if the client answers at the same time" {
     expect refusal(audit.withdraw(audit.client, 1)) == "403 wrong_role"
 
     _ = simulate(only: [], () => tasks.map_index(2, i => {
-      if i == 0 { audit.answer(1, "waive") } else { audit.withdraw(audit.auditor, 1) }
+      if i == 0 { audit.answer(1, "waive") } else { audit.withdraw(audit.partner, 1) }
     }))
 
     expect audit.client.get("{audit.path}/differences/1").text_at("status") == "withdrawn"
     expect refusal(audit.answer(1, "accept")) == "409 withdrawn"
     expect refusal(audit.withdraw(audit.auditor, 1)) == "409 withdrawn"
+  })
+}
+
+test "if an auditor withdraws an error as the client answers it, just one of them succeeds" {
+  with_server(() => {
+    audit = Scene()
+    _ = audit.propose("costs", "payables", 60)
+    statuses = simulate(only: [], () => tasks.map_index(2, i => {
+      (if i == 0 { audit.answer(1, "waive") } else { audit.withdraw(audit.auditor, 1) }).status()
+    }))
+
+    is_waived = audit.client.get("{audit.path}/differences/1").text_at("status") == "waived"
+    expect statuses == if is_waived { [200, 403] } else { [409, 200] }
+  })
+}
+
+test "a refused withdrawal gives each of its grounds, and no others" {
+  with_server(() => {
+    audit = Scene()
+    (is_referred, is_answered, is_large) = (each(true, false), each(true, false), each(true, false))
+    _ = audit.propose(
+      "costs",
+      if is_referred { "payables" } else { "reserves" },
+      if is_large { 101 } else { 99 },
+    )
+    if is_answered { expect audit.answer(1, "accept").status() == 200 }
+
+    reply = audit.withdraw(audit.auditor, 1)
+    expect reply.status() == if is_referred or is_answered or is_large { 403 } else { 200 }
+    expect reply.contains("it's referred") == is_referred
+    expect reply.contains("the client has answered it") == is_answered
+    expect reply.contains("it's over a limit alone") == is_large
   })
 }
 

@@ -33,7 +33,7 @@ test "the history keeps each reason, each set of terms and who was removed" {
     audit = Scene()
     _ = audit.propose("costs", "payables", 60)
     _ = audit.client.put("{audit.path}/differences/1/answer", `{"answer":"waive","reason":"small"}`)
-    expect audit.withdraw(audit.auditor, 1).text_at("reason") == "we misread the invoice"
+    expect audit.withdraw(audit.partner, 1).text_at("reason") == "we misread the invoice"
     _ = audit.partner.put("{audit.path}/terms", samples.terms_json.replace("250", "300"))
     member_id = audit.add("acmeauditor", "auditor").text_at("id")
     _ = audit.partner.delete("{audit.path}/team/{member_id}")

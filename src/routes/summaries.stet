@@ -21,6 +21,7 @@ data Summary is Json {
   assets: Tally,
   conditions: List<ConditionSummary>,
   uncorrected: List<Uncorrected>,
+  withdrawn: List<Withdrawn>,
 }
 
 data ConditionSummary is Json {
@@ -47,6 +48,16 @@ data Uncorrected is Json {
   if_corrected_alone: Map<Text, Outcome>,  // For each condition that it moves.
 }
 
+// These count in no total. The amounts are what correcting the error would have added.
+data Withdrawn is Json {
+  number: Int,
+  description: Text,
+  year: Year,
+  reason: Text?,
+  profit: Money,
+  assets: Money,
+}
+
 fn summary(caller: SignedIn<Text>, request: Request, id: Str) -> Summary {
   database.read(request, state => {
     summary_of(access.viewer(state, caller.id, id, :see_workpapers).assessment(state))
@@ -54,6 +65,12 @@ fn summary(caller: SignedIn<Text>, request: Request, id: Str) -> Summary {
 }
 
 fn summary_of(assessment: Assessment) -> Summary {
+  // Every withdrawn error is listed with its own amounts, and no other is.
+  claim result.withdrawn.map(each => (each.number, each.profit, each.assets))
+    == assessment.items
+      .filter(item => item.status is :withdrawn)
+      .map(item => (item.number, item.profit, item.assets))
+
   reported = List.filled_by(assessment.loans.size, at => assessment.reported(at))
   Summary {
     conclusion: assessment.conclusion(),
@@ -61,6 +78,7 @@ fn summary_of(assessment: Assessment) -> Summary {
     assets: assessment.tally(:assets),
     conditions: List.filled_by(assessment.loans.size, at => condition_summary(assessment, at)),
     uncorrected: assessment.uncorrected().map(item => uncorrected(assessment, item, reported)),
+    withdrawn: assessment.items.filter(item => item.status is :withdrawn).map(withdrawn),
   }
 }
 
@@ -95,6 +113,11 @@ fn uncorrected(assessment: Assessment, item: Item, reported: [Ratio]) -> Uncorre
     is_over_a_limit_alone: assessment.is_over_a_limit_alone(item),
     if_corrected_alone,
   }
+}
+
+fn withdrawn(item: Item) -> Withdrawn {
+  Item { number, description, year, reason, profit, assets, .. } = item
+  Withdrawn { number, description, year, reason, profit, assets }
 }
 
 fn outcome(condition: Condition, ratio: Ratio) -> Outcome {
