@@ -190,3 +190,29 @@ test "in any audit, the rest of the team withdraw just the minor errors, and are
     }
   })
 }
+
+test "last year's error can't offset a real one unless it touched an asset or a liability" {
+  with_server(() => {
+    audit = Scene(terms: samples.example_without_loan())
+    _ = audit.propose("costs", "payables", 500)
+    refused = audit.propose_last_year("costs", "reserves", 500)
+    expect audit.summary().text_at("conclusion") == "outside_limits"
+    expect refusal(refused) == "400 no_reversal"
+  })
+}
+
+test "last year's error is refused without a liability or an asset, and reversed with one" {
+  with_server(() => {
+    audit = Scene(terms: samples.example_without_loan())
+    for credited in ["reserves", "sales"] {
+      refused = audit.propose_last_year("costs", credited, 500)
+      expect refused.status() == 400 and refused.text_at("error") == "no_reversal"
+    }
+
+    taken = audit.propose_last_year("costs", "payables", 500)
+    expect taken.int_at("number") == 1
+    expect taken.json_at("postings")
+      == `[{"line":"costs","side":"credit","amount":500.00},`
+        + `{"line":"reserves","side":"debit","amount":500.00}]`
+  })
+}
