@@ -156,6 +156,19 @@ pub State is saved_state.Stored {
       tx.keeps_rule("last year's error is corrected by its reversal", last_year_reverses)
     proved require kept_reversals
 
+    // Only new errors are held to this, since an earlier release stored some without it.
+    last_year_carries_over = differences.all_changes(before.differences, ((id, _), was, now) => {
+      if was is not none { return true }
+      last_year = contents(now)?.last_years_entry else return true
+      contents(audits.get(id)) is some(audit) and last_year.postings.any(posting => {
+        audit.terms.statements.lines.get(posting.line)?.kind is some(:asset | :liability)
+      })
+    })
+
+    kept_carrying =
+      tx.keeps_rule("last year's error names an asset or a liability", last_year_carries_over)
+    proved require kept_carrying
+
     terms_fit_errors = audits.all_changes(before.audits, (id, was, now) => {
       earlier = contents(was) else return true
       later = contents(now) else return true

@@ -172,6 +172,36 @@ test "last year's error is corrected by its reversal" {
     is none
 }
 
+// One of last year's errors that debits costs.
+fn from_last_year(credited: Name, status: Status = :open) -> Difference {
+  missed = samples.difference("costs", credited, 10, status)
+  entry = samples.terms().statements.reversal(missed.entry) else panic("it has a cost")
+  Difference { ..missed, entry, last_years_entry: missed.entry }
+}
+
+test "last year's error names an asset or a liability" {
+  expect broken_rule("auditor", state => state.replace(2, from_last_year(each("cash", "loan"))))
+    is none
+  expect broken_rule("auditor", state => {
+    state.replace(2, from_last_year(each("reserves", "sales", "costs")))
+  }) == "last year's error names an asset or a liability"
+}
+
+test "one that was stored without either can be answered, withdrawn and carried into new terms" {
+  credited = each<Name>("reserves", "sales")
+  (user_id, status) = each(("client", Status.accepted), ("auditor", Status.withdrawn))
+  expect rule_broken_after(
+    state => state.replace(2, from_last_year(credited)),
+    user_id,
+    state => state.replace(2, from_last_year(credited, status)),
+  ) is none
+  expect rule_broken_after(
+    state => state.replace(2, from_last_year(credited)),
+    "partner",
+    state => state.revise(samples.terms_json.replace(`"plant"`, `"land"`)),
+  ) is none
+}
+
 test "a new or changed error reopens the conclusion" {
   expect broken_rule("auditor", state => state.put_difference(each(1, 2), 10, :withdrawn))
     == "a new or changed error reopens the conclusion"

@@ -1,3 +1,4 @@
+import json
 import tasks
 import server/scenarios
 import /src/any_audit { AnyAudit, error_count }
@@ -214,5 +215,26 @@ test "last year's error is refused without a liability or an asset, and reversed
     expect taken.json_at("postings")
       == `[{"line":"costs","side":"credit","amount":500.00},`
         + `{"line":"reserves","side":"debit","amount":500.00}]`
+  })
+}
+
+type SampleLine = cash | payables | reserves | sales | costs
+
+test "last year's error is taken just when it's in both profit and the assets or liabilities" (
+  moves: [(SampleLine, SampleLine); 2],
+) {
+  with_server(() => {
+    postings = moves.flat_map(((debited, credited)) => {
+      samples.entry(debited.name, credited.name, 5).postings
+    })
+
+    lines = moves.flat_map(((debited, credited)) => [debited, credited])
+    reverses =
+      lines.any(line => line is :sales | :costs) and lines.any(line => line is :cash | :payables)
+
+    audit = Scene()
+    proposal = json.object().put("description", "old").put("year", "last").put("postings", postings)
+    reply = audit.auditor.post("{audit.path}/differences", proposal.finish())
+    if reverses { expect reply.status() == 201 } else { expect refusal(reply) == "400 no_reversal" }
   })
 }
