@@ -17,9 +17,6 @@
    dividing, as numerator against limit × denominator. So debt over negative equity breaks an
    "at most", and a profit with no interest to cover meets an "at least". But a loss of 10 on
    equity of -200 also meets "a return of at least 0.1". A loan agreement may say otherwise.
-8. **Has each of last year's errors really reversed?** The team's word is taken, if it has an income
-   or expense line. So one that only moved an amount between such lines, or to retained earnings, is
-   reversed too, and can offset a real error. Those could be refused instead.
 9. **May anyone sign up?** Yes, and each account has its own quota, so a stranger with about eight
    accounts for each GB can fill the server's memory for good. They can also take a name before its
    owner does, or add someone to audits that they can't leave. Sign-up could be by invitation.
@@ -58,7 +55,8 @@
 - Who may withdraw an error goes by the terms and the other errors at that moment.
 - The client sees each difference's description and the reason for a withdrawal. They don't see who
   withdrew it, which would hint at the limits.
-- One of last year's errors is refused if it has no income or expense line, since nothing reverses.
+- One of last year's errors that was stored with no asset or liability line still counts. It can be
+  answered, withdrawn and carried through revised terms.
 - A line that any difference names can't be removed, or change its kind.
 - Revised terms get `line_in_use` before `corrections_accepted`. A quota is tested last, as it is
   for every change. The history doesn't show `before_corrections`.

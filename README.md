@@ -100,7 +100,9 @@ A refusal is `{"error": code, "message": text}`. A write can be retried safely u
 - **For last year's error,** send the correction that wasn't made then, with `"year": "last"`. The
   service works out this year's, which moves the income or expense back to retained earnings. An
   old error that's still on the balance sheet hasn't reversed, so propose that as this year's,
-  against retained earnings.
+  against retained earnings. Last year's error needs both an income or expense line and an asset or
+  liability line, or it gets 400 `no_reversal`. Beyond that test, the team's word is taken that it
+  has reversed.
 - **The summary's amounts** are what correcting would add, so an overstated profit is negative. It
   has each error, the increases, the decreases, each year's part and the net. Each ratio is shown as
   in the `draft`, as it will be `reported` with the accepted corrections, and fully `corrected`.
@@ -143,7 +145,9 @@ Proved about what's saved, for every route:
   answered or over a limit alone. Only the client answers, and only a partner changes the people or
   the terms.
 - Only a difference's status and reason ever change, and not once it's withdrawn. An answer is never
-  set back to open. One of last year's errors is stored with its reversal as the correction.
+  set back to open.
+- One of last year's errors is only added if it has both an income or expense line and an asset or
+  liability line. It's stored with its reversal as the correction.
 - Revised terms keep each line that a difference uses, and its kind. They leave each of last year's
   errors reversing as it's stored, unless it was withdrawn.
 - While a correction is accepted, a balance only changes if that same change records the partner's

@@ -81,7 +81,9 @@ fn AnyAudit.kind(self, line: LineId) -> Kind {
 
 // An error with nothing to reverse would be refused as last year's, so it's this year's.
 pub fn AnyAudit.year(self, at: Int) -> Year {
-  reverses = @errors[at].debits().any(((line, _)) => @kind(line) is :income | :expense)
+  kinds = @errors[at].debits().map(((line, _)) => @kind(line))
+  reverses =
+    (kinds.has(:income) or kinds.has(:expense)) and (kinds.has(:asset) or kinds.has(:liability))
   if reverses { @errors[at].year } else { :this }
 }
 

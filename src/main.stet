@@ -6,6 +6,7 @@
 // - A correction doesn't balance. `Entry`'s claim rules that out.
 // - An uncorrected error is left out of the totals, or hidden by another. See `Assessment.tally`.
 // - A figure isn't what the books would show. See the claims of `assess` and `Statements.reversal`.
+// - Last year's error counts with no asset or liability to reverse. `State.rules` refuses new ones.
 // - Revised terms make a stored correction wrong. `State.rules` refuses that.
 // - New balances count an accepted correction twice. `State.rules` needs a partner's word on that.
 // - An error that decides a loan condition misses the partner. outcomes.stet proves that it's

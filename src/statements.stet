@@ -99,6 +99,12 @@ pub fn Statements.change_in(self, total: Total, entry: Entry) -> Money {
   entry.postings.sum(posting => posting.signed_amount() * per_debit(total, @kind_of(posting.line)))
 }
 
+// One of last year's errors can only reverse through one of these. `reversal` doesn't ask for it,
+// since that also has to fit the errors that an earlier release stored.
+pub fn Statements.has_asset_or_liability_in(self, entry: Entry) -> Bool {
+  entry.postings.any(posting => @kind_of(posting.line) is :asset | :liability)
+}
+
 // This year's correction for an error that was left in last year's statements, and has reversed
 // since. What was missing from last year's income or expenses was booked in this year's, so the
 // correction moves it back to retained earnings. The assets and liabilities are right by now.

@@ -1,3 +1,4 @@
+import json
 import tasks
 import server/scenarios
 import /src/samples
@@ -121,7 +122,13 @@ test "retained earnings can move while no reversal posts to them" {
   with_server(() => {
     audit = Scene()
     _ = audit.propose("reserves", "cash", 5)
-    _ = audit.propose_last_year("costs", "sales", 5)
+
+    // This left last year's profit as it was, so its reversal takes nothing to retained earnings.
+    postings =
+      samples.entry("costs", "sales", 5).postings + samples.entry("plant", "cash", 5).postings
+    proposal = json.object().put("description", "old").put("year", "last").put("postings", postings)
+    expect audit.auditor.post("{audit.path}/differences", proposal.finish()).status() == 201
+
     moved = samples.terms_json
       .replace(`"loan":`, `"earnings": {"kind": "equity", "balance": 0}, "loan":`)
       .replace(`"retained_earnings": "reserves"`, `"retained_earnings": "earnings"`)

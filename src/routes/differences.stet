@@ -71,6 +71,10 @@ fn Proposal.difference(self, statements: Statements, proposed_by: Str) -> Differ
 
   reversal = statements.reversal(entry)
     else fail error.bad_request("it has no income or expense to reverse", code: "no_reversal")
+  if not statements.has_asset_or_liability_in(entry) {
+    fail error.bad_request("it has no asset or liability to reverse through", code: "no_reversal")
+  }
+
   Difference { description: @description, entry: reversal, last_years_entry: entry, proposed_by }
 }
 
