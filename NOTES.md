@@ -1,31 +1,5 @@
 # Notes
 
-## Open questions about the spec
-
-1. **May an audit be signed while it's outside its limits?** A client can refuse every correction,
-   so yes, but only under the conclusion `outside_limits`, which each signer has to state.
-2. **Does "accepts" mean that the correction is booked?** It's taken to. Nothing checks the client's
-   books, so the auditors have to before they sign.
-3. **Do the limits apply to the net or to the gross?** To the net, with last year's reversals in it,
-   since the spec judges "the combined effect". An error that's over a limit alone is flagged, but
-   doesn't decide the conclusion. So costs and sales that are each 5,000 out are within a limit of
-   100 if they cancel.
-4. **Which errors "change whether a loan condition is met"?** The widest reading is taken. If
-   booking any mix of the errors would change it, every error that moves that condition goes to the
-   partner, even one that the client accepted.
-5. **What is a ratio whose denominator is zero or negative?** A condition is tested without
-   dividing, as numerator against limit × denominator. So debt over negative equity breaks an
-   "at most", and a profit with no interest to cover meets an "at least". But a loss of 10 on
-   equity of -200 also meets "a return of at least 0.1". A loan agreement may say otherwise.
-9. **May anyone sign up?** Yes, and each account has its own quota, so a stranger with about eight
-   accounts for each GB can fill the server's memory for good. They can also take a name before its
-   owner does, or add someone to audits that they can't leave. Sign-up could be by invitation.
-10. **What should happen at a limit?** The change is refused, and nothing ever frees room. So an
-    audit with 1,000 differences stays signed when another error is found, and one whose only
-    partner has used up a quota can't be signed or handed over.
-11. **Should the summary say which revision it shows?** Only the sign-off does. A signer who reads
-    that after the summary may sign for a change that came in between.
-
 ## Rules that must always hold
 
 1. Every proposed correction balances to the cent.
@@ -44,9 +18,25 @@
    are before corrections.
 10. Only a partner withdraws an error that is referred, answered or over a limit alone, and every
     withdrawn error shows in the summary.
+11. With a join code set, nobody gets an account without it.
 
 ## Other rules that a user would notice
 
+- An audit may be signed while it's outside its limits, but only under the conclusion
+  `outside_limits`, which each signer has to state.
+- An accepted correction counts as booked. Nothing checks the client's books, so the auditors have
+  to before they sign.
+- The limits apply to the net, with last year's reversals in it. An error that's over a limit alone
+  is flagged, but doesn't decide the conclusion, so large errors that cancel are within limits.
+- If booking any mix of the errors would change whether a loan condition is met, every error that
+  moves that condition goes to the partner, even one that the client accepted.
+- A condition is tested without dividing, as numerator against limit × denominator, even if the
+  denominator is zero or negative.
+- A change at a limit is refused, and nothing ever frees room. So an audit with 1,000 differences
+  stays signed when another error is found, and one whose only partner has used up a quota can't be
+  signed or handed over.
+- The summary and the suggestion each give the revision that their figures belong to. The
+  suggestion's `afterward` has none of its own, since no revision has those figures yet.
 - An error that the client hasn't answered counts as uncorrected, and nobody can sign until they have.
 - The client can change an answer at any time, even after signing. Any change reopens the
   conclusion, even one to the reason alone. Repeating an answer, or the same terms, changes nothing.
@@ -67,8 +57,10 @@
 - A review counts only for the partner who made it. Reviews close once a partner has signed.
 - If a new release judges a part-signed audit differently, the next signature is refused, as
   `signers_disagree`, until the conclusion is reopened.
-- Anyone can sign up, and a partner can add any account by name without asking it. The service knows
-  accounts and not people, so the firm has to see that the reviewer is really someone else.
+- With no join code set, anyone can sign up. With one, `not_invited` comes before any refusal of the
+  name or the password. Wrong codes aren't counted, and accounts that already exist keep working.
+- A partner can add any account by name without asking it. The service knows accounts and not
+  people, so the firm has to see that the reviewer is really someone else.
 - Someone who is removed can only come back in the same role, and a signature of theirs stands. A
   partner can't remove themselves. Accounts and audits can't be deleted or renamed.
 - Amounts are in one currency, to two places. A balance, a limit or a correction's debits can be up
