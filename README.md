@@ -97,6 +97,15 @@ A refusal is `{"error": code, "message": text}`. A write can be retried safely u
 - **A loan condition** is `at_least` or `at_most` a limit. Its numerator and denominator each `add`
   and `subtract` lines, or the totals `profit`, `total_assets`, `total_liabilities` and
   `total_equity`, which includes this year's profit.
+- **A condition is tested without dividing,** as numerator against limit × denominator. That differs
+  from the ratio when the denominator is negative, so a loss of 10 on equity of -200 meets "a return
+  of at least 0.1". To require that a denominator isn't negative, add a second condition with it as
+  the numerator and a limit of 0:
+
+  ```json
+  {"name": "equity isn't negative", "must_be": "at_least", "limit": 0,
+   "numerator": {"add": ["total_equity"]}, "denominator": {"add": ["total_assets"]}}
+  ```
 - **For last year's error,** send the correction that wasn't made then, with `"year": "last"`. The
   service works out this year's, which moves the income or expense back to retained earnings. An
   old error that's still on the balance sheet hasn't reversed, so propose that as this year's,
@@ -115,6 +124,8 @@ A refusal is `{"error": code, "message": text}`. A write can be retried safely u
 - **The revision** goes up with each new error, changed answer, withdrawal or change of terms. That
   clears the reviews and signatures, which stay in the history. To be sure of what you sign, get the
   revision from `…/sign-off` before you read the summary.
+- **A change at a limit is refused,** and NOTES.md lists the limits. A refused error reopens nothing,
+  so a signed audit that already has 1,000 differences stays signed when another is found.
 
 ## What's proved, and what's tested
 

@@ -71,6 +71,16 @@ test "a new error, a new answer or a withdrawal reopens a signed audit" {
   })
 }
 
+test "a refused error reopens nothing" {
+  with_server(() => {
+    audit = Scene()
+    audit.sign_off()
+    signed = audit.progress().body
+    expect refusal(audit.propose_last_year("costs", "reserves", 500)) == "400 no_reversal"
+    expect audit.progress().body == signed
+  })
+}
+
 test "an error that's proposed as the reviewer signs leaves the audit open" {
   with_server(() => {
     audit = Scene()

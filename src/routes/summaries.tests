@@ -68,6 +68,39 @@ test "a loan ratio is shown with each error alone, and with them all" {
   })
 }
 
+test "a loss on negative equity meets a floor on the return, and a second condition catches it" {
+  with_server(() => {
+    audit = Scene(terms: `
+      {
+        "statements": {
+          "lines": {
+            "cash": {"kind": "asset", "balance": 800},
+            "loan": {"kind": "liability", "balance": 1000},
+            "reserves": {"kind": "equity", "balance": -190},
+            "costs": {"kind": "expense", "balance": 10}
+          },
+          "retained_earnings": "reserves"
+        },
+        "limits": {"profit": 100, "assets": 250},
+        "conditions": [
+          {"name": "return", "must_be": "at_least", "limit": 0.1,
+           "numerator": {"add": ["profit"]}, "denominator": {"add": ["total_equity"]}},
+          {"name": "equity isn't negative", "must_be": "at_least", "limit": 0,
+           "numerator": {"add": ["total_equity"]}, "denominator": {"add": ["total_assets"]}}
+        ]
+      }
+      `)
+
+    expect audit.summary().json_at("conditions.0.draft")
+      == `{"numerator":-10.00,"denominator":-200.00,"ratio":null,"is_met":true}`
+
+    _ = audit.propose("loan", "reserves", 199.99)
+    expect audit.summary().json_at("conditions.1.corrected.is_met") == "false"
+    _ = audit.propose("loan", "reserves", 0.01)
+    expect audit.summary().json_at("conditions.1.corrected.is_met") == "true"
+  })
+}
+
 test "once the client accepts what's suggested, the totals are as it foretold" {
   with_server(() => {
     audit = Scene()
