@@ -35,8 +35,7 @@
 - A change at a limit is refused, and nothing ever frees room. So an audit with 1,000 differences
   stays signed when another error is found, and one whose only partner has used up a quota can't be
   signed or handed over.
-- The summary and the suggestion each give the revision that their figures belong to. The
-  suggestion's `afterward` has none of its own, since no revision has those figures yet.
+- The suggestion's `afterward` has no `revision` of its own, since none has those figures yet.
 - An error that the client hasn't answered counts as uncorrected, and nobody can sign until they have.
 - The client can change an answer at any time, even after signing. Any change reopens the
   conclusion, even one to the reason alone. Repeating an answer, or the same terms, changes nothing.

@@ -122,8 +122,8 @@ A refusal is `{"error": code, "message": text}`. A write can be retried safely u
 - **The totals are within limits** if the net profit and the net assets are each no further from
   zero than their limit, and every condition is met, or broken, both as reported and as corrected.
 - **The revision** goes up with each new error, changed answer, withdrawal or change of terms. That
-  clears the reviews and signatures, which stay in the history. To be sure of what you sign, get the
-  revision from `…/sign-off` before you read the summary.
+  clears the reviews and signatures, which stay in the history. The summary and the suggestion each
+  have the `revision` that their figures belong to, so sign for the one that you read.
 - **A change at a limit is refused,** and NOTES.md lists the limits. A refused error reopens nothing,
   so a signed audit that already has 1,000 differences stays signed when another is found.
 
@@ -190,6 +190,7 @@ Only tested:
   the search may stop early, and `is_fewest` is then false.
 - That no whole reply to the client, refusals included, depends on the limits. The test plays one
   audit under two sets of limits, and doesn't compare how long a reply takes.
+- That the summary and the suggestion give the revision of their own figures.
 - That outsiders see nothing, and what an event says was done.
 - That unbalanced statements and unknown names are refused, and the comparison of the lines' kinds
   in old and revised terms, which the route shares with its rule.

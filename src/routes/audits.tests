@@ -157,7 +157,7 @@ test "statements that may already include an accepted correction are refused" {
   with_server(() => {
     audit = hidden_breach()
     summary = audit.summary()
-    expect summary.text_at("conclusion") == "outside_limits"
+    expect summary.int_at("revision") == 7 and summary.text_at("conclusion") == "outside_limits"
     expect summary.json_at("conditions.0.corrected.ratio") == "1.5543"
 
     updated = samples.example_json.replace("6000", "5940").replace("8000", "7940")
@@ -179,7 +179,9 @@ test "new balances are taken on the partner's word, which is for that request al
     summary = audit.summary()
     expect summary.text_at("conclusion") == "within_limits"
     expect summary.json_at("conditions.0.corrected.ratio") == "1.4787"
-    expect audit.progress().int_at("revision") == 9
+    for path in ["summary", "suggestion", "sign-off"] {
+      expect audit.partner.get("{audit.path}/{path}").int_at("revision") == 9
+    }
 
     history = audit.partner.get("{audit.path}/history")
     for again in [larger, with_word(larger)] { expect audit.revise(again).status() == 204 }

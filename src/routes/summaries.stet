@@ -1,4 +1,5 @@
 // What the uncorrected errors add up to, and which of them to correct.
+import format
 import json { Json }
 import server/http { Request, SignedIn }
 import server/verbs { Verbs }
@@ -58,9 +59,16 @@ data Withdrawn is Json {
   assets: Money,
 }
 
-fn summary(caller: SignedIn<Text>, request: Request, id: Str) -> Summary {
+data SummaryReply is Json { revision: Int, summary: format.Flat<Summary> }
+
+// One read sees one state, so the revision is the one that the figures belong to.
+fn summary(caller: SignedIn<Text>, request: Request, id: Str) -> SummaryReply {
   database.read(request, state => {
-    summary_of(access.viewer(state, caller.id, id, :see_workpapers).assessment(state))
+    viewer = access.viewer(state, caller.id, id, :see_workpapers)
+    SummaryReply {
+      revision: viewer.sign_off(state).revision,
+      summary: format.Flat(summary_of(viewer.assessment(state))),
+    }
   })
 }
 
@@ -129,15 +137,23 @@ fn outcome(condition: Condition, ratio: Ratio) -> Outcome {
   }
 }
 
-data SuggestionReply is Json { accept: List<Suggested>, is_fewest: Bool, afterward: Summary }
+data SuggestionReply is Json {
+  revision: Int,
+  accept: List<Suggested>,
+  is_fewest: Bool,
+  afterward: Summary,
+}
+
 data Suggested is Json { number: Int, description: Text }
 
 fn suggestion(caller: SignedIn<Text>, request: Request, id: Str) -> SuggestionReply {
   database.read(request, state => {
-    assessment = access.viewer(state, caller.id, id, :see_workpapers).assessment(state)
+    viewer = access.viewer(state, caller.id, id, :see_workpapers)
+    assessment = viewer.assessment(state)
     Suggestion { numbers, is_fewest } = suggest(assessment)
     chosen = assessment.items.filter(item => numbers.has(item.number))
     SuggestionReply {
+      revision: viewer.sign_off(state).revision,
       accept: chosen.map(item => Suggested { number: item.number, description: item.description }),
       is_fewest,
       afterward: summary_of(assessment.after_accepting(numbers)),

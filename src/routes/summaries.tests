@@ -1,4 +1,5 @@
 import json
+import tasks
 import server/scenarios { Reply }
 import /src/any_audit { AnyAudit, error_count, mix_of }
 import /src/entry { Money }
@@ -112,7 +113,27 @@ test "once the client accepts what's suggested, the totals are as it foretold" {
     expect suggestion.text_at("afterward.conclusion") == "within_limits"
 
     _ = audit.answer(2, "accept")
-    expect audit.manager.get("{audit.path}/summary").body == suggestion.json_at("afterward")
+    expect suggestion.int_at("revision") == 3
+    expect audit.summary().body
+      == `{"revision":4,` + suggestion.json_at("afterward").trim_prefix("\{")
+  })
+}
+
+test "the revision is the one that the figures belong to, even while errors are being proposed" {
+  with_server(() => {
+    audit = Scene()
+    (path, net) = each(("summary", "profit.net"), ("suggestion", "afterward.profit.net"))
+    _ = simulate(only: [], () => tasks.map_index(4, i => {
+      if i % 2 == 0 {
+        expect audit.propose("costs", "cash", 1).status() == 201
+      } else {
+        // Each error raises the revision by 1, and takes 1.00 off the profit.
+        reply = audit.reviewer.get("{audit.path}/{path}")
+        expect cents(reply, net) == -100 * (reply.int_at("revision") - 1)
+      }
+    }))
+
+    expect audit.reviewer.get("{audit.path}/{path}").int_at("revision") == 3
   })
 }
 
