@@ -13,6 +13,10 @@ within limits, and gathers the signatures of a manager, a partner and an indepen
 It listens on `HOST` and `PORT` (127.0.0.1 and 8080), and keeps its data in the folder `DATA`
 (data/). Set `HOSTS` to its public names, and put it behind a proxy that has TLS.
 
+Set `JOIN_CODE` on any server that strangers can reach, or they can sign up and fill it. If it isn't
+empty, `POST /join` needs exactly that text in a `Join-Code` header, and otherwise gets 403
+`not_invited`. Nothing limits guesses, so make it long and random. Logging in doesn't need it.
+
 ## An example
 
 This needs curl and python3. Whoever opens an audit is its first partner.
@@ -171,6 +175,9 @@ Also proved:
   stale revision. Otherwise they record what they're given.
 - The function that builds the summary lists each withdrawn error that it's given, by its number and
   with its own amounts, and no other. The rest of each entry is only tested.
+- `POST /join` only makes an account once the request has passed the test of the join code, and no
+  other route signs anyone up. That the test takes just the right code, and that the code is never
+  logged, saved or sent back, are only tested.
 - The client's view of an audit is the same whatever its limits are, and so is the refusal that they
   get for its full terms or its totals. They're refused its sign-off and its events too. This stops
   at the functions in src/access.stet that the routes read through.

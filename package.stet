@@ -7,3 +7,6 @@ limits src/main.stet
   // `including` lets an operator link a subfolder to another disk, which they name in MORE_DATA.
   may edit ($DATA or data) including $MORE_DATA
   nobody may use saved_state.Tx.skip_proof
+  // These would sign someone up without asking for the join code.
+  nobody may use members.add_account, members.sign_up, members.sign_up_and_log_in
+  nobody may use members.sign_up_with_identity, members.sign_up_as_guest

@@ -17,8 +17,9 @@
 // - An audit is signed by the wrong people, or for the wrong conclusion. See `SignOff`'s claims,
 //   `State.rules` and stored_figures.stet.
 // - Signatures outlast a new error. `State.rules` refuses that, whichever route tries.
+// - A stranger signs up without the join code. See a claim below, and `accounts.join`'s.
 // - One account fills the server. `State.rules` has quotas on its changes and on their size.
-// - An outsider reads an audit. The claim below, and `access.find_viewer`'s, refuse that.
+// - An outsider reads an audit. A claim below, and `access.find_viewer`'s, refuse that.
 // - The client learns the limits. See `access.limits_are_hidden`, and the test in main.tests.
 
 import cores
@@ -44,6 +45,9 @@ import ./state { database }
 // An audit's rows can only be read for someone who has a seat on it, or by the store's rules.
 claim never uses private_rows.read_as except [access.find_viewer, state.State.rules]
 
+// Only `join` asks for the join code. package.stet rules out the other ways to sign up.
+claim never uses members.sign_up_by_name except [accounts.join]
+
 fn add_routes(edit router: http.Router<Text>) {
   accounts.add_routes(edit router)
   audits.add_routes(edit router)
@@ -59,7 +63,8 @@ fn sign_in(request: http.SignInRequest) -> auth.SignIn<Text> {
   members.identify_caller(request, database.members())
 }
 
-// HOSTS lists the names that the server answers to, and DATA is the folder for its data.
+// HOSTS lists the names that the server answers to, and DATA is the folder for its data. JOIN_CODE
+// is what people need to sign up.
 pub fn main() {
   system.private_file_modes()  // so that this machine's other users can't read what it saves
   host = settings.host("HOST") else "127.0.0.1"
@@ -72,7 +77,8 @@ pub fn main() {
 
   // Check the settings first, since opening the data may upgrade it, and that can't be undone.
   http_config.validate(host)
-  with saved_state.Store = database.open() {
+  join_code = accounts.JoinCode.from_settings()
+  with saved_state.Store = database.open(), settings.Given = settings.give(join_code) {
     cores.each(config.core_count(port), _ => {
       http.serve(
         host,

@@ -1,0 +1,72 @@
+import json
+import server/scenarios { Reply, TestClient, anonymous, checkpoint, count_files_containing, start }
+import /src/scenes { refusal, with_server }
+
+with scenarios
+
+const code = "north-gate-41"
+
+fn with_code(sent: Str) -> TestClient { anonymous().with_header("Join-Code", sent) }
+
+fn send_login(by: TestClient, path: Str, name: Str) -> Reply {
+  by.post(path, json.object().put("name", name).put("password", "a long password").finish())
+}
+
+test "once a join code is set, joining needs it and logging in doesn't" {
+  with_server(() => {
+    expect send_login(anonymous(), "/join", "pat").status() == 200
+    start(["JOIN_CODE={code}"])
+
+    expect refusal(send_login(anonymous(), "/join", "eve")) == "403 not_invited"
+    expect refusal(send_login(with_code("north-gate-4"), "/join", "eve")) == "403 not_invited"
+    expect refusal(send_login(anonymous(), "/join", "pat")) == "403 not_invited"
+    expect send_login(with_code(code), "/join", "eve").status() == 200
+    expect refusal(send_login(with_code(code), "/join", "pat")) == "409 taken"
+    expect send_login(anonymous(), "/login", "pat").status() == 200
+  })
+}
+
+test "anything but exactly the code makes no account, and tells a stranger nothing" {
+  with_server(() => {
+    start(["JOIN_CODE={code}"])
+    expect send_login(with_code(code), "/join", "pat").status() == 200
+
+    stranger = each(anonymous(), with_code(each("{code}1", code.upper_ascii(), "{code}, {code}")))
+    refused = send_login(stranger, "/join", "eve")
+    expect refusal(refused) == "403 not_invited"
+    expect send_login(stranger, "/join", "pat").body == refused.body
+    expect stranger.post("/join", `{}`).body == refused.body
+    expect send_login(anonymous(), "/login", "eve").status() == 401
+  })
+}
+
+// A client of the scene sends each header once, so this writes the request itself.
+test "a second header doesn't let a stranger send a guess with the code" {
+  with_server(() => {
+    start(["JOIN_CODE={code}"])
+    (first, second) = each<(Text, Text)>(("a guess", code), (code, "a guess"))
+    head = "POST /join HTTP/1.1\r\nhost: localhost\r\ncontent-length: 0\r\n"
+    request = "{head}join-code: {first}\r\njoin-code: {second}\r\n\r\n"
+    scenarios.connect_to("stranger", scenarios.port)
+    expect scenarios.write_bytes("stranger", request, 1s).contains("not_invited")
+  })
+}
+
+test "with no join code or an empty one, anyone joins, whatever header they send" {
+  with_server(() => {
+    if each(true, false) { start(["JOIN_CODE="]) }
+    expect send_login(each(anonymous(), with_code("a guess")), "/join", "eve").status() == 200
+  })
+}
+
+test "the join code is never logged, saved or sent back" {
+  with_server(() => {
+    since = checkpoint()
+    start(["JOIN_CODE={code}"])
+    for by in [anonymous(), with_code("{code}1"), with_code(code), with_code(code)] {
+      expect not send_login(by, "/join", "eve").contains(code)
+    }
+
+    expect since.places_reached(code).is_empty() and count_files_containing(code) == 0
+  })
+}
