@@ -96,6 +96,13 @@ fn send(client: web.Client, method: Str, path: Url, body: Str = "") -> List<u8> 
   response.body
 }
 
+// Sends a request that has to be refused with this status.
+fn send_refused(client: web.Client, method: Str, path: Url, body: Str, status: Int) {
+  request = web.Request { method, body: :bytes("application/json", body.bytes) }
+  :response(response) = client.send(path, request) else panic("there was no response")
+  if Int(response.status) != status { panic("{method} {Str(path)} got {response.status}") }
+}
+
 // Repeats a request until it fails, and returns the status of that one.
 fn post_until_refused(client: web.Client, path: Url, body: Str) -> Int? {
   request = web.Request { method: "POST", body: :bytes("application/json", body.bytes) }
@@ -109,7 +116,7 @@ data Opened is Json { id: Text }
 data Member is Json { id: Text, name: Text }
 data Team is Json { members: List<Member> }
 data Numbered is Json { number: Int }
-data Summary is Json { conclusion: Text, uncorrected: List<Numbered> }
+data Summary is Json { conclusion: Text, uncorrected: List<Numbered>, withdrawn: List<Numbered> }
 data Suggestion is Json { accept: List<Numbered> }
 data Progress is Json { revision: Int, conclusion: Text?, referrals: List<Numbered> }
 
@@ -130,18 +137,12 @@ fn main() {
     _ = send(client, "PUT", "/audits/{id}/differences/{number}/answer", `{"answer":"waive"}`)
   }
 
-  one_more = web.Request {
-    method: "POST",
-    body: :bytes("application/json", largest_proposal(edit rng).bytes),
-  }
-
-  if manager.send("/audits/{id}/differences", one_more)
-      is not :response(web.Response { status: 409, .. }) {
-    panic("a difference over the limit wasn't refused")
-  }
+  send_refused(manager, "POST", "/audits/{id}/differences", largest_proposal(edit rng), 409)
 
   _ = send(partner, "PUT", "/audits/{id}/terms", largest_terms(1))
-  _ = send(partner, "POST", "/audits/{id}/differences/1/withdrawal", `{"reason":"a slip"}`)
+  withdrawal = json.object().put("reason", "a".repeat(longest_note)).finish()
+  send_refused(manager, "POST", "/audits/{id}/differences/1/withdrawal", withdrawal, 403)
+  _ = send(partner, "POST", "/audits/{id}/differences/1/withdrawal", withdrawal)
   summary = json.decode<Summary>(send(manager, "GET", "/audits/{id}/summary"))
   if summary.conclusion != "outside_limits" or summary.uncorrected.size != difference_count - 1 {
     panic("the summary is wrong")
@@ -154,6 +155,14 @@ fn main() {
       "/audits/{id}/differences/{suggested.number}/answer",
       `{"answer":"accept"}`,
     )
+  }
+
+  // Every balance changes by a cent, with corrections accepted. Then they all change back.
+  lower = largest_terms(1).replace("1000000000000", "999999999999.99")
+  send_refused(partner, "PUT", "/audits/{id}/terms", lower, 409)
+  for terms in [lower, largest_terms(1)] {
+    with_word = `{"before_corrections":true,` + terms.trim_prefix("\{")
+    _ = send(partner, "PUT", "/audits/{id}/terms", with_word)
   }
 
   progress = json.decode<Progress>(send(partner, "GET", "/audits/{id}/sign-off"))
@@ -177,6 +186,17 @@ fn main() {
   _ = send(client, "GET", "/audits/{id}")
   _ = send(client, "GET", "/audits/{id}/differences?limit=200")
   _ = send(reviewer, "GET", "/audits/{id}/history?limit=200")
+
+  for number in 2..=difference_count {
+    _ = send(partner, "POST", "/audits/{id}/differences/{number}/withdrawal", withdrawal)
+  }
+
+  emptied = json.decode<Summary>(send(manager, "GET", "/audits/{id}/summary"))
+  if emptied.withdrawn.map(each => each.number) != List.filled_by(difference_count, at => at + 1) {
+    panic("the summary doesn't list the withdrawn errors in order")
+  }
+
+  _ = send(manager, "GET", "/audits/{id}/suggestion")
 
   // The stranger's quota runs out while there's still room for everyone else.
   status = post_until_refused(sign_up("stranger"), "/audits", opening)
