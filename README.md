@@ -128,8 +128,8 @@ A refusal is `{"error": code, "message": text}`. A write can be retried safely u
 - **The revision** goes up with each new error, changed answer, withdrawal or change of terms. That
   clears the reviews and signatures, which stay in the history. The summary and the suggestion each
   have the `revision` that their figures belong to, so sign for the one that you read.
-- **A change at a limit is refused,** and NOTES.md lists the limits. A refused error reopens nothing,
-  so a signed audit that already has 1,000 differences stays signed when another is found.
+- **A change at a limit is refused,** and NOTES.md lists the limits. A refused error reopens
+  nothing, so a signed audit that already has 1,000 differences stays signed when another is found.
 
 ## What's proved, and what's tested
 
@@ -176,8 +176,8 @@ Also proved:
 - The function that builds the summary lists each withdrawn error that it's given, by its number and
   with its own amounts, and no other. The rest of each entry is only tested.
 - `POST /join` only makes an account once the request has passed the test of the join code, and no
-  other route signs anyone up. That the test takes just the right code, and that the code is never
-  logged, saved or sent back, are only tested.
+  other route calls the library's sign-up. That the test takes just the right code, and that the
+  code is never logged, saved or sent back, are only tested.
 - The client's view of an audit is the same whatever its limits are, and so is the refusal that they
   get for its full terms or its totals. They're refused its sign-off and its events too. This stops
   at the functions in src/access.stet that the routes read through.
