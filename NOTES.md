@@ -1,11 +1,19 @@
 # Notes
 
+## Open questions
+
+- Should a draft's balances be held to 1,000,000,000,000? They aren't, since a correction can take a
+  line past that, and the audit could then never be signed. The terms' balances still are.
+- Should a line's kind be fixed once an audit has a draft? It isn't, unless a difference names the
+  line, since the ticket only fixes the balances. So revised terms can still move the totals.
+
 ## Rules that must always hold
 
 1. Every proposed correction balances to the cent.
 2. No error is left out of the totals unless it's accepted or withdrawn, and errors that offset each
    other are shown both separately and combined.
-3. An error that changes whether a loan condition is met always reaches the partner.
+3. An error that changes whether a loan condition is met always reaches the partner, even after it's
+   booked.
 4. Making the suggested corrections brings the totals within limits.
 5. An audit is signed off only by a manager, a partner and an independent reviewer, who are three
    different people and all signed the same figures and conclusion. It's never signed as within
@@ -15,17 +23,29 @@
 8. Nothing that the service sends the client depends on the limits, unless the team writes them in a
    description or a reason.
 9. While a correction is accepted, no balance is revised without a partner's word that the new ones
-   are before corrections.
+   are before corrections. Listing a draft's entries is that word.
 10. Only a partner withdraws an error that is referred, answered or over a limit alone, and every
     withdrawn error shows in the summary.
 11. With a join code set, nobody gets an account without it.
+12. A draft is only taken if it ties to the cent, and no correction is counted twice for being booked.
+13. Once an audit has a draft, its balances only change by a later draft's entries, and a correction
+    stays accepted while it's booked.
+14. Once an audit has a draft, it's only signed when the statements with the accepted corrections
+    equal the latest draft on every line.
 
 ## Other rules that a user would notice
 
 - An audit may be signed while it's outside its limits, but only under the conclusion
   `outside_limits`, which each signer has to state.
-- An accepted correction counts as booked. Nothing checks the client's books, so the auditors have
-  to before they sign.
+- An accepted correction counts as made, whether or not it's booked. In an audit with no draft nothing
+  checks the client's books, so the auditors have to before they sign.
+- A draft's refusals come in this order: a line in `balances`, each entry in turn, any unknown number,
+  any that isn't accepted, a balance past its limit, and the first gap. That limit applies once all
+  of the entries are added, so one may take a line over it if another brings it back.
+- A draft keeps its `balances` as they were sent, and each entry's `profit` and `assets` as they were
+  when it was taken. Its `by` is a name, and its event in the history has just its number.
+- Gaps are in the order of their names' bytes, so "Z" comes before "a".
+- An audit's first draft is always taken as a new one, even if it books nothing and has no entries.
 - The limits apply to the net, with last year's reversals in it. An error that's over a limit alone
   is flagged, but doesn't decide the conclusion, so large errors that cancel are within limits.
 - If booking any mix of the errors would change whether a loan condition is met, every error that
@@ -37,18 +57,19 @@
   signed or handed over.
 - The suggestion's `afterward` has no `revision` of its own, since none has those figures yet.
 - An error that the client hasn't answered counts as uncorrected, and nobody can sign until they have.
-- The client can change an answer at any time, even after signing. Any change reopens the
-  conclusion, even one to the reason alone. Repeating an answer, or the same terms, changes nothing.
+- The client can change an answer at any time, even after signing, though only its reason while it's
+  booked. Any change reopens the conclusion, even one to the reason alone. Repeating an answer, or
+  the same terms, changes nothing.
 - A correction can't be edited. Withdraw it and propose another. A withdrawal is final, and the
-  correction then counts as not booked, even if the client had accepted it.
+  correction then counts as not made, even if the client had accepted it.
 - Who may withdraw an error goes by the terms and the other errors at that moment.
 - The client sees each difference's description and the reason for a withdrawal. They don't see who
   withdrew it, which would hint at the limits.
 - One of last year's errors that was stored with no asset or liability line still counts. It can be
   answered, withdrawn and carried through revised terms.
 - A line that any difference names can't be removed, or change its kind.
-- Revised terms get `line_in_use` before `corrections_accepted`. A quota is tested last, as it is
-  for every change. The history doesn't show `before_corrections`.
+- Revised terms get `line_in_use` before `corrections_accepted` or `use_a_draft`. A quota is tested
+  last, as it is for every change. The history doesn't show `before_corrections`.
 - Retained earnings can't be moved to another line while a reversal posts to them. Withdraw that
   error, revise the terms and propose it again.
 - A ratio is shown to four places, and as null if its denominator isn't positive or it's too large
@@ -62,12 +83,13 @@
   people, so the firm has to see that the reviewer is really someone else.
 - Someone who is removed can only come back in the same role, and a signature of theirs stands. A
   partner can't remove themselves. Accounts and audits can't be deleted or renamed.
-- Amounts are in one currency, to two places. A balance, a limit or a correction's debits can be up
-  to 1,000,000,000,000. A condition's limit has four places, and can be up to 1,000,000.
+- Amounts are in one currency, to two places. A balance in the terms, a limit or an entry's debits
+  can be up to 1,000,000,000,000. A condition's limit has four places, and can be up to 1,000,000.
 - An audit can have 500 lines, 20 conditions, 1,000 differences and 200 people, counting those that
   were withdrawn or removed. A correction has 2 to 50 postings, and a formula can add 100 names and
   subtract 100. A name can have 100 bytes, and a description, a reason or a note 4,000.
-- An account can make 50,000 changes. Opening an audit or revising its terms counts as 20. It can
-  also store 100 MB, which is room for four of the largest audits. Past either, its changes get 409.
+- An account can make 50,000 changes. Opening an audit, revising its terms or taking a draft counts
+  as 20. It can also store 100 MB, which is room for four of the largest audits without their
+  drafts. Past either, its changes get 409.
 - Removing someone counts as no change, and still works when a quota or the server's memory is used
   up. On a full disk it can use the store's reserve.
