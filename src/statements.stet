@@ -71,6 +71,29 @@ pub spec fn Statements.are_movements_of(self, movements: [Movement], postings: [
   }
 }
 
+// Each line's balance once these entries are booked, in the lines' order.
+pub fn Statements.balances_with(self, entries: [Entry]) -> List<Money> {
+  var balances = @lines.values().map(line => Money(line.balance))
+  for entry in entries {
+    for movement in @movements(entry) {
+      kind = @lines.value_at(movement.line).kind
+      balances[movement.line] += movement.signed_amount * kind.debit_sign
+    }
+  }
+
+  balances
+}
+
+// The statements once these entries are booked. Returns none if a balance ends up past its limit.
+pub fn Statements.with_entries(self, entries: [Entry]) -> Statements? {
+  var lines = Map<Name, Line>()
+  for at, balance in @balances_with(entries) {
+    lines[@lines.key_at(at)] = Line { ..@lines.value_at(at), balance: try Balance.of(balance) }
+  }
+
+  Statements { ..self, lines }
+}
+
 pub type Total = profit | total_assets | total_liabilities | total_equity
 
 // What a debit of 1 to a line of this kind adds to a total. Equity includes this year's profit.

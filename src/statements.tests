@@ -82,3 +82,17 @@ test "the longest and largest correction reverses into one that still fits" {
   expect reversal.postings.size == 50
   expect reversal.postings.last() == Posting { line: "reserves", side: :debit, amount: share }
 }
+
+test "entries move each line by its kind, and only the final balances have to be within the limit" {
+  statements = samples.terms().statements
+  entries = [samples.entry("costs", "payables", 80), samples.entry("sales", "cash", 0.01)]
+  expect statements.with_entries(entries)?.lines.values().map(line => Money(line.balance))
+    == [999.99, 3_000, 6_000, 2_180, 3_900, 3_000, 8_999.99, 8_080]
+
+  huge = samples.entry("cash", "loan", max_amount)
+  expect statements.with_entries([huge]) is none
+  expect statements.with_entries([huge, samples.entry("loan", "cash", max_amount)]) == statements
+  expect with_assets(0, 0).with_entries([samples.entry("cash", "plant", max_amount)])
+    == with_assets(max_amount, -max_amount)
+  expect with_assets(0, -0.01).with_entries([samples.entry("cash", "plant", max_amount)]) is none
+}

@@ -1,0 +1,36 @@
+// The client's later drafts of the statements, and how one is tied to the accepted corrections.
+import json { Json }
+import ./assessment { Assessment }
+import ./entry { Entry, Money }
+import ./statements { Statements }
+import ./words { Name }
+
+// A line that's missing counts as 0. These have no limit of their own, since a correction can take
+// a line past that of the terms.
+pub type Balances = Map<Name, Money>
+
+pub data Gap is Json { line: Text, expected: Money, found: Money }
+
+// Each line on which the balances differ from the statements with these corrections, in name order.
+pub fn gaps(statements: Statements, corrections: [Entry], balances: Balances) -> List<Gap> {
+  expected = statements.balances_with(corrections)
+  lines = List.filled_by(expected.size, at => {
+    line = statements.lines.key_at(at)
+    Gap { line, expected: expected[at], found: balances.get(line) else 0 }
+  })
+
+  lines.filter(gap => gap.found != gap.expected).sorted_by(gap => gap.line[..])
+}
+
+// The conditions that are met in just one of two assessments, either as reported or as corrected.
+// Both have to be of the same conditions.
+pub fn conditions_turned(before: Assessment, after: Assessment) -> List<Text> {
+  loans = List.filled_by(before.loans.size, loan => Size(loan))
+  turned = loans.filter(loan => {
+    condition = before.loans[loan].condition
+    condition.is_met(before.reported(loan)) != condition.is_met(after.reported(loan))
+      or condition.is_met(before.corrected(loan)) != condition.is_met(after.corrected(loan))
+  })
+
+  turned.map(loan => before.loans[loan].condition.name)
+}
