@@ -83,6 +83,7 @@ The roles on an audit are `auditor`, `manager`, `partner`, `reviewer` (the indep
 | `GET …/differences`, `GET …/differences/:number` | everyone on it | |
 | `PUT …/differences/:number/answer` | client | `answer` (`accept`, `dispute` or `waive`), and optionally `reason` |
 | `POST …/differences/:number/withdrawal` | the team | `reason` |
+| `POST …/drafts/check` | all but the client | `balances`, and optionally `booked` and `entries` |
 | `GET …/summary`, `…/suggestion`, `…/sign-off`, `…/history` | all but the client | |
 | `POST …/reviews` | partner | `revision`, `differences`, and optionally `note` |
 | `POST …/signatures` | manager, then partner, then reviewer | `revision`, `conclusion` (`within_limits` or `outside_limits`) |
@@ -98,6 +99,16 @@ A refusal is `{"error": code, "message": text}`. A write can be retried safely u
   body has `"before_corrections": true`. A missing line counts as 0. That's the partner's word for
   one request, and nothing checks it. Nor can anything tell that balances already include a
   correction which is accepted later.
+- **A later draft** from the client has `balances`, such as `{"sales": 9100, …}`. A missing line counts
+  as 0, and a new one has to be added to the terms first, at 0. `booked` has the numbers of all the
+  corrections in it, also those in earlier drafts, and by default is every accepted one. `entries`
+  has up to 50 of the client's own since the last draft, each with a `description` and `postings` as
+  a correction has. It **ties** if every line equals the terms' balance plus those entries and
+  corrections, with last year's errors as their reversals.
+- **Checking a draft** changes nothing. The reply has `ties`, the `gaps` in name order, each with its
+  `line`, `expected` and `found`, and `conditions_turned`, the loan conditions that the entries change
+  between met and broken, as reported or as corrected. It's refused as `unknown_line`,
+  `unknown_difference`, `not_accepted`, or `too_large` if the entries take a balance past its limit.
 - **A loan condition** is `at_least` or `at_most` a limit. Its numerator and denominator each `add`
   and `subtract` lines, or the totals `profit`, `total_assets`, `total_liabilities` and
   `total_equity`, which includes this year's profit.

@@ -36,6 +36,7 @@ import ./outcomes
 import ./routes/accounts
 import ./routes/audits
 import ./routes/differences
+import ./routes/drafts
 import ./routes/histories
 import ./routes/sign_offs
 import ./routes/summaries
@@ -53,6 +54,7 @@ fn add_routes(edit router: http.Router<Text>) {
   audits.add_routes(edit router)
   teams.add_routes(edit router)
   differences.add_routes(edit router)
+  drafts.add_routes(edit router)
   summaries.add_routes(edit router)
   sign_offs.add_routes(edit router)
   histories.add_routes(edit router)

@@ -102,6 +102,8 @@ pub fn Scene.withdraw(self, by: TestClient, number: Int) -> Reply {
 
 pub fn Scene.revise(self, terms: Str) -> Reply { @partner.put("{@path}/terms", terms) }
 
+pub fn Scene.check_draft(self, draft: Str) -> Reply { @auditor.post("{@path}/drafts/check", draft) }
+
 pub fn Scene.summary(self) -> Reply { @manager.get("{@path}/summary") }
 
 pub fn Scene.progress(self) -> Reply { @manager.get("{@path}/sign-off") }

@@ -78,7 +78,7 @@ fn Proposal.difference(self, statements: Statements, proposed_by: Str) -> Differ
   Difference { description: @description, entry: reversal, last_years_entry: entry, proposed_by }
 }
 
-fn checked_entry(statements: Statements, postings: Postings) -> Entry {
+pub fn checked_entry(statements: Statements, postings: Postings) -> Entry {
   if postings.find_where(posting => not statements.lines.has(posting.line)) is some(at) {
     fail error.bad_request("postings[{at}].line isn't in the statements", code: "unknown_line")
   }
