@@ -84,13 +84,14 @@ The roles on an audit are `auditor`, `manager`, `partner`, `reviewer` (the indep
 | `PUT …/differences/:number/answer` | client | `answer` (`accept`, `dispute` or `waive`), and optionally `reason` |
 | `POST …/differences/:number/withdrawal` | the team | `reason` |
 | `POST …/drafts/check` | all but the client | `balances`, and optionally `booked` and `entries` |
-| `GET …/summary`, `…/suggestion`, `…/sign-off`, `…/history` | all but the client | |
+| `POST …/drafts` | partner | The same |
+| `GET …/summary`, `…/suggestion`, `…/sign-off`, `…/history`, `…/drafts` | all but the client | |
 | `POST …/reviews` | partner | `revision`, `differences`, and optionally `note` |
 | `POST …/signatures` | manager, then partner, then reviewer | `revision`, `conclusion` (`within_limits` or `outside_limits`) |
 
 A refusal is `{"error": code, "message": text}`. A write can be retried safely under an
-`Idempotency-Key` header. Audits, differences and history come in pages, so pass a page's `next` as
-`?from=`.
+`Idempotency-Key` header. Audits, differences, drafts and history come in pages, so pass a page's
+`next` as `?from=`.
 
 - **Statements** are the draft, before any correction, and have to balance as a trial balance does.
   A line's kind is `asset`, `liability`, `equity`, `income` or `expense`.
@@ -109,6 +110,13 @@ A refusal is `{"error": code, "message": text}`. A write can be retried safely u
   `line`, `expected` and `found`, and `conditions_turned`, the loan conditions that the entries change
   between met and broken, as reported or as corrected. It's refused as `unknown_line`,
   `unknown_difference`, `not_accepted`, or `too_large` if the entries take a balance past its limit.
+- **Taking a draft in** has the same refusals, and then 409 `does_not_tie`, which names the first
+  gap's line. Its entries are added to the terms' statements, which stay before corrections. The
+  reply has its `number`, `by`, `at`, `balances`, `booked`, `conditions_turned` and `entries`, each
+  with what it adds to `profit` and `assets`. One that ties, with no entries and the latest draft's
+  `booked`, changes nothing and gets 200 with that draft.
+- **Nothing can tell whether a client's own entry repeats or undoes a correction.** Listing it is the
+  partner's word that it does neither, so read the entries before you take a draft in.
 - **A loan condition** is `at_least` or `at_most` a limit. Its numerator and denominator each `add`
   and `subtract` lines, or the totals `profit`, `total_assets`, `total_liabilities` and
   `total_equity`, which includes this year's profit.
@@ -136,9 +144,9 @@ A refusal is `{"error": code, "message": text}`. A write can be retried safely u
   `reason`, and the `profit` and `assets` that correcting it would have added. They're in no total.
 - **The totals are within limits** if the net profit and the net assets are each no further from
   zero than their limit, and every condition is met, or broken, both as reported and as corrected.
-- **The revision** goes up with each new error, changed answer, withdrawal or change of terms. That
-  clears the reviews and signatures, which stay in the history. The summary and the suggestion each
-  have the `revision` that their figures belong to, so sign for the one that you read.
+- **The revision** goes up with each new error, changed answer, withdrawal, draft or change of terms.
+  That clears the reviews and signatures, which stay in the history. The summary and the suggestion
+  each have the `revision` that their figures belong to, so sign for the one that you read.
 - **A change at a limit is refused,** and NOTES.md lists the limits. A refused error reopens
   nothing, so a signed audit that already has 1,000 differences stays signed when another is found.
 

@@ -7,6 +7,7 @@ import server/private_rows { Private, Reader }
 import ./assessment { Assessment, assess }
 import ./audit { Audit, Limits, Terms }
 import ./difference { Difference }
+import ./draft { Draft }
 import ./history { Deed, Event }
 import ./loan { Condition }
 import ./referral { referrals }
@@ -21,6 +22,7 @@ pub type Action =
   | see_workpapers
   | manage_team
   | revise_terms
+  | take_draft
   | propose
   | answer
   | withdraw
@@ -35,6 +37,7 @@ table may(role: Role, action: Action) -> Bool {
   :manager or :partner or :reviewer | :sign                                    => true
   :client                           | :answer                                  => true
   :partner                          | :manage_team or :revise_terms or :review => true
+  :partner                          | :take_draft                              => true
   _                                 | _                                        => false
 }
 
@@ -125,6 +128,10 @@ pub fn Viewer.terms(self, state: State) -> Terms {
   @audit(state).terms
 }
 
+pub fn Viewer.set_terms(self, edit state: State, take terms: Terms) {
+  state.audits.put(@audit_id(), Private(@audit_id(), Audit { ..@audit(state), terms }))
+}
+
 // An audit as the viewer may see it. The client doesn't get its limits.
 pub data AuditView { company: Name, year_end: time.Date, terms: TermsView }
 pub data TermsView is Json { statements: Statements, limits: Limits?, conditions: List<Condition> }
@@ -191,6 +198,13 @@ pub fn Viewer.assessment(self, state: State) -> Assessment {
   claim if succeeds { state.is_assessed_by(@reader.owner, result) }
 
   assess(@terms(state), @differences(state))
+}
+
+pub fn Viewer.read_draft(self, stored: Private<Draft>) -> Draft {
+  claim succeeds == (@role is not :client)
+
+  @permit(:see_workpapers)
+  @open(stored)
 }
 
 pub fn Viewer.sign_off(self, state: State) -> SignOff {

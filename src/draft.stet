@@ -3,11 +3,30 @@ import json { Json }
 import ./assessment { Assessment }
 import ./entry { Entry, Money }
 import ./statements { Statements }
-import ./words { Name }
+import ./team { Person }
+import ./words { Name, Note }
 
 // A line that's missing counts as 0. These have no limit of their own, since a correction can take
 // a line past that of the terms.
 pub type Balances = Map<Name, Money>
+
+// The numbers of the corrections that a draft includes. None is there twice.
+pub type Booked = List<Int> where every at in 1..it.size { it[at - 1] < it[at] }
+
+// One of the client's own entries. What it adds to the totals is kept, since later terms may drop
+// its lines or change their kinds.
+pub data ClientEntry { description: Note, entry: Entry, profit: Money, assets: Money }
+
+// A draft that was taken in. `booked` has all of its corrections, but `entries` has only those
+// since the draft before.
+pub data Draft {
+  by: Person,
+  at: Moment,
+  balances: Balances,
+  booked: Booked,
+  entries: List<ClientEntry>,
+  conditions_turned: List<Text>,
+}
 
 pub data Gap is Json { line: Text, expected: Money, found: Money }
 

@@ -19,6 +19,7 @@ pub type Deed =
   | set_status(StatusSet)
   | reviewed(Reviewed)
   | signed(Signed)
+  | took_draft(DraftTaken)
 
 pub Deed is Json { tag = :member("type") }
 
@@ -33,6 +34,9 @@ pub data TeamChange { name: Text, role: Role }
 // A difference is proposed as `open`.
 pub data StatusSet { difference: Int, status: Status, reason: Note? }
 pub data Reviewed { differences: List<Int>, note: Note? }
+
+// A draft never changes, so its number is enough.
+pub data DraftTaken { draft: Int }
 
 // `profit` and `assets` are the net uncorrected totals that were signed for.
 pub data Signed { conclusion: Conclusion, profit: Money, assets: Money }

@@ -40,13 +40,14 @@ test "whatever fails, a new error is saved together with the reopening, and only
   })
 }
 
-// This has the set-up's accepted correction, and an entry of the client's own.
+// A draft with the set-up's accepted correction. Its entry moves no balance, so that it can be sent
+// again.
 fn later_draft(name: Str) -> Text {
-  `{"balances":{"cash":999,"receivables":3000,"plant":6001,"payables":2100,"loan":3900,`
+  `{"balances":{"cash":1000,"receivables":3000,"plant":6000,"payables":2100,"loan":3900,`
     + `"reserves":3005,"sales":8995,"costs":8000},"booked":[2,2],"entries":[`
     + json.object()
       .put("description", "an entry at {name}")
-      .put("postings", samples.entry("plant", "cash", 1).postings)
+      .put("postings", samples.entry("plant", "plant", 1).postings)
       .finish()
     + "]}"
 }
@@ -63,6 +64,7 @@ fn set_up_customer(name: Str) -> Customer {
   expect audit.answer(1, "waive").status() == 200
   expect audit.answer(2, "accept").status() == 200
   expect audit.check_draft(later_draft(name)).json_at("ties") == "true"
+  expect audit.take_draft(later_draft(name)).status() == 201
   expect audit.review([1]).status() == 204
   audit.sign_off()
 
@@ -78,7 +80,7 @@ fn set_up_customer(name: Str) -> Customer {
       (audit.client, "POST DELETE /audits/:id/*"),
       (audit.client, "PUT /audits/:id/terms"),
       (audit.client, "GET /audits/:id/summary /audits/:id/suggestion /audits/:id/sign-off"),
-      (audit.client, "GET /audits/:id/history"),
+      (audit.client, "GET /audits/:id/history /audits/:id/drafts"),
     ],
     leavers: [(spare, audit.partner.new_request("DELETE", "{audit.path}/team/{spare_id}", ""))],
   }
@@ -121,6 +123,7 @@ test "nothing that the client is sent depends on the limits" {
     expect audit.answer(2, "waive").status() == 409
     expect audit.answer(3, "waive").status() == 404
     expect audit.withdraw(client, 1).status() == 403
+    expect client.post("{audit.path}/drafts", later_draft("acme")).status() == 403
     for revision in 5..=8 {
       signature = json.object().put("revision", revision).put("conclusion", "within_limits")
       expect client.post("{audit.path}/signatures", signature.finish()).status() == 403
@@ -152,6 +155,7 @@ test "the client can't tell from a withdrawal whether the error was over a limit
 
     expect withdrawn.status() == 200
     expect audit.client.put("{audit.path}/terms", samples.terms_json).status() == 403
+    expect audit.client.post("{audit.path}/drafts", later_draft("acme")).status() == 403
     signature = `{"revision":3,"conclusion":"within_limits"}`
     expect audit.client.post("{audit.path}/signatures", signature).status() == 403
     expect audit.client.get("{audit.path}/differences/1").text_at("status") == "withdrawn"

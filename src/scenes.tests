@@ -104,6 +104,8 @@ pub fn Scene.revise(self, terms: Str) -> Reply { @partner.put("{@path}/terms", t
 
 pub fn Scene.check_draft(self, draft: Str) -> Reply { @auditor.post("{@path}/drafts/check", draft) }
 
+pub fn Scene.take_draft(self, draft: Str) -> Reply { @partner.post("{@path}/drafts", draft) }
+
 pub fn Scene.summary(self) -> Reply { @manager.get("{@path}/summary") }
 
 pub fn Scene.progress(self) -> Reply { @manager.get("{@path}/sign-off") }

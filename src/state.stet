@@ -8,6 +8,7 @@ import server/store
 import ./assessment { Assessment }
 import ./audit { Audit }
 import ./difference { Difference }
+import ./draft { Draft }
 import ./history { Deed, Event }
 import ./referral
 import ./sign_off { SignOff }
@@ -19,15 +20,17 @@ pub const max_team_size = 200
 // How many changes one account can make.
 const max_changes = 50_000
 
-// Setting terms stores far more than the others. Removing someone has to work whatever the quota,
+// Terms and drafts store far more than the others. Removing someone has to work whatever the quota,
 // and can only be done once for each time that they were added.
 table changes_for(deed: Deed) -> Size {
   :set_terms(_)      => 20
+  :took_draft(_)     => 20
   :removed_person(_) => 0
   else               => 1
 }
 
-// How much memory one account's changes can take. The largest audit takes under a quarter of this.
+// How much memory one account's changes can take. The largest audit takes under a quarter of this,
+// without its drafts.
 const max_bytes = 100_000_000
 
 fn size_of<T: Owned>(row: T) -> Size {
@@ -49,6 +52,16 @@ pub DifferenceIndexes is store.Indexes<(Text, Int), Private<Difference>> {
 
     // Someone else may have given the reason, so it counts with their event.
     @size.add_amount(difference.proposed_by, size_of(Difference { ..difference, reason: none }))
+  }
+}
+
+// By the id of the partner who took it in.
+pub data DraftIndexes { size: store.Index<Text> }
+
+pub DraftIndexes is store.Indexes<(Text, Int), Private<Draft>> {
+  fn add_keys(edit self, _key: (Text, Int), stored: Private<Draft>) {
+    draft = stored.read_for_index(@size)
+    @size.add_amount(draft.by.id, size_of(draft))
   }
 }
 
@@ -75,6 +88,9 @@ pub type State {
   pub seats: store.Table<(Text, Text), Private<Seat>, store.InMemory, SeatIndexes> = store.Table(),
   // By audit and number. An audit's are numbered from 1.
   pub differences: DifferenceTable = store.Table(),
+  // Keyed and numbered as the differences are.
+  pub drafts: store.Table<(Text, Int), Private<Draft>, store.InMemory, DraftIndexes> =
+    store.Table(),
   pub sign_offs: store.Table<Text, Private<SignOff>> = store.Table(),
   // By audit, and then in the order that things were done.
   pub history: store.Table<(Text, Int), Private<Event>, store.InMemory, HistoryIndexes> =
@@ -90,7 +106,7 @@ pub State is saved_state.Stored {
 
   fn rules(before: State, after: State, edit tx: Tx) {
     // A new table won't compile until it's listed here.
-    State { audits, seats, differences, sign_offs, history } = after
+    State { audits, seats, differences, drafts, sign_offs, history } = after
 
     audits_stay = audits.all_changes(before.audits, (_, _, audit) => audit is not none)
     kept_audits = tx.keeps_rule("an audit is never removed", audits_stay)
@@ -194,6 +210,7 @@ pub State is saved_state.Stored {
       later = contents(now) else return true
       later.terms.statements.has_same_balances_as(earlier.terms.statements)
         or says_before_corrections(before, after, id)
+        or has_new_draft(before, after, id)
         or not before.has_accepted_correction(id)
     })
 
@@ -202,6 +219,20 @@ pub State is saved_state.Stored {
       balances_stay_draft,
     )
     proved require kept_draft
+
+    drafts_follow_on = drafts.all_changes(before.drafts, ((id, number), was, now) => {
+      was is none
+        and number == before.drafts.count_under(id) + 1
+        and contents(now)?.by.id == tx.user_id
+        and before.role_of(id, tx.user_id) == :partner
+        and is_reopened(before, after, id)
+    })
+
+    kept_drafts = tx.keeps_rule(
+      "only a partner adds a draft, which reopens the conclusion and never changes",
+      drafts_follow_on,
+    )
+    proved require kept_drafts
 
     own_signatures = sign_offs.all_changes(before.sign_offs, (id, was, now) => {
       sign_off = contents(now) else return false
@@ -327,7 +358,9 @@ fn State.has_accepted_correction(self, audit_id: Str) -> Bool {
 }
 
 fn State.bytes_stored_by(self, person: Person) -> Int {
-  @history.sum_by(it => it.size, person.id) + @differences.sum_by(it => it.size, person.name)
+  @history.sum_by(it => it.size, person.id)
+    + @differences.sum_by(it => it.size, person.name)
+    + @drafts.sum_by(it => it.size, person.id)
 }
 
 fn is_reopened(before: State, after: State, audit_id: Str) -> Bool {
@@ -340,6 +373,10 @@ fn is_reopened(before: State, after: State, audit_id: Str) -> Bool {
 
 fn has_new_event(before: State, after: State, audit_id: Str) -> Bool {
   after.history.count_under(audit_id) > before.history.count_under(audit_id)
+}
+
+fn has_new_draft(before: State, after: State, audit_id: Str) -> Bool {
+  after.drafts.count_under(audit_id) > before.drafts.count_under(audit_id)
 }
 
 // Whether this change's own event says so. An earlier one's word doesn't count.

@@ -5,8 +5,9 @@ import json
 import time
 import ./audit { Limits, Terms }
 import ./difference { Status }
+import ./draft { Booked, ClientEntry }
 import ./entry { Amount, Entry, Posting }
-import ./history { Deed, Reviewed, StatusSet, TeamChange, TermsSet }
+import ./history { Deed, DraftTaken, Reviewed, StatusSet, TeamChange, TermsSet }
 import ./samples
 import ./sign_off { Signature }
 import ./team { Person }
@@ -347,6 +348,41 @@ test "while a correction is accepted, new balances need the partner's word" {
   ) == if status is :accepted and has_new_balances and not has_word { rule } else { none }
 }
 
+// Adds a draft in this member's name. The rules that run don't look at its balances.
+fn State.put_draft(
+  edit self,
+  number: Int,
+  booked: Booked = [],
+  member_id: Str = "partner",
+  entries: List<ClientEntry> = [],
+) {
+  by = Person { id: member_id, name: member_id }
+  draft = Draft { by, at: Moment.epoch(), balances: Map(), booked, entries, conditions_turned: [] }
+  @drafts.put(("a", number), Private("a", draft))
+}
+
+test "only a partner adds a draft, which reopens the conclusion and never changes" {
+  rule = "only a partner adds a draft, which reopens the conclusion and never changes"
+  (user_id, author, number, expected) = each<(Text, Text, Int, Text?)>(
+    ("partner", "partner", 2, none),
+    ("manager", "manager", 2, rule),
+    ("partner", "manager", 2, rule),
+    ("partner", "partner", 1, rule),
+    ("partner", "partner", 3, rule),
+  )
+
+  expect rule_broken_after(state => state.put_draft(1, [1]), user_id, state => {
+    state.put_draft(number, member_id: author)
+    state.reopen()
+  }) == expected
+
+  expect broken_rule("partner", state => state.put_draft(1)) == rule
+  expect rule_broken_after(state => state.put_draft(1), "partner", state => {
+    state.drafts.remove(("a", 1))
+    state.reopen()
+  }) == rule
+}
+
 test "every change is added to the history, and stays there" {
   rule = "every change is added to the history, and stays there"
   expect broken_rule("partner", state => state.seat("sam", :auditor), is_recorded: false) == rule
@@ -367,8 +403,12 @@ test "an account has a quota" {
     == "you've made too many changes"
 }
 
-test "setting the terms counts as 20 changes" {
-  deed: Deed = :set_terms(TermsSet { terms: samples.terms() })
+test "setting the terms or taking a draft counts as 20 changes" {
+  deed = each<Deed>(
+    :set_terms(TermsSet { terms: samples.terms() }),
+    :took_draft(DraftTaken { draft: 1 }),
+  )
+
   (count, rule) = each((2_499, none), (2_500, some("you've made too many changes")))
   expect broken_rule(
     "partner",
@@ -377,7 +417,7 @@ test "setting the terms counts as 20 changes" {
 }
 
 // Each part of a request that can be large, and is stored.
-type Bulk = terms | description | postings | last_years_postings | reason | note | numbers
+type Bulk = terms | description | postings | last_years_postings | reason | note | numbers | drafts
 
 fn long_name(at: Int) -> Name { "{at}".pad_start(100, '0') }
 
@@ -413,6 +453,9 @@ fn State.store_bulk(edit self, bulk: Bulk, total: Int) {
         differences: List.filled(500, 1),
         note: none,
       }))
+      :drafts => @put_draft(number, entries: [
+        ClientEntry { description: text, entry: small.entry, profit: 0, assets: 0 },
+      ])
     }
   }
 }

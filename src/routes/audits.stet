@@ -91,8 +91,7 @@ fn revise_terms(caller: SignedIn<Text>, request: Request, id: Str, new: NewTerms
       check_balances(state, viewer, current.statements, terms.statements)
     }
 
-    AuditView { company, year_end, .. } = viewer.audit_view(state)
-    state.audits.put(id, Private(id, Audit { company, year_end, terms }))
+    viewer.set_terms(edit state, terms)
     viewer.reopen(edit state)
     viewer.record(edit state, tx.now, :set_terms(TermsSet { terms, before_corrections }))
     http.empty(204)
@@ -100,7 +99,7 @@ fn revise_terms(caller: SignedIn<Text>, request: Request, id: Str, new: NewTerms
 }
 
 // Refuses new statements under which one of the audit's corrections would be wrong.
-fn check_corrections(state: State, viewer: Viewer, current: Statements, revised: Statements) {
+pub fn check_corrections(state: State, viewer: Viewer, current: Statements, revised: Statements) {
   claim if succeeds {
     state.corrections_carry_over(viewer.audit_id(), current, revised)
   }

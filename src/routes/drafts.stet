@@ -1,22 +1,31 @@
-// Checking the client's later drafts.
+// Checking the client's later drafts, taking them in and listing them.
 import error
 import json { Json }
-import server/http { Request, SignedIn }
+import server/http { Request, Response, SignedIn }
+import server/private_rows { Private }
 import server/saved_state
 import server/verbs { Verbs }
 import /src/access
 import /src/assessment { assess }
 import /src/audit { Terms }
 import /src/difference { Difference }
-import /src/draft { Balances, Gap, conditions_turned, gaps }
-import /src/entry { Postings }
+import /src/draft { Balances, Booked, ClientEntry, Draft, Gap, conditions_turned, gaps }
+import /src/entry { Money, Posting, Postings }
+import /src/history { DraftTaken }
 import /src/state { database }
+import /src/statements { Statements }
 import /src/words { Note }
+import ./audits { check_corrections }
 import ./differences { checked_entry }
+import ./paging { Page, Wanted }
 
 pub fn add_routes(edit router: http.Router<Text>) {
+  router.read("GET /audits/:id/drafts", list)
+
   // A draft carries every balance, and 50 entries that can each be as large as a correction.
   router.with(http.Options { max_body: 4 << 20 }, group => {
+    group.write("POST /audits/:id/drafts", take_draft)
+
     // This saves nothing. As a `read`, the tests in main.tests that the limits are hidden would try
     // every word in each of its fields, and never finish.
     group.write("POST /audits/:id/drafts/check", check_draft)
@@ -29,7 +38,14 @@ type NewEntries = List<NewEntry> where it.size <= 50, "must have at most 50 item
 // If `booked` is left out, it's every accepted correction.
 data NewDraft is Json { balances: Balances, booked: List<Int>?, entries: NewEntries = [] }
 
-data TieOut { gaps: List<Gap>, conditions_turned: List<Text> }
+// `terms` has the entries added to its statements, and none of the corrections.
+data TieOut {
+  terms: Terms,
+  booked: Booked,
+  entries: List<ClientEntry>,
+  gaps: List<Gap>,
+  conditions_turned: List<Text>,
+}
 
 // `differences` is all of the audit's.
 fn NewDraft.tie_out(self, current: Terms, differences: [(Int, Difference)]) -> TieOut {
@@ -37,17 +53,31 @@ fn NewDraft.tie_out(self, current: Terms, differences: [(Int, Difference)]) -> T
     fail error.bad_request("a balance's line isn't in the statements", code: "unknown_line")
   }
 
-  entries = @entries.map(each => checked_entry(current.statements, each.postings))
+  entries = @entries.map(each => each.checked(current.statements))
   booked = booked_among(differences, @booked)
-  statements = current.statements.with_entries(entries) else fail error.bad_request(
-    "the entries take a balance over 1,000,000,000,000 from zero",
-    code: "too_large",
-  )
+  statements = current.statements.with_entries(entries.map(each => each.entry))
+    else fail error.bad_request(
+      "the entries take a balance over 1,000,000,000,000 from zero",
+      code: "too_large",
+    )
 
   terms = Terms { ..current, statements }
   TieOut {
+    terms,
+    booked: booked.map(each => each.0),
+    entries,
     gaps: gaps(statements, booked.map(((_, difference)) => difference.entry), @balances),
     conditions_turned: conditions_turned(assess(current, differences), assess(terms, differences)),
+  }
+}
+
+fn NewEntry.checked(self, statements: Statements) -> ClientEntry {
+  entry = checked_entry(statements, @postings)
+  ClientEntry {
+    description: @description,
+    entry,
+    profit: statements.change_in(:profit, entry),
+    assets: statements.change_in(:total_assets, entry),
   }
 }
 
@@ -83,5 +113,78 @@ fn check_draft(caller: SignedIn<Text>, request: Request, id: Str, new: NewDraft)
       gaps: tied.gaps,
       conditions_turned: tied.conditions_turned,
     }
+  })
+}
+
+data DraftReply is Json {
+  number: Int,
+  by: Text,
+  at: Moment,
+  balances: Balances,
+  booked: List<Int>,
+  entries: List<EntryReply>,
+  conditions_turned: List<Text>,
+}
+
+data EntryReply is Json { description: Text, postings: List<Posting>, profit: Money, assets: Money }
+
+fn reply_for(number: Int, draft: Draft) -> DraftReply {
+  Draft { by, at, balances, booked, entries, conditions_turned } = draft
+  shown = entries.map(each => EntryReply {
+    description: each.description,
+    postings: each.entry.postings,
+    profit: each.profit,
+    assets: each.assets,
+  })
+
+  DraftReply { number, by: by.name, at, balances, booked, entries: shown, conditions_turned }
+}
+
+// Repeating the latest draft without its entries changes nothing.
+fn take_draft(caller: SignedIn<Text>, request: Request, id: Str, new: NewDraft) -> Response {
+  database.write(request, caller, (state, tx) => {
+    viewer = access.viewer(state, tx.user_id, id, :take_draft)
+    current = viewer.terms(state)
+    tied = new.tie_out(current, viewer.differences(state))
+    if tied.gaps.first() is some(gap) { fail error_for(gap) }
+
+    count = state.drafts.count_under(id)
+    if tied.entries.is_empty() and state.drafts.get((id, count)) is some(stored) {
+      latest = viewer.read_draft(stored)
+      if latest.booked == tied.booked { return http.json_of(200, reply_for(count, latest)) }
+    }
+
+    draft = Draft {
+      by: viewer.person,
+      at: tx.now,
+      balances: new.balances,
+      booked: tied.booked,
+      entries: tied.entries,
+      conditions_turned: tied.conditions_turned,
+    }
+
+    // Entries change only balances, but the store asks this of any new terms.
+    check_corrections(state, viewer, current.statements, tied.terms.statements)
+    viewer.set_terms(edit state, tied.terms)
+    state.drafts.insert((id, count + 1), Private(id, draft))
+    viewer.reopen(edit state)
+    viewer.record(edit state, tx.now, :took_draft(DraftTaken { draft: count + 1 }))
+    http.json_of(201, reply_for(count + 1, draft))
+  })
+}
+
+// The message is logged, so it has no amounts. The line goes in as a field, which isn't.
+fn error_for(gap: Gap) -> error.Error {
+  why = error.conflict("doesn't tie to the terms, entries and corrections", code: "does_not_tie")
+  error.with_field(why, gap.line)
+}
+
+fn list(caller: SignedIn<Text>, request: Request, id: Str, wanted: Wanted) -> Page<DraftReply> {
+  database.read(request, state => {
+    viewer = access.viewer(state, caller.id, id, :see_workpapers)
+    rows = state.drafts.all().under(id)
+    Page.of(rows.page(wanted.from, wanted.limit, ((_, number), stored) => {
+      reply_for(number, viewer.read_draft(stored))
+    }))
   })
 }

@@ -1,8 +1,9 @@
 import json
-import server/scenarios
+import server/scenarios { kill, start }
 import /src/entry { Amount, Money, max_amount }
 import /src/samples
 import /src/scenes { Scene, refusal, with_server }
+import /src/statements { Statements }
 
 with scenarios
 
@@ -113,6 +114,7 @@ test "a draft's refusals come in order, and before its gaps" {
       (entries([entry("costs", "payables", 1, description: " ")]), "400 bad_request"),
     ] {
       expect refusal(audit.check_draft(draft([0; 5], rest))) == expected
+      expect refusal(audit.take_draft(draft([0; 5], rest))) == expected
     }
 
     expect audit.check_draft(draft([0; 5], entries(List.filled(50, small)))).status() == 200
@@ -126,5 +128,127 @@ test "a draft ties even if a correction takes a line past the limit on the terms
     _ = audit.answer(1, "accept")
     huge = draft([max_amount + 10_000, 6_000, 3_000, max_amount + 9_000, 8_000])
     expect audit.check_draft(huge).json_at("ties") == "true"
+    expect audit.take_draft(huge).status() == 201
+  })
+}
+
+test "only a partner takes a draft in, and only if it ties" {
+  with_server(() => {
+    audit = answered_audit()
+    mistyped = draft([9_970, 6_080, 3_000, 8_970, 8_080])
+    expect refusal(audit.auditor.post("{audit.path}/drafts", mistyped)) == "403 wrong_role"
+
+    refused = audit.take_draft(mistyped)
+    expect refusal(refused) == "409 does_not_tie"
+    expect refused.text_at("message").starts_with("receivables: ")
+    expect audit.progress().int_at("revision") == 7
+  })
+}
+
+// In each of these, the client has booked the corrections that its name gives.
+fn first_booked() -> Text { draft([10_000, 6_080, 3_000, 9_000, 8_080], `,"booked":[1]`) }
+
+fn both_booked(rest: Str = entries([entry("receivables", "sales", 400)])) -> Text {
+  draft([10_100, 6_080, 3_000, 9_100, 8_080], rest)
+}
+
+fn Scene.gearing(self) -> List<Text> {
+  summary = @summary()
+  ["draft", "reported", "corrected"].map(which => summary.json_at("conditions.0.{which}.ratio"))
+}
+
+test "booking a correction changes no figure, and it still reaches the partner" {
+  with_server(() => {
+    audit = answered_audit()
+    (summary, referrals) = (audit.summary(), audit.progress().json_at("referrals"))
+    expect refusal(audit.take_draft(first_booked().replace("[1]", "[1,3]"))) == "409 not_accepted"
+    expect refusal(audit.take_draft(first_booked().replace("[1]", "[1,9]")))
+      == "400 unknown_difference"
+
+    taken = audit.take_draft(first_booked())
+    expect taken.status() == 201 and taken.int_at("number") == 1
+    expect taken.json_at("conditions_turned") == "[]"
+    expect audit.summary().body == summary.body.replace(`"revision":7`, `"revision":8`)
+    expect summary.text_at("conclusion") == "within_limits"
+    expect audit.gearing() == ["1.5000", "1.6796", "1.6944"]
+    expect audit.progress().json_at("referrals") == referrals
+    expect audit.progress().int_at("referrals.size") == 3
+  })
+}
+
+// This is signed off on its second draft, which has a late sale and both accepted corrections.
+fn signed_audit() -> Scene {
+  audit = answered_audit()
+  expect audit.take_draft(first_booked()).status() == 201
+  expect audit.revise(samples.example_json.replace(`"profit": 100`, `"profit": 120`)).status()
+    == 204
+  expect audit.take_draft(both_booked()).status() == 201
+  audit.sign_off()
+  audit
+}
+
+test "a draft's entries are added to the terms, and its corrections aren't" {
+  with_server(() => {
+    audit = signed_audit()
+    event = audit.reviewer.get("{audit.path}/history").json_at("items.13")
+    expect event.ends_with(`"role":"partner","revision":10,"deed":{"type":"took_draft","draft":2}}`)
+
+    at = json.parse(event).at("at").text()
+    expect audit.reviewer.get("{audit.path}/drafts").json_at("items.1")
+      == `{"number":2,"by":"acmepartner","at":"`
+        + at
+        + `","balances":{"receivables":10100.00,`
+        + `"payables":6080.00,"reserves":3000.00,"sales":9100.00,"costs":8080.00},"booked":[1,2],`
+        + `"entries":[{"description":"A late sale","postings":[`
+        + `{"line":"receivables","side":"debit","amount":400.00},`
+        + `{"line":"sales","side":"credit","amount":400.00}],"profit":400.00,"assets":400.00}],`
+        + `"conditions_turned":["gearing"]}`
+
+    terms = samples.example_json.replace("10000", "10400").replace("9000", "9400")
+    expect audit.client.get(audit.path).json_at("terms.statements")
+      == json.encode(json.parse(terms).at("statements").decode<Statements>())
+    expect audit.gearing() == ["1.3636", "1.5124", "1.5250"]
+    expect audit.progress().json_at("referrals") == "[]"
+    expect audit.progress().text_at("conclusion") == "within_limits"
+  })
+}
+
+test "an entry isn't taken twice, and repeating the latest draft changes nothing" {
+  with_server(() => {
+    audit = signed_audit()
+    (signed, history) = (audit.progress(), audit.partner.get("{audit.path}/history"))
+    expect refusal(audit.take_draft(both_booked())) == "409 does_not_tie"
+
+    for rest in ["", `,"booked":[2,1,1],"entries":[]`] {
+      again = audit.take_draft(both_booked(rest))
+      expect again.status() == 200
+      expect again.body == audit.partner.get("{audit.path}/drafts").json_at("items.1")
+    }
+
+    expect refusal(audit.take_draft(draft([0; 5]))) == "409 does_not_tie"
+    expect audit.progress().body == signed.body and signed.int_at("revision") == 10
+    expect audit.partner.get("{audit.path}/history").body == history.body
+  })
+}
+
+test "a later draft can take a correction out again, and every draft outlasts a restart" {
+  with_server(() => {
+    audit = signed_audit()
+    undone = draft([10_400, 6_080, 3_000, 9_400, 8_080], `,"booked":[1]`)
+    expect audit.take_draft(undone).int_at("number") == 3
+    expect audit.progress().int_at("revision") == 11
+    expect audit.progress().json_at("signatures") == "[]"
+
+    expect audit.answer(2, "waive").status() == 200
+    expect audit.summary().text_at("conclusion") == "outside_limits"
+    expect audit.summary().json_at("profit.net") == "-320.00"
+
+    kill()
+    start([])
+    first = audit.reviewer.get("{audit.path}/drafts?limit=2")
+    second = audit.reviewer.get("{audit.path}/drafts?from={first.text_at("next")}")
+    expect first.json_at("items.0.booked") == "[1]" and first.json_at("items.1.booked") == "[1,2]"
+    expect second.int_at("items.0.number") == 3 and second.json_at("next") == "null"
+    expect refusal(audit.client.get("{audit.path}/drafts")) == "403 wrong_role"
   })
 }
