@@ -7,7 +7,7 @@ import server/private_rows { Private, Reader }
 import ./assessment { Assessment, assess }
 import ./audit { Audit, Limits, Terms }
 import ./difference { Difference }
-import ./draft { Draft }
+import ./draft { Booked, Draft }
 import ./history { Deed, Event }
 import ./loan { Condition }
 import ./referral { referrals }
@@ -205,6 +205,17 @@ pub fn Viewer.read_draft(self, stored: Private<Draft>) -> Draft {
 
   @permit(:see_workpapers)
   @open(stored)
+}
+
+// The corrections in the audit's latest draft, or none if it has no draft. The client may know
+// them.
+pub fn Viewer.booked(self, state: State) -> Booked? {
+  stored = try state.drafts.get((@audit_id(), state.drafts.count_under(@audit_id())))
+  @open(stored).booked
+}
+
+pub fn Viewer.is_booked(self, state: State, number: Int) -> Bool {
+  @booked(state) is some(booked) and booked.has(number)
 }
 
 pub fn Viewer.sign_off(self, state: State) -> SignOff {

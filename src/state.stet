@@ -234,6 +234,14 @@ pub State is saved_state.Stored {
     )
     proved require kept_drafts
 
+    booked_stay_accepted = differences.all_changes(before.differences, ((id, number), _, now) => {
+      draft = after.latest_draft(id) else return true
+      contents(now)?.status == :accepted or not draft.booked.has(number)
+    })
+
+    kept_booked = tx.keeps_rule("a booked correction stays accepted", booked_stay_accepted)
+    proved require kept_booked
+
     own_signatures = sign_offs.all_changes(before.sign_offs, (id, was, now) => {
       sign_off = contents(now) else return false
       newest = sign_off.signatures.last() else return true
@@ -331,6 +339,10 @@ fn contents<T: Copy>(stored: Private<T>?) -> T? {
 fn State.role_of(self, audit_id: Str, member_id: Str) -> Role? {
   seat = try contents(@seats.get((audit_id, member_id)))
   if seat.is_active { seat.role } else { none }
+}
+
+fn State.latest_draft(self, audit_id: Str) -> Draft? {
+  contents(@drafts.get((audit_id, @drafts.count_under(audit_id))))
 }
 
 fn State.keeps_corrections(self, audit_id: Str, current: Statements, revised: Statements) -> Bool {

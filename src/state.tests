@@ -383,6 +383,22 @@ test "only a partner adds a draft, which reopens the conclusion and never change
   }) == rule
 }
 
+test "a booked correction stays accepted" {
+  (user_id, status) =
+    each(("client", Status.waived), ("client", Status.disputed), ("partner", Status.withdrawn))
+  (latest, expected) =
+    each<(Booked, Text?)>(([1], "a booked correction stays accepted"), ([], none))
+  expect rule_broken_after(
+    state => {
+      state.propose(1, 10, :accepted)
+      state.put_draft(1, [1])
+      state.put_draft(2, latest)
+    },
+    user_id,
+    state => state.propose(1, 10, status),
+  ) == expected
+}
+
 test "every change is added to the history, and stays there" {
   rule = "every change is added to the history, and stays there"
   expect broken_rule("partner", state => state.seat("sam", :auditor), is_recorded: false) == rule

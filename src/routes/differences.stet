@@ -30,9 +30,10 @@ data DifferenceReply is Json {
   proposed_by: Text,
   status: Status,
   reason: Text?,
+  is_booked: Bool,
 }
 
-fn reply_for(number: Int, difference: Difference) -> DifferenceReply {
+fn reply_for(number: Int, difference: Difference, is_booked: Bool) -> DifferenceReply {
   DifferenceReply {
     number,
     description: difference.description,
@@ -42,6 +43,7 @@ fn reply_for(number: Int, difference: Difference) -> DifferenceReply {
     proposed_by: difference.proposed_by,
     status: difference.status,
     reason: difference.reason,
+    is_booked,
   }
 }
 
@@ -59,7 +61,7 @@ fn propose(caller: SignedIn<Text>, request: Request, id: Str, proposal: Proposal
 
     state.differences.insert((id, number), Private(id, difference))
     reopen_for(edit state, viewer, tx.now, number, difference)
-    http.json_of(201, reply_for(number, difference))
+    http.json_of(201, reply_for(number, difference, is_booked: false))
   })
 }
 
@@ -100,9 +102,9 @@ fn list(
 ) -> Page<DifferenceReply> {
   database.read(request, state => {
     viewer = access.viewer(state, caller.id, id, :see_audit)
-    rows = state.differences.all().under(id)
+    (rows, booked) = (state.differences.all().under(id), viewer.booked(state) else [])
     Page.of(rows.page(wanted.from, wanted.limit, ((_, number), stored) => {
-      reply_for(number, viewer.read_difference(stored))
+      reply_for(number, viewer.read_difference(stored), booked.has(number))
     }))
   })
 }
@@ -110,13 +112,13 @@ fn list(
 fn show(caller: SignedIn<Text>, request: Request, id: Str, number: Int) -> DifferenceReply {
   database.read(request, state => {
     viewer = access.viewer(state, caller.id, id, :see_audit)
-    reply_for(number, viewer.difference(state, number))
+    reply_for(number, viewer.difference(state, number), viewer.is_booked(state, number))
   })
 }
 
 data NewAnswer is Json { answer: Answer, reason: Note? }
 
-// The client can change their answer at any time. Repeating it changes nothing.
+// The client can change their answer at any time, unless it's booked. Repeating it changes nothing.
 fn answer(
   caller: SignedIn<Text>,
   request: Request,
@@ -127,13 +129,16 @@ fn answer(
   database.write(request, caller, (state, tx) => {
     viewer = access.viewer(state, tx.user_id, id, :answer)
     current = standing_difference(state, viewer, number)
+    is_booked = viewer.is_booked(state, number)
+    if is_booked and new.answer is not :accept { fail booked_error() }
+
     answered = Difference { ..current, status: new.answer.status, reason: new.reason }
     if answered != current {
       state.differences.put((id, number), Private(id, answered))
       reopen_for(edit state, viewer, tx.now, number, answered)
     }
 
-    http.json_of(200, reply_for(number, answered))
+    http.json_of(200, reply_for(number, answered, is_booked))
   })
 }
 
@@ -150,12 +155,17 @@ fn withdraw(
     viewer = access.viewer(state, tx.user_id, id, :withdraw)
     current = standing_difference(state, viewer, number)
     viewer.permit_withdrawal(state, number)
+    if viewer.is_booked(state, number) { fail booked_error() }
 
     withdrawn = Difference { ..current, status: :withdrawn, reason: withdrawal.reason }
     state.differences.put((id, number), Private(id, withdrawn))
     reopen_for(edit state, viewer, tx.now, number, withdrawn)
-    http.json_of(200, reply_for(number, withdrawn))
+    http.json_of(200, reply_for(number, withdrawn, is_booked: false))
   })
+}
+
+fn booked_error() -> error.Error {
+  error.conflict("it stays accepted until a later draft leaves it out", code: "booked")
 }
 
 fn standing_difference(state: State, viewer: Viewer, number: Int) -> Difference {

@@ -1,4 +1,5 @@
 import json
+import tasks
 import server/scenarios { kill, start }
 import /src/entry { Amount, Money, max_amount }
 import /src/samples
@@ -239,7 +240,7 @@ test "a later draft can take a correction out again, and every draft outlasts a 
     expect audit.progress().int_at("revision") == 11
     expect audit.progress().json_at("signatures") == "[]"
 
-    expect audit.answer(2, "waive").status() == 200
+    expect audit.answer(2, "waive").json_at("is_booked") == "false"
     expect audit.summary().text_at("conclusion") == "outside_limits"
     expect audit.summary().json_at("profit.net") == "-320.00"
 
@@ -250,5 +251,47 @@ test "a later draft can take a correction out again, and every draft outlasts a 
     expect first.json_at("items.0.booked") == "[1]" and first.json_at("items.1.booked") == "[1,2]"
     expect second.int_at("items.0.number") == 3 and second.json_at("next") == "null"
     expect refusal(audit.client.get("{audit.path}/drafts")) == "403 wrong_role"
+  })
+}
+
+test "the client sees which corrections are booked, and those stay accepted" {
+  with_server(() => {
+    audit = answered_audit()
+    path = "{audit.path}/differences"
+    expect audit.client.get("{path}/1").json_at("is_booked") == "false"
+    expect audit.take_draft(first_booked()).status() == 201
+    for at, is_booked in ["true", "false", "false"] {
+      expect audit.client.get(path).json_at("items.{at}.is_booked") == is_booked
+      expect audit.client.get("{path}/{at + 1}").json_at("is_booked") == is_booked
+    }
+
+    for answer in ["waive", "dispute"] { expect refusal(audit.answer(1, answer)) == "409 booked" }
+    expect refusal(audit.withdraw(audit.partner, 1)) == "409 booked"
+    expect refusal(audit.withdraw(audit.auditor, 1)) == "403 wrong_role"
+
+    again = audit.answer(1, "accept")
+    expect again.status() == 200 and again.json_at("is_booked") == "true"
+    expect audit.progress().int_at("revision") == 8
+
+    explained = audit.client.put("{path}/1/answer", `{"answer":"accept","reason":"it's in"}`)
+    expect explained.json_at("is_booked") == "true" and audit.progress().int_at("revision") == 9
+    expect audit.withdraw(audit.partner, 2).json_at("is_booked") == "false"
+  })
+}
+
+test "if a draft books a correction as it's waived or withdrawn, just one of them succeeds" {
+  with_server(() => {
+    audit = answered_audit()
+    is_waived = each(true, false)
+    replies = simulate(only: [], () => tasks.map_index(2, i => {
+      if i == 0 { return audit.take_draft(first_booked()) }
+      if is_waived { audit.answer(1, "waive") } else { audit.withdraw(audit.partner, 1) }
+    }))
+
+    if replies[0].status() == 201 {
+      expect refusal(replies[1]) == "409 booked"
+    } else {
+      expect refusal(replies[0]) == "409 not_accepted" and replies[1].status() == 200
+    }
   })
 }
