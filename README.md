@@ -99,7 +99,8 @@ A refusal is `{"error": code, "message": text}`. A write can be retried safely u
   So while any is accepted, terms that change a balance get 409 `corrections_accepted`, unless the
   body has `"before_corrections": true`. A missing line counts as 0. That's the partner's word for
   one request, and nothing checks it. Nor can anything tell that balances already include a
-  correction which is accepted later.
+  correction which is accepted later. Once an audit has a draft, terms that change a balance get 409
+  `use_a_draft` instead, whatever is accepted and whatever the body says.
 - **A later draft** from the client has `balances`, such as `{"sales": 9100, …}`. A missing line counts
   as 0, and a new one has to be added to the terms first, at 0. `booked` has the numbers of all the
   corrections in it, also those in earlier drafts, and by default is every accepted one. `entries`

@@ -68,6 +68,10 @@ pub fn example_without_loan() -> Text {
   example_json.cut_text(`"conditions"`).0 + `"conditions": []}`
 }
 
+pub fn with_word(terms: Str, before_corrections: Bool = true) -> Text {
+  terms.replace(`"limits"`, "\"before_corrections\": {before_corrections}, \"limits\"")
+}
+
 pub fn terms() -> Terms { json.decode<Terms>(terms_json) }
 
 pub fn entry(debited: Name, credited: Name, amount: Amount) -> Entry {

@@ -234,6 +234,18 @@ pub State is saved_state.Stored {
     )
     proved require kept_drafts
 
+    balances_follow_drafts = audits.all_changes(before.audits, (id, was, now) => {
+      earlier = contents(was) else return true
+      later = contents(now) else return true
+      before.drafts.count_under(id) == 0
+        or has_new_draft(before, after, id)
+        or later.terms.statements.has_same_balances_as(earlier.terms.statements)
+    })
+
+    kept_balances =
+      tx.keeps_rule("once there's a draft, only another changes a balance", balances_follow_drafts)
+    proved require kept_balances
+
     booked_stay_accepted = differences.all_changes(before.differences, ((id, number), _, now) => {
       draft = after.latest_draft(id) else return true
       contents(now)?.status == :accepted or not draft.booked.has(number)

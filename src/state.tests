@@ -383,6 +383,29 @@ test "only a partner adds a draft, which reopens the conclusion and never change
   }) == rule
 }
 
+test "once there's a draft, only another changes a balance" {
+  rule = "once there's a draft, only another changes a balance"
+  (status, has_new_draft) = (each(Status.open, Status.accepted), each(true, false))
+  (revised, has_new_balances) = each(
+    (samples.terms_json.replace("2100", "2100.01").replace("3900", "3899.99"), true),
+    (samples.terms_json.replace("250", "300"), false),
+  )
+
+  expect rule_broken_after(
+    state => {
+      state.propose(1, 10, status)
+      state.put_draft(1)
+    },
+    "partner",
+    state => {
+      state.revise(revised)
+      if has_new_draft { state.put_draft(2) }
+      state.record_word(2, before_corrections: not has_new_draft)
+    },
+    is_recorded: false,
+  ) == if has_new_balances and not has_new_draft { rule } else { none }
+}
+
 test "a booked correction stays accepted" {
   (user_id, status) =
     each(("client", Status.waived), ("client", Status.disputed), ("partner", Status.withdrawn))

@@ -87,7 +87,11 @@ fn revise_terms(caller: SignedIn<Text>, request: Request, id: Str, new: NewTerms
     if terms == current { return http.empty(204) }
 
     check_corrections(state, viewer, current.statements, terms.statements)
-    if not before_corrections {
+    if state.drafts.count_under(id) > 0 {
+      if not terms.statements.has_same_balances_as(current.statements) {
+        fail error.conflict("only a draft's entries can change a balance now", code: "use_a_draft")
+      }
+    } else if not before_corrections {
       check_balances(state, viewer, current.statements, terms.statements)
     }
 

@@ -1,7 +1,7 @@
 import json
 import tasks
 import server/scenarios
-import /src/samples
+import /src/samples { with_word }
 import /src/scenes { Scene, new_audit, refusal, sign_up, with_server }
 
 with scenarios
@@ -147,10 +147,6 @@ fn hidden_breach() -> Scene {
   }
 
   audit
-}
-
-fn with_word(terms: Str, before_corrections: Bool = true) -> Text {
-  terms.replace(`"limits"`, "\"before_corrections\": {before_corrections}, \"limits\"")
 }
 
 test "statements that may already include an accepted correction are refused" {

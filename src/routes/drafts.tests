@@ -295,3 +295,47 @@ test "if a draft books a correction as it's waived or withdrawn, just one of the
     }
   })
 }
+
+test "once there's a draft, revised terms can change anything but a balance" {
+  with_server(() => {
+    audit = answered_audit()
+    if each(true, false) {
+      expect audit.take_draft(first_booked()).status() == 201
+    } else {
+      for number in [1, 2] { expect audit.answer(number, "waive").status() == 200 }
+      expect audit.take_draft(draft([10_000, 6_000, 3_000, 9_000, 8_000])).status() == 201
+    }
+
+    (terms, revision) = (samples.example_json, audit.progress().int_at("revision"))
+    larger = terms.replace("10000", "10200").replace("9000", "9200")
+    for revised in [larger, samples.with_word(larger)] {
+      expect refusal(audit.revise(revised)) == "409 use_a_draft"
+    }
+
+    expect refusal(audit.revise(larger.replace(`"costs"`, `"wages"`))) == "409 line_in_use"
+    expect audit.revise(terms.replace(`"profit": 100`, `"profit": 120`)).status() == 204
+    expect audit.progress().int_at("revision") == revision + 1
+  })
+}
+
+test "a new line comes in at 0, and a draft that used it is still listed once it has gone" {
+  with_server(() => {
+    terms = samples.example_json
+    audit = Scene(terms: terms)
+    opening = draft([10_000, 6_000, 3_000, 9_000, 8_000])
+    expect audit.take_draft(opening).status() == 201
+
+    with_cash = terms.replace(`"sales":`, `"cash": {"kind": "asset", "balance": 0}, "sales":`)
+    expect audit.revise(with_cash).status() == 204
+    sold = draft([10_000, 6_000, 3_000, 9_005, 8_000], entries([entry("cash", "sales", 5)]))
+    expect audit.take_draft(sold.replace(`"sales":`, `"cash":5,"sales":`)).status() == 201
+    expect refusal(audit.revise(terms)) == "409 use_a_draft"
+
+    refunded = draft([10_000, 6_000, 3_000, 9_000, 8_000], entries([entry("sales", "cash", 5)]))
+    expect audit.take_draft(refunded).json_at("entries.0.assets") == "-5.00"
+    listed = audit.partner.get("{audit.path}/drafts")
+    expect audit.revise(terms).status() == 204
+    expect audit.partner.get("{audit.path}/drafts").body == listed.body
+    expect audit.take_draft(opening).body == listed.json_at("items.2")
+  })
+}
