@@ -118,6 +118,8 @@ A refusal is `{"error": code, "message": text}`. A write can be retried safely u
   `booked`, changes nothing and gets 200 with that draft.
 - **A difference's `is_booked`** is true while the latest draft includes it. It's still `accepted`, in
   the totals and the referrals too, and a withdrawal or any other answer gets 409 `booked`.
+- **The sign-off's `not_booked`** lists the accepted corrections that aren't booked. Once an audit has
+  a draft, a signature gets 409 `not_booked` while there are any.
 - **Nothing can tell whether a client's own entry repeats or undoes a correction.** Listing it is the
   partner's word that it does neither, so read the entries before you take a draft in.
 - **A loan condition** is `at_least` or `at_most` a limit. Its numerator and denominator each `add`

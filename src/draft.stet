@@ -41,6 +41,13 @@ pub fn gaps(statements: Statements, corrections: [Entry], balances: Balances) ->
   lines.filter(gap => gap.found != gap.expected).sorted_by(gap => gap.line[..])
 }
 
+// The accepted corrections that a draft leaves out.
+pub fn not_booked(assessment: Assessment, booked: [Int]) -> List<Int> {
+  assessment.items
+    .filter(item => item.status is :accepted and not booked.has(item.number))
+    .map(item => item.number)
+}
+
 // The conditions that are met in just one of two assessments, either as reported or as corrected.
 // Both have to be of the same conditions.
 pub fn conditions_turned(before: Assessment, after: Assessment) -> List<Text> {

@@ -2,6 +2,7 @@
 import json { Json }
 import server/store
 import ./assessment { Assessment, Conclusion }
+import ./draft { Booked, not_booked }
 import ./referral { is_referred, referrals }
 import ./team { Person, Role }
 
@@ -56,6 +57,7 @@ pub type Refusal =
   | out_of_turn
   | signed_twice
   | unanswered(number: Int)
+  | not_booked(number: Int)
   | unreviewed(number: Int)
   | not_a_difference(number: Int)
   | wrong_conclusion(actual: Conclusion)
@@ -99,8 +101,14 @@ pub fn SignOff.review(
   for number in numbers { @reviews.add((partner_id, number)) }
 }
 
-// `revision` is the one that the signer looked at.
-pub fn SignOff.sign(edit self, signature: Signature, revision: Int, assessment: Assessment) {
+// `revision` is the one that the signer looked at. `booked` is the latest draft's, if there is one.
+pub fn SignOff.sign(
+  edit self,
+  signature: Signature,
+  revision: Int,
+  assessment: Assessment,
+  booked: Booked? = none,
+) {
   claim @revision == old @revision and identical(@reviews, old @reviews)
   claim @signatures == if succeeds { old @signatures + [signature] } else { old @signatures }
 
@@ -117,13 +125,20 @@ pub fn SignOff.sign(edit self, signature: Signature, revision: Int, assessment: 
       and (old self).next_signer() == signature.role
       and (old @signatures).all(earlier => earlier.by.id != signature.by.id)
       and (old @signatures).all(earlier => earlier.conclusion == signature.conclusion)
-      and @is_fit(signature, assessment))
+      and @is_fit(signature, assessment)
+      and if booked is some(numbers) {
+        assessment.items.all(item => item.status is not :accepted or numbers.has(item.number))
+      })
 
   if revision != @revision { fail Refusal.stale_revision }
   if @next_signer() != signature.role { fail Refusal.out_of_turn }
   if @signatures.any(earlier => earlier.by.id == signature.by.id) { fail Refusal.signed_twice }
   if assessment.items.first_where(item => item.status is :open) is some(item) {
     fail Refusal.unanswered(item.number)
+  }
+
+  if booked is some(numbers) and not_booked(assessment, numbers).first() is some(number) {
+    fail Refusal.not_booked(number)
   }
 
   if signature.role is :partner {

@@ -35,6 +35,22 @@ test "nobody signs before the client has answered, or for a conclusion that the 
   sign_off.sign(signature(:manager, :outside_limits), 1, over)
 }
 
+test "once there's a draft, nobody signs until it has every accepted correction" {
+  var sign_off = SignOff()
+  (accepted, waived) =
+    (difference("costs", "payables", 80, :accepted), difference("plant", "cash", 1))
+  unanswered = assessed([accepted, difference("costs", "cash", 1, :open)])
+  expect sign_off.sign(signature(:manager), 1, unanswered, booked: []) fails :unanswered(2)
+
+  answered = assessed([accepted, waived, accepted])
+  expect sign_off.sign(signature(:manager, :outside_limits), 1, answered, booked: [
+    1,
+  ]) fails :not_booked(3)
+  sign_off.sign(signature(:manager), 1, answered, booked: [1, 3])
+  expect sign_off.sign(signature(:partner), 1, answered, booked: []) fails :not_booked(1)
+  expect sign_off.sign(signature(:partner), 1, answered, booked: [1, 3]) fails :unreviewed(1)
+}
+
 test "everyone signs for the same conclusion" {
   var sign_off = SignOff()
   sign_off.sign(signature(:manager), 1, assessed([]))

@@ -174,6 +174,8 @@ test "booking a correction changes no figure, and it still reaches the partner" 
     expect audit.gearing() == ["1.5000", "1.6796", "1.6944"]
     expect audit.progress().json_at("referrals") == referrals
     expect audit.progress().int_at("referrals.size") == 3
+    expect audit.progress().json_at("not_booked") == "[2]"
+    expect refusal(audit.sign(audit.manager)) == "409 not_booked"
   })
 }
 
@@ -210,6 +212,7 @@ test "a draft's entries are added to the terms, and its corrections aren't" {
       == json.encode(json.parse(terms).at("statements").decode<Statements>())
     expect audit.gearing() == ["1.3636", "1.5124", "1.5250"]
     expect audit.progress().json_at("referrals") == "[]"
+    expect audit.progress().json_at("not_booked") == "[]"
     expect audit.progress().text_at("conclusion") == "within_limits"
   })
 }
@@ -239,6 +242,7 @@ test "a later draft can take a correction out again, and every draft outlasts a 
     expect audit.take_draft(undone).int_at("number") == 3
     expect audit.progress().int_at("revision") == 11
     expect audit.progress().json_at("signatures") == "[]"
+    expect audit.progress().json_at("not_booked") == "[2]"
 
     expect audit.answer(2, "waive").json_at("is_booked") == "false"
     expect audit.summary().text_at("conclusion") == "outside_limits"
@@ -337,5 +341,25 @@ test "a new line comes in at 0, and a draft that used it is still listed once it
     expect audit.revise(terms).status() == 204
     expect audit.partner.get("{audit.path}/drafts").body == listed.body
     expect audit.take_draft(opening).body == listed.json_at("items.2")
+  })
+}
+
+test "a correction is signed for without being booked, but only until there's a draft" {
+  with_server(() => {
+    audit = Scene(terms: samples.example_json)
+    _ = audit.propose("costs", "payables", 80)
+    for answer in ["waive", "accept"] { _ = audit.answer(1, answer) }
+    expect audit.review([1]).status() == 204
+    audit.sign_off()
+    expect audit.progress().json_at("not_booked") == "[1]"
+
+    forgotten = draft([10_000, 6_000, 3_000, 9_000, 8_000], `,"booked":[]`)
+    expect audit.take_draft(forgotten).status() == 201
+    expect refusal(audit.sign(audit.manager)) == "409 not_booked"
+
+    // Booking it breaks the gearing, so the partner still has to review it.
+    expect audit.take_draft(first_booked()).status() == 201
+    expect audit.sign(audit.manager).status() == 201
+    expect refusal(audit.sign(audit.partner)) == "409 unreviewed"
   })
 }

@@ -7,6 +7,7 @@ import server/verbs { Verbs }
 import /src/access { Viewer }
 import /src/assessment { Conclusion }
 import /src/difference { Status, max_differences }
+import /src/draft { not_booked }
 import /src/history { Reviewed, Signed }
 import /src/referral { referrals }
 import /src/sign_off { Refusal, SignOff, Signature }
@@ -26,6 +27,7 @@ data Progress {
   next_signer: Role?,
   signatures: List<Signature>,
   unanswered: List<Int>,
+  not_booked: List<Int>,
   referrals: List<ReferralReply>,
 }
 
@@ -50,6 +52,7 @@ fn show(caller: SignedIn<Text>, request: Request, id: Str) -> Progress {
       next_signer: sign_off.next_signer(),
       signatures: sign_off.signatures,
       unanswered: assessment.items.filter(item => item.status is :open).map(item => item.number),
+      not_booked: not_booked(assessment, viewer.booked(state) else []),
       referrals: referrals(assessment).map(referral => {
         difference = viewer.difference(state, referral.number)
         ReferralReply {
@@ -124,7 +127,10 @@ fn add_signature(
   }
 
   assessment = viewer.assessment(state)
-  sign_off.sign(signature, revision, assessment) catch refusal { fail error_for(refusal) }
+  sign_off.sign(signature, revision, assessment, viewer.booked(state)) catch refusal {
+    fail error_for(refusal)
+  }
+
   Signed.of(signature.conclusion, assessment)
 }
 
@@ -135,6 +141,8 @@ fn error_for(refusal: Refusal) -> error.Error {
     :signed_twice => error.conflict("you have already signed", code: "signed_twice")
     :unanswered(number) =>
       error.conflict("the client hasn't answered difference {number}", code: "unanswered")
+    :not_booked(number) =>
+      error.conflict("the latest draft doesn't include difference {number}", code: "not_booked")
     :unreviewed(number) =>
       error.conflict("you haven't reviewed difference {number}", code: "unreviewed")
     :not_a_difference(number) => error.bad_request(
