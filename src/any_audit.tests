@@ -95,6 +95,13 @@ pub fn AnyAudit.with_status(self, at: Int, status: Status) -> AnyAudit {
   changed
 }
 
+// The last error becomes one that the client can book as an entry of their own.
+pub fn AnyAudit.with_own_entry(self) -> AnyAudit {
+  var changed = @with_status(error_count - 1, :open)
+  changed.errors[error_count - 1].year = :this
+  changed
+}
+
 pub fn AnyAudit.terms(self) -> Terms {
   draft = @books(0)
   lines = Map.of(
@@ -170,6 +177,12 @@ fn AnyAudit.books(self, mix: Int) -> List<Int> {
 
   [assets, liabilities, _, income, expenses] = totals else panic("there are five kinds")
   shown + [income - expenses, assets, liabilities, assets - liabilities]
+}
+
+// Each line's balance in a draft that has this mix booked.
+pub fn AnyAudit.balances(self, mix: Int) -> Map<Text, Money> {
+  books = @books(mix)
+  Map.of(LineId.all, line => (Text(line.name), Money.units(books[Int(line)])))
 }
 
 // What booking the errors in `extra` would add to the profit and the assets that will be reported.

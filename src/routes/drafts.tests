@@ -1,6 +1,8 @@
 import json
 import tasks
 import server/scenarios { kill, start }
+import /src/any_audit { AnyAudit, error_count, mix_of }
+import /src/draft { Gap }
 import /src/entry { Amount, Money, max_amount }
 import /src/samples
 import /src/scenes { Scene, refusal, with_server }
@@ -361,5 +363,99 @@ test "a correction is signed for without being booked, but only until there's a 
     expect audit.take_draft(first_booked()).status() == 201
     expect audit.sign(audit.manager).status() == 201
     expect refusal(audit.sign(audit.partner)) == "409 unreviewed"
+  })
+}
+
+test "a draft that's sent twice at once has its entry added once" {
+  with_server(() => {
+    audit = answered_audit()
+    statuses =
+      simulate(only: [], () => tasks.map_index(2, _ => audit.take_draft(both_booked()).status()))
+    expect statuses.sorted() == [201, 409]
+    expect audit.gearing() == ["1.3636", "1.5124", "1.5250"]
+  })
+}
+
+test "a draft that takes a correction out as the reviewer signs leaves the audit open" {
+  with_server(() => {
+    audit = answered_audit()
+    expect audit.take_draft(both_booked()).status() == 201
+    for signer in [audit.manager, audit.partner] { expect audit.sign(signer).status() == 201 }
+
+    undone = draft([10_400, 6_080, 3_000, 9_400, 8_080], `,"booked":[1]`)
+    _ = simulate(only: [], () => tasks.map_index(2, i => {
+      if i == 0 { audit.sign(audit.reviewer) } else { audit.take_draft(undone) }
+    }))
+
+    expect audit.progress().json_at("signatures") == "[]"
+  })
+}
+
+test "whatever fails, a draft is saved together with its entries and the reopening, and only once" {
+  with_server(() => {
+    audit = answered_audit()
+    (path, partner) = ("{audit.path}/drafts", audit.partner.with_header("idempotency-key", "k"))
+    reply = simulate(() => partner.post(path, both_booked()))
+
+    saved = partner.get(path).int_at("items.size")
+    if reply.end is :status(201) { expect saved == 1 }
+    expect audit.progress().int_at("revision") == 7 + saved
+    expect audit.gearing()[0] == if saved == 0 { "1.5000" } else { "1.3636" }
+
+    expect partner.post(path, both_booked()).int_at("number") == 1
+    expect audit.gearing()[0] == "1.3636"
+  })
+}
+
+test "any company's drafts tie out as they do by hand, and its corrections count once" (
+  drawn: AnyAudit,
+  is_in_first: [Bool; 4],
+) {
+  with_server(() => {
+    // To the model, the client's own entry is the last error. The audit has that one withdrawn.
+    (model, last) = (drawn.with_own_entry(), error_count - 1)
+    audit = Scene.of(model.with_status(last, :withdrawn))
+    (own, accepted) = (1 << last, model.accepted())
+    numbers = [1, 2, 3, 4].filter(number => model.status(number - 1) is :accepted)
+    booked = numbers.filter(number => is_in_first[number - 1])
+    turned = [0, 1]
+      .filter(loan => [accepted, own - 1].any(mix => {
+        model.is_met(loan, mix) != model.is_met(loan, mix | own)
+      }))
+      .map(loan => "loan {loan}")
+
+    late = json.object().put("description", "late").put("postings", model.postings(last)).finish()
+    listed = ",\"booked\":{json.encode(booked)}{entries([late])}}"
+    (expected, found) = (model.balances(mix_of(booked) | own), model.balances(accepted))
+    gaps = expected.keys()
+      .filter(line => expected[line] != found[line])
+      .map(line => { Gap { line, expected: expected[line], found: found[line] } })
+
+    checked = audit.check_draft(`{"balances":` + json.encode(found) + listed)
+    expect checked.json_at("gaps") == json.encode(gaps)
+    expect checked.json_at("conditions_turned") == json.encode(turned)
+
+    taken = audit.take_draft(`{"balances":` + json.encode(expected) + listed)
+    (profit, assets) = model.added_by_one(last)
+    expect taken.json_at("conditions_turned") == json.encode(turned)
+    expect taken.json_at("entries.0.profit") == json.encode(Money.units(profit))
+    expect taken.json_at("entries.0.assets") == json.encode(Money.units(assets))
+    expect audit.progress().json_at("not_booked")
+      == json.encode(numbers.filter(number => not booked.has(number)))
+
+    complete = json.object().put("balances", model.balances(accepted | own)).finish()
+    expect audit.take_draft(complete).status() == if booked == numbers { 200 } else { 201 }
+    expect audit.progress().json_at("not_booked") == "[]"
+
+    (shown, summary) = (audit.client.get(audit.path), audit.summary())
+    for line, balance in model.balances(own) {
+      expect shown.json_at("terms.statements.lines.{line}.balance") == json.encode(balance)
+    }
+
+    for loan in 0..2 {
+      (numerator, _) = model.ratio(loan, accepted | own)
+      expect summary.json_at("conditions.{loan}.reported.numerator")
+        == json.encode(Money.units(numerator))
+    }
   })
 }
