@@ -58,6 +58,29 @@ fn largest_proposal(edit rng: random.Rng) -> Text {
   json.object().put("description", "a".repeat(longest_note)).put("postings", postings).finish()
 }
 
+// Every balance is at its limit, so this lowers them. Its description takes six times the room in
+// JSON.
+fn largest_entry(edit rng: random.Rng) -> Text {
+  postings = List.filled_by(50, at => Posting {
+    line: line_name(2 * rng.below(line_count / 2) + at % 2),
+    side: if at % 2 == 0 { "credit" } else { "debit" },
+    amount: 40_000_000_000,
+  })
+
+  description = "{Char(1)}".repeat(longest_note)
+  json.object().put("description", description).put("postings", postings).finish()
+}
+
+data Gap is Json { line: Text, expected: Money }
+data Checked is Json { gaps: List<Gap> }
+
+// A draft that ties, by way of the gaps in one with no balances. `rest` is its other fields.
+fn tied_draft(client: web.Client, id: Str, rest: Str) -> Text {
+  checked = send(client, "POST", "/audits/{id}/drafts/check", `{"balances":{},` + rest + "}")
+  balances = Map.of(json.decode<Checked>(checked).gaps, gap => (gap.line, gap.expected))
+  `{"balances":` + json.encode(balances) + "," + rest + "}"
+}
+
 // Starts the server, and waits until it says that it's ready.
 fn start() -> exec.Child {
   program = settings.program("PROGRAM") else panic("PROGRAM isn't set")
@@ -120,6 +143,19 @@ data Summary is Json { conclusion: Text, uncorrected: List<Numbered>, withdrawn:
 data Suggestion is Json { accept: List<Numbered> }
 data Progress is Json { revision: Int, conclusion: Text?, referrals: List<Numbered> }
 
+fn sign_off(id: Str, manager: web.Client, partner: web.Client, reviewer: web.Client) {
+  progress = json.decode<Progress>(send(partner, "GET", "/audits/{id}/sign-off"))
+  referred = progress.referrals.map(referral => referral.number)
+  review = json.object().put("revision", progress.revision).put("differences", referred).finish()
+  _ = send(partner, "POST", "/audits/{id}/reviews", review)
+
+  signature =
+    json.object().put("revision", progress.revision).put("conclusion", "within_limits").finish()
+  _ = send(manager, "POST", "/audits/{id}/signatures", signature)
+  _ = send(partner, "POST", "/audits/{id}/signatures", signature)
+  _ = send(reviewer, "POST", "/audits/{id}/signatures", signature)
+}
+
 fn main() {
   var server = start(), rng = random.new(1)
   (partner, manager) = (sign_up("partner"), sign_up("manager"))
@@ -165,16 +201,20 @@ fn main() {
     _ = send(partner, "PUT", "/audits/{id}/terms", with_word)
   }
 
-  progress = json.decode<Progress>(send(partner, "GET", "/audits/{id}/sign-off"))
-  referred = progress.referrals.map(referral => referral.number)
-  review = json.object().put("revision", progress.revision).put("differences", referred).finish()
-  _ = send(partner, "POST", "/audits/{id}/reviews", review)
+  sign_off(id, manager, partner, reviewer)
 
-  signature =
-    json.object().put("revision", progress.revision).put("conclusion", "within_limits").finish()
-  _ = send(manager, "POST", "/audits/{id}/signatures", signature)
-  _ = send(partner, "POST", "/audits/{id}/signatures", signature)
-  _ = send(reviewer, "POST", "/audits/{id}/signatures", signature)
+  // The client accepts the rest, and books them all in a draft with 50 entries of their own.
+  for number in 2..=difference_count {
+    _ = send(client, "PUT", "/audits/{id}/differences/{number}/answer", `{"answer":"accept"}`)
+  }
+
+  entries = List.filled_by(50, _ => largest_entry(edit rng))
+  draft = tied_draft(manager, id, "\"entries\":[{entries.join(",")}]")
+  _ = send(partner, "POST", "/audits/{id}/drafts", draft)
+  send_refused(partner, "POST", "/audits/{id}/drafts", draft, 409)
+  send_refused(partner, "PUT", "/audits/{id}/terms", largest_terms(1), 409)
+  send_refused(partner, "POST", "/audits/{id}/differences/2/withdrawal", withdrawal, 409)
+  sign_off(id, manager, partner, reviewer)
 
   // It's all really on the disk.
   _ = exec.stop(server, :kill, 0s)
@@ -186,7 +226,10 @@ fn main() {
   _ = send(client, "GET", "/audits/{id}")
   _ = send(client, "GET", "/audits/{id}/differences?limit=200")
   _ = send(reviewer, "GET", "/audits/{id}/history?limit=200")
+  _ = send(reviewer, "GET", "/audits/{id}/drafts?limit=200")
 
+  // A draft that books nothing frees the corrections to be withdrawn.
+  _ = send(partner, "POST", "/audits/{id}/drafts", tied_draft(manager, id, `"booked":[]`))
   for number in 2..=difference_count {
     _ = send(partner, "POST", "/audits/{id}/differences/{number}/withdrawal", withdrawal)
   }
