@@ -5,14 +5,14 @@ import server/http { Request, Response, SignedIn }
 import server/private_rows { Private }
 import server/saved_state
 import server/verbs { Verbs }
-import /src/access
+import /src/access { Viewer }
 import /src/assessment { assess }
 import /src/audit { Terms }
 import /src/difference { Difference }
 import /src/draft { Balances, Booked, ClientEntry, Draft, Gap, conditions_turned, gaps }
 import /src/entry { Money, Posting, Postings }
 import /src/history { DraftTaken }
-import /src/state { database }
+import /src/state { State, database }
 import /src/statements { Statements }
 import /src/words { Note }
 import ./audits { check_corrections }
@@ -47,8 +47,8 @@ data TieOut {
   conditions_turned: List<Text>,
 }
 
-// `differences` is all of the audit's.
-fn NewDraft.tie_out(self, current: Terms, differences: [(Int, Difference)]) -> TieOut {
+fn NewDraft.tie_out(self, state: State, viewer: Viewer) -> TieOut {
+  (current, differences) = (viewer.terms(state), viewer.differences(state))
   if @balances.any((line, _) => not current.statements.lines.has(line)) {
     fail error.bad_request("a balance's line isn't in the statements", code: "unknown_line")
   }
@@ -62,11 +62,12 @@ fn NewDraft.tie_out(self, current: Terms, differences: [(Int, Difference)]) -> T
     )
 
   terms = Terms { ..current, statements }
+  corrections = booked.map(number => viewer.difference(state, number).entry)
   TieOut {
     terms,
-    booked: booked.map(each => each.0),
+    booked,
     entries,
-    gaps: gaps(statements, booked.map(((_, difference)) => difference.entry), @balances),
+    gaps: gaps(statements, corrections, @balances),
     conditions_turned: conditions_turned(assess(current, differences), assess(terms, differences)),
   }
 }
@@ -81,23 +82,25 @@ fn NewEntry.checked(self, statements: Statements) -> ClientEntry {
   }
 }
 
-// The differences that a draft says it includes, each once however often it's listed.
-fn booked_among(differences: [(Int, Difference)], listed: List<Int>?) -> List<(Int, Difference)> {
-  accepted = differences.filter(((_, difference)) => difference.status is :accepted)
-  numbers = listed else return accepted
+// The corrections that a draft says it includes, each once however often it's listed.
+fn booked_among(differences: [(Int, Difference)], listed: List<Int>?) -> Booked {
+  accepted = differences.filter_map(((number, difference)) => {
+    if difference.status is :accepted { number } else { none }
+  })
 
+  numbers = listed else return accepted
   known = Set.of(differences.map(each => each.0))
   if numbers.first_where(number => not known.has(number)) is some(number) {
     fail error.bad_request("difference {number} doesn't exist", code: "unknown_difference")
   }
 
-  bookable = Set.of(accepted.map(each => each.0))
+  bookable = Set.of(accepted)
   if numbers.first_where(number => not bookable.has(number)) is some(number) {
     fail error.conflict("difference {number} isn't accepted", code: "not_accepted")
   }
 
   wanted = Set.of(numbers)
-  accepted.filter(((number, _)) => wanted.has(number))
+  accepted.filter(number => wanted.has(number))
 }
 
 data Checked is Json { ties: Bool, gaps: List<Gap>, conditions_turned: List<Text> }
@@ -107,7 +110,7 @@ fn check_draft(caller: SignedIn<Text>, request: Request, id: Str, new: NewDraft)
 
   database.read(request, state => {
     viewer = access.viewer(state, caller.id, id, :see_workpapers)
-    tied = new.tie_out(viewer.terms(state), viewer.differences(state))
+    tied = new.tie_out(state, viewer)
     Checked {
       ties: tied.gaps.is_empty(),
       gaps: tied.gaps,
@@ -144,8 +147,7 @@ fn reply_for(number: Int, draft: Draft) -> DraftReply {
 fn take_draft(caller: SignedIn<Text>, request: Request, id: Str, new: NewDraft) -> Response {
   database.write(request, caller, (state, tx) => {
     viewer = access.viewer(state, tx.user_id, id, :take_draft)
-    current = viewer.terms(state)
-    tied = new.tie_out(current, viewer.differences(state))
+    tied = new.tie_out(state, viewer)
     if tied.gaps.first() is some(gap) { fail error_for(gap) }
 
     count = state.drafts.count_under(id)
@@ -164,7 +166,7 @@ fn take_draft(caller: SignedIn<Text>, request: Request, id: Str, new: NewDraft) 
     }
 
     // Entries change only balances, but the store asks this of any new terms.
-    check_corrections(state, viewer, current.statements, tied.terms.statements)
+    check_corrections(state, viewer, viewer.terms(state).statements, tied.terms.statements)
     viewer.set_terms(edit state, tied.terms)
     state.drafts.insert((id, count + 1), Private(id, draft))
     viewer.reopen(edit state)
