@@ -167,6 +167,8 @@ books each posting to its line and adds the lines up.
   decreases and each year's part have all of their own errors in full, and no others.
 - The totals are within limits just when the statements with the accepted corrections, and the fully
   corrected ones, are no further apart than the limits and agree on every loan condition.
+- A draft's gaps are just the lines that differ from the statements with its entries and corrections,
+  and each has the right amounts.
 - If any two mixes of corrections differ on whether a loan condition is met, every error that moves
   that condition is referred to the partner. No other error is, and each referral names just those
   conditions.
@@ -190,7 +192,15 @@ Proved about what's saved, for every route:
 - Revised terms keep each line that a difference uses, and its kind. They leave each of last year's
   errors reversing as it's stored, unless it was withdrawn.
 - While a correction is accepted, a balance only changes if that same change records the partner's
-  word that the new ones are before corrections.
+  word that the new ones are before corrections, or takes in a draft.
+- Only a partner adds a draft, in their own name. That reopens the conclusion, and no draft is ever
+  changed or removed.
+- A draft is only added if its booked corrections are accepted, and it equals the terms with its
+  entries and each of those corrections once, on every line. The terms' balances gain its entries
+  and nothing else, so booking a correction changes no total, ratio or referral.
+- Once an audit has a draft, only a later one changes a balance, a booked correction stays accepted,
+  and the terms with the booked corrections always equal the latest draft. A signature is then only
+  added if those are all of the accepted corrections.
 - Every change adds an event to the history, in the name of whoever made it, who has to be on the
   audit. No event is changed or removed.
 
@@ -203,8 +213,9 @@ Also proved:
   other route calls the library's sign-up. That the test takes just the right code, and that the
   code is never logged, saved or sent back, are only tested.
 - The client's view of an audit is the same whatever its limits are, and so is the refusal that they
-  get for its full terms or its totals. They're refused its sign-off and its events too. This stops
-  at the functions in src/access.stet that the routes read through.
+  get for its full terms or its totals. They're refused its sign-off, its drafts and its events too.
+  This stops at the functions in src/access.stet that the routes read through.
+- Checking a draft saves nothing.
 
 The proofs cover calls that return, so they don't rule out a panic, which fails the request and
 saves nothing. They take the store's word for what it saves, and sign-in's for who is calling. They
@@ -217,6 +228,9 @@ Only tested:
 - That the routes pass on what was sent, such as the postings, an answer, a revision or
   `before_corrections`, and put the right figures in their replies. Generated companies go through
   the server to sign-off, and are compared with a plain model that books every mix.
+- That a draft which ties is taken, that it books the corrections which were listed, the order of
+  its refusals and gaps, its `conditions_turned`, and when it counts as a repeat. Generated
+  companies' drafts are compared with the same model.
 - That a suggestion is always found, and is the shortest possible. With over 16 uncorrected errors
   the search may stop early, and `is_fewest` is then false.
 - That no whole reply to the client, refusals included, depends on the limits. The test plays one

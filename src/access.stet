@@ -12,7 +12,7 @@ import ./history { Deed, Event }
 import ./loan { Condition }
 import ./referral { referrals }
 import ./sign_off { SignOff }
-import ./state { State, is_minor }
+import ./state { State, is_minor, is_reopened }
 import ./statements { Statements }
 import ./team { Person, Role, Seat }
 import ./words { Name }
@@ -128,10 +128,6 @@ pub fn Viewer.terms(self, state: State) -> Terms {
   @audit(state).terms
 }
 
-pub fn Viewer.set_terms(self, edit state: State, take terms: Terms) {
-  state.audits.put(@audit_id(), Private(@audit_id(), Audit { ..@audit(state), terms }))
-}
-
 // An audit as the viewer may see it. The client doesn't get its limits.
 pub data AuditView { company: Name, year_end: time.Date, terms: TermsView }
 pub data TermsView is Json { statements: Statements, limits: Limits?, conditions: List<Condition> }
@@ -231,6 +227,10 @@ fn Viewer.stored_sign_off(self, state: State) -> SignOff {
 
 // Clears the audit's reviews and signatures. The client can set this off without seeing them.
 pub fn Viewer.reopen(self, edit state: State) {
+  claim identical(state, State { ..old state, sign_offs: state.sign_offs })
+  claim state.sign_offs.differs_only_at((old state).sign_offs, @reader.owner)
+  claim is_reopened(old state, state, @reader.owner)
+
   state.sign_offs.put(@audit_id(), Private(@audit_id(), @stored_sign_off(state).reopened()))
 }
 

@@ -3,7 +3,7 @@
 // apart from the code's tables of signs and weights.
 part proofs/books
 
-import ./entry { Posting }
+import ./entry { Entry, Posting }
 import ./formula { Formula }
 import ./statements { Kind, Line, Statements, Total, per_debit }
 
@@ -19,6 +19,16 @@ pub spec fn balance(statements: Statements, name: Str, booked: [Posting]) -> Int
   line = statements.lines.get(name) else return 0
   line.balance.units
     + booked.sum(posting => if posting.line == name { effect(line.kind, posting) } else { 0 })
+}
+
+// What booking the postings adds to a line.
+pub spec fn change_in_line(statements: Statements, name: Str, booked: [Posting]) -> Int {
+  balance(statements, name, booked) - balance(statements, name, [])
+}
+
+pub spec fn balance_with(statements: Statements, name: Str, entries: [Entry]) -> Int {
+  balance(statements, name, [])
+    + entries.sum(entry => change_in_line(statements, name, entry.postings))
 }
 
 spec fn sum_of(statements: Statements, kind: Kind, booked: [Posting]) -> Int {

@@ -1,6 +1,7 @@
 // The client's later drafts of the statements, and how one is tied to the accepted corrections.
 import json { Json }
 import ./assessment { Assessment }
+import ./books
 import ./entry { Entry, Money }
 import ./statements { Statements }
 import ./team { Person }
@@ -32,6 +33,21 @@ pub data Gap is Json { line: Text, expected: Money, found: Money }
 
 // Each line on which the balances differ from the statements with these corrections, in name order.
 pub fn gaps(statements: Statements, corrections: [Entry], balances: Balances) -> List<Gap> {
+  claim every gap in result {
+    gap.expected.units == books.balance_with(statements, gap.line, corrections)
+      and gap.found == (balances.get(gap.line) else 0)
+      and gap.found != gap.expected
+  }
+
+  claim every name, _ in statements.lines {
+    (balances.get(name)?.units else 0) == books.balance_with(statements, name, corrections)
+      or result.any(gap => gap.line == name)
+  }
+
+  claim if every name, _ in balances { statements.lines.has(name) } {
+    result.is_empty() == ties(statements, corrections, balances)
+  }
+
   expected = statements.balances_with(corrections)
   lines = List.filled_by(expected.size, at => {
     line = statements.lines.key_at(at)
@@ -39,6 +55,14 @@ pub fn gaps(statements: Statements, corrections: [Entry], balances: Balances) ->
   })
 
   lines.filter(gap => gap.found != gap.expected).sorted_by(gap => gap.line[..])
+}
+
+// Whether the statements with these corrections have these balances, to the cent, on every line.
+pub spec fn ties(statements: Statements, corrections: [Entry], balances: Balances) -> Bool {
+  opaque
+  every name: Text {
+    (balances.get(name)?.units else 0) == books.balance_with(statements, name, corrections)
+  }
 }
 
 // The accepted corrections that a draft leaves out.

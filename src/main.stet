@@ -9,6 +9,10 @@
 // - Last year's error counts with no asset or liability to reverse. `State.rules` refuses new ones.
 // - Revised terms make a stored correction wrong. `State.rules` refuses that.
 // - New balances count an accepted correction twice. `State.rules` needs a partner's word on that.
+// - A draft is taken that doesn't tie, or a booked correction gets into the terms and counts twice.
+//   stored_drafts.stet proves that the terms gain just a draft's entries, and stay tied to it.
+// - An audit is signed for a correction that its latest draft lacks. See `SignOff.sign`,
+//   stored_figures.stet and `state.signed_statements_are_the_draft`.
 // - An error that decides a loan condition misses the partner. outcomes.stet proves that it's
 //   referred, and stored_figures.stet that a partner reviews it or withdraws it.
 // - A large or answered error vanishes. stored_figures.stet proves that only a partner withdraws

@@ -1,5 +1,5 @@
 // The stored data, and the rules that every change to it has to pass.
-part stored_figures
+part stored_drafts, stored_figures
 
 import bytes
 import server/private_rows { Private }
@@ -7,8 +7,10 @@ import server/saved_state { Tx }
 import server/store
 import ./assessment { Assessment }
 import ./audit { Audit }
+import ./books
 import ./difference { Difference }
-import ./draft { Draft }
+import ./draft { Balances, Draft, ties }
+import ./entry { Entry }
 import ./history { Deed, Event }
 import ./referral
 import ./sign_off { SignOff }
@@ -246,9 +248,10 @@ pub State is saved_state.Stored {
       tx.keeps_rule("once there's a draft, only another changes a balance", balances_follow_drafts)
     proved require kept_balances
 
-    booked_stay_accepted = differences.all_changes(before.differences, ((id, number), _, now) => {
+    booked_stay_accepted = differences.all_changes(before.differences, ((id, number), was, now) => {
+      if contents(was)?.status != :accepted or contents(now)?.status == :accepted { return true }
       draft = after.latest_draft(id) else return true
-      contents(now)?.status == :accepted or not draft.booked.has(number)
+      not draft.booked.has(number)
     })
 
     kept_booked = tx.keeps_rule("a booked correction stays accepted", booked_stay_accepted)
@@ -321,10 +324,13 @@ pub State is saved_state.Stored {
     kept_authors = tx.keeps_rule("an event names its author, who is on the audit", own_events)
     proved require kept_authors
 
-    // These two are only proved, and don't run. Only the tests of the rules skip a proof.
+    // These are only proved, and don't run. Only the tests of the rules skip a proof.
     if not tx.skips_proof {
       proved require signatures_fit_the_figures(before, after)
       proved require others_only_withdraw_minor_errors(before, after, tx.user_id)
+      proved require new_drafts_tie(before, after)
+      proved require old_drafts_stand(before, after)
+      proved require booked_corrections_stand(before, after)
     }
 
     // A request may break these rules, so they aren't ones to prove. A message makes that a 409.
@@ -387,7 +393,7 @@ fn State.bytes_stored_by(self, person: Person) -> Int {
     + @drafts.sum_by(it => it.size, person.id)
 }
 
-fn is_reopened(before: State, after: State, audit_id: Str) -> Bool {
+pub fn is_reopened(before: State, after: State, audit_id: Str) -> Bool {
   contents(before.sign_offs.get(audit_id)) is some(was)
     and contents(after.sign_offs.get(audit_id)) is some(now)
     and now.revision > was.revision

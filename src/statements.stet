@@ -73,25 +73,76 @@ pub spec fn Statements.are_movements_of(self, movements: [Movement], postings: [
 
 // Each line's balance once these entries are booked, in the lines' order.
 pub fn Statements.balances_with(self, entries: [Entry]) -> List<Money> {
+  claim result.size == @lines.size
+  claim every at, line in @lines.entry_list() {
+    result[at].units == books.balance_with(self, line.key, entries)
+  }
+
   var balances = @lines.values().map(line => Money(line.balance))
-  for entry in entries {
-    for movement in @movements(entry) {
-      kind = @lines.value_at(movement.line).kind
-      balances[movement.line] += movement.signed_amount * kind.debit_sign
+  for done, entry in entries {
+    invariant balances.size == @lines.size
+    invariant every at, line in @lines.entry_list() {
+      balances[at].units == books.balance_with(self, line.key, entries[..done])
     }
+
+    @book(edit balances, entry.postings)
   }
 
   balances
 }
 
+fn Statements.book(self, edit balances: List<Money>, postings: [Posting]) {
+  require balances.size == @lines.size
+  claim balances.size == @lines.size
+  claim every at, line in @lines.entry_list() {
+    balances[at].units == (old balances)[at].units + books.change_in_line(self, line.key, postings)
+  }
+
+  for done, posting in postings {
+    invariant balances.size == @lines.size
+    invariant every at, line in @lines.entry_list() {
+      balances[at].units
+        == (old balances)[at].units + books.change_in_line(self, line.key, postings[..done])
+    }
+
+    moved = @lines.position(posting.line)
+      else panic("an entry only names lines that are in the statements")
+    balances[moved] += posting.signed_amount() * @lines.value_at(moved).kind.debit_sign
+  }
+}
+
 // The statements once these entries are booked. Returns none if a balance ends up past its limit.
 pub fn Statements.with_entries(self, entries: [Entry]) -> Statements? {
-  var lines = Map<Name, Line>()
-  for at, balance in @balances_with(entries) {
-    lines[@lines.key_at(at)] = Line { ..@lines.value_at(at), balance: try Balance.of(balance) }
+  claim (result is none) == any line in @lines.entry_list() {
+    books.balance_with(self, line.key, entries).abs() > max_amount.units
+  }
+
+  claim if result is some(later) { later.is_after(self, entries) }
+
+  balances = @balances_with(entries)
+  if balances.any(balance => balance.abs() > max_amount) { return none }
+  var lines = @lines
+  for at, balance in balances {
+    invariant lines.size == @lines.size
+    invariant every each, line in @lines.entry_list() {
+      lines.key_at(each) == line.key
+        and lines.value_at(each).kind == line.value.kind
+        and if each < at { lines.value_at(each).balance == balances[each] }
+    }
+
+    lines.value_at(at).balance = balance
   }
 
   Statements { ..self, lines }
+}
+
+// Whether these are the earlier statements with just these entries booked.
+pub spec fn Statements.is_after(self, earlier: Statements, entries: [Entry]) -> Bool {
+  opaque
+  @retained_earnings == earlier.retained_earnings and every name: Text {
+    @lines.get(name)?.kind == earlier.lines.get(name)?.kind
+      and books.balance(self, name, []) == books.balance_with(earlier, name, entries)
+  }
 }
 
 pub type Total = profit | total_assets | total_liabilities | total_equity

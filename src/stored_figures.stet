@@ -2,13 +2,13 @@
 // this, since working it out would assess a whole audit again while other writers wait.
 part of state
 
-// Whoever adds a signature signs for the audit as it's stored.
+// Whoever adds a signature signs for the audit as it's stored, and as its latest draft has it.
 spec fn signatures_fit_the_figures(before: State, after: State) -> Bool {
   every id: Text {
     if inside(after.sign_offs.row(id)) is some(now)
         and not now.signatures.is_empty()
         and inside(before.sign_offs.row(id))?.signatures != now.signatures {
-      before.bears_out(id, now)
+      before.bears_out(id, now) and before.has_booked_all_accepted(id)
     }
   }
 }

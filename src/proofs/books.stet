@@ -174,3 +174,15 @@ pub proof fn figure_changes_add(
 
   figure_moves(statements, formula, a + b)
 }
+
+pub proof fn line_moves_alike(one: Statements, other: Statements, name: Str, booked: [Posting]) {
+  require every posting in booked {
+    one.lines.get(posting.line)?.kind == other.lines.get(posting.line)?.kind
+  }
+
+  claim change_in_line(one, name, booked) == change_in_line(other, name, booked)
+
+  if booked.size > 0 {
+    line_moves_alike(one, other, name, booked[..booked.size - 1])
+  }
+}

@@ -87,19 +87,27 @@ fn revise_terms(caller: SignedIn<Text>, request: Request, id: Str, new: NewTerms
     if terms == current { return http.empty(204) }
 
     check_corrections(state, viewer, current.statements, terms.statements)
-    if state.drafts.count_under(id) > 0 {
-      if not terms.statements.has_same_balances_as(current.statements) {
-        fail error.conflict("only a draft's entries can change a balance now", code: "use_a_draft")
-      }
-    } else if not before_corrections {
+    check_drafts(state, id, current.statements, terms.statements)
+    if not before_corrections {
       check_balances(state, viewer, current.statements, terms.statements)
     }
 
-    viewer.set_terms(edit state, terms)
+    prove identical(state.statements_of(id), some(current.statements))
+    prove state.draft_count(id) == 0 or state.are_alike(id, current.statements, terms.statements)
+    put_terms(edit state, viewer, id, terms)
     viewer.reopen(edit state)
     viewer.record(edit state, tx.now, :set_terms(TermsSet { terms, before_corrections }))
     http.empty(204)
   })
+}
+
+pub fn put_terms(edit state: State, viewer: Viewer, id: Str, terms: Terms) {
+  claim identical(state, State { ..old state, audits: state.audits })
+  claim state.audits.differs_only_at((old state).audits, id)
+  claim identical(state.statements_of(id), some(terms.statements))
+
+  AuditView { company, year_end, .. } = viewer.audit_view(state)
+  state.audits.put(id, Private(id, Audit { company, year_end, terms }))
 }
 
 // Refuses new statements under which one of the audit's corrections would be wrong.
@@ -107,6 +115,8 @@ pub fn check_corrections(state: State, viewer: Viewer, current: Statements, revi
   claim if succeeds {
     state.corrections_carry_over(viewer.audit_id(), current, revised)
   }
+
+  claim if succeeds { state.kinds_carry_over(viewer.audit_id(), current, revised) }
 
   for (number, difference) in viewer.differences(state) {
     if not difference.means_the_same_in(current, revised) {
@@ -122,6 +132,15 @@ pub fn check_corrections(state: State, viewer: Viewer, current: Statements, revi
         code: "line_in_use",
       )
     }
+  }
+}
+
+// Refuses new balances once a draft has been tied to the current ones.
+fn check_drafts(state: State, id: Str, current: Statements, revised: Statements) {
+  claim succeeds == (state.draft_count(id) == 0 or revised.has_same_balances_as(current))
+
+  if state.drafts.count_under(id) > 0 and not revised.has_same_balances_as(current) {
+    fail error.conflict("only a draft's entries can change a balance now", code: "use_a_draft")
   }
 }
 

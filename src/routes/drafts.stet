@@ -10,12 +10,12 @@ import /src/assessment { assess }
 import /src/audit { Terms }
 import /src/difference { Difference }
 import /src/draft { Balances, Booked, ClientEntry, Draft, Gap, conditions_turned, gaps }
-import /src/entry { Money, Posting, Postings }
+import /src/entry { Entry, Money, Posting, Postings }
 import /src/history { DraftTaken }
 import /src/state { State, database }
 import /src/statements { Statements }
 import /src/words { Note }
-import ./audits { check_corrections }
+import ./audits { check_corrections, put_terms }
 import ./differences { checked_entry }
 import ./paging { Page, Wanted }
 
@@ -48,6 +48,13 @@ data TieOut {
 }
 
 fn NewDraft.tie_out(self, state: State, viewer: Viewer) -> TieOut {
+  claim if succeeds {
+    state.statements_of(viewer.audit_id()) is some(earlier)
+      and result.terms.statements.is_after(earlier, result.entries.map(each => each.entry))
+      and result.gaps.is_empty()
+        == state.adds_up(viewer.audit_id(), result.terms.statements, result.booked, @balances)
+  }
+
   (current, differences) = (viewer.terms(state), viewer.differences(state))
   if @balances.any((line, _) => not current.statements.lines.has(line)) {
     fail error.bad_request("a balance's line isn't in the statements", code: "unknown_line")
@@ -63,6 +70,11 @@ fn NewDraft.tie_out(self, state: State, viewer: Viewer) -> TieOut {
 
   terms = Terms { ..current, statements }
   corrections = booked.map(number => viewer.difference(state, number).entry)
+  prove state.has_accepted(viewer.audit_id(), booked, corrections)
+  prove every other: List<Entry> {
+    if state.has_accepted(viewer.audit_id(), booked, other) { other == corrections }
+  }
+
   TieOut {
     terms,
     booked,
@@ -84,6 +96,12 @@ fn NewEntry.checked(self, statements: Statements) -> ClientEntry {
 
 // The corrections that a draft says it includes, each once however often it's listed.
 fn booked_among(differences: [(Int, Difference)], listed: List<Int>?) -> Booked {
+  claim if succeeds {
+    every number in result {
+      differences.any(each => each.0 == number and each.1.status is :accepted)
+    }
+  }
+
   accepted = differences.filter_map(((number, difference)) => {
     if difference.status is :accepted { number } else { none }
   })
@@ -165,14 +183,41 @@ fn take_draft(caller: SignedIn<Text>, request: Request, id: Str, new: NewDraft) 
       conditions_turned: tied.conditions_turned,
     }
 
-    // Entries change only balances, but the store asks this of any new terms.
-    check_corrections(state, viewer, viewer.terms(state).statements, tied.terms.statements)
-    viewer.set_terms(edit state, tied.terms)
-    state.drafts.insert((id, count + 1), Private(id, draft))
+    add_draft(edit state, viewer, id, tied.terms, draft)
     viewer.reopen(edit state)
     viewer.record(edit state, tx.now, :took_draft(DraftTaken { draft: count + 1 }))
     http.json_of(201, reply_for(count + 1, draft))
   })
+}
+
+// Saves a draft, and the terms that have its entries.
+fn add_draft(edit state: State, viewer: Viewer, id: Str, terms: Terms, draft: Draft) {
+  proved require viewer.audit_id() == id, state.may_take(id, draft, terms.statements)
+  spec number = (old state).draft_count(id) + 1
+  claim identical(state, State { ..old state, audits: state.audits, drafts: state.drafts })
+  claim if succeeds {
+    state.audits.differs_only_at((old state).audits, id)
+      and identical(state.statements_of(id), some(terms.statements))
+      and (old state).statements_of(id) is some(earlier)
+      and (old state).corrections_carry_over(id, earlier, terms.statements)
+  }
+
+  claim if succeeds {
+    Size.of(number) is some(next)
+      and (old state).drafts.row((id, next)) is none
+      and state.drafts.differs_only_at((old state).drafts, (id, next))
+      and state.draft_count(id) == next
+      and identical(state.last_draft(id), some(draft))
+  }
+
+  claim every other: Text {
+    other == id or state.draft_count(other) == (old state).draft_count(other)
+  }
+
+  // Entries change only balances, but the store asks this of any new terms.
+  check_corrections(state, viewer, viewer.terms(state).statements, terms.statements)
+  put_terms(edit state, viewer, id, terms)
+  state.drafts.insert((id, state.drafts.count_under(id) + 1), Private(id, draft))
 }
 
 // The message is logged, so it has no amounts. The line goes in as a field, which isn't.

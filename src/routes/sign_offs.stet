@@ -124,6 +124,7 @@ fn add_signature(
       and sign_off.signatures == (old sign_off).signatures + [signature]
       and sign_off.signatures.all(each => each.conclusion == signature.conclusion)
       and state.bears_out(viewer.audit_id(), sign_off)
+      and state.has_booked_all_accepted(viewer.audit_id())
   }
 
   assessment = viewer.assessment(state)
