@@ -80,7 +80,6 @@ pub fn Statements.balances_with(self, entries: [Entry]) -> List<Money> {
 
   var balances = @lines.values().map(line => Money(line.balance))
   for done, entry in entries {
-    invariant balances.size == @lines.size
     invariant every at, line in @lines.entry_list() {
       balances[at].units == books.balance_with(self, line.key, entries[..done])
     }
@@ -99,7 +98,6 @@ fn Statements.book(self, edit balances: List<Money>, postings: [Posting]) {
   }
 
   for done, posting in postings {
-    invariant balances.size == @lines.size
     invariant every at, line in @lines.entry_list() {
       balances[at].units
         == (old balances)[at].units + books.change_in_line(self, line.key, postings[..done])

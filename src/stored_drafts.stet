@@ -169,7 +169,6 @@ proof fn tie_carries_over(
         books.change_in_line(current, name, entry.postings)
           == books.change_in_line(revised, name, entry.postings)
       } by {
-        prove inside(before.differences.row((id, draft.booked[at])))?.entry == entry
         books.line_moves_alike(current, revised, name, entry.postings)
       }
     }
