@@ -27,7 +27,8 @@
 10. Only a partner withdraws an error that is referred, answered or over a limit alone, and every
     withdrawn error shows in the summary.
 11. With a join code set, nobody gets an account without it.
-12. A draft is only taken if it ties to the cent, and no correction is counted twice for being booked.
+12. A draft is only taken if it ties to the cent, and no correction is counted twice for being
+    booked.
 13. Once an audit has a draft, its balances only change by a later draft's entries, and a correction
     stays accepted while it's booked.
 14. Once an audit has a draft, it's only signed when the statements with the accepted corrections
@@ -37,13 +38,13 @@
 
 - An audit may be signed while it's outside its limits, but only under the conclusion
   `outside_limits`, which each signer has to state.
-- An accepted correction counts as made, whether or not it's booked. In an audit with no draft nothing
-  checks the client's books, so the auditors have to before they sign.
-- A draft's refusals come in this order: a line in `balances`, each entry in turn, any unknown number,
-  any that isn't accepted, a balance past its limit, and the first gap. That limit applies once all
-  of the entries are added, so one may take a line over it if another brings it back.
-- A draft keeps its `balances` as they were sent, and each entry's `profit` and `assets` as they were
-  when it was taken. Its `by` is a name, and its event in the history has just its number.
+- An accepted correction counts as made, whether or not it's booked. In an audit with no draft
+  nothing checks the client's books, so the auditors have to before they sign.
+- A draft's refusals come in this order: a line in `balances`, each entry in turn, any unknown
+  number, any that isn't accepted, a balance past its limit, and the first gap. That limit applies
+  once all of the entries are added, so one may take a line over it if another brings it back.
+- A draft keeps its `balances` as they were sent, and each entry's `profit` and `assets` as they
+  were when it was taken. Its `by` is a name, and its event in the history has just its number.
 - Gaps are in the order of their names' bytes, so "Z" comes before "a".
 - An audit's first draft is always taken as a new one, even if it books nothing and has no entries.
 - The limits apply to the net, with last year's reversals in it. An error that's over a limit alone

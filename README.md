@@ -101,27 +101,27 @@ A refusal is `{"error": code, "message": text}`. A write can be retried safely u
   one request, and nothing checks it. Nor can anything tell that balances already include a
   correction which is accepted later. Once an audit has a draft, terms that change a balance get 409
   `use_a_draft` instead, whatever is accepted and whatever the body says.
-- **A later draft** from the client has `balances`, such as `{"sales": 9100, …}`. A missing line counts
-  as 0, and a new one has to be added to the terms first, at 0. `booked` has the numbers of all the
-  corrections in it, also those in earlier drafts, and by default is every accepted one. `entries`
-  has up to 50 of the client's own since the last draft, each with a `description` and `postings` as
-  a correction has. It **ties** if every line equals the terms' balance plus those entries and
-  corrections, with last year's errors as their reversals.
-- **Checking a draft** changes nothing. The reply has `ties`, the `gaps` in name order, each with its
-  `line`, `expected` and `found`, and `conditions_turned`, the loan conditions that the entries change
-  between met and broken, as reported or as corrected. It's refused as `unknown_line`,
+- **A later draft** from the client has `balances`, such as `{"sales": 9100, …}`. A missing line
+  counts as 0, and a new one has to be added to the terms first, at 0. `booked` has the numbers of
+  all the corrections in it, also those in earlier drafts, and by default is every accepted one.
+  `entries` has up to 50 of the client's own since the last draft, each with a `description` and
+  `postings` as a correction has. It **ties** if every line equals the terms' balance plus those
+  entries and corrections, with last year's errors as their reversals.
+- **Checking a draft** changes nothing. The reply has `ties`, the `gaps` in name order, each with
+  its `line`, `expected` and `found`, and `conditions_turned`, the loan conditions that the entries
+  change between met and broken, as reported or as corrected. It's refused as `unknown_line`,
   `unknown_difference`, `not_accepted`, or `too_large` if the entries take a balance past its limit.
 - **Taking a draft in** has the same refusals, and then 409 `does_not_tie`, which names the first
   gap's line. Its entries are added to the terms' statements, which stay before corrections. The
   reply has its `number`, `by`, `at`, `balances`, `booked`, `conditions_turned` and `entries`, each
   with what it adds to `profit` and `assets`. One that ties, with no entries and the latest draft's
   `booked`, changes nothing and gets 200 with that draft.
-- **A difference's `is_booked`** is true while the latest draft includes it. It's still `accepted`, in
-  the totals and the referrals too, and a withdrawal or any other answer gets 409 `booked`.
-- **The sign-off's `not_booked`** lists the accepted corrections that aren't booked. Once an audit has
-  a draft, a signature gets 409 `not_booked` while there are any.
-- **Nothing can tell whether a client's own entry repeats or undoes a correction.** Listing it is the
-  partner's word that it does neither, so read the entries before you take a draft in.
+- **A difference's `is_booked`** is true while the latest draft includes it. It's still `accepted`,
+  in the totals and the referrals too, and a withdrawal or any other answer gets 409 `booked`.
+- **The sign-off's `not_booked`** lists the accepted corrections that aren't booked. Once an audit
+  has a draft, a signature gets 409 `not_booked` while there are any.
+- **Nothing can tell whether a client's own entry repeats or undoes a correction.** Listing it is
+  the partner's word that it does neither, so read the entries before you take a draft in.
 - **A loan condition** is `at_least` or `at_most` a limit. Its numerator and denominator each `add`
   and `subtract` lines, or the totals `profit`, `total_assets`, `total_liabilities` and
   `total_equity`, which includes this year's profit.
@@ -149,9 +149,10 @@ A refusal is `{"error": code, "message": text}`. A write can be retried safely u
   `reason`, and the `profit` and `assets` that correcting it would have added. They're in no total.
 - **The totals are within limits** if the net profit and the net assets are each no further from
   zero than their limit, and every condition is met, or broken, both as reported and as corrected.
-- **The revision** goes up with each new error, changed answer, withdrawal, draft or change of terms.
-  That clears the reviews and signatures, which stay in the history. The summary and the suggestion
-  each have the `revision` that their figures belong to, so sign for the one that you read.
+- **The revision** goes up with each new error, changed answer, withdrawal, draft or change of
+  terms. That clears the reviews and signatures, which stay in the history. The summary and the
+  suggestion each have the `revision` that their figures belong to, so sign for the one that you
+  read.
 - **A change at a limit is refused,** and NOTES.md lists the limits. A refused error reopens
   nothing, so a signed audit that already has 1,000 differences stays signed when another is found.
 
@@ -167,8 +168,6 @@ books each posting to its line and adds the lines up.
   decreases and each year's part have all of their own errors in full, and no others.
 - The totals are within limits just when the statements with the accepted corrections, and the fully
   corrected ones, are no further apart than the limits and agree on every loan condition.
-- A draft's gaps are just the lines that differ from the statements with its entries and corrections,
-  and each has the right amounts.
 - If any two mixes of corrections differ on whether a loan condition is met, every error that moves
   that condition is referred to the partner. No other error is, and each referral names just those
   conditions.
@@ -197,7 +196,7 @@ Proved about what's saved, for every route:
   changed or removed.
 - A draft is only added if its booked corrections are accepted, and it equals the terms with its
   entries and each of those corrections once, on every line. The terms' balances gain its entries
-  and nothing else, so booking a correction changes no total, ratio or referral.
+  and nothing else, so no correction is counted twice for being booked.
 - Once an audit has a draft, only a later one changes a balance, a booked correction stays accepted,
   and the terms with the booked corrections always equal the latest draft. A signature is then only
   added if those are all of the accepted corrections.
@@ -215,7 +214,8 @@ Also proved:
 - The client's view of an audit is the same whatever its limits are, and so is the refusal that they
   get for its full terms or its totals. They're refused its sign-off, its drafts and its events too.
   This stops at the functions in src/access.stet that the routes read through.
-- Checking a draft saves nothing.
+- The function that finds a draft's gaps lists just the lines that differ from the statements and
+  corrections that it's given, each with the right amounts. Checking a draft saves nothing.
 
 The proofs cover calls that return, so they don't rule out a panic, which fails the request and
 saves nothing. They take the store's word for what it saves, and sign-in's for who is calling. They
@@ -229,8 +229,8 @@ Only tested:
   `before_corrections`, and put the right figures in their replies. Generated companies go through
   the server to sign-off, and are compared with a plain model that books every mix.
 - That a draft which ties is taken, that it books the corrections which were listed, the order of
-  its refusals and gaps, its `conditions_turned`, and when it counts as a repeat. Generated
-  companies' drafts are compared with the same model.
+  its refusals and gaps, its `conditions_turned`, when it counts as a repeat, and that it leaves the
+  limits and the conditions alone. Generated companies' drafts are compared with the same model.
 - That a suggestion is always found, and is the shortest possible. With over 16 uncorrected errors
   the search may stop early, and `is_fewest` is then false.
 - That no whole reply to the client, refusals included, depends on the limits. The test plays one
