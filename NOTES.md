@@ -2,10 +2,9 @@
 
 ## Open questions
 
-- Should a draft's balances be held to 1,000,000,000,000? They aren't, since a correction can take a
-  line past that, and the audit could then never be signed. The terms' balances still are.
-- Should a line's kind be fixed once an audit has a draft? It isn't, unless a difference names the
-  line, since the ticket only fixes the balances. So revised terms can still move the totals.
+- What should a suggestion be if no mix of the errors that aren't left out brings the totals within
+  limits, as when the only error is over a limit and is left out? The ticket doesn't say, and any
+  list would break rule 4, so it's refused with 409 `no_suggestion`. Would the closest list help?
 
 ## Rules that must always hold
 
@@ -33,6 +32,9 @@
     stays accepted while it's booked.
 14. Once an audit has a draft, it's only signed when the statements with the accepted corrections
     equal the latest draft on every line.
+15. An error that's left out of a suggestion is never asked for, and still counts as uncorrected in
+    every figure.
+16. Asking for a suggestion changes nothing, so a signed audit stays signed.
 
 ## Other rules that a user would notice
 
@@ -43,6 +45,10 @@
 - A draft's refusals come in this order: a line in `balances`, each entry in turn, any unknown
   number, any that isn't accepted, a balance past its limit, and the first gap. That limit applies
   once all of the entries are added, so one may take a line over it if another brings it back.
+- A draft's balances have no limit of their own, since a correction can take a line past the limit
+  on the terms' balances.
+- After a draft, a partner can still change the kind of a line that no difference names, since
+  auditors do reclassify a line. That reopens the conclusion.
 - A draft keeps its `balances` as they were sent, and each entry's `profit` and `assets` as they
   were when it was taken. Its `by` is a name, and its event in the history has just its number.
 - Gaps are in the order of their names' bytes, so "Z" comes before "a".
@@ -57,6 +63,9 @@
   stays signed when another error is found, and one whose only partner has used up a quota can't be
   signed or handed over.
 - The suggestion's `afterward` has no `revision` of its own, since none has those figures yet.
+- `leave_out` is only read once the caller may see the suggestion, and `bad_request` comes before
+  `unknown_difference`. A whole number is just digits, however many, so `-1` and `+1` get
+  `bad_request`, and `01` is number 1.
 - An error that the client hasn't answered counts as uncorrected, and nobody can sign until they have.
 - The client can change an answer at any time, even after signing, though only its reason while it's
   booked. Any change reopens the conclusion, even one to the reason alone. Repeating an answer, or
