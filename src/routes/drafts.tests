@@ -324,6 +324,19 @@ test "once there's a draft, revised terms can change anything but a balance" {
   })
 }
 
+test "after a draft, a line that no difference names can be reclassified, which reopens the audit" {
+  with_server(() => {
+    audit = Scene(terms: samples.example_json)
+    expect audit.take_draft(draft([10_000, 6_000, 3_000, 9_000, 8_000])).status() == 201
+    audit.sign_off()
+
+    expect audit.revise(samples.example_json.replace(`"liability"`, `"equity"`)).status() == 204
+    expect audit.summary().json_at("conditions.0.reported.ratio") == "0.0000"
+    expect audit.progress().int_at("signatures.size") == 0
+    expect audit.progress().json_at("conclusion") == "null"
+  })
+}
+
 test "a new line comes in at 0, and a draft that used it is still listed once it has gone" {
   with_server(() => {
     terms = samples.example_json
