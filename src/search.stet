@@ -7,27 +7,39 @@ pub data Gap { slack: i128, gains: List<i128> }
 // `is_fewest` is false if the budget ran out before every smaller answer was ruled out.
 pub data Found { picked: List<Size>, is_fewest: Bool }
 
+// It gives up if the budget runs out before any answer is found, so there may still be one.
+pub type NotFound = impossible | gave_up
+
 // It's always enough for 16 choices, and usually for many more.
 const usual_budget = 1_000_000
 
-// Each gap has a gain for each choice, and picking them all has to close every gap.
+// Each gap has a gain for each choice. It never fails if picking them all closes every gap.
 pub fn close(gaps: [Gap], choices: Size, budget: Int = usual_budget) -> Found {
-  var guess = Picks.new(gaps)
-  guess.pick_greedily(gaps, choices)
-  guess.drop_needless(gaps)
+  if gaps.any(gap => gap.slack + gap.gains.sum(gain => max(gain, 0)) < 0) {
+    fail NotFound.impossible
+  }
 
+  guess = first_guess(gaps, choices)
   var search = Search { picks: Picks.new(gaps), choices, budget, best_gains: gaps.map(best_gains) }
-  for size in 0..guess.picked.size {
+  for size in 0..(guess?.size else (choices + 1)) {
     if search.extend(gaps, 0, size) {
       return Found { picked: search.picks.picked, is_fewest: true }
     }
 
     if search.budget == 0 {
-      return Found { picked: guess.picked.sorted(), is_fewest: false }
+      return Found { picked: guess else fail NotFound.gave_up, is_fewest: false }
     }
   }
 
-  Found { picked: guess.picked.sorted(), is_fewest: true }
+  Found { picked: guess else fail NotFound.impossible, is_fewest: true }
+}
+
+fn first_guess(gaps: [Gap], choices: Size) -> List<Size>? {
+  var guess = Picks.new(gaps)
+  guess.pick_greedily(gaps, choices)
+  if not guess.closes_all() { return none }
+  guess.drop_needless(gaps)
+  guess.picked.sorted()
 }
 
 // Some choices, and each gap's slack once they're picked.
@@ -47,14 +59,13 @@ fn Picks.remove_at(edit self, gaps: [Gap], position: Size) {
   for at, gap in gaps { @slacks[at] -= gap.gains[choice] }
 }
 
-// Keeps picking whichever choice leaves the least open. Gaps are in different units, so each is
-// measured against its largest gain.
+// Keeps picking whichever choice leaves the least open, until nothing is open or no choice is left.
+// Gaps are in different units, so each is measured against its largest gain.
 fn Picks.pick_greedily(edit self, gaps: [Gap], choices: Size) {
   scales = gaps.map(gap => F64(gap.gains.map(gain => gain.abs()).max() else 0) + 1.0)
   var left = List.filled_by(choices, choice => Size(choice))
   while not @closes_all() {
-    best = left.find_min_by(choice => @shortfall_with(gaps, scales, choice))
-      else panic("picking every choice closes every gap")
+    best = left.find_min_by(choice => @shortfall_with(gaps, scales, choice)) else return
     @add(gaps, left.remove(best))
   }
 }

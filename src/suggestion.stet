@@ -10,7 +10,10 @@ pub fn suggest(assessment: Assessment) -> Suggestion {
   claim assessment.after_accepting(result.numbers).is_within_limits()
 
   candidates = assessment.uncorrected()
-  found = search.close(gaps(assessment, candidates), candidates.size)
+  found = search.close(gaps(assessment, candidates), candidates.size) catch _ {
+    panic("accepting every correction closes every gap")
+  }
+
   numbers = found.picked.map(at => candidates[at].number)
   if assessment.after_accepting(numbers).conclusion() is not :within_limits {
     panic("the search's answer brings the totals within limits")
