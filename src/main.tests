@@ -63,6 +63,7 @@ fn set_up_customer(name: Str) -> Customer {
   expect audit.propose_last_year("receivables", "sales", 5).status() == 201
   expect audit.answer(1, "waive").status() == 200
   expect audit.answer(2, "accept").status() == 200
+  expect audit.suggest("1").status() == 200
   expect audit.check_draft(later_draft(name)).json_at("ties") == "true"
   expect audit.take_draft(later_draft(name)).status() == 201
   expect audit.review([1]).status() == 204

@@ -108,6 +108,10 @@ pub fn Scene.take_draft(self, draft: Str) -> Reply { @partner.post("{@path}/draf
 
 pub fn Scene.summary(self) -> Reply { @manager.get("{@path}/summary") }
 
+pub fn Scene.suggest(self, leave_out: Str) -> Reply {
+  @manager.get("{@path}/suggestion?leave_out={leave_out}")
+}
+
 pub fn Scene.progress(self) -> Reply { @manager.get("{@path}/sign-off") }
 
 // A body that names the current revision.

@@ -5,15 +5,16 @@ import ./search { Gap }
 // `is_fewest` is false if there were too many errors to rule out a shorter list.
 pub data Suggestion { numbers: List<Int>, is_fewest: Bool }
 
-// There's always an answer, since accepting every correction leaves nothing to total.
-pub fn suggest(assessment: Assessment) -> Suggestion {
-  claim assessment.after_accepting(result.numbers).is_within_limits()
-
-  candidates = assessment.uncorrected()
-  found = search.close(gaps(assessment, candidates), candidates.size) catch _ {
-    panic("accepting every correction closes every gap")
+// The errors in `left_out` aren't asked for, but they still count, so it can fail to find an
+// answer. Without them there's always one, since accepting every correction leaves nothing to
+// total.
+pub fn suggest(assessment: Assessment, left_out: Set<Int> = Set()) -> Suggestion {
+  claim if succeeds {
+    assessment.after_accepting(result.numbers).is_within_limits()
   }
 
+  candidates = assessment.uncorrected().filter(item => not left_out.has(item.number))
+  found = search.close(gaps(assessment, candidates), candidates.size)
   numbers = found.picked.map(at => candidates[at].number)
   if assessment.after_accepting(numbers).conclusion() is not :within_limits {
     panic("the search's answer brings the totals within limits")

@@ -1,4 +1,5 @@
 // What the uncorrected errors add up to, and which of them to correct.
+import error
 import format
 import json { Json }
 import server/http { Request, SignedIn }
@@ -8,6 +9,7 @@ import /src/assessment { Assessment, Conclusion, Item, Tally }
 import /src/difference { Status, Year }
 import /src/entry { Money }
 import /src/loan { Condition, Direction, Quotient, Ratio }
+import /src/search { NotFound }
 import /src/state { database }
 import /src/suggestion { Suggestion, suggest }
 
@@ -146,11 +148,42 @@ data SuggestionReply is Json {
 
 data Suggested is Json { number: Int, description: Text }
 
-fn suggestion(caller: SignedIn<Text>, request: Request, id: Str) -> SuggestionReply {
+// `leave_out` has the numbers of the errors not to ask for, with commas between them.
+data Wanted is http.Query { leave_out: Text = "" }
+
+fn Wanted.left_out(self, assessment: Assessment) -> Set<Int> {
+  if @leave_out.is_empty() { return Set() }
+  listed = @leave_out.split(',').list()
+  if listed.any(digits => digits.is_empty() or not digits.bytes.all(byte => byte.is_digit())) {
+    fail error.bad_request("leave_out must be whole numbers with commas between them")
+  }
+
+  known = Set.of(assessment.items.map(item => item.number))
+  Set.of(listed.map(digits => {
+    number = digits.parse_digits(10)
+      else fail error.bad_request("no difference has so large a number", code: "unknown_difference")
+    if not known.has(number) {
+      fail error.bad_request("difference {number} doesn't exist", code: "unknown_difference")
+    }
+
+    number
+  }))
+}
+
+fn suggestion(
+  caller: SignedIn<Text>,
+  request: Request,
+  id: Str,
+  wanted: http.Later<Wanted>,
+) -> SuggestionReply {
   database.read(request, state => {
     viewer = access.viewer(state, caller.id, id, :see_workpapers)
     assessment = viewer.assessment(state)
-    Suggestion { numbers, is_fewest } = suggest(assessment)
+    left_out = wanted.read().left_out(assessment)
+    Suggestion { numbers, is_fewest } = suggest(assessment, left_out) catch why {
+      fail error_for(why)
+    }
+
     chosen = assessment.items.filter(item => numbers.has(item.number))
     SuggestionReply {
       revision: viewer.sign_off(state).revision,
@@ -159,4 +192,17 @@ fn suggestion(caller: SignedIn<Text>, request: Request, id: Str) -> SuggestionRe
       afterward: summary_of(assessment.after_accepting(numbers)),
     }
   })
+}
+
+fn error_for(why: NotFound) -> error.Error {
+  match why {
+    :impossible => error.conflict(
+      "no mix of the other errors brings the totals within limits, so leave fewer out",
+      code: "no_suggestion",
+    )
+    :gave_up => error.conflict(
+      "there are too many mixes of the other errors to try, and none that was tried is within limits",
+      code: "search_stopped",
+    )
+  }
 }

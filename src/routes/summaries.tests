@@ -1,9 +1,10 @@
 import json
 import tasks
-import server/scenarios { Reply }
+import server/scenarios { Reply, anonymous }
 import /src/any_audit { AnyAudit, error_count, mix_of }
-import /src/entry { Money }
-import /src/scenes { Scene, refusal, with_server }
+import /src/entry { Amount, Money }
+import /src/samples
+import /src/scenes { Scene, refusal, sign_up, with_server }
 
 with scenarios
 
@@ -139,6 +140,10 @@ test "the revision is the one that the figures belong to, even while errors are 
 
 fn cents(reply: Reply, path: Str) -> Int { json.decode<Money>(reply.json_at(path)).units }
 
+fn numbers_in(reply: Reply, path: Str) -> List<Int> {
+  List.filled_by(reply.int_at("{path}.size"), at => reply.int_at("{path}.{at}.number"))
+}
+
 test "any company's summary and suggestion agree with booking its errors by hand" (
   drawn: AnyAudit,
 ) {
@@ -191,10 +196,7 @@ test "any company's summary and suggestion agree with booking its errors by hand
     }
 
     suggestion = audit.reviewer.get("{audit.path}/suggestion")
-    numbers = List.filled_by(
-      suggestion.int_at("accept.size"),
-      at => suggestion.int_at("accept.{at}.number"),
-    )
+    numbers = numbers_in(suggestion, "accept")
     expect drawn.is_within_limits(mix_of(numbers)) and numbers.size == drawn.fewest_to_accept()
     expect suggestion.json_at("is_fewest") == "true"
   })
@@ -213,5 +215,155 @@ test "a suggestion that may not be the shortest says so, and still works" {
     suggestion = audit.manager.get("{audit.path}/suggestion")
     expect suggestion.json_at("is_fewest") == "false" and suggestion.int_at("accept.size") == 24
     expect suggestion.text_at("afterward.conclusion") == "within_limits"
+  })
+}
+
+// Proposes an error, which the client answers.
+fn Scene.add_error(self, debited: Str, credited: Str, amount: Amount, answer: Str) {
+  expect @answer(@propose(debited, credited, amount).int_at("number"), answer).status() == 200
+}
+
+fn Scene.add_false_sale(self, amount: Amount, answer: Str) {
+  @add_error("sales", "receivables", amount, answer)
+}
+
+// Number 3 is unanswered, and number 6 is withdrawn.
+fn six_false_sales() -> Scene {
+  audit = Scene(terms: samples.example_without_loan())
+  audit.add_false_sale(95, "dispute")
+  audit.add_false_sale(50, "waive")
+  _ = audit.propose("sales", "receivables", 40)
+  audit.add_false_sale(4, "waive")
+  audit.add_false_sale(10, "accept")
+  _ = audit.propose("sales", "receivables", 10)
+  expect audit.withdraw(audit.partner, 6).status() == 200
+  audit
+}
+
+test "an error that's left out isn't asked for, still counts, and isn't remembered" {
+  with_server(() => {
+    audit = six_false_sales()
+    usual = audit.manager.get("{audit.path}/suggestion")
+    expect numbers_in(usual, "accept") == [1] and usual.json_at("afterward.profit.net") == "-94.00"
+    expect usual.int_at("revision") == 12 and audit.suggest("").body == usual.body
+    (summary, history) = (audit.summary(), audit.manager.get("{audit.path}/history"))
+
+    other = audit.suggest("1")
+    expect numbers_in(other, "accept") == [2, 3] and other.json_at("is_fewest") == "true"
+    expect numbers_in(other, "afterward.uncorrected") == [1, 4]
+    expect other.text_at("afterward.uncorrected.0.status") == "disputed"
+    expect other.json_at("afterward.profit.net") == "-99.00"
+    expect other.json_at("afterward.assets.net") == "-99.00"
+    for same in ["4,1,1", "1,5,6", "1%2C4", "0".repeat(30) + "1"] {
+      expect audit.suggest(same).body == other.body
+    }
+
+    expect audit.reviewer.get("{audit.path}/suggestion?leave_out=1").body == other.body
+
+    for leave_out in ["2,3", "5,6"] { expect audit.suggest(leave_out).body == usual.body }
+    expect audit.summary().body == summary.body
+    expect audit.manager.get("{audit.path}/history").body == history.body
+  })
+}
+
+test "leave_out is refused unless it lists the audit's numbers, but only after the caller is" {
+  with_server(() => {
+    audit = six_false_sales()
+    for unknown in ["1,7", "0", "9".repeat(30)] {
+      expect refusal(audit.suggest(unknown)) == "400 unknown_difference"
+    }
+
+    for bad in ["one", "1.5", "1,,2", ",", "1,", ",1", "-1", "%2B1", "1,%202", "7,x", "%FF"] {
+      expect refusal(audit.suggest(bad)) == "400 bad_request"
+    }
+
+    expect refusal(audit.suggest("1&leave_out=2")) == "400 bad_request"
+
+    outsider = sign_up("outsider")
+    for leave_out in ["1", "7", "one", "1,2,3", "1&leave_out=2"] {
+      path = "{audit.path}/suggestion?leave_out={leave_out}"
+      expect refusal(audit.client.get(path)) == "403 wrong_role"
+      expect outsider.get(path).status() == 404 and anonymous().get(path).status() == 401
+    }
+  })
+}
+
+test "the other errors have to show a breach that the one left out would have shown" {
+  with_server(() => {
+    audit = Scene(terms: samples.example_json)
+    audit.add_error("costs", "payables", 80, "dispute")
+    audit.add_error("costs", "payables", 70, "waive")
+    audit.add_error("costs", "payables", 10, "waive")
+    expect numbers_in(audit.manager.get("{audit.path}/suggestion"), "accept") == [1]
+
+    other = audit.suggest("1")
+    expect numbers_in(other, "accept") == [2, 3]
+    expect other.json_at("afterward.profit.net") == "-80.00"
+    expect other.json_at("afterward.conditions.0.reported.ratio") == "1.5510"
+    expect other.json_at("afterward.conditions.0.corrected.ratio") == "1.6042"
+
+    // The net profit could be brought to -90, but the breach would stay hidden.
+    expect refusal(audit.suggest("1,3")) == "409 no_suggestion"
+  })
+}
+
+test "an error is kept to offset one that's left out, and a signed audit stays signed" {
+  with_server(() => {
+    audit = Scene(terms: samples.example_without_loan())
+    audit.add_false_sale(300, "dispute")
+    audit.add_error("receivables", "sales", 250, "waive")
+    audit.add_false_sale(90, "waive")
+    other = audit.suggest("1")
+    expect numbers_in(other, "accept") == [3] and other.json_at("afterward.profit.net") == "-50.00"
+
+    expect audit.answer(3, "accept").status() == 200
+    audit.sign_off()
+    signed = audit.progress()
+    expect signed.int_at("revision") == 8 and signed.text_at("conclusion") == "within_limits"
+    expect audit.suggest("1,2").json_at("accept") == "[]"
+    expect audit.progress().body == signed.body
+  })
+}
+
+test "many small errors can stand in for one that's left out" {
+  set_time_limit(120s)
+  with_server(() => {
+    audit = Scene(terms: samples.example_without_loan())
+    audit.add_false_sale(90, "dispute")
+    for _ in 0..20 { audit.add_false_sale(4, "waive") }
+    expect numbers_in(audit.manager.get("{audit.path}/suggestion"), "accept") == [1]
+
+    other = audit.suggest("1")
+    numbers = Set.of(numbers_in(other, "accept"))
+    expect numbers.size == 18 and not numbers.has(1) and other.json_at("is_fewest") == "true"
+    expect other.json_at("afterward.profit.net") == "-98.00"
+  })
+}
+
+test "a suggestion is refused if the other errors can't bring the totals within limits" {
+  with_server(() => {
+    audit = Scene(terms: samples.example_without_loan())
+    audit.add_false_sale(100, "dispute")
+    audit.add_false_sale(0.01, "dispute")
+    audit.add_false_sale(50, "waive")
+    expect numbers_in(audit.suggest("1"), "accept") == [2, 3]
+    for leave_out in ["1,2", "1,2,3"] {
+      expect refusal(audit.suggest(leave_out)) == "409 no_suggestion"
+    }
+  })
+}
+
+test "a search that stops early doesn't say that there's no suggestion" {
+  set_time_limit(120s)
+  with_server(() => {
+    // Every mix leaves the net at least 150 from zero, but there are too many to try.
+    audit = Scene(terms: samples.example_without_loan())
+    _ = audit.propose("sales", "receivables", 150)
+    for _ in 0..12 {
+      _ = audit.propose("sales", "receivables", 300)
+      _ = audit.propose("receivables", "sales", 300)
+    }
+
+    expect refusal(audit.suggest("1")) == "409 search_stopped"
   })
 }
