@@ -142,6 +142,10 @@ pub fn AnyAudit.assessed(self) -> Assessment {
 pub fn mixes() -> List<Int> { List.filled_by(every_error + 1, mix => mix) }
 pub fn mix_of(numbers: [Int]) -> Int { numbers.sum(number => 1 << (number - 1)) }
 
+pub fn numbers_of(mix: Int) -> List<Int> {
+  List.filled_by(error_count, at => at + 1).filter(number => (mix >> (number - 1)) % 2 == 1)
+}
+
 pub fn AnyAudit.accepted(self) -> Int {
   List.filled_by(error_count, at => if @errors[at].status is :accepted { 1 << at } else { 0 }).sum()
 }
@@ -238,8 +242,12 @@ pub fn AnyAudit.is_within_limits(self, extra: Int = 0) -> Bool {
     and [0, 1].all(loan => @is_met(loan, @accepted() | extra) == @is_met(loan))
 }
 
-pub fn AnyAudit.fewest_to_accept(self) -> Int? {
-  mixes().filter(mix => @is_within_limits(mix)).map(mix => Int(mix.count_ones())).min()
+// It's none if every mix that works has one of the errors in `left_out`.
+pub fn AnyAudit.fewest_to_accept(self, left_out: Int = 0) -> Int? {
+  mixes()
+    .filter(mix => (mix & left_out) == 0 and @is_within_limits(mix))
+    .map(mix => Int(mix.count_ones()))
+    .min()
 }
 
 // The number of each error that moves a condition on which two mixes differ, and those conditions.

@@ -1,5 +1,5 @@
 import json
-import ./any_audit { AnyAudit, mix_of }
+import ./any_audit { AnyAudit, mix_of, mixes, numbers_of }
 import ./assessment { assess }
 import ./audit { Terms }
 import ./by_hand { Books, SampleError }
@@ -64,6 +64,23 @@ test "any company's suggestion works, and no mix that works is shorter" (audit: 
   Suggestion { numbers, is_fewest } = suggest(audit.assessed())
   expect audit.is_within_limits(mix_of(numbers))
   expect is_fewest and numbers.size == audit.fewest_to_accept()
+}
+
+test "whichever errors are left out, it's the shortest mix of the others, if any works" (
+  audit: AnyAudit,
+) {
+  assessment = audit.assessed()
+  for mix in mixes() {
+    left_out = Set.of(numbers_of(mix))
+    fewest = audit.fewest_to_accept(mix) else {
+      expect suggest(assessment, left_out) fails :impossible
+      continue
+    }
+
+    Suggestion { numbers, is_fewest } = suggest(assessment, left_out)
+    expect audit.is_within_limits(mix_of(numbers)) and (mix_of(numbers) & mix) == 0
+    expect is_fewest and numbers.size == fewest
+  }
 }
 
 test "the largest errors, all one way and each counted many times over, don't overflow" {

@@ -1,7 +1,7 @@
 import json
 import tasks
 import server/scenarios { Reply, anonymous }
-import /src/any_audit { AnyAudit, error_count, mix_of }
+import /src/any_audit { AnyAudit, error_count, mix_of, mixes, numbers_of }
 import /src/entry { Amount, Money }
 import /src/samples
 import /src/scenes { Scene, refusal, sign_up, with_server }
@@ -365,5 +365,29 @@ test "a search that stops early doesn't say that there's no suggestion" {
     }
 
     expect refusal(audit.suggest("1")) == "409 search_stopped"
+  })
+}
+
+test "any company's errors that are left out count as they do by hand" (drawn: AnyAudit) {
+  with_server(() => {
+    audit = Scene.of(drawn)
+    for left_out in mixes() {
+      reply = audit.suggest(numbers_of(left_out).map(number => "{number}").join(","))
+      fewest = drawn.fewest_to_accept(left_out) else {
+        expect refusal(reply) == "409 no_suggestion"
+        continue
+      }
+
+      numbers = numbers_in(reply, "accept")
+      expect numbers.size == fewest and (mix_of(numbers) & left_out) == 0
+
+      var after = drawn
+      for number in numbers { after = after.with_status(number - 1, :accepted) }
+      expect after.is_within_limits()
+      expect (cents(reply, "afterward.profit.net"), cents(reply, "afterward.assets.net"))
+        == after.added_by()
+      expect numbers_in(reply, "afterward.uncorrected")
+        == [1, 2, 3, 4, 5].filter(number => after.status(number - 1) is :open | :disputed | :waived)
+    }
   })
 }
