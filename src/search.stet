@@ -1,5 +1,6 @@
 // Picks a few choices that together close some gaps. That's a hard problem in general, so this
 // makes a good guess, and then looks for a smaller answer for as long as its budget lasts.
+import random
 
 // A gap is closed if `slack`, plus the gains of the choices that were picked, is at least 0.
 pub data Gap { slack: i128, gains: List<i128> }
@@ -19,7 +20,7 @@ pub fn close(gaps: [Gap], choices: Size, budget: Int = usual_budget) -> Found {
     fail NotFound.impossible
   }
 
-  guess = first_guess(gaps, choices)
+  guess = greedy_guess(gaps, choices)
   var search = Search { picks: Picks.new(gaps), choices, budget, best_gains: gaps.map(best_gains) }
   for size in 0..(guess?.size else (choices + 1)) {
     if search.extend(gaps, 0, size) {
@@ -27,19 +28,60 @@ pub fn close(gaps: [Gap], choices: Size, budget: Int = usual_budget) -> Found {
     }
 
     if search.budget == 0 {
-      return Found { picked: guess else fail NotFound.gave_up, is_fewest: false }
+      picked = guess else guess_again(gaps, choices, budget) else fail NotFound.gave_up
+      return Found { picked, is_fewest: picked.size == size }
     }
   }
 
   Found { picked: guess else fail NotFound.impossible, is_fewest: true }
 }
 
-fn first_guess(gaps: [Gap], choices: Size) -> List<Size>? {
+fn greedy_guess(gaps: [Gap], choices: Size) -> List<Size>? {
   var guess = Picks.new(gaps)
   guess.pick_greedily(gaps, choices)
   if not guess.closes_all() { return none }
   guess.drop_needless(gaps)
   guess.picked.sorted()
+}
+
+// The first guess can pass every answer by. These start from every choice and then from random
+// ones, and the shortest wins. The seed is fixed, so the same gaps always get the same answer.
+fn guess_again(gaps: [Gap], choices: Size, budget: Int) -> List<Size>? {
+  var rng = random.new(1), guesses = List<List<Size>>()
+
+  // A guess weighs each choice up to `choices / 2` times, so this is a few budgets' worth of work.
+  for attempt in 0..(8 * budget).ceil_div(choices * choices) {
+    share = if attempt == 0 { 1.0 } else { rng.float() }
+    start = List.filled_by(choices, _ => rng.chance(share))
+    if guess_from(gaps, start) is some(guess) { guesses.push(guess) }
+  }
+
+  guesses.min_by(guess => guess.size)
+}
+
+// A guess that begins with the choices that are true in `start`, and may drop those or add others.
+fn guess_from(gaps: [Gap], start: [Bool]) -> List<Size>? {
+  changes = try greedy_guess(gaps.map(gap => gap.seen_from(start)), start.size)
+  var guess = Picks.new(gaps)
+  for choice, is_picked in start {
+    if is_picked != changes.has(choice) { guess.add(gaps, choice) }
+  }
+
+  guess.drop_needless(gaps)
+  guess.picked
+}
+
+// What's left of a gap once `start` is picked. Picking one of those again drops it.
+fn Gap.seen_from(self, start: [Bool]) -> Gap {
+  var seen = self
+  for choice, is_picked in start {
+    if is_picked {
+      seen.slack += @gains[choice]
+      seen.gains[choice] = -@gains[choice]
+    }
+  }
+
+  seen
 }
 
 // Some choices, and each gap's slack once they're picked.

@@ -1,3 +1,5 @@
+import random
+
 // Three gaps, which are closed by picking every choice, with `spare` left over.
 fn gaps_of(choices: [[i8; 3]], spare: [u8; 3]) -> List<Gap> {
   List.filled_by(3, at => {
@@ -6,16 +8,27 @@ fn gaps_of(choices: [[i8; 3]], spare: [u8; 3]) -> List<Gap> {
   })
 }
 
+// Three gaps, which may have no answer.
+fn gaps_from(choices: [[i8; 3]], slacks: [i8; 3]) -> List<Gap> {
+  List.filled_by(3, at => {
+    Gap { slack: i128(slacks[at]), gains: choices.map(choice => i128(choice[at])) }
+  })
+}
+
 fn closes(gaps: [Gap], picked: [Size]) -> Bool {
   gaps.all(gap => gap.slack + picked.sum(choice => gap.gains[choice]) >= 0)
 }
 
-fn expect_as_by_every_set(gaps: [Gap]) {
+fn fewest_of_every_set(gaps: [Gap]) -> Size? {
   sets = List.filled_by(256, set => {
     List.filled_by(8, at => Size(at)).filter(at => (set >> at) % 2 == 1)
   })
 
-  fewest = sets.filter(picked => closes(gaps, picked)).map(picked => picked.size).min() else {
+  sets.filter(picked => closes(gaps, picked)).map(picked => picked.size).min()
+}
+
+fn expect_as_by_every_set(gaps: [Gap]) {
+  fewest = fewest_of_every_set(gaps) else {
     expect close(gaps, 8) fails :impossible
     return
   }
@@ -33,9 +46,7 @@ test "if picking every choice may not work, it fails just when no set does" (
   choices: [[i8; 3]; 8],
   slacks: [i8; 3],
 ) {
-  expect_as_by_every_set(List.filled_by(3, at => {
-    Gap { slack: i128(slacks[at]), gains: choices.map(choice => i128(choice[at])) }
-  }))
+  expect_as_by_every_set(gaps_from(choices, slacks))
 }
 
 // Two gaps, which are closed just when the gains add up to `total`.
@@ -73,4 +84,41 @@ test "an answer is only called the fewest once smaller ones are ruled out" {
   gaps = [Gap { slack: -10, gains: [6, 10, 0] }, Gap { slack: -10, gains: [6, 0, 10] }]
   expect close(gaps, 3) == Found { picked: [1, 2], is_fewest: true }
   expect not close(gaps, 3, budget: 0).is_fewest
+}
+
+test "an answer that's too long to search for is still found if the first guess passes it by" {
+  // It takes both large gains and all 18 ones. The first guess gets to the large ones too late.
+  gains = List.filled(10, -1) + List.filled(18, 1) + [1_000, -900]
+  expect close(adding_up_to(118, gains), 30, budget: 1_000)
+    == Found { picked: List.filled_by(20, at => Size(at + 10)), is_fewest: false }
+}
+
+test "among 40 choices of very different sizes, it finds an answer that's known to exist" {
+  var rng = random.new(each(0..20))
+  var gaps = List<Gap>()
+  answer = List.filled_by(40, at => Size(at)).filter(_ => rng.chance(0.5))
+  for _ in 0..2 {
+    gains = List.filled_by(40, _ => rng.between(-9, 9) * 10.pow(rng.below(4)))
+    exact = adding_up_to(answer.sum(choice => gains[choice]), gains)
+    gaps += exact.map(gap => Gap { ..gap, slack: gap.slack + 50 })
+  }
+
+  picked = close(gaps, 40, budget: 20_000).picked
+  expect closes(gaps, picked) and Set.of(picked).size == picked.size
+  expect picked.all(choice => not closes(gaps, picked.filter(other => other != choice)))
+}
+
+test "however soon the budget runs out, an answer works and is only called the fewest if it is" (
+  choices: [[i8; 3]; 8],
+  slacks: [i8; 3],
+  budget: u8,
+) {
+  gaps = gaps_from(choices, slacks)
+  found = close(gaps, 8, Int(budget)) catch why {
+    if why is :impossible { expect fewest_of_every_set(gaps) is none }
+    return
+  }
+
+  expect closes(gaps, found.picked) and Set.of(found.picked).size == found.picked.size
+  if found.is_fewest { expect found.picked.size == fewest_of_every_set(gaps) }
 }
