@@ -140,8 +140,13 @@ data Member is Json { id: Text, name: Text }
 data Team is Json { members: List<Member> }
 data Numbered is Json { number: Int }
 data Summary is Json { conclusion: Text, uncorrected: List<Numbered>, withdrawn: List<Numbered> }
-data Suggestion is Json { accept: List<Numbered> }
+data Suggestion is Json { accept: List<Numbered>, afterward: Summary }
 data Progress is Json { revision: Int, conclusion: Text?, referrals: List<Numbered> }
+
+// The path of a suggestion that leaves out the numbers up to `last`.
+fn leaving_out(id: Str, last: Int) -> Url {
+  "/audits/{id}/suggestion?leave_out={List.filled_by(last, at => "{at + 1}").join(",")}"
+}
 
 fn sign_off(id: Str, manager: web.Client, partner: web.Client, reviewer: web.Client) {
   progress = json.decode<Progress>(send(partner, "GET", "/audits/{id}/sign-off"))
@@ -182,6 +187,14 @@ fn main() {
   summary = json.decode<Summary>(send(manager, "GET", "/audits/{id}/summary"))
   if summary.conclusion != "outside_limits" or summary.uncorrected.size != difference_count - 1 {
     panic("the summary is wrong")
+  }
+
+  send_refused(manager, "GET", leaving_out(id, difference_count), "", 409)
+  other = json.decode<Suggestion>(send(manager, "GET", leaving_out(id, 500)))
+  if other.accept.any(each => each.number <= 500)
+      or other.afterward.uncorrected.count(each => each.number <= 500) != 499
+      or other.afterward.conclusion != "within_limits" {
+    panic("the suggestion doesn't leave out the first 500")
   }
 
   for suggested in json.decode<Suggestion>(send(manager, "GET", "/audits/{id}/suggestion")).accept {
@@ -240,6 +253,7 @@ fn main() {
   }
 
   _ = send(manager, "GET", "/audits/{id}/suggestion")
+  _ = send(manager, "GET", leaving_out(id, difference_count))
 
   // The stranger's quota runs out while there's still room for everyone else.
   status = post_until_refused(sign_up("stranger"), "/audits", opening)
