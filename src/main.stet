@@ -18,6 +18,8 @@
 // - A large or answered error vanishes. stored_figures.stet proves that only a partner withdraws
 //   it, and `summaries.summary_of` that it's still listed.
 // - A suggestion leaves the totals outside their limits. `suggest` checks each one.
+// - A suggestion asks for an error that's left out, or stops counting it. See `suggest`'s claims.
+// - Asking for a suggestion changes an audit. Its route is a `read`, so it can't save.
 // - An audit is signed by the wrong people, or for the wrong conclusion. See `SignOff`'s claims,
 //   `State.rules` and stored_figures.stet.
 // - Signatures outlast a new error. `State.rules` refuses that, whichever route tries.

@@ -5,16 +5,37 @@ import ./search { Gap }
 // `is_fewest` is false if there were too many errors to rule out a shorter list.
 pub data Suggestion { numbers: List<Int>, is_fewest: Bool }
 
-// The errors in `left_out` aren't asked for, but they still count, so it can fail to find an
-// answer. Without them there's always one, since accepting every correction leaves nothing to
-// total.
+// The errors in `left_out` aren't asked for. They still count, so there may be no answer.
 pub fn suggest(assessment: Assessment, left_out: Set<Int> = Set()) -> Suggestion {
   claim if succeeds {
     assessment.after_accepting(result.numbers).is_within_limits()
   }
 
-  candidates = assessment.uncorrected().filter(item => not left_out.has(item.number))
-  found = search.close(gaps(assessment, candidates), candidates.size)
+  claim if succeeds { result.numbers.all(number => not left_out.has(number)) }
+
+  // An error that's left out keeps its status and its amounts in the figures afterward.
+  claim if succeeds {
+    afterward = assessment.after_accepting(result.numbers)
+    every at, item in assessment.items {
+      if left_out.has(item.number) { afterward.items[at] == item }
+    }
+  }
+
+  claim if fails {
+    assessment.items.any(item => item.is_uncorrected() and left_out.has(item.number))
+  }
+
+  candidates =
+    assessment.items.filter(item => { item.is_uncorrected() and not left_out.has(item.number) })
+
+  found = search.close(gaps(assessment, candidates), candidates.size) catch why {
+    if not assessment.uncorrected().any(item => left_out.has(item.number)) {
+      panic("accepting every correction leaves nothing to total")
+    }
+
+    fail why
+  }
+
   numbers = found.picked.map(at => candidates[at].number)
   if assessment.after_accepting(numbers).conclusion() is not :within_limits {
     panic("the search's answer brings the totals within limits")
