@@ -143,6 +143,14 @@ A refusal is `{"error": code, "message": text}`. A write can be retried safely u
 - **The summary's amounts** are what correcting would add, so an overstated profit is negative. It
   has each error, the increases, the decreases, each year's part and the net. Each ratio is shown as
   in the `draft`, as it will be `reported` with the accepted corrections, and fully `corrected`.
+- **A suggestion can leave out errors** that the client won't correct, as in
+  `…/suggestion?leave_out=1,4`, in any order. `accept` and `is_fewest` then go by the other
+  uncorrected errors, and those left out still count in `afterward`. Naming one that's accepted or
+  withdrawn has no effect, and nothing is remembered. A number that the audit doesn't have gets 400
+  `unknown_difference`, and anything but whole numbers with commas between them gets `bad_request`.
+- **If the other errors can't bring the totals within limits,** the suggestion gets 409
+  `no_suggestion`. With over 16 of them, the search may stop before it has found a list or ruled
+  them all out. That's 409 `search_stopped`, and a list may still exist. Either way, leave fewer out.
 - **Only a partner withdraws** an error that's referred, that the client has answered, or that's
   over a limit alone. The rest of the team get 403 `wrong_role`, which says why. The summary's
   `withdrawn` lists every withdrawn error in number order, with its `number`, `description`, `year`,
@@ -208,6 +216,8 @@ Also proved:
   stale revision. Otherwise they record what they're given.
 - The function that builds the summary lists each withdrawn error that it's given, by its number and
   with its own amounts, and no other. The rest of each entry is only tested.
+- The function that makes a suggestion never asks for an error that it's told to leave out, and
+  accepting its list leaves that error's status and amounts as they were.
 - `POST /join` only makes an account once the request has passed the test of the join code, and no
   other route calls the library's sign-up. That the test takes just the right code, and that the
   code is never logged, saved or sent back, are only tested.
@@ -221,8 +231,9 @@ The proofs cover calls that return, so they don't rule out a panic, which fails 
 saves nothing. They take the store's word for what it saves, and sign-in's for who is calling. They
 judge each change, and don't look again at rows that an earlier release saved.
 
-Checked on every call: that accepting the suggested corrections brings the totals within limits, and
-each account's quotas.
+Checked on every call: that accepting the suggested corrections brings the totals within limits, that
+a suggestion is only refused for want of a list if an uncorrected error is left out, and each
+account's quotas.
 
 Only tested:
 - That the routes pass on what was sent, such as the postings, an answer, a revision or
@@ -231,8 +242,10 @@ Only tested:
 - That a draft which ties is taken, that it books the corrections which were listed, the order of
   its refusals and gaps, its `conditions_turned`, when it counts as a repeat, and that it leaves the
   limits and the conditions alone. Generated companies' drafts are compared with the same model.
-- That a suggestion is always found, and is the shortest possible. With over 16 uncorrected errors
-  the search may stop early, and `is_fewest` is then false.
+- That a suggestion is always found if nothing is left out, that `no_suggestion` means there's none,
+  and that a list is the shortest possible. With over 16 errors to choose from the search may stop
+  early, and `is_fewest` is then false.
+- How `leave_out` is read, and that the reply's `afterward` has the errors that were left out.
 - That no whole reply to the client, refusals included, depends on the limits. The test plays one
   audit under two sets of limits, and doesn't compare how long a reply takes.
 - That the summary and the suggestion give the revision of their own figures.
