@@ -4,7 +4,8 @@
 
 - What should a suggestion be if no mix of the errors that aren't left out brings the totals within
   limits, as when the only error is over a limit and is left out? The ticket doesn't say, and any
-  list would break rule 4, so it's refused with 409 `no_suggestion`. Would the closest list help?
+  list would break rule 4, so it's refused with 409 `no_suggestion`, or `search_stopped` if there
+  were too many mixes to be sure. Would the manager want the closest list instead?
 
 ## Rules that must always hold
 

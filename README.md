@@ -150,7 +150,8 @@ A refusal is `{"error": code, "message": text}`. A write can be retried safely u
   `unknown_difference`, and anything but whole numbers with commas between them gets `bad_request`.
 - **If the other errors can't bring the totals within limits,** the suggestion gets 409
   `no_suggestion`. With over 16 of them, the search may stop before it has found a list or ruled
-  them all out. That's 409 `search_stopped`, and a list may still exist. Either way, leave fewer out.
+  them all out. That's 409 `search_stopped`, and a list may still exist. Either way, leave fewer
+  out.
 - **Only a partner withdraws** an error that's referred, that the client has answered, or that's
   over a limit alone. The rest of the team get 403 `wrong_role`, which says why. The summary's
   `withdrawn` lists every withdrawn error in number order, with its `number`, `description`, `year`,
@@ -231,8 +232,8 @@ The proofs cover calls that return, so they don't rule out a panic, which fails 
 saves nothing. They take the store's word for what it saves, and sign-in's for who is calling. They
 judge each change, and don't look again at rows that an earlier release saved.
 
-Checked on every call: that accepting the suggested corrections brings the totals within limits, that
-a suggestion is only refused for want of a list if an uncorrected error is left out, and each
+Checked on every call: that accepting the suggested corrections brings the totals within limits,
+that a suggestion is only refused for want of a list if an uncorrected error is left out, and each
 account's quotas.
 
 Only tested:
