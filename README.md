@@ -168,7 +168,8 @@ A refusal is `{"error": code, "message": text}`. A write can be retried safely u
 ## What's proved, and what's tested
 
 Proved about the figures, for any company. The proofs compare the code with src/books.stet, which
-books each posting to its line and adds the lines up.
+books each posting to its line and adds the lines up. They test a loan condition as the service
+does, without dividing, so with a negative denominator "met" may not be what the loan means by it.
 - Every correction's debits equal its credits to the cent.
 - What each correction does to profit, assets and each loan ratio is what booking it would do.
 - Last year's reversal takes that error out of this year's income and expenses in full, moves it to
@@ -178,17 +179,16 @@ books each posting to its line and adds the lines up.
 - The totals are within limits just when the statements with the accepted corrections, and the fully
   corrected ones, are no further apart than the limits and agree on every loan condition.
 - If any two mixes of corrections differ on whether a loan condition is met, every error that moves
-  that condition is referred to the partner. No other error is, and each referral names just those
-  conditions.
+  that condition is referred to the partner, unless it's withdrawn. No other error is, and each
+  referral names just those conditions.
 
 Proved about what's saved, for every route:
-- A signature is only added if the client has answered all of the audit's stored errors, and its
-  conclusion is the one that they and the stored terms give. A partner's also needs their own review
-  of each referral.
+- Nobody signs until every error is answered or withdrawn, and then only for the conclusion that the
+  stored errors and terms give. A partner also has to have reviewed each referral themselves.
 - An audit has a conclusion only once three different accounts have signed for that same one, as
   manager, partner and reviewer. Each signs as themselves, and nobody ever has two roles on an audit.
-- No error is added or changed, and no terms are, without raising the revision and clearing the
-  reviews and signatures. The revision never goes down, and they last until it goes up.
+- A new or changed error, or a change of terms, raises the revision and clears the reviews and
+  signatures. They're never cleared within a revision, and the revision never goes down.
 - Only a partner reviews, in their own name, and only until a partner has signed.
 - Only the team proposes or withdraws, and only a partner withdraws an error that's referred,
   answered or over a limit alone. Only the client answers, and only a partner changes the people or
@@ -197,28 +197,29 @@ Proved about what's saved, for every route:
   set back to open.
 - One of last year's errors is only added if it has both an income or expense line and an asset or
   liability line. It's stored with its reversal as the correction.
-- Revised terms keep each line that a difference uses, and its kind. They leave each of last year's
-  errors reversing as it's stored, unless it was withdrawn.
+- Revised terms keep each line that a difference uses, and its kind. They can't change how one of
+  last year's errors reverses, unless it was withdrawn.
 - While a correction is accepted, a balance only changes if that same change records the partner's
   word that the new ones are before corrections, or takes in a draft.
 - Only a partner adds a draft, in their own name. That reopens the conclusion, and no draft is ever
   changed or removed.
-- A draft is only added if its booked corrections are accepted, and it equals the terms with its
-  entries and each of those corrections once, on every line. The terms' balances gain its entries
-  and nothing else, so no correction is counted twice for being booked.
-- Once an audit has a draft, only a later one changes a balance, a booked correction stays accepted,
-  and the terms with the booked corrections always equal the latest draft. A signature is then only
-  added if those are all of the accepted corrections.
-- Every change adds an event to the history, in the name of whoever made it, who has to be on the
-  audit. No event is changed or removed.
+- A draft is only added if its booked corrections are accepted, and it ties: each line is the terms'
+  balance, plus the client's entries, plus each of those corrections once.
+- Taking a draft in adds just the client's entries to the terms' balances, so booking a correction
+  doesn't count it twice. Nothing checks that those entries don't repeat or undo a correction.
+- Once an audit has a draft, only a later one changes a balance, and a booked correction stays
+  accepted. So the latest draft's balances always tie, though a line's kind may have changed since.
+- Once an audit has a draft, nobody signs until the latest one books every accepted correction.
+- Every change to an audit adds an event to its history, in the name of whoever made it, who has to
+  be on the audit. No event is changed or removed.
 
 Also proved:
 - The functions that review and sign refuse only for the reasons that their claims list, such as a
   stale revision. Otherwise they record what they're given.
 - The function that builds the summary lists each withdrawn error that it's given, by its number and
   with its own amounts, and no other. The rest of each entry is only tested.
-- The function that makes a suggestion never asks for an error that it's told to leave out, and
-  accepting its list leaves that error's status and amounts as they were.
+- The function that makes a suggestion never asks for an error that it's told to leave out. That
+  error keeps its status and its amounts once the list is accepted.
 - `POST /join` only makes an account once the request has passed the test of the join code, and no
   other route calls the library's sign-up. That the test takes just the right code, and that the
   code is never logged, saved or sent back, are only tested.
@@ -228,13 +229,15 @@ Also proved:
 - The function that finds a draft's gaps lists just the lines that differ from the statements and
   corrections that it's given, each with the right amounts. Checking a draft saves nothing.
 
-The proofs cover calls that return, so they don't rule out a panic, which fails the request and
-saves nothing. They take the store's word for what it saves, and sign-in's for who is calling. They
-judge each change, and don't look again at rows that an earlier release saved.
+The proofs don't cover reading a request or writing its reply, which are only tested. They don't
+rule out a panic, which fails the request and saves nothing. They take the store's word for what it
+saves, and sign-in's for who is calling. They judge each change, and don't look again at rows that
+an earlier release saved.
 
-Checked on every call: that accepting the suggested corrections brings the totals within limits,
-that a suggestion is only refused for want of a list if an uncorrected error is left out, and each
-account's quotas.
+Checked on every call, which fails if the check does:
+- Accepting the suggested corrections brings the totals within limits.
+- A suggestion only gets `no_suggestion` or `search_stopped` if an uncorrected error is left out.
+- An account stays within its quotas.
 
 Only tested:
 - That the routes pass on what was sent, such as the postings, an answer, a revision or
@@ -245,7 +248,7 @@ Only tested:
   limits and the conditions alone. Generated companies' drafts are compared with the same model.
 - That a suggestion is always found if nothing is left out, that `no_suggestion` means there's none,
   and that a list is the shortest possible. With over 16 errors to choose from the search may stop
-  early, and `is_fewest` is then false.
+  early, and then `is_fewest` is false or the request gets `search_stopped`.
 - How `leave_out` is read, and that the reply's `afterward` has the errors that were left out.
 - That no whole reply to the client, refusals included, depends on the limits. The test plays one
   audit under two sets of limits, and doesn't compare how long a reply takes.
