@@ -1,6 +1,12 @@
 import json
-import server/scenarios { Reply, TestClient, anonymous, checkpoint, count_files_containing, start }
-import /src/scenes { refusal, with_server }
+import server/members
+import server/rules
+import server/saved_state
+import server/scenarios {
+  Reply, TestClient, anonymous, as_user, checkpoint, count_files_containing, start,
+}
+import /src/main
+import /src/scenes { Scene, new_audit, refusal, with_server }
 
 with scenarios
 
@@ -68,5 +74,62 @@ test "the join code is never logged, saved or sent back" {
     }
 
     expect since.places_reached(code).is_empty() and count_files_containing(code) == 0
+  })
+}
+
+test "a name with @ in it can't join, and a stranger is told about the join code first" {
+  with_server(() => {
+    name = each("cleo@acme.com", "a@b", "@x")
+    refused = send_login(anonymous(), "/join", name)
+    expect refusal(refused) == "400 bad_request"
+    expect refused.text_at("message").contains("choose a name without")
+    expect send_login(anonymous(), "/login", name).status() == 401
+
+    start(["JOIN_CODE={code}"])
+    expect refusal(send_login(anonymous(), "/join", name)) == "403 not_invited"
+    expect refusal(send_login(with_code(code), "/join", name)) == "400 bad_request"
+  })
+}
+
+test "names with punctuation, spaces or another script can join, and be added to an audit" {
+  with_server(() => {
+    audit = Scene()
+    for name in ["O'Brien", "J. Smith", "李明"] {
+      expect send_login(anonymous(), "/join", name).status() == 200
+      expect audit.add(name, "client").status() == 201
+    }
+  })
+}
+
+// Saves an account that an earlier release would have let join.
+fn save_account(name: Str) {
+  with saved_state.Store = database.open() {
+    password = members.hash_password("a long password", database)
+    database.change(rules.no_caller(), (_, tx) => {
+      _ = members.add_account(edit tx, name, password, database)
+    })
+
+    database.close()
+  }
+}
+
+fn main_with_cleo() -> u8 {
+  save_account("cleo@acme.com") catch e { panic("{e}") }
+  main.main()
+}
+
+test "an account that's already named by an address still works, and a partner is told the cure" {
+  scenarios.run(main_with_cleo, () => {
+    cleo = as_user("cleo").with_login(send_login(anonymous(), "/login", "cleo@acme.com"))
+    id = cleo.post("/audits", new_audit("her own")).text_at("id")
+    expect cleo.get("/audits/{id}").text_at("your_role") == "partner"
+
+    audit = Scene()
+    refused = audit.add("cleo@acme.com", "client")
+    expect refusal(refused) == "400 bad_request"
+    expect refused.text_at("message").contains("join under a name without @")
+    expect cleo.get(audit.path).status() == 404
+    expect audit.add("nobody@acme.com", "client").text_at("message")
+      == "name: isn't the name of an account"
   })
 }
