@@ -101,6 +101,43 @@ test "names with punctuation, spaces or another script can join, and be added to
   })
 }
 
+type NamePart = word | ascii(u8) | other(Char)
+
+fn NamePart.text(self) -> Text {
+  match self {
+    :word => "Cleo"
+    :ascii(byte) => "{Char(byte % 128)}"
+    :other(char) => "{char}"
+  }
+}
+
+fn Scene.expect_added_if_joined(self, name: Str) {
+  joined = send_login(anonymous(), "/join", name)
+  if joined.status() != 200 {
+    expect joined.status() == 400 and send_login(anonymous(), "/login", name).status() != 200
+    return
+  }
+
+  added = @add(name, "client")
+  expect added.status() == 201 and added.text_at("id") == joined.text_at("id")
+  expect as_user("newcomer").with_login(joined).get(@path).text_at("your_role") == "client"
+}
+
+test "whoever can join can be added to an audit by that name" (parts: [NamePart; 4]) {
+  with_server(() => Scene().expect_added_if_joined(parts.map(part => part.text()).join("")))
+}
+
+test "so can a name with any ASCII character at its start, inside it or at its end" {
+  with_server(() => {
+    (audit, shape) = (Scene(), each("?cleo", "cleo?acme", "cleo?"))
+    for byte in 1..128 {
+      // The number keeps apart names that differ only in case.
+      name = shape.replace("cleo", "cleo{byte}").replace("?", "{Char(u8(byte))}")
+      audit.expect_added_if_joined(name)
+    }
+  })
+}
+
 // Saves an account that an earlier release would have let join.
 fn save_account(name: Str) {
   with saved_state.Store = database.open() {
