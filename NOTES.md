@@ -36,6 +36,7 @@
 15. An error that's left out of a suggestion is never asked for, and still counts as uncorrected in
     every figure.
 16. Asking for a suggestion changes nothing, so a signed audit stays signed.
+17. Any account that joins from now on can be added to an audit by its name.
 
 ## Other rules that a user would notice
 
@@ -90,8 +91,9 @@
   `signers_disagree`, until the conclusion is reopened.
 - With no join code set, anyone can sign up. With one, `not_invited` comes before any refusal of the
   name or the password. Wrong codes aren't counted, and accounts that already exist keep working.
-- A partner can add any account by name without asking it. The service knows accounts and not
+- A partner can add an account by name without asking it. The service knows accounts and not
   people, so the firm has to see that the reviewer is really someone else.
+- The refusal of a name with `@` comes before any refusal of the password, and before `taken`.
 - Someone who is removed can only come back in the same role, and a signature of theirs stands. A
   partner can't remove themselves. Accounts and audits can't be deleted or renamed.
 - Amounts are in one currency, to two places. A balance in the terms, a limit or an entry's debits

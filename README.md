@@ -93,6 +93,9 @@ A refusal is `{"error": code, "message": text}`. A write can be retried safely u
 `Idempotency-Key` header. Audits, differences, drafts and history come in pages, so pass a page's
 `next` as `?from=`.
 
+- **An account's name** can't have `@` in it, since nothing checks that an address is really
+  someone's. Joining with one gets 400 `bad_request`. An account that's already named by an address
+  still works, but a partner who adds it gets 400, so its owner has to join under another name.
 - **Statements** are the draft, before any correction, and have to balance as a trial balance does.
   A line's kind is `asset`, `liability`, `equity`, `income` or `expense`.
 - **Revised statements** have to leave out the accepted corrections, or the ratios count them twice.
@@ -253,6 +256,7 @@ Only tested:
 - That no whole reply to the client, refusals included, depends on the limits. The test plays one
   audit under two sets of limits, and doesn't compare how long a reply takes.
 - That the summary and the suggestion give the revision of their own figures.
+- That any name which can join can be added to an audit.
 - That outsiders see nothing, and what an event says was done.
 - That unbalanced statements and unknown names are refused, and the comparison of the lines' kinds
   in old and revised terms, which the route shares with its rule.

@@ -24,6 +24,7 @@
 //   `State.rules` and stored_figures.stet.
 // - Signatures outlast a new error. `State.rules` refuses that, whichever route tries.
 // - A stranger signs up without the join code. See a claim below, and `accounts.join`'s.
+// - Someone joins who can't be added to an audit. `accounts.join` refuses an email address.
 // - One account fills the server. `State.rules` has quotas on its changes and on their size.
 // - An outsider reads an audit. A claim below, and `access.find_viewer`'s, refuse that.
 // - The client learns the limits. See `access.limits_are_hidden`, and the test in main.tests.

@@ -3,6 +3,7 @@
 import error
 import settings
 import sha256
+import server/account
 import server/http { Anyone, NoLimit, Request, Response, SignedIn }
 import server/members
 import server/verbs { Verbs }
@@ -42,6 +43,11 @@ fn join(_: Anyone<NoLimit>, request: Request) -> Response {
   // This comes first, so that a stranger can't learn which names are taken.
   if not settings.Given<JoinCode>.get().admits(request) {
     fail error.forbidden("joining needs the right Join-Code header", code: "not_invited")
+  }
+
+  // server/members takes such a name for an address, and nobody can add it until that's confirmed.
+  if account.text_in(request, "name").has('@') {
+    fail error.bad_request("choose a name without @, since nothing checks that an address is yours")
   }
 
   members.sign_up_by_name(request, database)

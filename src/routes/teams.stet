@@ -2,6 +2,7 @@
 import error
 import json { Json }
 import server/http { Request, Response, SignedIn }
+import server/members
 import server/private_rows { Private }
 import server/verbs { Verbs }
 import /src/access
@@ -35,7 +36,7 @@ data NewMember is Json { name: Name, role: Role }
 fn add(caller: SignedIn<Text>, request: Request, id: Str, new: NewMember) -> Response {
   database.write(request, caller, (state, tx) => {
     viewer = access.viewer(state, tx.user_id, id, :manage_team)
-    member = error.check_field("name", tx.members.by_name(new.name), "isn't the name of an account")
+    member = account_named(tx.members, new.name)
     if viewer.seat(state, member.id) is some(seat) {
       if seat.role != new.role {
         fail error.conflict("they can only ever be this audit's {seat.role}", code: "role_is_fixed")
@@ -52,6 +53,18 @@ fn add(caller: SignedIn<Text>, request: Request, id: Str, new: NewMember) -> Res
 
     http.json_of(201, Member { id: member.id, name: member.name, role: new.role })
   })
+}
+
+// An earlier release let people join under an email address, which may not be their own.
+fn account_named(accounts: members.Members, name: Str) -> members.Member {
+  if accounts.any_by_name(name)?.unconfirmed == true {
+    why = error.bad_request(
+      "nothing has checked that this address is theirs, so they have to join under a name without @"
+    )
+    fail error.with_field(why, "name")
+  }
+
+  error.check_field("name", accounts.by_name(name), "isn't the name of an account")
 }
 
 // Removing someone who has already been removed succeeds, and changes nothing.
