@@ -2,7 +2,7 @@
 import json
 import server/access_test { Customer }
 import server/request_search
-import server/scenarios { anonymous, kill, start }
+import server/scenarios { anonymous, as_user, kill, served_routes, start, stored_rows }
 import server/two_worlds
 import ./samples
 import ./scenes { Scene, new_audit, sign_up, with_server }
@@ -161,6 +161,99 @@ test "the client can't tell from a withdrawal whether the error was over a limit
     expect audit.client.post("{audit.path}/signatures", signature).status() == 403
     expect audit.client.get("{audit.path}/differences/1").text_at("status") == "withdrawn"
   })
+}
+
+// Leaves the audit's partner too little room for even a small error.
+fn use_up_quota(audit: Scene) {
+  // Short names take far more memory than JSON, which keeps this quick.
+  names = List.filled_by(200, at => "{at}")
+  lines = names.map(name => "\"{name}\":\{\"kind\":\"asset\",\"balance\":0},").join("")
+  formula = json.object().put("add", names[..100]).put("subtract", names[100..]).finish()
+  conditions = names[..20].map(name => {
+    "\{\"name\":\"{name}\",\"must_be\":\"at_most\",\"limit\":1,"
+      + "\"numerator\":{formula},\"denominator\":{formula}}"
+  })
+
+  large = samples.example_without_loan()
+    .replace(`"payables":`, lines + `"payables":`)
+    .replace("[]", "[{conditions.join(",")}]")
+  for (path, body) in [
+    ("/audits", new_audit("large", large)),
+    ("/audits", new_audit("small")),
+    ("{audit.path}/differences", audit.proposal("costs", "cash", 1)),
+  ] {
+    while audit.partner.post(path, body).status() == 201 {}
+    expect audit.partner.post(path, body).text_at("message") == "you've stored too much"
+  }
+}
+
+// The library's tables count too, apart from sessions, of which an account can only have 20.
+fn stored_bytes() -> Int {
+  rows = stored_rows().filter(row => not row.table.starts_with("kit_member_sessions"))
+  rows.sum(row => row.key.size + row.value.size)
+}
+
+// A new route that writes has to be added to this test's list.
+test "once an account is full, nothing that it sends makes the store grow, with keys or without" {
+  set_time_limit(5m)
+  with_server(() => {
+    (audit, other) = (Scene(), Scene("other"))
+    (path, full) = (audit.path, audit.partner)
+    gone = audit.add("acmeauditor", "auditor").text_at("id")
+    expect other.add("acmepartner", "client").status() == 201
+    expect other.propose("costs", "cash", 1).status() == 201
+    (answer, waive) = ("{other.path}/differences/1/answer", `{"answer":"waive"}`)
+    expect full.put(answer, waive).status() == 200
+    expect audit.propose("costs", "cash", 1).status() == 201
+    expect full.delete("{path}/team/{gone}").status() == 204
+    balances =
+      Map.of(samples.terms().statements.lines.entry_list(), line => (line.key, line.value.balance))
+    draft = json.object().put("balances", balances).finish()
+    expect audit.take_draft(draft).status() == 201
+
+    use_up_quota(audit)
+    revision = audit.progress().int_at("revision")
+    login = `{"name":"acmepartner","password":"acmepartner password"}`
+    requests: List<(Text, Text, Text)> = [
+      ("POST", "/join", login),
+      ("POST", "/login", login),
+      ("POST", "/audits", new_audit("acme")),
+      ("PUT", "{path}/terms", samples.terms_json),
+      ("PUT", "{path}/terms", samples.terms_json.replace("250", "300")),
+      ("POST", "{path}/team", `{"name":"acmemanager","role":"manager"}`),
+      ("DELETE", "{path}/team/{gone}", ""),
+      ("POST", "{path}/differences", audit.proposal("costs", "cash", 1)),
+      ("PUT", answer, waive),
+      ("PUT", answer, `{"answer":"accept"}`),
+      ("POST", "{path}/differences/1/withdrawal", `{"reason":"none"}`),
+      ("POST", "{path}/drafts", draft),
+      ("POST", "{path}/drafts/check", draft),
+      ("POST", "{path}/reviews", "\{\"revision\":{revision},\"differences\":[1]}"),
+      ("POST", "{path}/signatures", "\{\"revision\":{revision},\"conclusion\":\"within_limits\"}"),
+      ("POST", "/logout", ""),
+    ]
+
+    for (method, route) in served_routes() {
+      expect method == "GET" or requests.any(each => each.0 == method and fits(route, each.1))
+    }
+
+    before = stored_bytes()
+    for round in 0..40 {
+      by = as_user("full").with_login(anonymous().post("/login", login))
+      for at, (method, target, body) in requests {
+        sender = if round % 2 == 0 { by } else { by.with_header("idempotency-key", "{round} {at}") }
+        expect sender.call(method, target, body).status() is 200 | 201 | 204 | 409
+      }
+    }
+
+    expect stored_bytes() - before < 2_000
+  })
+}
+
+fn fits(route: Str, path: Str) -> Bool {
+  (parts, given) = (route.split('/').list(), path.split('/').list())
+  parts.size == given.size
+    and every at, part in parts { part.starts_with(":") or part == given[at] }
 }
 
 // This sends thousands of generated requests, and fails if one breaks a rule in state.stet, causes
