@@ -37,6 +37,7 @@
     every figure.
 16. Asking for a suggestion changes nothing, so a signed audit stays signed.
 17. Any account that joins from now on can be added to an audit by its name.
+18. No request takes an account past its share of the server, and no retry is done twice.
 
 ## Other rules that a user would notice
 
@@ -61,9 +62,9 @@
   moves that condition goes to the partner, even one that the client accepted.
 - A condition is tested without dividing, as numerator against limit × denominator, even if the
   denominator is zero or negative.
-- A change at a limit is refused, and nothing ever frees room. So an audit with 1,000 differences
-  stays signed when another error is found, and one whose only partner has used up a quota can't be
-  signed or handed over.
+- A change at a limit is refused, and only kept replies ever give their room back. So an audit with
+  1,000 differences stays signed when another error is found, and one whose only partner has used up
+  a quota can't be signed or handed over.
 - The suggestion's `afterward` has no `revision` of its own, since none has those figures yet.
 - `leave_out` is only read once the caller may see the suggestion, and `bad_request` comes before
   `unknown_difference`. A whole number is just digits, however many, so `-1` and `+1` get
@@ -104,5 +105,9 @@
 - An account can make 50,000 changes. Opening an audit, revising its terms or taking a draft counts
   as 20. It can also store 100 MB, which is room for four of the largest audits without their
   drafts. Past either, its changes get 409.
+- A kept reply counts as its size, a quarter more, and 500 bytes for its key. It stops counting at
+  the end of the next day, in UTC.
+- A write that changes nothing still uses up its key, so that its retry can't undo a later change.
+  So with no room left it gets 409 under a new key, and works without one.
 - Removing someone counts as no change, and still works when a quota or the server's memory is used
   up. On a full disk it can use the store's reserve.

@@ -165,6 +165,11 @@ A refusal is `{"error": code, "message": text}`. A write can be retried safely u
   terms. That clears the reviews and signatures, which stay in the history. The summary and the
   suggestion each have the `revision` that their figures belong to, so sign for the one that you
   read.
+- **An account can store 100 MB,** and then gets 409 "you've stored too much". That includes the
+  reply to each write that has an `Idempotency-Key`, which is kept for a day and counts for up to
+  two. A retry of a write that was done is never refused for the quota. Sizes are estimates, so allow
+  a margin of a quarter: the fullest accounts that we could make took about 120 MB of memory. The
+  store's files also hold old versions of rows until it rewrites them, so they can be larger.
 - **A change at a limit is refused,** and NOTES.md lists the limits. A refused error reopens
   nothing, so a signed audit that already has 1,000 differences stays signed when another is found.
 

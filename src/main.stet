@@ -25,7 +25,8 @@
 // - Signatures outlast a new error. `State.rules` refuses that, whichever route tries.
 // - A stranger signs up without the join code. See a claim below, and `accounts.join`'s.
 // - Someone joins who can't be added to an audit. `accounts.join` refuses an email address.
-// - One account fills the server. `State.rules` has quotas on its changes and on their size.
+// - One account fills the server. `State.rules` has quotas on its changes and on their size, which
+//   includes the replies that are kept for its retries. A claim below has every route count those.
 // - An outsider reads an audit. A claim below, and `access.find_viewer`'s, refuse that.
 // - The client learns the limits. See `access.limits_are_hidden`, and the test in main.tests.
 
@@ -39,6 +40,7 @@ import server/members
 import server/private_rows
 import server/saved_state
 import ./access
+import ./kept_replies { key_lifetime }
 import ./outcomes
 import ./routes/accounts
 import ./routes/audits
@@ -55,6 +57,9 @@ claim never uses private_rows.read_as except [access.find_viewer, state.State.ru
 
 // Only `join` asks for the join code. package.stet rules out the other ways to sign up.
 claim never uses members.sign_up_by_name except [accounts.join]
+
+// Only `state.write` counts the reply that the store keeps for an idempotency key.
+claim never uses saved_state.Database.write except [state.write]
 
 fn add_routes(edit router: http.Router<Text>) {
   accounts.add_routes(edit router)
@@ -87,7 +92,8 @@ pub fn main() {
   // Check the settings first, since opening the data may upgrade it, and that can't be undone.
   http_config.validate(host)
   join_code = accounts.JoinCode.from_settings()
-  with saved_state.Store = database.open(), settings.Given = settings.give(join_code) {
+  options = saved_state.Options { idempotency_key_ttl: key_lifetime }
+  with saved_state.Store = database.open(options), settings.Given = settings.give(join_code) {
     cores.each(config.core_count(port), _ => {
       http.serve(
         host,

@@ -163,30 +163,6 @@ test "the client can't tell from a withdrawal whether the error was over a limit
   })
 }
 
-// Leaves the audit's partner too little room for even a small error.
-fn use_up_quota(audit: Scene) {
-  // Short names take far more memory than JSON, which keeps this quick.
-  names = List.filled_by(200, at => "{at}")
-  lines = names.map(name => "\"{name}\":\{\"kind\":\"asset\",\"balance\":0},").join("")
-  formula = json.object().put("add", names[..100]).put("subtract", names[100..]).finish()
-  conditions = names[..20].map(name => {
-    "\{\"name\":\"{name}\",\"must_be\":\"at_most\",\"limit\":1,"
-      + "\"numerator\":{formula},\"denominator\":{formula}}"
-  })
-
-  large = samples.example_without_loan()
-    .replace(`"payables":`, lines + `"payables":`)
-    .replace("[]", "[{conditions.join(",")}]")
-  for (path, body) in [
-    ("/audits", new_audit("large", large)),
-    ("/audits", new_audit("small")),
-    ("{audit.path}/differences", audit.proposal("costs", "cash", 1)),
-  ] {
-    while audit.partner.post(path, body).status() == 201 {}
-    expect audit.partner.post(path, body).text_at("message") == "you've stored too much"
-  }
-}
-
 // The library's tables count too, apart from sessions, of which an account can only have 20.
 fn stored_bytes() -> Int {
   rows = stored_rows().filter(row => not row.table.starts_with("kit_member_sessions"))
@@ -206,12 +182,10 @@ test "once an account is full, nothing that it sends makes the store grow, with 
     expect full.put(answer, waive).status() == 200
     expect audit.propose("costs", "cash", 1).status() == 201
     expect full.delete("{path}/team/{gone}").status() == 204
-    balances =
-      Map.of(samples.terms().statements.lines.entry_list(), line => (line.key, line.value.balance))
-    draft = json.object().put("balances", balances).finish()
+    draft = samples.unchanged_draft()
     expect audit.take_draft(draft).status() == 201
 
-    use_up_quota(audit)
+    audit.use_up_quota()
     revision = audit.progress().int_at("revision")
     login = `{"name":"acmepartner","password":"acmepartner password"}`
     requests: List<(Text, Text, Text)> = [

@@ -74,6 +74,12 @@ pub fn with_word(terms: Str, before_corrections: Bool = true) -> Text {
 
 pub fn terms() -> Terms { json.decode<Terms>(terms_json) }
 
+// A later draft that has just the terms' balances.
+pub fn unchanged_draft() -> Text {
+  balances = Map.of(terms().statements.lines.entry_list(), line => (line.key, line.value.balance))
+  json.object().put("balances", balances).finish()
+}
+
 pub fn entry(debited: Name, credited: Name, amount: Amount) -> Entry {
   Entry.of([
     Posting { line: debited, side: :debit, amount },

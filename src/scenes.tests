@@ -133,3 +133,27 @@ pub fn Scene.sign(self, by: TestClient, conclusion: Str = "within_limits") -> Re
 pub fn Scene.sign_off(self, conclusion: Str = "within_limits") {
   for signer in [@manager, @partner, @reviewer] { expect @sign(signer, conclusion).status() == 201 }
 }
+
+// Leaves the partner too little room for even a small error.
+pub fn Scene.use_up_quota(self) {
+  // Short names take far more memory than JSON, which keeps this quick.
+  names = List.filled_by(200, at => "{at}")
+  lines = names.map(name => "\"{name}\":\{\"kind\":\"asset\",\"balance\":0},").join("")
+  formula = json.object().put("add", names[..100]).put("subtract", names[100..]).finish()
+  conditions = names[..20].map(name => {
+    "\{\"name\":\"{name}\",\"must_be\":\"at_most\",\"limit\":1,"
+      + "\"numerator\":{formula},\"denominator\":{formula}}"
+  })
+
+  large = samples.example_without_loan()
+    .replace(`"payables":`, lines + `"payables":`)
+    .replace("[]", "[{conditions.join(",")}]")
+  for (path, body) in [
+    ("/audits", new_audit("large", large)),
+    ("/audits", new_audit("small")),
+    ("{@path}/differences", @proposal("costs", "cash", 1)),
+  ] {
+    while @partner.post(path, body).status() == 201 {}
+    expect @partner.post(path, body).text_at("message") == "you've stored too much"
+  }
+}

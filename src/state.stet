@@ -2,6 +2,8 @@
 part stored_drafts, stored_figures
 
 import bytes
+import error
+import server/http { Request, Response, SignedIn }
 import server/private_rows { Private }
 import server/saved_state { Tx }
 import server/store
@@ -12,6 +14,7 @@ import ./difference { Difference }
 import ./draft { Balances, Draft, ties }
 import ./entry { Entry }
 import ./history { Deed, Event }
+import ./kept_replies { KeptReplies }
 import ./referral
 import ./sign_off { SignOff }
 import ./statements { Statements }
@@ -31,8 +34,8 @@ table changes_for(deed: Deed) -> Size {
   else               => 1
 }
 
-// How much memory one account's changes can take. The largest audit takes under a quarter of this,
-// without its drafts.
+// How much memory one account's changes and kept replies can take. The largest audit takes under a
+// quarter of this, without its drafts.
 const max_bytes = 100_000_000
 
 fn size_of<T: Owned>(row: T) -> Size {
@@ -83,7 +86,7 @@ pub HistoryIndexes is store.Indexes<(Text, Int), Private<Event>> {
 pub type DifferenceTable =
   store.Table<(Text, Int), Private<Difference>, store.InMemory, DifferenceIndexes>
 
-// Each key begins with the id of an audit, which is also the row's owner.
+// A private row's key begins with the id of an audit, which is also the row's owner.
 pub type State {
   pub audits: store.Table<Text, Private<Audit>> = store.Table(),
   // By audit and member.
@@ -97,18 +100,42 @@ pub type State {
   // By audit, and then in the order that things were done.
   pub history: store.Table<(Text, Int), Private<Event>, store.InMemory, HistoryIndexes> =
     store.Table(),
+  // By member.
+  pub replies: store.Table<Text, KeptReplies> = store.Table(),
 }
 
 pub State is store.Tables
 
 pub const database = saved_state.Database<State>.new()
 
+// Routes call this in place of `database.write`, so that a kept reply counts toward the quota.
+pub inline fn write(
+  request: Request,
+  caller: SignedIn<Text>,
+  change: saved_state.Edit<State, Response>,
+) -> Response {
+  // The store has its own refusal for a header that can't be read.
+  has_key = (request.header_bytes("idempotency-key") is not none) catch error.Error(_) { true }
+  database.write(request, caller, (state, tx) => {
+    response = change(edit state, edit tx)
+    if has_key { state.count_reply(tx, response.bytes()?.size else 0) }
+    response
+  })
+}
+
+fn State.count_reply(edit self, tx: Tx, body_size: Size) {
+  member = tx.members.get(tx.user_id) else panic("accounts are never removed")
+  kept = @replies.get(member.id)
+    else KeptReplies { by: Person { id: member.id, name: member.name } }
+  @replies.put(member.id, kept.with_reply(body_size, tx.now))
+}
+
 pub State is saved_state.Stored {
   keeps_members = true
 
   fn rules(before: State, after: State, edit tx: Tx) {
     // A new table won't compile until it's listed here.
-    State { audits, seats, differences, drafts, sign_offs, history } = after
+    State { audits, seats, differences, drafts, sign_offs, history, replies } = after
 
     audits_stay = audits.all_changes(before.audits, (_, _, audit) => audit is not none)
     kept_audits = tx.keeps_rule("an audit is never removed", audits_stay)
@@ -339,11 +366,20 @@ pub State is saved_state.Stored {
       changes <= max_changes or changes == before.history.sum_by(it => it.author, tx.user_id)
     tx.guard_rule("an account has a quota", within_quota, message: "you've made too many changes")
 
-    has_room = history.all_changes(before.history, (_, _, now) => {
+    events_fit = history.all_changes(before.history, (_, _, now) => {
       contents(now) is some(event)
-        and (event.deed is :removed_person(_) or after.bytes_stored_by(event.by) <= max_bytes)
+        and (event.deed is :removed_person(_) or after.fits_quota(event.by, tx.now))
     })
 
+    removes_someone = not history.all_changes(before.history, (_, _, now) => {
+      contents(now)?.deed is not some(:removed_person(_))
+    })
+
+    replies_fit = removes_someone or replies.all_changes(before.replies, (_, _, now) => {
+      now is some(kept) and after.fits_quota(kept.by, tx.now)
+    })
+
+    has_room = events_fit and replies_fit
     tx.guard_rule("an account's data has a limit", has_room, message: "you've stored too much")
   }
 }
@@ -387,10 +423,12 @@ fn State.has_accepted_correction(self, audit_id: Str) -> Bool {
   false
 }
 
-fn State.bytes_stored_by(self, person: Person) -> Int {
-  @history.sum_by(it => it.size, person.id)
+fn State.fits_quota(self, person: Person, now: Moment) -> Bool {
+  stored = @history.sum_by(it => it.size, person.id)
     + @differences.sum_by(it => it.size, person.name)
     + @drafts.sum_by(it => it.size, person.id)
+    + (@replies.get(person.id).map(kept => kept.bytes_at(now)) else 0)
+  stored <= max_bytes
 }
 
 pub fn is_reopened(before: State, after: State, audit_id: Str) -> Bool {

@@ -12,7 +12,7 @@ import /src/statements { Statements }
 import /src/loan { Condition }
 import /src/history { TermsSet }
 import /src/sign_off { SignOff }
-import /src/state { State, database }
+import /src/state { State, database, write }
 import /src/team { Role, Seat }
 import /src/words { Name }
 import ./paging { Page, Wanted }
@@ -33,7 +33,7 @@ data Opened is Json { id: Text }
 
 // Whoever opens an audit is its first partner.
 fn open(caller: SignedIn<Text>, request: Request, new: NewAudit) -> Response {
-  database.write(request, caller, (state, tx) => {
+  write(request, caller, (state, tx) => {
     id = tx.new_id()
     member = tx.members.get(tx.user_id) else panic("accounts are never removed")
     audit = Audit { company: new.company, year_end: new.year_end, terms: new.terms }
@@ -81,7 +81,7 @@ data NewTerms is Json { terms: format.Flat<Terms>, before_corrections: Bool = fa
 
 fn revise_terms(caller: SignedIn<Text>, request: Request, id: Str, new: NewTerms) -> Response {
   (terms, before_corrections) = (new.terms.value, new.before_corrections)
-  database.write(request, caller, (state, tx) => {
+  write(request, caller, (state, tx) => {
     viewer = access.viewer(state, tx.user_id, id, :revise_terms)
     current = viewer.terms(state)
     if terms == current { return http.empty(204) }

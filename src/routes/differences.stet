@@ -8,7 +8,7 @@ import /src/access { Viewer }
 import /src/difference { Answer, Difference, Status, Year, max_differences }
 import /src/entry { Entry, Posting, Postings }
 import /src/history { StatusSet }
-import /src/state { State, database }
+import /src/state { State, database, write }
 import /src/statements { Statements }
 import /src/words { Note }
 import ./paging { Page, Wanted }
@@ -51,7 +51,7 @@ fn reply_for(number: Int, difference: Difference, is_booked: Bool) -> Difference
 data Proposal is Json { description: Note, year: Year = :this, postings: Postings }
 
 fn propose(caller: SignedIn<Text>, request: Request, id: Str, proposal: Proposal) -> Response {
-  database.write(request, caller, (state, tx) => {
+  write(request, caller, (state, tx) => {
     viewer = access.viewer(state, tx.user_id, id, :propose)
     difference = proposal.difference(viewer.terms(state).statements, viewer.person.name)
     number = state.differences.count_under(id) + 1
@@ -126,7 +126,7 @@ fn answer(
   number: Int,
   new: NewAnswer,
 ) -> Response {
-  database.write(request, caller, (state, tx) => {
+  write(request, caller, (state, tx) => {
     viewer = access.viewer(state, tx.user_id, id, :answer)
     current = standing_difference(state, viewer, number)
     is_booked = viewer.is_booked(state, number)
@@ -151,7 +151,7 @@ fn withdraw(
   number: Int,
   withdrawal: Withdrawal,
 ) -> Response {
-  database.write(request, caller, (state, tx) => {
+  write(request, caller, (state, tx) => {
     viewer = access.viewer(state, tx.user_id, id, :withdraw)
     current = standing_difference(state, viewer, number)
     viewer.permit_withdrawal(state, number)

@@ -12,7 +12,7 @@ import /src/difference { Difference }
 import /src/draft { Balances, Booked, ClientEntry, Draft, Gap, conditions_turned, gaps }
 import /src/entry { Entry, Money, Posting, Postings }
 import /src/history { DraftTaken }
-import /src/state { State, database }
+import /src/state { State, database, write }
 import /src/statements { Statements }
 import /src/words { Note }
 import ./audits { check_corrections, put_terms }
@@ -163,7 +163,7 @@ fn reply_for(number: Int, draft: Draft) -> DraftReply {
 
 // Repeating the latest draft without its entries changes nothing.
 fn take_draft(caller: SignedIn<Text>, request: Request, id: Str, new: NewDraft) -> Response {
-  database.write(request, caller, (state, tx) => {
+  write(request, caller, (state, tx) => {
     viewer = access.viewer(state, tx.user_id, id, :take_draft)
     tied = new.tie_out(state, viewer)
     if tied.gaps.first() is some(gap) { fail error_for(gap) }

@@ -11,7 +11,7 @@ import /src/draft { not_booked }
 import /src/history { Reviewed, Signed }
 import /src/referral { referrals }
 import /src/sign_off { Refusal, SignOff, Signature }
-import /src/state { State, database }
+import /src/state { State, database, write }
 import /src/team { Role }
 import /src/words { Note }
 
@@ -73,7 +73,7 @@ type Numbers = List<Int> where 1 <= it.size <= max_differences, "must have 1 to 
 data NewReview is Json { revision: Int, differences: Numbers, note: Note? }
 
 fn review(caller: SignedIn<Text>, request: Request, id: Str, new: NewReview) -> Response {
-  database.write(request, caller, (state, tx) => {
+  write(request, caller, (state, tx) => {
     viewer = access.viewer(state, tx.user_id, id, :review)
     var sign_off = viewer.sign_off(state)
     assessment = viewer.assessment(state)
@@ -93,7 +93,7 @@ fn review(caller: SignedIn<Text>, request: Request, id: Str, new: NewReview) -> 
 data NewSignature is Json { revision: Int, conclusion: Conclusion }
 
 fn sign(caller: SignedIn<Text>, request: Request, id: Str, new: NewSignature) -> Response {
-  database.write(request, caller, (state, tx) => {
+  write(request, caller, (state, tx) => {
     viewer = access.viewer(state, tx.user_id, id, :sign)
     signature = Signature {
       by: viewer.person,

@@ -7,7 +7,7 @@ import server/private_rows { Private }
 import server/verbs { Verbs }
 import /src/access
 import /src/history { TeamChange }
-import /src/state { database, max_team_size }
+import /src/state { database, max_team_size, write }
 import /src/team { Role, Seat }
 import /src/words { Name }
 
@@ -34,7 +34,7 @@ fn list(caller: SignedIn<Text>, request: Request, id: Str) -> Team {
 data NewMember is Json { name: Name, role: Role }
 
 fn add(caller: SignedIn<Text>, request: Request, id: Str, new: NewMember) -> Response {
-  database.write(request, caller, (state, tx) => {
+  write(request, caller, (state, tx) => {
     viewer = access.viewer(state, tx.user_id, id, :manage_team)
     member = account_named(tx.members, new.name)
     if viewer.seat(state, member.id) is some(seat) {
@@ -69,7 +69,7 @@ fn account_named(accounts: members.Members, name: Str) -> members.Member {
 
 // Removing someone who has already been removed succeeds, and changes nothing.
 fn remove(caller: SignedIn<Text>, request: Request, id: Str, member_id: Str) -> Response {
-  database.write(request, caller, (state, tx) => {
+  write(request, caller, (state, tx) => {
     viewer = access.viewer(state, tx.user_id, id, :manage_team)
     seat = error.found(viewer.seat(state, member_id))
 
