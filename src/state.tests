@@ -548,3 +548,17 @@ test "a partner who has used up a quota can still remove someone, but not add th
     is_recorded: false,
   ) == if is_active { rule } else { none }
 }
+
+// Nothing refuses a removal, and one takes nearly 1,000 bytes with its key.
+test "an account is stopped while it still has room to remove everyone that it has added" {
+  set_time_limit(120s)
+  (added, rule) = each((10_000, none), (45_000, some("you've stored too much")))
+  expect rule_broken_after(
+    state => {
+      state.store_bulk(:description, 50_000_000)
+      for i in 0..added { state.record(3 + i, "partner") }
+    },
+    "partner",
+    state => state.propose(2, 10),
+  ) == rule
+}
