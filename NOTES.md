@@ -110,4 +110,5 @@
 - A write that changes nothing still uses up its key, so that its retry can't undo a later change.
   So with no room left it gets 409 under a new key, and works without one.
 - Removing someone counts as no change, and still works when a quota or the server's memory is used
-  up. On a full disk it can use the store's reserve.
+  up. On a full disk it can use the store's reserve. Adding someone counts 1,000 more bytes, which
+  is the room for their removal.

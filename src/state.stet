@@ -42,6 +42,18 @@ fn size_of<T: Owned>(row: T) -> Size {
   Size(bytes.memory_size(row) else panic("a row holds only plain data"))
 }
 
+// A removal's event and its idempotency key. Nothing refuses one, so it's paid for in advance.
+const removal_bytes = 1_000
+
+// The audit's other rows may hold a second copy of an event's data, as of terms and reasons.
+fn bytes_for(event: Event) -> Size {
+  match event.deed {
+    :added_person(_) => 2 * size_of(event) + removal_bytes
+    :removed_person(_) => 0
+    else => 2 * size_of(event)
+  }
+}
+
 pub data SeatIndexes { member: store.Index<Text> }
 
 pub SeatIndexes is store.Indexes<(Text, Text), Private<Seat>> {
@@ -77,9 +89,7 @@ pub HistoryIndexes is store.Indexes<(Text, Int), Private<Event>> {
   fn add_keys(edit self, _key: (Text, Int), stored: Private<Event>) {
     event = stored.read_for_index(@author)
     @author.add_amount(event.by.id, changes_for(event.deed))
-
-    // The audit's other rows may hold a second copy, as they do of terms and reasons.
-    @size.add_amount(event.by.id, 2 * size_of(event))
+    @size.add_amount(event.by.id, bytes_for(event))
   }
 }
 
