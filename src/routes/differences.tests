@@ -162,6 +162,68 @@ test "an auditor can withdraw an error that's at the limit, but not one that's o
   })
 }
 
+test "only a partner makes the withdrawal that brings the totals within limits" {
+  with_server(() => {
+    audit = Scene(terms: samples.example_without_loan())
+    for _ in 0..10 { _ = audit.propose("sales", "receivables", 90) }
+    for number in 1..=8 { expect audit.withdraw(audit.auditor, number).status() == 200 }
+    before = audit.summary()
+    expect before.json_at("profit.net") == "-180.00" and before.int_at("revision") == 19
+
+    for by in [audit.auditor, audit.manager] {
+      refused = audit.withdraw(by, 9)
+      expect refusal(refused) == "403 wrong_role"
+      expect refused.text_at("message").contains("from outside_limits to within_limits")
+      expect audit.summary().body == before.body
+    }
+
+    expect audit.withdraw(audit.partner, 9).status() == 200
+    expect audit.summary().json_at("profit.net") == "-90.00"
+    expect audit.summary().text_at("conclusion") == "within_limits"
+    expect audit.withdraw(audit.auditor, 10).status() == 200
+  })
+}
+
+test "it takes a partner even if the totals are just a cent outside, or only the assets are" {
+  with_server(() => {
+    audit = Scene(terms: samples.example_without_loan())
+    if each(true, false) {
+      _ = audit.propose("sales", "receivables", 100)
+      _ = audit.propose("sales", "receivables", 0.01)
+    } else {
+      for _ in 0..3 { _ = audit.propose("receivables", "payables", 100) }
+    }
+
+    for number in 1..=2 {
+      expect refusal(audit.withdraw(audit.auditor, number)) == "403 wrong_role"
+    }
+  })
+}
+
+test "an auditor can make a withdrawal that takes the totals outside their limits" {
+  with_server(() => {
+    audit = Scene(terms: samples.example_without_loan())
+    for _ in 0..2 { _ = audit.propose("sales", "receivables", 90) }
+    _ = audit.propose("receivables", "sales", 90)
+    expect audit.summary().text_at("conclusion") == "within_limits"
+    expect audit.withdraw(audit.auditor, 3).status() == 200
+    expect audit.summary().text_at("conclusion") == "outside_limits"
+  })
+}
+
+test "two withdrawals that are made at once can't bring the totals within limits between them" {
+  with_server(() => {
+    audit = Scene(terms: samples.example_without_loan())
+    for _ in 0..3 { _ = audit.propose("sales", "receivables", 90) }
+    statuses = simulate(only: [], () => tasks.map_index(2, i => {
+      audit.withdraw(if i == 0 { audit.auditor } else { audit.manager }, i + 1).status()
+    }))
+
+    expect statuses.sorted() == [200, 403]
+    expect audit.summary().text_at("conclusion") == "outside_limits"
+  })
+}
+
 test "in any audit, the rest of the team withdraw just the minor errors, and are told why not" (
   drawn: AnyAudit,
 ) {
