@@ -7,7 +7,7 @@ import server/http { Request, Response, SignedIn }
 import server/private_rows { Private }
 import server/saved_state { Tx }
 import server/store
-import ./assessment { Assessment }
+import ./assessment { Assessment, Conclusion }
 import ./audit { Audit }
 import ./books
 import ./difference { Difference }
@@ -365,6 +365,7 @@ pub State is saved_state.Stored {
     if not tx.skips_proof {
       proved require signatures_fit_the_figures(before, after)
       proved require others_only_withdraw_minor_errors(before, after, tx.user_id)
+      proved require only_a_partner_withdraws_into_limits(before, after, tx.user_id)
       proved require new_drafts_tie(before, after)
       proved require old_drafts_stand(before, after)
       proved require booked_corrections_stand(before, after)

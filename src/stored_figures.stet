@@ -26,14 +26,43 @@ pub spec fn State.bears_out(self, audit_id: Str, sign_off: SignOff) -> Bool {
 spec fn others_only_withdraw_minor_errors(before: State, after: State, user_id: Str) -> Bool {
   every id: Text {
     every number: Int {
-      if inside(after.differences.row((id, number)))?.status == :withdrawn
-          and inside(before.differences.row((id, number)))?.status != :withdrawn
-          and inside(before.seats.row((id, user_id)))?.role != :partner {
+      if is_withdrawn_without_a_partner(before, after, user_id, id, number) {
         any assessment: Assessment {
           before.is_assessed_by(id, assessment) and is_minor(assessment, number)
         }
       }
     }
+  }
+}
+
+// This compares the audit as it was stored with how it's left, however the route judged it.
+spec fn only_a_partner_withdraws_into_limits(before: State, after: State, user_id: Str) -> Bool {
+  every id: Text {
+    every number: Int {
+      if is_withdrawn_without_a_partner(before, after, user_id, id, number) {
+        before.concludes(id, :within_limits) or after.concludes(id, :outside_limits)
+      }
+    }
+  }
+}
+
+spec fn is_withdrawn_without_a_partner(
+  before: State,
+  after: State,
+  user_id: Str,
+  audit_id: Str,
+  number: Int,
+) -> Bool {
+  inside(after.differences.row((audit_id, number)))?.status == :withdrawn
+    and inside(before.differences.row((audit_id, number)))?.status != :withdrawn
+    and inside(before.seats.row((audit_id, user_id)))?.role != :partner
+}
+
+// Whether the audit's stored terms and differences give this conclusion.
+pub spec fn State.concludes(self, audit_id: Str, conclusion: Conclusion) -> Bool {
+  any assessment: Assessment {
+    @is_assessed_by(audit_id, assessment)
+      and assessment.is_within_limits() == (conclusion is :within_limits)
   }
 }
 

@@ -2,6 +2,7 @@ import json
 import tasks
 import server/scenarios
 import /src/any_audit { AnyAudit, error_count }
+import /src/entry { Amount, Money }
 import /src/samples
 import /src/scenes { Scene, refusal, with_server }
 
@@ -238,8 +239,10 @@ test "in any audit, the rest of the team withdraw just the minor errors, and are
         ("over a limit", model.is_over_a_limit(at)),
       ]
 
+      later = model.with_status(at, :withdrawn)
+      turns = not model.is_within_limits() and later.is_within_limits()
       reply = audit.withdraw(if at % 2 == 0 { audit.auditor } else { audit.manager }, at + 1)
-      if grounds.any(((_, applies)) => applies) {
+      if turns or grounds.any(((_, applies)) => applies) {
         expect refusal(reply) == "403 wrong_role"
         message = reply.text_at("message")
         expect message.contains("a partner can withdraw")
@@ -249,9 +252,44 @@ test "in any audit, the rest of the team withdraw just the minor errors, and are
         expect reply.status() == 200
       }
 
-      model = model.with_status(at, :withdrawn)
+      model = later
     }
   })
+}
+
+// Each is a false or a missed sale, or a missed or a false purchase. None is over a limit alone.
+data SmallError { is_sale: Bool, is_missed: Bool, size: u8 }
+
+test "an auditor withdraws any small error, unless that brings the totals within limits" (
+  errors: [SmallError; 8],
+) {
+  with_server(() => {
+    audit = Scene(terms: samples.example_without_loan())
+    var left = List<(Int, Int)>()  // What each error adds to profit and to assets.
+    for error in errors {
+      (other, size) =
+        (if error.is_sale { "sales" } else { "payables" }, 100 - Int(error.size) % 100)
+      amount = Amount(Money(size))
+      _ = if error.is_missed {
+        audit.propose("receivables", other, amount)
+      } else {
+        audit.propose(other, "receivables", amount)
+      }
+
+      added = if error.is_missed { size } else { -size }
+      left.push((if error.is_sale { added } else { 0 }, added))
+    }
+
+    for at in 0..errors.size {
+      turns = not is_within_limits(left[at..]) and is_within_limits(left[at + 1..])
+      expect audit.withdraw(audit.auditor, at + 1).status() == if turns { 403 } else { 200 }
+      if turns { expect audit.withdraw(audit.partner, at + 1).status() == 200 }
+    }
+  })
+}
+
+fn is_within_limits(errors: [(Int, Int)]) -> Bool {
+  errors.sum(each => each.0).abs() <= 100 and errors.sum(each => each.1).abs() <= 250
 }
 
 test "last year's error can't offset a real one unless it touched an asset or a liability" {
