@@ -38,6 +38,7 @@
 16. Asking for a suggestion changes nothing, so a signed audit stays signed.
 17. Any account that joins from now on can be added to an audit by its name.
 18. No request takes an account past its share of the server, and no retry is done twice.
+19. A withdrawal that brings the totals within limits is always a partner's.
 
 ## Other rules that a user would notice
 
@@ -75,7 +76,8 @@
   the same terms, changes nothing.
 - A correction can't be edited. Withdraw it and propose another. A withdrawal is final, and the
   correction then counts as not made, even if the client had accepted it.
-- Who may withdraw an error goes by the terms and the other errors at that moment.
+- Who may withdraw an error goes by the terms and the other errors at that moment. A refusal only
+  says that it would turn the conclusion if there's no other ground.
 - The client sees each difference's description and the reason for a withdrawal. They don't see who
   withdrew it, which would hint at the limits.
 - One of last year's errors that was stored with no asset or liability line still counts. It can be

@@ -159,6 +159,10 @@ A refusal is `{"error": code, "message": text}`. A write can be retried safely u
   over a limit alone. The rest of the team get 403 `wrong_role`, which says why. The summary's
   `withdrawn` lists every withdrawn error in number order, with its `number`, `description`, `year`,
   `reason`, and the `profit` and `assets` that correcting it would have added. They're in no total.
+- **Only a partner makes a withdrawal that turns the conclusion** from `outside_limits` to
+  `within_limits`, and the rest of the team get the same refusal. Each withdrawal is judged alone,
+  at that moment. So an auditor can still withdraw all but the deciding one of many small errors, or
+  every one while another error offsets them. Read the summary's `withdrawn` before you sign.
 - **The totals are within limits** if the net profit and the net assets are each no further from
   zero than their limit, and every condition is met, or broken, both as reported and as corrected.
 - **The revision** goes up with each new error, changed answer, withdrawal, draft or change of
@@ -201,6 +205,8 @@ Proved about what's saved, for every route:
 - Only the team proposes or withdraws, and only a partner withdraws an error that's referred,
   answered or over a limit alone. Only the client answers, and only a partner changes the people or
   the terms.
+- A withdrawal by anyone but a partner never takes the stored totals from outside their limits to
+  within them. That the rest of the team can make every other minor withdrawal is only tested.
 - Only a difference's status and reason ever change, and not once it's withdrawn. An answer is never
   set back to open.
 - One of last year's errors is only added if it has both an income or expense line and an asset or

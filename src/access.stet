@@ -75,7 +75,8 @@ pub fn Viewer.permit(self, action: Action) {
   }
 }
 
-// All but minor errors need a partner, or withdrawing one would be a way to keep it from them.
+// All but minor errors need a partner, or withdrawing one would be a way to keep it from them. So
+// does a minor one that decides the conclusion.
 pub fn Viewer.permit_withdrawal(self, state: State, number: Int) {
   claim if succeeds and @role is not :partner {
     any assessment: Assessment {
@@ -83,10 +84,24 @@ pub fn Viewer.permit_withdrawal(self, state: State, number: Int) {
     }
   }
 
-  if @role is :partner { return }
-  if why_not_minor(@assessment(state), number) is some(why) {
-    fail error.forbidden("only a partner can withdraw this, since {why}", code: "wrong_role")
+  claim if succeeds and @role is not :partner {
+    state.concludes(@reader.owner, :within_limits)
+      or state.is_outside_without(@reader.owner, number)
   }
+
+  if @role is :partner { return }
+  assessment = @assessment(state)
+  if why_not_minor(assessment, number) is some(why) { fail left_to_a_partner(why) }
+  if assessment.conclusion() is :outside_limits {
+    remaining = assessment.after_withdrawing(number)
+    if remaining.conclusion() is :within_limits {
+      fail left_to_a_partner("it would turn the conclusion from outside_limits to within_limits")
+    }
+  }
+}
+
+fn left_to_a_partner(why: error.Sentence) -> error.Error {
+  error.forbidden("only a partner can withdraw this, since {why}", code: "wrong_role")
 }
 
 fn why_not_minor(assessment: Assessment, number: Int) -> error.Sentence? {

@@ -129,6 +129,29 @@ pub fn Assessment.after_accepting(self, numbers: [Int]) -> Assessment {
   Assessment { ..self, items }
 }
 
+// How things would stand if this error were withdrawn.
+pub fn Assessment.after_withdrawing(self, number: Int) -> Assessment {
+  claim result.is_without(self, number)
+
+  items = @items.map(item => if item.number == number {
+    Item { ..item, status: :withdrawn }
+  } else {
+    item
+  })
+
+  Assessment { ..self, items }
+}
+
+pub spec fn Assessment.is_without(self, earlier: Assessment, number: Int) -> Bool {
+  @limits == earlier.limits
+    and @loans == earlier.loans
+    and @items.size == earlier.items.size
+    and every at, item in earlier.items {
+      @items[at]
+        == Item { ..item, status: if item.number == number { :withdrawn } else { item.status } }
+    }
+}
+
 pub fn Assessment.limit(self, measure: Measure) -> Amount {
   match measure {
     :profit => @limits.profit

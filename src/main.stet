@@ -17,6 +17,7 @@
 //   referred, and stored_figures.stet that a partner reviews it or withdraws it.
 // - A large or answered error vanishes. stored_figures.stet proves that only a partner withdraws
 //   it, and `summaries.summary_of` that it's still listed.
+// - An auditor's withdrawal brings the totals within limits. stored_figures.stet rules that out.
 // - A suggestion leaves the totals outside their limits. `suggest` checks each one.
 // - A suggestion asks for an error that's left out, or stops counting it. See `suggest`'s claims.
 // - Asking for a suggestion changes an audit. Its route is a `read`, so it can't save.

@@ -60,9 +60,49 @@ spec fn is_withdrawn_without_a_partner(
 
 // Whether the audit's stored terms and differences give this conclusion.
 pub spec fn State.concludes(self, audit_id: Str, conclusion: Conclusion) -> Bool {
+  opaque
   any assessment: Assessment {
     @is_assessed_by(audit_id, assessment)
       and assessment.is_within_limits() == (conclusion is :within_limits)
+  }
+}
+
+// Whether the totals would be outside their limits if this error were withdrawn.
+pub spec fn State.is_outside_without(self, audit_id: Str, number: Int) -> Bool {
+  opaque
+  any assessment: Assessment {
+    @is_assessed_by(audit_id, assessment) and any remaining: Assessment {
+      remaining.is_without(assessment, number) and not remaining.is_within_limits()
+    }
+  }
+}
+
+// A withdrawal is judged before it's stored. This shows that storing it has the same effect.
+pub proof fn withdrawal_is_as_foreseen(before: State, after: State, id: Text, number: Int) {
+  require identical(after.audits, before.audits)
+  require after.differences.differs_only_at(before.differences, (id, number))
+  require inside(before.differences.row((id, number))) is some(was)
+    and inside(after.differences.row((id, number))) is some(now)
+    and now == Difference { ..was, status: :withdrawn, reason: now.reason }
+  claim if before.is_outside_without(id, number) { after.concludes(id, :outside_limits) }
+
+  if inside(before.audits.row(id)) is some(audit)
+      and inside(after.differences.row((id, number))) is some(now) {
+    prove every assessment: Assessment {
+      every remaining: Assessment {
+        every differences: List<(Int, Difference)> {
+          if before.has_just(id, differences)
+              and assessment.is_of(audit.terms, differences)
+              and remaining.is_without(assessment, number) {
+            after.is_assessed_by(id, remaining)
+          }
+        }
+      }
+    } by {
+      spec later = differences.map(each => if each.0 == number { (number, now) } else { each })
+      prove after.has_just(id, later)
+      prove remaining.is_of(audit.terms, later)
+    }
   }
 }
 

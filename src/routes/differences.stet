@@ -8,7 +8,7 @@ import /src/access { Viewer }
 import /src/difference { Answer, Difference, Status, Year, max_differences }
 import /src/entry { Entry, Posting, Postings }
 import /src/history { StatusSet }
-import /src/state { State, database, write }
+import /src/state { State, database, withdrawal_is_as_foreseen, write }
 import /src/statements { Statements }
 import /src/words { Note }
 import ./paging { Page, Wanted }
@@ -153,15 +153,33 @@ fn withdraw(
 ) -> Response {
   write(request, caller, (state, tx) => {
     viewer = access.viewer(state, tx.user_id, id, :withdraw)
-    current = standing_difference(state, viewer, number)
-    viewer.permit_withdrawal(state, number)
-    if viewer.is_booked(state, number) { fail booked_error() }
-
-    withdrawn = Difference { ..current, status: :withdrawn, reason: withdrawal.reason }
-    state.differences.put((id, number), Private(id, withdrawn))
-    reopen_for(edit state, viewer, tx.now, number, withdrawn)
+    withdrawn = put_withdrawal(edit state, viewer, id, number, withdrawal.reason, tx.now)
     http.json_of(200, reply_for(number, withdrawn, is_booked: false))
   })
+}
+
+fn put_withdrawal(
+  edit state: State,
+  viewer: Viewer,
+  id: Str,
+  number: Int,
+  reason: Note,
+  now: Moment,
+) -> Difference {
+  proved require viewer.audit_id() == id
+  claim if succeeds and viewer.role is not :partner {
+    (old state).concludes(id, :within_limits) or state.concludes(id, :outside_limits)
+  }
+
+  current = standing_difference(state, viewer, number)
+  viewer.permit_withdrawal(state, number)
+  if viewer.is_booked(state, number) { fail booked_error() }
+
+  withdrawn = Difference { ..current, status: :withdrawn, reason }
+  state.differences.put((id, number), Private(id, withdrawn))
+  reopen_for(edit state, viewer, now, number, withdrawn)
+  proof withdrawal_is_as_foreseen(old state, state, id, number)
+  withdrawn
 }
 
 fn booked_error() -> error.Error {
