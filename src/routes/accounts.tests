@@ -1,12 +1,13 @@
 import json
+import tasks
 import server/members
 import server/rules
 import server/saved_state
 import server/scenarios {
-  Reply, TestClient, anonymous, as_user, checkpoint, count_files_containing, start,
+  Reply, TestClient, anonymous, as_user, checkpoint, count_files_containing, kill, start,
 }
 import /src/main
-import /src/scenes { Scene, new_audit, refusal, with_server }
+import /src/scenes { Scene, new_audit, refusal, sign_up, with_server }
 
 with scenarios
 
@@ -168,5 +169,101 @@ test "an account that's already named by an address still works, and a partner i
     expect cleo.get(audit.path).status() == 404
     expect audit.add("nobody@acme.com", "client").text_at("message")
       == "name: isn't the name of an account"
+  })
+}
+
+const first_password = "acmepartner password"
+const next_password = "another long password"
+
+fn log_in_partner(password: Str) -> Reply {
+  anonymous()
+    .post("/login", json.object().put("name", "acmepartner").put("password", password).finish())
+}
+
+fn change_password(by: TestClient, old_password: Str, new_password: Str) -> Reply {
+  body = json.object().put("old_password", old_password).put("new_password", new_password)
+  by.post("/password", body.finish())
+}
+
+test "a new password ends every earlier token, changes no audit and outlasts a restart" {
+  with_server(() => {
+    audit = Scene()
+    audit.sign_off()
+    start(["JOIN_CODE={code}"])
+    (pat, thief) = (audit.partner, as_user("thief").with_login(log_in_partner(first_password)))
+    (signed, history) = (audit.progress(), pat.get("{audit.path}/history"))
+
+    expect change_password(anonymous(), first_password, next_password).status() == 401
+    expect refusal(change_password(pat, "a wrong password", next_password)) == "403 bad_password"
+    expect change_password(pat, first_password, "short").status() == 400
+    for by in [pat, thief] { expect by.get(audit.path).status() == 200 }
+
+    changed = change_password(pat, first_password, next_password)
+    expect changed.status() == 200
+    renewed = as_user("renewed").with_login(changed, "token")
+    for by in [pat, thief] { expect by.get(audit.path).status() == 401 }
+    expect renewed.get("{audit.path}/sign-off").body == signed.body
+    expect renewed.get("{audit.path}/history").body == history.body
+    expect audit.progress().text_at("conclusion") == "within_limits"
+
+    kill()
+    start([])
+    expect [pat, thief, renewed].map(by => by.get(audit.path).status()) == [401, 401, 200]
+    expect log_in_partner(first_password).status() == 401
+    expect log_in_partner(next_password).status() == 200
+  })
+}
+
+test "a password that sign-up would refuse can't be the new one, and the old one stays" {
+  with_server(() => {
+    password = each<Text>("", "7 chars", "password", "acmepartner", "a".repeat(4_097))
+    joining = json.object().put("name", "acmepartner").put("password", password).finish()
+    expect anonymous().post("/join", joining).status() == 400
+
+    pat = sign_up("acmepartner")
+    expect change_password(pat, first_password, password).status() == 400
+    expect pat.get("/audits").status() == 200 and log_in_partner(first_password).status() == 200
+  })
+}
+
+test "a login that races with a new password never leaves a token that works" {
+  with_server(() => {
+    pat = sign_up("acmepartner")
+    replies = simulate(only: [], () => tasks.map_index(2, i => if i == 0 {
+      change_password(pat, first_password, next_password)
+    } else {
+      log_in_partner(first_password)
+    }))
+
+    expect replies[0].status() == 200
+    expect replies[1].status() == 401
+      or as_user("thief").with_login(replies[1]).get("/audits").status() == 401
+  })
+}
+
+test "if two new passwords are sent at once, just one is taken" {
+  with_server(() => {
+    people = [sign_up("acmepartner"), as_user("thief").with_login(log_in_partner(first_password))]
+    taken = simulate(only: [], () => tasks.map_index(2, i => {
+      change_password(people[i], first_password, "{next_password} {i}").status() == 200
+    }))
+
+    expect taken[0] != taken[1]
+    expect [0, 1].map(i => log_in_partner("{next_password} {i}").status() == 200) == taken
+  })
+}
+
+test "a password can be changed once a quota is used up, even under a key" {
+  set_time_limit(5m)
+  with_server(() => {
+    audit = Scene()
+    audit.use_up_quota()
+    pat = audit.partner.with_header("idempotency-key", "k")
+    since = checkpoint()
+    expect change_password(pat, first_password, next_password).status() == 200
+    expect change_password(pat, first_password, next_password).status() == 401
+    expect log_in_partner(next_password).status() == 200
+    expect since.places_reached(next_password).is_empty()
+    expect count_files_containing(next_password) == 0
   })
 }
