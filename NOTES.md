@@ -97,6 +97,8 @@
 - A partner can add an account by name without asking it. The service knows accounts and not
   people, so the firm has to see that the reviewer is really someone else.
 - The refusal of a name with `@` comes before any refusal of the password, and before `taken`.
+- After five wrong old passwords, an account's next tries at `POST /password` are slowed down. The
+  new password may be the same as the old, which just ends the earlier tokens.
 - Someone who is removed can only come back in the same role, and a signature of theirs stands. A
   partner can't remove themselves. Accounts and audits can't be deleted or renamed.
 - Amounts are in one currency, to two places. A balance in the terms, a limit or an entry's debits

@@ -75,6 +75,7 @@ The roles on an audit are `auditor`, `manager`, `partner`, `reviewer` (the indep
 | Route | Who | Body |
 |-|-|-|
 | `POST /join`, `POST /login` | anyone | `name`, `password`. The reply has a bearer `token`, which `POST /logout` ends |
+| `POST /password` | any account | `old_password`, `new_password`. The reply has a new `token` |
 | `POST /audits` | any account | `company`, `year_end`, `terms` |
 | `GET /audits`, `GET …`, `GET …/team` | everyone on it | |
 | `PUT …/terms` | partner | `statements`, `limits`, `conditions`, and optionally `before_corrections` |
@@ -96,6 +97,10 @@ A refusal is `{"error": code, "message": text}`. A write can be retried safely u
 - **An account's name** can't have `@` in it, since nothing checks that an address is really
   someone's. Joining with one gets 400 `bad_request`. An account that's already named by an address
   still works, but a partner who adds it gets 400, so its owner has to join under another name.
+- **Changing a password** ends all of the account's earlier tokens, and changes no audit. A wrong
+  old password gets 403 `bad_password`, and a new one that sign-up would refuse gets 400. It needs
+  no join code, and works when a quota is used up. If the reply is lost, log in with the new
+  password. There's no reset for a forgotten one.
 - **Statements** are the draft, before any correction, and have to balance as a trial balance does.
   A line's kind is `asset`, `liability`, `equity`, `income` or `expense`.
 - **Revised statements** have to leave out the accepted corrections, or the ratios count them twice.
@@ -268,8 +273,10 @@ Only tested:
   audit under two sets of limits, and doesn't compare how long a reply takes.
 - That the summary and the suggestion give the revision of their own figures.
 - That any name which can join can be added to an audit.
+- That a new password ends the account's earlier tokens, even if a login races with it.
 - That outsiders see nothing, and what an event says was done.
 - That unbalanced statements and unknown names are refused, and the comparison of the lines' kinds
   in old and revised terms, which the route shares with its rule.
 - Crashes, disk faults, requests that race, and the largest audit and amounts.
-- That someone can still be removed once a quota or the server's memory is used up.
+- That someone can still be removed, and a password changed, once a quota or the server's memory is
+  used up.

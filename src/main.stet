@@ -25,6 +25,7 @@
 //   `State.rules` and stored_figures.stet.
 // - Signatures outlast a new error. `State.rules` refuses that, whichever route tries.
 // - A stranger signs up without the join code. See a claim below, and `accounts.join`'s.
+// - A stolen token outlasts a new password. `accounts.set_password` ends every session.
 // - Someone joins who can't be added to an audit. `accounts.join` refuses an email address.
 // - One account fills the server. `State.rules` has quotas on its changes and on their size, which
 //   includes the replies that are kept for its retries. A claim below has every route count those.

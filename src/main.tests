@@ -69,6 +69,11 @@ fn set_up_customer(name: Str) -> Customer {
   expect audit.review([1]).status() == 204
   audit.sign_off()
 
+  // This ends the account's sessions, so it's sent by someone who isn't needed afterward.
+  passwords =
+    json.object().put("old_password", "{name}other password").put("new_password", "a new password")
+  expect sign_up("{name}other").post("/password", passwords.finish()).status() == 200
+
   // Checking a draft is a POST, but it changes nothing.
   writes_except = "POST PUT DELETE /audits/:id/* except /audits/:id/drafts/check"
   Customer {
@@ -188,6 +193,7 @@ test "once an account is full, nothing that it sends makes the store grow, with 
     audit.use_up_quota()
     revision = audit.progress().int_at("revision")
     login = `{"name":"acmepartner","password":"acmepartner password"}`
+    same_password = `{"old_password":"acmepartner password","new_password":"acmepartner password"}`
     requests: List<(Text, Text, Text)> = [
       ("POST", "/join", login),
       ("POST", "/login", login),
@@ -204,6 +210,7 @@ test "once an account is full, nothing that it sends makes the store grow, with 
       ("POST", "{path}/drafts/check", draft),
       ("POST", "{path}/reviews", "\{\"revision\":{revision},\"differences\":[1]}"),
       ("POST", "{path}/signatures", "\{\"revision\":{revision},\"conclusion\":\"within_limits\"}"),
+      ("POST", "/password", same_password),
       ("POST", "/logout", ""),
     ]
 
@@ -213,8 +220,8 @@ test "once an account is full, nothing that it sends makes the store grow, with 
 
     before = stored_bytes()
     for round in 0..40 {
-      by = as_user("full").with_login(anonymous().post("/login", login))
       for at, (method, target, body) in requests {
+        by = as_user("full").with_login(anonymous().post("/login", login))
         sender = if round % 2 == 0 { by } else { by.with_header("idempotency-key", "{round} {at}") }
         expect sender.call(method, target, body).status() is 200 | 201 | 204 | 409
       }

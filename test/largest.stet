@@ -275,6 +275,12 @@ fn main() {
   leaver = team.members.first_where(member => member.name == "client") else panic("they're on it")
   _ = send(partner, "DELETE", "/audits/{id}/team/{leaver.id}")
 
+  // They can also shut out someone who knows their password.
+  passwords =
+    json.object().put("old_password", "a long password").put("new_password", "a".repeat(4_096))
+  _ = send(partner, "POST", "/password", passwords.finish())
+  send_refused(partner, "GET", "/audits", "", 401)
+
   // On Windows, :term is a kill.
   stopped = exec.stop(server, :term, 10s)
   if stopped is not :exited(0) and Process.system() is not :windows {

@@ -1,8 +1,10 @@
-// Signing up and logging in. An account can't be deleted or renamed, since an audit's record has to
-// keep saying who did what.
+// Signing up, logging in and changing a password. An account can't be deleted or renamed, since an
+// audit's record has to keep saying who did what.
 import error
+import json { Json }
 import settings
 import sha256
+import unicode
 import server/account
 import server/http { Anyone, NoLimit, Request, Response, SignedIn }
 import server/members
@@ -16,6 +18,7 @@ pub fn add_routes(edit router: http.Router<Text>) {
   router.with(members.slow, group => {
     group.write("POST /join", join)
     group.write("POST /login", log_in)
+    group.write("POST /password", set_password)
   })
 }
 
@@ -59,4 +62,24 @@ fn log_in(_: Anyone<NoLimit>, request: Request) -> Response {
 
 fn log_out(caller: SignedIn<Text>, request: Request) -> Response {
   members.log_out(request, caller, database)
+}
+
+// The new one is a Text, since a Password can't be compared with a name.
+data NewPassword is Json { old_password: account.Password, new_password: Text }
+
+// This ends all of the account's sessions, and the reply has the token of a new one.
+fn set_password(caller: SignedIn<Text>, request: Request, sent: NewPassword) -> Response {
+  password = account.Password(sent.new_password)
+  members.new_password(request, caller, sent.old_password, password, database, (draft, member) => {
+    // server/members has sign-up's other rules here too, but not this one.
+    if unicode.name_key(sent.new_password) == unicode.name_key(member.name) {
+      fail error.bad_request(
+        "the password can't be the name that you sign in with",
+        code: "bad_password",
+      )
+    }
+
+    draft.tx.allow_when_full()
+    http.json_of(200, member)
+  })
 }

@@ -194,7 +194,10 @@ test "a new password ends every earlier token, changes no audit and outlasts a r
     (signed, history) = (audit.progress(), pat.get("{audit.path}/history"))
 
     expect change_password(anonymous(), first_password, next_password).status() == 401
-    expect refusal(change_password(pat, "a wrong password", next_password)) == "403 bad_password"
+    for wrong in ["a wrong password", ""] {
+      expect refusal(change_password(pat, wrong, next_password)) == "403 bad_password"
+    }
+
     expect change_password(pat, first_password, "short").status() == 400
     for by in [pat, thief] { expect by.get(audit.path).status() == 200 }
 
@@ -216,7 +219,8 @@ test "a new password ends every earlier token, changes no audit and outlasts a r
 
 test "a password that sign-up would refuse can't be the new one, and the old one stays" {
   with_server(() => {
-    password = each<Text>("", "7 chars", "password", "acmepartner", "a".repeat(4_097))
+    password =
+      each<Text>("", "7 chars", "password", "acmepartner", " AcmePartner ", "a".repeat(4_097))
     joining = json.object().put("name", "acmepartner").put("password", password).finish()
     expect anonymous().post("/join", joining).status() == 400
 
