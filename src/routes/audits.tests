@@ -1,6 +1,6 @@
 import json
 import tasks
-import server/scenarios
+import server/scenarios { checkpoint }
 import /src/samples { with_word }
 import /src/scenes { Scene, new_audit, refusal, sign_up, with_server }
 
@@ -40,6 +40,24 @@ test "an audit isn't opened with a condition that could be misread" {
 
     refused = sign_up("pat").post("/audits", new_audit("acme").replace(original, changed))
     expect refused.status() == 400 and refused.contains(problem)
+  })
+}
+
+test "an unknown name in a condition is refused with both names, before the caller's role is" {
+  with_server(() => {
+    audit = Scene()
+    terms = samples.terms_json
+      .replace(`"current ratio"`, `"cover"`)
+      .replace(`["cash", "receivables"]`, `["proffit"]`)
+    since = checkpoint()
+    for by in [audit.partner, audit.client] {
+      refused = by.put("{audit.path}/terms", terms)
+      expect refusal(refused) == "400 bad_request"
+      expect refused.contains("cover") and refused.contains("proffit")
+      expect not refused.contains("gearing")
+    }
+
+    expect since.places_reached("proffit").is_empty()
   })
 }
 

@@ -124,6 +124,34 @@ test "a draft's refusals come in order, and before its gaps" {
   })
 }
 
+// Checking a draft and taking it in have to give the same refusal. Returns its code and message.
+fn Scene.draft_refusal(self, body: Str) -> Text {
+  refused = @partner.post("{@path}/drafts/check", body)
+  expect @take_draft(body).body == refused.body
+  "{refusal(refused)} {refused.text_at("message")}"
+}
+
+test "a draft's refusal names the line or the entry that's at fault" {
+  with_server(() => {
+    audit = Scene(terms: samples.example_without_loan())
+    (balances, sale) =
+      ([Money(10_000), 6_000, 3_000, 9_000, 8_000], entry("receivables", "sales", 1))
+    expect audit.draft_refusal(draft(balances).replace(`"sales"`, `"stock":0,"cash":0,"sales"`))
+      == "400 unknown_line cash: isn't a line in the statements"
+
+    misspelled = entry("costs", "payabels", 1)
+    expect audit.draft_refusal(draft(balances, entries([sale, sale, misspelled])))
+      == "400 unknown_line entries[2].postings[1].line isn't in the statements"
+
+    uneven = sale.replace("1.00}]", "2.00}]")
+    expect audit.draft_refusal(draft(balances, entries([sale, uneven, misspelled])))
+      == "400 unbalanced entries[1]: the debits are 1.00 and the credits 2.00"
+
+    expect audit.propose("costs", "payabels", 1).body
+      == `{"error":"unknown_line","message":"postings[1].line isn't in the statements"}`
+  })
+}
+
 test "a draft ties even if a correction takes a line past the limit on the terms' balances" {
   with_server(() => {
     audit = Scene(terms: samples.example_json)
