@@ -3,6 +3,7 @@ import tasks
 import server/scenarios { checkpoint }
 import /src/samples { with_word }
 import /src/scenes { Scene, new_audit, refusal, sign_up, with_server }
+import /src/words { Name }
 
 with scenarios
 
@@ -58,6 +59,44 @@ test "an unknown name in a condition is refused with both names, before the call
     }
 
     expect since.places_reached("proffit").is_empty()
+  })
+}
+
+test "wherever a condition has an unknown name, the refusal names them both, and no other" (
+  drawn: Name,
+  place: u8,
+) {
+  with_server(() => {
+    // No line and no total ends with a mark.
+    (audit, unknown, at) = (Scene(), "{drawn.first_bytes(99)}?", Int(place) % 20)
+    for slot in 0..4 {
+      conditions = List.filled_by(20, each => {
+        names = List.filled_by(4, part => {
+          known: List<Text> = if part % 2 == 0 { ["cash", "profit"] } else { ["loan"] }
+          if each == at and part == slot { known + [unknown] } else { known }
+        })
+
+        json.object()
+          .put("name", "loan {each}.")
+          .object("numerator", json.object().put("add", names[0]).put("subtract", names[1]))
+          .object("denominator", json.object().put("add", names[2]).put("subtract", names[3]))
+          .put("must_be", "at_most")
+          .put("limit", 1)
+          .finish()
+      })
+
+      terms =
+        samples.terms_json.cut_text(`"conditions"`).0 + "\"conditions\":[{conditions.join(",")}]}"
+      for refused in [
+        audit.revise(terms),
+        audit.partner.post("/audits", new_audit("acme", terms)),
+      ] {
+        expect refusal(refused) == "400 bad_request"
+        message = refused.text_at("message")
+        expect message.contains(unknown)
+        for each in 0..20 { expect message.contains("loan {each}.") == (each == at) }
+      }
+    }
   })
 }
 

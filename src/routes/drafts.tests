@@ -7,6 +7,7 @@ import /src/entry { Amount, Money, max_amount }
 import /src/samples
 import /src/scenes { Scene, refusal, with_server }
 import /src/statements { Statements }
+import /src/words { Name }
 
 with scenarios
 
@@ -149,6 +150,59 @@ test "a draft's refusal names the line or the entry that's at fault" {
 
     expect audit.propose("costs", "payabels", 1).body
       == `{"error":"unknown_line","message":"postings[1].line isn't in the statements"}`
+  })
+}
+
+// Every way in which one entry can be wrong.
+type EntryFault =
+  | debited_line
+  | credited_line
+  | unbalanced
+  | too_large
+  | amount
+  | side
+  | postings
+  | description
+
+fn EntryFault.spoil(self, sale: Str) -> Text {
+  match self {
+    :debited_line => sale.replace(`"receivables"`, `"debtors"`)
+    :credited_line => sale.replace(`"sales"`, `"turnover"`)
+    :unbalanced => sale.replace("1.00}]", "2.00}]")
+    :too_large => {
+      postings = samples.entry("receivables", "sales", max_amount).postings
+      json.object().put("description", "huge").put("postings", postings + postings).finish()
+    }
+    :amount => sale.replace("1.00", "0")
+    :side => sale.replace(`"debit"`, `"left"`)
+    :postings => `{"description":"empty","postings":[]}`
+    :description => entry("receivables", "sales", 1, description: " ")
+  }
+}
+
+test "whatever is wrong with an entry, the refusal says which one, and no other" (place: u8) {
+  with_server(() => {
+    audit = Scene(terms: samples.example_json)
+    (at, sale) = (Int(place) % 50, entry("receivables", "sales", 1))
+    for fault in EntryFault.all {
+      list = List.filled_by(50, each => if each == at { fault.spoil(sale) } else { sale })
+      refused = audit.draft_refusal(draft([0; 5], entries(list)))
+      expect refused.starts_with("400 ") and refused.contains("entries[{at}]")
+      expect refused.count("entries[") == 1
+    }
+  })
+}
+
+test "of any new lines in a draft's balances, the refusal names the first in name order" (
+  first: Name,
+  others: List<Name>,
+) {
+  with_server(() => {
+    // No line in the terms ends with a mark.
+    lines = ([first] + others).map(name => "{name.first_bytes(99)}?")
+    balances = Map.of(lines + ["sales"], line => (line, 0))
+    refused = Scene().draft_refusal(json.object().put("balances", balances).finish())
+    expect refused.starts_with("400 unknown_line {lines.sorted()[0]}: ")
   })
 }
 
