@@ -56,11 +56,9 @@ fn NewDraft.tie_out(self, state: State, viewer: Viewer) -> TieOut {
   }
 
   (current, differences) = (viewer.terms(state), viewer.differences(state))
-  if @balances.any((line, _) => not current.statements.lines.has(line)) {
-    fail error.bad_request("a balance's line isn't in the statements", code: "unknown_line")
-  }
+  check_lines(@balances, current.statements)
 
-  entries = @entries.map(each => each.checked(current.statements))
+  entries = List.filled_by(@entries.size, at => @entries[at].checked(current.statements, at))
   booked = booked_among(differences, @booked)
   statements = current.statements.with_entries(entries.map(each => each.entry))
     else fail error.bad_request(
@@ -84,8 +82,17 @@ fn NewDraft.tie_out(self, state: State, viewer: Viewer) -> TieOut {
   }
 }
 
-fn NewEntry.checked(self, statements: Statements) -> ClientEntry {
-  entry = checked_entry(statements, @postings)
+// Refuses balances that have a new line, and names the first in name order.
+fn check_lines(balances: Balances, statements: Statements) {
+  claim succeeds == every name, _ in balances { statements.lines.has(name) }
+
+  line = balances.keys().filter(name => not statements.lines.has(name)).min() else return
+  why = error.bad_request("isn't a line in the statements", code: "unknown_line")
+  fail error.with_field(why, line)
+}
+
+fn NewEntry.checked(self, statements: Statements, position: Size) -> ClientEntry {
+  entry = checked_entry(statements, @postings, position)
   ClientEntry {
     description: @description,
     entry,
