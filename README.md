@@ -133,6 +133,9 @@ A refusal is `{"error": code, "message": text}`. A write can be retried safely u
 - **A loan condition** is `at_least` or `at_most` a limit. Its numerator and denominator each `add`
   and `subtract` lines, or the totals `profit`, `total_assets`, `total_liabilities` and
   `total_equity`, which includes this year's profit.
+- **A refusal says where to look.** One for a draft names the first new line in `balances`, in name
+  order, or the entry, such as `entries[2]`, counting from 0. Terms that have an unknown name in a
+  condition get `bad_request` with the first such condition and that name.
 - **A condition is tested without dividing,** as numerator against limit × denominator. That differs
   from the ratio when the denominator is negative, so a loss of 10 on equity of -200 meets "a return
   of at least 0.1". To require that a denominator isn't negative, add a second condition with it as

@@ -20,6 +20,12 @@ pub fn Formula.fits(self, statements: Statements) -> Bool {
   (@add + @subtract).all(name => statements.lines.has(name) or Total.from_name(name) is not none)
 }
 
+// The first of its names that's neither a line nor a total.
+pub fn Formula.unknown_name(self, statements: Statements) -> Name? {
+  names = @add + @subtract
+  names.first_where(name => not Formula { add: [name] }.fits(statements))
+}
+
 // A formula that has been worked out for one set of statements.
 pub type Figure {
   pub readonly draft: Money,

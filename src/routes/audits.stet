@@ -3,7 +3,7 @@ import error
 import format
 import json { Json }
 import time
-import server/http { Created, Reply, Request, Response, SignedIn }
+import server/http { Body, Created, Later, Reply, Request, Response, SignedIn }
 import server/private_rows { Private }
 import server/verbs { Verbs }
 import /src/access { AuditView, TermsView, Viewer }
@@ -15,6 +15,7 @@ import /src/sign_off { SignOff }
 import /src/state { State, database, write }
 import /src/team { Role, Seat }
 import /src/words { Name }
+import ./misnamed { name_the_condition }
 import ./paging { Page, Wanted }
 
 pub fn add_routes(edit router: http.Router<Text>) {
@@ -32,7 +33,8 @@ data NewAudit is Json { company: Name, year_end: time.Date, terms: Terms }
 data Opened is Json { id: Text }
 
 // Whoever opens an audit is its first partner.
-fn open(caller: SignedIn<Text>, request: Request, new: NewAudit) -> Response {
+fn open(caller: SignedIn<Text>, request: Request, body: Body, sent: Later<NewAudit>) -> Response {
+  new = sent.read() catch refusal { return name_the_condition(refusal, body, "terms") }
   write(request, caller, (state, tx) => {
     id = tx.new_id()
     member = tx.members.get(tx.user_id) else panic("accounts are never removed")
@@ -79,7 +81,14 @@ fn show(caller: SignedIn<Text>, request: Request, id: Str) -> Details {
 // Balances can't show whether they include the accepted corrections, so the partner has to say.
 data NewTerms is Json { terms: format.Flat<Terms>, before_corrections: Bool = false }
 
-fn revise_terms(caller: SignedIn<Text>, request: Request, id: Str, new: NewTerms) -> Response {
+fn revise_terms(
+  caller: SignedIn<Text>,
+  request: Request,
+  id: Str,
+  body: Body,
+  sent: Later<NewTerms>,
+) -> Response {
+  new = sent.read() catch refusal { return name_the_condition(refusal, body, none) }
   (terms, before_corrections) = (new.terms.value, new.before_corrections)
   write(request, caller, (state, tx) => {
     viewer = access.viewer(state, tx.user_id, id, :revise_terms)

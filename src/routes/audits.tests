@@ -62,6 +62,18 @@ test "an unknown name in a condition is refused with both names, before the call
   })
 }
 
+test "a body with an unknown name in a condition is still refused for whatever comes first" {
+  with_server(() => {
+    (pat, terms) = (sign_up("pat"), samples.terms_json.replace(`["payables"]`, `["payable"]`))
+    expect pat.post("/audits", new_audit(" ", terms)).text_at("field") == "company"
+
+    refused = pat.post("/audits", `{"terms":` + terms + `,"company":" ","extra":1}`)
+    expect refusal(refused) == "400 bad_request" and refused.text_at("field") == "terms"
+    expect refused.text_at("message")
+      == `terms: has a condition that names neither a line nor a total: "current ratio" names "payable"`
+  })
+}
+
 test "wherever a condition has an unknown name, the refusal names them both, and no other" (
   drawn: Name,
   place: u8,

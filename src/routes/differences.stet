@@ -88,14 +88,20 @@ pub fn checked_entry(statements: Statements, postings: Postings, position: Size?
   }
 
   if postings.find_where(posting => not statements.lines.has(posting.line)) is some(at) {
-    fail error.bad_request("{path}postings[{at}].line isn't in the statements", code: "unknown_line")
+    fail error.bad_request(
+      "{path}postings[{at}].line isn't in the statements",
+      code: "unknown_line",
+    )
   }
 
   Entry.of(postings) catch e {
     fail match e {
-      :unbalanced(debits, credits) =>
-        error.bad_request("{heading}the debits are {debits} and the credits {credits}", code: "unbalanced")
-      :too_large => error.bad_request("{heading}the debits are over 1,000,000,000,000", code: "too_large")
+      :unbalanced(debits, credits) => error.bad_request(
+        "{heading}the debits are {debits} and the credits {credits}",
+        code: "unbalanced",
+      )
+      :too_large =>
+        error.bad_request("{heading}the debits are over 1,000,000,000,000", code: "too_large")
     }
   }
 }
