@@ -2,10 +2,7 @@
 
 ## Open questions
 
-- What should a suggestion be if no mix of the errors that aren't left out brings the totals within
-  limits, as when the only error is over a limit and is left out? The ticket doesn't say, and any
-  list would break rule 4, so it's refused with 409 `no_suggestion`, or `search_stopped` if there
-  were too many mixes to be sure. Would the manager want the closest list instead?
+None.
 
 ## Rules that must always hold
 
@@ -66,6 +63,9 @@
 - A change at a limit is refused, and only kept replies ever give their room back. So an audit with
   1,000 differences stays signed when another error is found, and one whose only partner has used up
   a quota can't be signed or handed over.
+- If no mix of the errors that aren't left out brings the totals within limits, a suggestion gets
+  409 `no_suggestion`, or `search_stopped` if there were too many mixes to be sure. There's no
+  closest list.
 - The suggestion's `afterward` has no `revision` of its own, since none has those figures yet.
 - `leave_out` is only read once the caller may see the suggestion, and `bad_request` comes before
   `unknown_difference`. A whole number is just digits, however many, so `-1` and `+1` get

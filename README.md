@@ -92,11 +92,14 @@ The roles on an audit are `auditor`, `manager`, `partner`, `reviewer` (the indep
 
 A refusal is `{"error": code, "message": text}`. A write can be retried safely under an
 `Idempotency-Key` header. Audits, differences, drafts and history come in pages, so pass a page's
-`next` as `?from=`.
+`next` as `?from=`. An unknown query parameter is ignored, so a misspelled `leave_out` leaves
+nothing out.
 
 - **An account's name** can't have `@` in it, since nothing checks that an address is really
   someone's. Joining with one gets 400 `bad_request`. An account that's already named by an address
   still works, but a partner who adds it gets 400, so its owner has to join under another name.
+- **Two accounts' names can look alike,** as when one has a Cyrillic letter. A partner adds people
+  by name, and the history shows only names.
 - **Changing a password** ends all of the account's earlier tokens, and changes no audit. A wrong
   old password gets 403 `bad_password`, and a new one that sign-up would refuse gets 400. It needs
   no join code, and works when a quota is used up. If the reply is lost, log in with the new
@@ -173,6 +176,8 @@ A refusal is `{"error": code, "message": text}`. A write can be retried safely u
   every one while another error offsets them. Read the summary's `withdrawn` before you sign.
 - **The totals are within limits** if the net profit and the net assets are each no further from
   zero than their limit, and every condition is met, or broken, both as reported and as corrected.
+- **An error between equity and liabilities meets no limit,** however large it is, unless a loan
+  condition catches it. It adds nothing to profit or to assets.
 - **The revision** goes up with each new error, changed answer, withdrawal, draft or change of
   terms. That clears the reviews and signatures, which stay in the history. The summary and the
   suggestion each have the `revision` that their figures belong to, so sign for the one that you
