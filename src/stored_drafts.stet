@@ -185,3 +185,7 @@ pub spec fn State.last_draft(self, id: Str) -> Draft? {
 pub spec fn State.statements_of(self, id: Str) -> Statements? {
   inside(@audits.row(id))?.terms.statements
 }
+
+pub spec fn State.correction(self, id: Str, number: Int) -> Entry? {
+  inside(@differences.row((id, number)))?.entry
+}

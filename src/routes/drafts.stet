@@ -67,7 +67,7 @@ fn NewDraft.tie_out(self, state: State, viewer: Viewer) -> TieOut {
     )
 
   terms = Terms { ..current, statements }
-  corrections = booked.map(number => viewer.difference(state, number).entry)
+  corrections = corrections_of(state, viewer, booked)
   prove state.has_accepted(viewer.audit_id(), booked, corrections)
   prove every other: List<Entry> {
     if state.has_accepted(viewer.audit_id(), booked, other) { other == corrections }
@@ -126,6 +126,15 @@ fn booked_among(differences: [(Int, Difference)], listed: List<Int>?) -> Booked 
 
   wanted = Set.of(numbers)
   accepted.filter(number => wanted.has(number))
+}
+
+fn corrections_of(state: State, viewer: Viewer, numbers: [Int]) -> List<Entry> {
+  claim if succeeds {
+    result.size == numbers.size
+      and every at, number in numbers { state.correction(viewer.audit_id(), number) == result[at] }
+  }
+
+  numbers.map(number => viewer.difference(state, number).entry)
 }
 
 data Checked is Json { ties: Bool, gaps: List<Gap>, conditions_turned: List<Text> }

@@ -76,16 +76,29 @@ fn review(caller: SignedIn<Text>, request: Request, id: Str, new: NewReview) -> 
   write(request, caller, (state, tx) => {
     viewer = access.viewer(state, tx.user_id, id, :review)
     var sign_off = viewer.sign_off(state)
-    assessment = viewer.assessment(state)
-    sign_off.review(viewer.person.id, new.revision, new.differences, assessment) catch refusal {
-      fail error_for(refusal)
-    }
-
+    add_review(edit sign_off, state, viewer, new)
     state.sign_offs.put(id, Private(id, sign_off))
     reviewed = Reviewed { differences: new.differences, note: new.note }
     viewer.record(edit state, tx.now, :reviewed(reviewed))
     http.empty(204)
   })
+}
+
+fn add_review(edit sign_off: SignOff, state: State, viewer: Viewer, new: NewReview) {
+  claim if succeeds {
+    sign_off.revision == (old sign_off).revision
+      and sign_off.signatures == (old sign_off).signatures
+      and sign_off.signatures.all(each => each.role is not :partner)
+      and sign_off.reviews.has_all((old sign_off).reviews)
+      and sign_off.reviews.all(
+        each => (old sign_off).reviews.has(each) or each.0 == viewer.person.id
+      )
+  }
+
+  assessment = viewer.assessment(state)
+  sign_off.review(viewer.person.id, new.revision, new.differences, assessment) catch refusal {
+    fail error_for(refusal)
+  }
 }
 
 // A signer says which revision they looked at and what they conclude, so that nobody signs
