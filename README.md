@@ -264,7 +264,8 @@ an earlier release saved.
 Checked on every call, which fails if the check does:
 - Accepting the suggested corrections brings the totals within limits.
 - A suggestion only gets `no_suggestion` or `search_stopped` if an uncorrected error is left out.
-- An account stays within its quotas.
+- An account's changes, and the estimated size of its rows and kept replies, stay within its quotas.
+  A removal is let through, since its room was counted when that person was added.
 
 Only tested:
 - That the routes pass on what was sent, such as the postings, an answer, a revision or
@@ -280,9 +281,12 @@ Only tested:
 - That no whole reply to the client, refusals included, depends on the limits. The test plays one
   audit under two sets of limits, and doesn't compare how long a reply takes.
 - That the summary and the suggestion give the revision of their own figures.
+- That a full account can't make the store grow by any route, with keys or without, and that a reply
+  counts for as long as it's kept. The margin on 100 MB was measured by hand.
 - That any name which can join can be added to an audit.
 - That a new password ends the account's earlier tokens, even if a login races with it.
 - That outsiders see nothing, and what an event says was done.
+- That a refusal names the right line, entry or condition.
 - That unbalanced statements and unknown names are refused, and the comparison of the lines' kinds
   in old and revised terms, which the route shares with its rule.
 - Crashes, disk faults, requests that race, and the largest audit and amounts.
