@@ -48,8 +48,11 @@ fn join(_: Anyone<NoLimit>, request: Request) -> Response {
     fail error.forbidden("joining needs the right Join-Code header", code: "not_invited")
   }
 
+  // Sign-up has its own refusal for a body with no name.
+  name = account.text_in(request, "name") catch error.Error(_) { "" }
+
   // server/members takes such a name for an address, and nobody can add it until that's confirmed.
-  if account.text_in(request, "name").has('@') {
+  if name.has('@') {
     fail error.bad_request("choose a name without @, since nothing checks that an address is yours")
   }
 

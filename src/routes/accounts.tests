@@ -92,6 +92,16 @@ test "a name with @ in it can't join, and a stranger is told about the join code
   })
 }
 
+test "a name with @ is refused in a form too, and a body with no name is still a bad_name" {
+  with_server(() => {
+    form = "name=cleo%40acme.com&password=a+long+password"
+    expect refusal(anonymous().post("/join", form, :form)) == "400 bad_request"
+    for body in [`{}`, `{"name":5,"password":"a long password"}`, "["] {
+      expect refusal(anonymous().post("/join", body)) == "400 bad_name"
+    }
+  })
+}
+
 test "names with punctuation, spaces or another script can join, and be added to an audit" {
   with_server(() => {
     audit = Scene()
