@@ -10,6 +10,7 @@ import server/http { Anyone, NoLimit, Request, Response, SignedIn }
 import server/members
 import server/verbs { Verbs }
 import /src/state { database }
+import /src/team { Person }
 
 pub fn add_routes(edit router: http.Router<Text>) {
   router.write("POST /logout", log_out)
@@ -83,6 +84,6 @@ fn set_password(caller: SignedIn<Text>, request: Request, sent: NewPassword) -> 
     }
 
     draft.tx.allow_when_full()
-    http.json_of(200, member)
+    http.json_of(200, Person { id: member.id, name: member.name })
   })
 }

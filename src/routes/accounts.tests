@@ -212,7 +212,7 @@ test "a new password ends every earlier token, changes no audit and outlasts a r
     for by in [pat, thief] { expect by.get(audit.path).status() == 200 }
 
     changed = change_password(pat, first_password, next_password)
-    expect changed.status() == 200
+    expect changed.status() == 200 and changed.text_at("name") == "acmepartner"
     renewed = as_user("renewed").with_login(changed, "token")
     for by in [pat, thief] { expect by.get(audit.path).status() == 401 }
     expect renewed.get("{audit.path}/sign-off").body == signed.body
