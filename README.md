@@ -184,9 +184,9 @@ nothing out.
   read.
 - **An account can store 100 MB,** and then gets 409 "you've stored too much". That includes the
   reply to each write that has an `Idempotency-Key`, which is kept for a day and counts for up to
-  two. A retry of a write that was done is never refused for the quota. Sizes are estimates, so allow
-  a margin of a quarter: the fullest accounts that we could make took about 120 MB of memory. The
-  store's files also hold old versions of rows until it rewrites them, so they can be larger.
+  two. A retry of a write that was done is never refused for the quota. Sizes are estimates, so
+  allow a margin of a quarter: the fullest accounts that we could make took about 120 MB of memory.
+  The store's files also hold old versions of rows until it rewrites them, so they can be larger.
 - **A change at a limit is refused,** and NOTES.md lists the limits. A refused error reopens
   nothing, so a signed audit that already has 1,000 differences stays signed when another is found.
 

@@ -70,7 +70,8 @@ test "a body with an unknown name in a condition is still refused for whatever c
     refused = pat.post("/audits", `{"terms":` + terms + `,"company":" ","extra":1}`)
     expect refusal(refused) == "400 bad_request" and refused.text_at("field") == "terms"
     expect refused.text_at("message")
-      == `terms: has a condition that names neither a line nor a total: "current ratio" names "payable"`
+      == `terms: has a condition that names neither a line nor a total: `
+        + `"current ratio" names "payable"`
   })
 }
 
