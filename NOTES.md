@@ -11,104 +11,109 @@ None.
    other are shown both separately and combined.
 3. An error that changes whether a loan condition is met always reaches the partner, even after it's
    booked.
-4. Making the suggested corrections brings the totals within limits.
-5. An audit is signed off only by a manager, a partner and an independent reviewer, who are three
+4. Only a partner withdraws an error that is referred, answered or over a limit alone, or whose
+   withdrawal brings the totals within limits. Every withdrawn error shows in the summary.
+5. Making the suggested corrections brings the totals within limits, and asking for them changes
+   nothing. An error that's left out is never asked for, and still counts in every figure.
+6. No correction is counted twice. While one is accepted, a balance only changes on a partner's word
+   that the new ones are before corrections. Once an audit has a draft, that word is a later draft's
+   entries, and nothing else changes a balance. A draft is only taken if it ties to the cent, and a
+   correction stays accepted while it's booked.
+7. An audit is signed off only by a manager, a partner and an independent reviewer, who are three
    different people and all signed the same figures and conclusion. It's never signed as within
-   limits when it isn't.
-6. A new error after signing reopens the conclusion.
-7. Nobody outside an audit sees or changes it, and only the client answers for the client.
-8. Nothing that the service sends the client depends on the limits, unless the team writes them in a
-   description or a reason.
-9. While a correction is accepted, no balance is revised without a partner's word that the new ones
-   are before corrections. Listing a draft's entries is that word.
-10. Only a partner withdraws an error that is referred, answered or over a limit alone, and every
-    withdrawn error shows in the summary.
-11. With a join code set, nobody gets an account without it.
-12. A draft is only taken if it ties to the cent, and no correction is counted twice for being
-    booked.
-13. Once an audit has a draft, its balances only change by a later draft's entries, and a correction
-    stays accepted while it's booked.
-14. Once an audit has a draft, it's only signed when the statements with the accepted corrections
-    equal the latest draft on every line.
-15. An error that's left out of a suggestion is never asked for, and still counts as uncorrected in
-    every figure.
-16. Asking for a suggestion changes nothing, so a signed audit stays signed.
-17. Any account that joins from now on can be added to an audit by its name.
-18. No request takes an account past its share of the server, and no retry is done twice.
-19. A withdrawal that brings the totals within limits is always a partner's.
+   limits when it isn't. Once it has a draft, it's only signed when the statements with the accepted
+   corrections equal the latest draft on every line.
+8. A new error after signing reopens the conclusion.
+9. Nobody outside an audit sees or changes it, and only the client answers for the client.
+10. Nothing that the service sends the client depends on the limits, unless the team writes them in
+    a description or a reason.
+11. With a join code set, nobody gets an account without it. Any name that can join can be added to
+    an audit.
+12. No request takes an account past its share of the server, and no retry is done twice.
 
 ## Other rules that a user would notice
 
-- An audit may be signed while it's outside its limits, but only under the conclusion
-  `outside_limits`, which each signer has to state.
+### Accounts and teams
+
+- Joining is refused as `not_invited` first, then for a name with `@`, and only then for the
+  password or as `taken`.
+- After five wrong old passwords, an account's next tries at `POST /password` are slowed down. The
+  new password may be the same as the old, which just ends the earlier tokens.
+- A partner can add an account by name without asking it. The service knows accounts and not
+  people, so the firm has to see that the reviewer is really someone else.
+- Someone who is removed can only come back in the same role, and a signature of theirs stands. A
+  partner can't remove themselves. Accounts and audits can't be deleted or renamed.
+
+### Terms
+
+- A line that any difference names can't be removed, or change its kind. A partner can change the
+  kind of any other, even after a draft, since auditors do reclassify a line.
+- Retained earnings can't be moved to another line while a reversal posts to them. Withdraw that
+  error, revise the terms and propose it again.
+- Revised terms get `line_in_use` before `corrections_accepted` or `use_a_draft`. Repeating the same
+  terms changes nothing. The history doesn't show `before_corrections`.
+
+### Errors and answers
+
+- A correction can't be edited. Withdraw it and propose another. A withdrawal is final, and the
+  correction then counts as not made, even if the client had accepted it.
+- An error that the client hasn't answered counts as uncorrected.
 - An accepted correction counts as made, whether or not it's booked. In an audit with no draft
   nothing checks the client's books, so the auditors have to before they sign.
+- The client can change an answer at any time, even after signing, though only its reason while it's
+  booked. Any change reopens the conclusion, even one to the reason alone. Repeating an answer
+  changes nothing.
+- Who may withdraw an error goes by the terms and the other errors at that moment. A refusal only
+  says that it would turn the conclusion if there's no other ground.
+- The client sees each difference's description and the reason for a withdrawal. They don't see who
+  withdrew it, which would hint at the limits.
+- Saved data may have one of last year's errors with no asset or liability line. It counts like any
+  other.
+
+### Totals and suggestions
+
+- The limits apply to the net, with last year's reversals in it. An error that's over a limit alone
+  is flagged, but doesn't decide the conclusion, so large errors that cancel are within limits.
+- A ratio is shown to four places, and as null if its denominator isn't positive or it's too large
+  to hold. Whether a condition is met never depends on that rounding.
+- A refused suggestion has no closest list.
+- The suggestion's `afterward` has no `revision` of its own, since none has those figures yet.
+- `leave_out` is only read once the caller may see the suggestion, and `bad_request` comes before
+  `unknown_difference`. A whole number is just digits, however many, so `-1` and `+1` get
+  `bad_request`, and `01` is number 1.
+
+### Drafts
+
 - A draft's refusals come in this order: a line in `balances`, each entry in turn, any unknown
   number, any that isn't accepted, a balance past its limit, and the first gap. That limit applies
   once all of the entries are added, so one may take a line over it if another brings it back.
 - A draft's balances have no limit of their own, since a correction can take a line past the limit
   on the terms' balances.
-- After a draft, a partner can still change the kind of a line that no difference names, since
-  auditors do reclassify a line. That reopens the conclusion.
 - A draft keeps its `balances` as they were sent, and each entry's `profit` and `assets` as they
   were when it was taken. Its `by` is a name, and its event in the history has just its number.
 - Gaps are in the order of their names' bytes, so "Z" comes before "a".
 - An audit's first draft is always taken as a new one, even if it books nothing and has no entries.
-- The limits apply to the net, with last year's reversals in it. An error that's over a limit alone
-  is flagged, but doesn't decide the conclusion, so large errors that cancel are within limits.
-- If booking any mix of the errors would change whether a loan condition is met, every error that
-  moves that condition goes to the partner, even one that the client accepted.
-- A condition is tested without dividing, as numerator against limit × denominator, even if the
-  denominator is zero or negative.
-- A change at a limit is refused, and only kept replies ever give their room back. So an audit with
-  1,000 differences stays signed when another error is found, and one whose only partner has used up
-  a quota can't be signed or handed over.
-- If no mix of the errors that aren't left out brings the totals within limits, a suggestion gets
-  409 `no_suggestion`, or `search_stopped` if there were too many mixes to be sure. There's no
-  closest list.
-- The suggestion's `afterward` has no `revision` of its own, since none has those figures yet.
-- `leave_out` is only read once the caller may see the suggestion, and `bad_request` comes before
-  `unknown_difference`. A whole number is just digits, however many, so `-1` and `+1` get
-  `bad_request`, and `01` is number 1.
-- An error that the client hasn't answered counts as uncorrected, and nobody can sign until they have.
-- The client can change an answer at any time, even after signing, though only its reason while it's
-  booked. Any change reopens the conclusion, even one to the reason alone. Repeating an answer, or
-  the same terms, changes nothing.
-- A correction can't be edited. Withdraw it and propose another. A withdrawal is final, and the
-  correction then counts as not made, even if the client had accepted it.
-- Who may withdraw an error goes by the terms and the other errors at that moment. A refusal only
-  says that it would turn the conclusion if there's no other ground.
-- The client sees each difference's description and the reason for a withdrawal. They don't see who
-  withdrew it, which would hint at the limits.
-- One of last year's errors that was stored with no asset or liability line still counts. It can be
-  answered, withdrawn and carried through revised terms.
-- A line that any difference names can't be removed, or change its kind.
-- Revised terms get `line_in_use` before `corrections_accepted` or `use_a_draft`. A quota is tested
-  last, as it is for every change. The history doesn't show `before_corrections`.
-- Retained earnings can't be moved to another line while a reversal posts to them. Withdraw that
-  error, revise the terms and propose it again.
-- A ratio is shown to four places, and as null if its denominator isn't positive or it's too large
-  to hold. Whether a condition is met never depends on that rounding.
-- A review counts only for the partner who made it. Reviews close once a partner has signed.
+
+### Reviews and signatures
+
+- An audit may be signed while it's outside its limits, but only under the conclusion
+  `outside_limits`, which each signer has to state.
+- A review counts only for the partner who made it.
 - If a new release judges a part-signed audit differently, the next signature is refused, as
   `signers_disagree`, until the conclusion is reopened.
-- With no join code set, anyone can sign up. With one, `not_invited` comes before any refusal of the
-  name or the password. Wrong codes aren't counted, and accounts that already exist keep working.
-- A partner can add an account by name without asking it. The service knows accounts and not
-  people, so the firm has to see that the reviewer is really someone else.
-- The refusal of a name with `@` comes before any refusal of the password, and before `taken`.
-- After five wrong old passwords, an account's next tries at `POST /password` are slowed down. The
-  new password may be the same as the old, which just ends the earlier tokens.
-- Someone who is removed can only come back in the same role, and a signature of theirs stands. A
-  partner can't remove themselves. Accounts and audits can't be deleted or renamed.
+
+### Sizes and quotas
+
 - Amounts are in one currency, to two places. A balance in the terms, a limit or an entry's debits
   can be up to 1,000,000,000,000. A condition's limit has four places, and can be up to 1,000,000.
 - An audit can have 500 lines, 20 conditions, 1,000 differences and 200 people, counting those that
   were withdrawn or removed. A correction has 2 to 50 postings, and a formula can add 100 names and
   subtract 100. A name can have 100 bytes, and a description, a reason or a note 4,000.
-- An account can make 50,000 changes. Opening an audit, revising its terms or taking a draft counts
-  as 20. It can also store 100 MB, which is room for four of the largest audits without their
-  drafts. Past either, its changes get 409.
+- An account can make 50,000 changes, and then gets 409. Opening an audit, revising its terms or
+  taking a draft counts as 20. Its 100 MB is room for four of the largest audits without their
+  drafts. A quota is tested after every other refusal.
+- Only kept replies ever give their room back. So an audit whose only partner has used up a quota
+  can't be signed or handed over.
 - A kept reply counts as its size, a quarter more, and 500 bytes for its key. It stops counting at
   the end of the next day, in UTC.
 - A write that changes nothing still uses up its key, so that its retry can't undo a later change.
