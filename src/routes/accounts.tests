@@ -7,6 +7,7 @@ import server/scenarios {
   Reply, TestClient, anonymous, as_user, checkpoint, count_files_containing, kill, start,
 }
 import /src/main
+import /src/samples
 import /src/scenes { Scene, new_audit, refusal, sign_up, with_server }
 
 with scenarios
@@ -193,6 +194,18 @@ fn log_in_partner(password: Str) -> Reply {
 fn change_password(by: TestClient, old_password: Str, new_password: Str) -> Reply {
   body = json.object().put("old_password", old_password).put("new_password", new_password)
   by.post("/password", body.finish())
+}
+
+test "logging out ends just the token that it's sent with" {
+  with_server(() => {
+    audit = Scene(terms: samples.example_json)
+    (path, other) =
+      ("{audit.path}/team", as_user("other").with_login(log_in_partner(first_password)))
+    expect audit.partner.post("/logout", "").status() == 204
+    expect audit.partner.get(path).status() == 401
+    expect audit.partner.post("/logout", "").status() == 401
+    expect other.get(path).int_at("members.size") == 5
+  })
 }
 
 test "a new password ends every earlier token, changes no audit and outlasts a restart" {

@@ -20,6 +20,30 @@ test "the client sees the statements, but not the limits" {
   })
 }
 
+test "an account's audits come in pages of 1 to 200" {
+  with_server(() => {
+    una = sign_up("una")
+    opening = new_audit("acme", samples.example_json)
+    opened = List.filled_by(3, _ => una.post("/audits", opening).text_at("id"))
+
+    first = una.get("/audits?limit=2")
+    second = una.get("/audits?limit=2&from={first.text_at("next")}")
+    expect first.int_at("items.size") == 2 and second.int_at("items.size") == 1
+    expect second.json_at("next") == "null"
+    listed = [
+      first.text_at("items.0.id"),
+      first.text_at("items.1.id"),
+      second.text_at("items.0.id"),
+    ]
+    expect listed.sorted() == opened.sorted()
+
+    expect una.get("/audits?limit=200").int_at("items.size") == 3
+    for limit in [0, 201] {
+      expect refusal(una.get("/audits?limit={limit}")) == "400 bad_request"
+    }
+  })
+}
+
 test "an audit isn't opened on statements that don't balance" {
   with_server(() => {
     pat = sign_up("pat")

@@ -34,6 +34,38 @@ test "a correction is refused if it's a cent out, or names a line that isn't the
   })
 }
 
+test "a correction's debits are limited in total, and its description in bytes" {
+  with_server(() => {
+    audit = Scene(terms: samples.example_json)
+    path = "{audit.path}/differences"
+    half = samples.entry("sales", "receivables", 600_000_000_000).postings
+    huge = json.object().put("description", "huge").put("postings", half + half).finish()
+    refused = audit.manager.post(path, huge)
+    expect refusal(refused) == "400 too_large"
+    expect refused.text_at("message") == "the debits are over 1,000,000,000,000"
+
+    for (letters, status) in [(2_001, 400), (2_000, 201)] {
+      long =
+        audit.proposal("sales", "receivables", 1).replace("an error at acme", "é".repeat(letters))
+      expect audit.manager.post(path, long).status() == status
+    }
+  })
+}
+
+test "an idempotency key is for one request, and each account has its own" {
+  with_server(() => {
+    audit = Scene(terms: samples.example_json)
+    (path, manager) =
+      ("{audit.path}/differences", audit.manager.with_header("idempotency-key", "k"))
+    expect manager.post(path, audit.proposal("sales", "receivables", 5)).int_at("number") == 1
+
+    other = audit.proposal("sales", "receivables", 6)
+    expect refusal(manager.post(path, other)) == "409 key_reused"
+    taken = audit.auditor.with_header("idempotency-key", "k").post(path, other)
+    expect taken.status() == 201 and taken.int_at("number") == 2
+  })
+}
+
 test "corrections proposed at once get their own numbers, and are listed in pages" {
   with_server(() => {
     audit = Scene()

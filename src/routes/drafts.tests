@@ -230,6 +230,25 @@ test "only a partner takes a draft in, and only if it ties" {
   })
 }
 
+test "gaps come in the order of their names' bytes, and a refusal names the first" {
+  with_server(() => {
+    audit = Scene(terms: samples.example_json)
+    lines = `"accruals": {"kind": "asset", "balance": 0}, "Zinc": {"kind": "asset", "balance": 0}, `
+    expect audit.revise(samples.example_json.replace(`"sales":`, lines + `"sales":`)).status()
+      == 204
+
+    sent = draft([10_000, 6_000, 3_000, 9_000, 8_000])
+      .replace(`"sales":`, `"accruals":5,"Zinc":-5,"sales":`)
+    expect audit.check_draft(sent).json_at("gaps")
+      == `[{"line":"Zinc","expected":0.00,"found":-5.00},`
+        + `{"line":"accruals","expected":0.00,"found":5.00}]`
+
+    refused = audit.take_draft(sent)
+    expect refusal(refused) == "409 does_not_tie"
+    expect refused.text_at("message").starts_with("Zinc: ")
+  })
+}
+
 // In each of these, the client has booked the corrections that its name gives.
 fn first_booked() -> Text { draft([10_000, 6_080, 3_000, 9_000, 8_080], `,"booked":[1]`) }
 

@@ -2,7 +2,8 @@ import json
 import tasks
 import server/scenarios
 import /src/any_audit { AnyAudit, error_count }
-import /src/scenes { Scene, refusal, with_server }
+import /src/samples
+import /src/scenes { Scene, refusal, sign_up, with_server }
 
 with scenarios
 
@@ -107,6 +108,51 @@ test "nobody reviews or signs a revision other than the one that they name" {
 
     signature = json.object().put("revision", revision).put("conclusion", "within_limits").finish()
     expect refusal(audit.manager.post("{audit.path}/signatures", signature)) == "409 stale_revision"
+  })
+}
+
+// Number 1 is accepted and referred, and number 2 is withdrawn.
+fn audit_with_one_referral() -> Scene {
+  audit = Scene(terms: samples.example_json)
+  expect audit.propose("costs", "payables", 80).status() == 201
+  expect audit.answer(1, "accept").status() == 200
+  expect audit.propose("sales", "receivables", 5).status() == 201
+  expect audit.withdraw(audit.partner, 2).status() == 200
+  audit
+}
+
+test "a review that has a withdrawn or an unknown number, or none, records nothing" {
+  with_server(() => {
+    audit = audit_with_one_referral()
+    expect audit.progress().int_at("revision") == 5
+    expect refusal(audit.review([1, 2])) == "400 unknown_difference"
+    expect refusal(audit.review([1, 3])) == "400 unknown_difference"
+    expect refusal(audit.review([])) == "400 bad_request"
+    expect audit.progress().json_at("referrals.0.reviewed_by") == "[]"
+  })
+}
+
+test "a second partner signs on their own review, and both stand once they're removed" {
+  with_server(() => {
+    (audit, sam) = (audit_with_one_referral(), sign_up("sam"))
+    sam_id = audit.add("sam", "partner").text_at("id")
+    expect audit.review([1]).status() == 204
+    expect audit.sign(audit.manager).status() == 201
+    expect refusal(audit.sign(sam)) == "409 unreviewed"
+
+    expect sam.post("{audit.path}/reviews", `{"revision":5,"differences":[1]}`).status() == 204
+    expect audit.sign(sam).status() == 201
+    expect refusal(audit.review([1])) == "409 out_of_turn"
+    expect audit.partner.delete("{audit.path}/team/{sam_id}").status() == 204
+    expect audit.sign(audit.reviewer).status() == 201
+
+    progress = audit.progress()
+    expect progress.text_at("conclusion") == "within_limits"
+    expect progress.json_at("next_signer") == "null"
+    expect [0, 1, 2].map(at => progress.text_at("signatures.{at}.by.name"))
+      == ["acmemanager", "sam", "acmereviewer"]
+    expect json.decode<List<Text>>(progress.json_at("referrals.0.reviewed_by")).sorted()
+      == ["acmepartner", "sam"]
   })
 }
 

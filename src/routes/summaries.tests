@@ -103,6 +103,23 @@ test "a loss on negative equity meets a floor on the return, and a second condit
   })
 }
 
+test "an error between equity and liabilities meets no limit, until a loan condition catches it" {
+  with_server(() => {
+    audit = Scene(terms: samples.example_without_loan())
+    audit.add_error("reserves", "payables", 2_500, "dispute")
+    summary = audit.summary()
+    expect summary.text_at("conclusion") == "within_limits"
+    expect summary.json_at("profit.net") == "0.00" and summary.json_at("assets.net") == "0.00"
+    expect summary.json_at("uncorrected.0.is_over_a_limit_alone") == "false"
+
+    expect audit.revise(samples.example_json).status() == 204
+    later = audit.summary()
+    expect later.text_at("conclusion") == "outside_limits"
+    expect later.json_at("conditions.0.reported.ratio") == "1.5000"
+    expect later.json_at("conditions.0.corrected.ratio") == "5.6667"
+  })
+}
+
 test "once the client accepts what's suggested, the totals are as it foretold" {
   with_server(() => {
     audit = Scene()
