@@ -103,10 +103,13 @@ pub fn AnyAudit.with_own_entry(self) -> AnyAudit {
 }
 
 pub fn AnyAudit.terms(self) -> Terms {
-  draft = @books(0)
+  unadjusted = @books(0)
   lines = Map.of(
     LineId.all,
-    line => (names[Int(line)], Line { kind: @kind(line), balance: Money.units(draft[Int(line)]) }),
+    line => (
+      names[Int(line)],
+      Line { kind: @kind(line), balance: Money.units(unadjusted[Int(line)]) },
+    ),
   )
   Terms {
     statements: Statements { lines, retained_earnings: "reserves" },

@@ -37,8 +37,8 @@ pub fn Item.amount(self, measure: Measure) -> Money {
   }
 }
 
-// A loan condition, and its ratio in the draft statements.
-pub data Loan { condition: Condition, draft: Ratio }
+// A loan condition, and its ratio before any correction.
+pub data Loan { condition: Condition, unadjusted: Ratio }
 
 pub data Assessment { limits: Limits, loans: List<Loan>, items: List<Item> }
   where every item in items { item.ratios.size == loans.size }
@@ -53,7 +53,10 @@ pub fn assess(terms: Terms, differences: [(Int, Difference)]) -> Assessment {
 
   loans = List.filled_by(figures.size, at => Loan {
     condition: terms.conditions[at],
-    draft: Ratio { numerator: figures[at].0.draft, denominator: figures[at].1.draft },
+    unadjusted: Ratio {
+      numerator: figures[at].0.unadjusted,
+      denominator: figures[at].1.unadjusted,
+    },
   })
 
   items = differences.map(((number, difference)) => {
@@ -90,8 +93,8 @@ pub spec fn Assessment.is_of(self, terms: Terms, differences: [(Int, Difference)
 
 spec fn Loan.is_of(self, statements: Statements, condition: Condition) -> Bool {
   @condition == condition
-    and @draft.numerator.units == books.figure(statements, condition.numerator, [])
-    and @draft.denominator.units == books.figure(statements, condition.denominator, [])
+    and @unadjusted.numerator.units == books.figure(statements, condition.numerator, [])
+    and @unadjusted.denominator.units == books.figure(statements, condition.denominator, [])
 }
 
 spec fn Item.is_of(self, terms: Terms, difference: Difference) -> Bool {
@@ -244,22 +247,23 @@ pub fn Assessment.standing(self) -> List<Item> {
 pub fn Assessment.reported(self, loan: Size) -> Ratio {
   claim @is_ratio_with(result, loan, @items.filter(item => item.status is :accepted))
 
-  @loans[loan].draft.plus(changes(@accepted(), loan))
+  @loans[loan].unadjusted.plus(changes(@accepted(), loan))
 }
 
 // The same ratio, if every error were corrected.
 pub fn Assessment.corrected(self, loan: Size) -> Ratio {
   claim @is_ratio_with(result, loan, @items.filter(item => item.status is not :withdrawn))
 
-  @loans[loan].draft.plus(changes(@standing(), loan))
+  @loans[loan].unadjusted.plus(changes(@standing(), loan))
 }
 
 spec fn Assessment.is_ratio_with(self, ratio: Ratio, loan: Int, booked: [Item]) -> Bool {
-  Loan { draft, .. } = @loans.get(loan) else return false
+  Loan { unadjusted, .. } = @loans.get(loan) else return false
   ratio.numerator.units
-      == draft.numerator.units + booked.sum(item => item.ratios.get(loan)?.numerator.units else 0)
+      == unadjusted.numerator.units
+        + booked.sum(item => item.ratios.get(loan)?.numerator.units else 0)
     and ratio.denominator.units
-      == draft.denominator.units
+      == unadjusted.denominator.units
         + booked.sum(item => item.ratios.get(loan)?.denominator.units else 0)
 }
 
@@ -278,10 +282,11 @@ pub spec fn Assessment.is_truly_reported(self, loan: Int) -> Bool {
 
 // Whether a loan's condition is met once just these items are booked.
 pub spec fn Assessment.is_met_with(self, loan: Int, booked: [Item]) -> Bool {
-  Loan { condition, draft } = @loans.get(loan) else return true
+  Loan { condition, unadjusted } = @loans.get(loan) else return true
   condition.holds(
-    draft.numerator.units + booked.sum(item => item.ratios.get(loan)?.numerator.units else 0),
-    draft.denominator.units + booked.sum(item => item.ratios.get(loan)?.denominator.units else 0),
+    unadjusted.numerator.units + booked.sum(item => item.ratios.get(loan)?.numerator.units else 0),
+    unadjusted.denominator.units
+      + booked.sum(item => item.ratios.get(loan)?.denominator.units else 0),
   )
 }
 

@@ -28,23 +28,23 @@ pub fn Formula.unknown_name(self, statements: Statements) -> Name? {
 
 // A formula that has been worked out for one set of statements.
 pub type Figure {
-  pub readonly draft: Money,
+  pub readonly unadjusted: Money,
   weights: List<Int>,  // What a debit of 1 to each line adds to the figure, in the lines' order.
 }
 
 pub fn Formula.figure(self, statements: Statements) -> Figure {
-  claim result.draft.units == books.figure(statements, self, [])
+  claim result.unadjusted.units == books.figure(statements, self, [])
   claim result.weighs(self, statements)
 
-  proof books.figure_in_draft(statements, self)
+  proof books.unadjusted_figure(statements, self)
   totals = Total.all.map(total => (total, @sign_of(total.name)))
-  var draft: Money = 0, weights = List<Int>()
+  var unadjusted: Money = 0, weights = List<Int>()
   spec lines = statements.lines.entry_list()
   for name, line in statements.lines {
     invariant weights.size + _rest.size() == lines.size
     invariant every at, each in weights { each == books.weight(statements, self, lines[at].key) }
-    invariant draft.units == lines[..weights.size].sum(
-      each => books.draft_debits(each.value) * books.weight(statements, self, each.key)
+    invariant unadjusted.units == lines[..weights.size].sum(
+      each => books.unadjusted_debits(each.value) * books.weight(statements, self, each.key)
     )
 
     weight = @sign_of(name) * line.kind.debit_sign
@@ -60,11 +60,11 @@ pub fn Formula.figure(self, statements: Statements) -> Figure {
         == Total.all.sum(total => @sign(total.name) * per_debit(total, line.kind))
     }
 
-    draft += line.balance * line.kind.debit_sign * weight
+    unadjusted += line.balance * line.kind.debit_sign * weight
     weights.push(weight)
   }
 
-  Figure { draft, weights }
+  Figure { unadjusted, weights }
 }
 
 pub spec fn Figure.weighs(self, formula: Formula, statements: Statements) -> Bool {

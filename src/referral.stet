@@ -76,10 +76,10 @@ fn is_at_stake(assessment: Assessment, loan: Size) -> Bool {
   claim result == straddles(assessment, loan)
 
   condition = assessment.loans[loan].condition
-  draft = condition.headroom(assessment.loans[loan].draft)
+  unadjusted = condition.headroom(assessment.loans[loan].unadjusted)
   standing = assessment.standing()
-  worst = draft + standing.sum(item => min(condition.headroom(item.ratios[loan]), 0))
-  best = draft + standing.sum(item => max(condition.headroom(item.ratios[loan]), 0))
+  worst = unadjusted + standing.sum(item => min(condition.headroom(item.ratios[loan]), 0))
+  best = unadjusted + standing.sum(item => max(condition.headroom(item.ratios[loan]), 0))
   worst < 0 <= best
 }
 
@@ -155,9 +155,11 @@ spec fn mix(assessment: Assessment, booked: [Int]) -> [Item] {
   assessment.items.filter(item => is_in(item, booked))
 }
 
-spec fn draft_headroom(assessment: Assessment, loan: Int) -> Int {
+spec fn unadjusted_headroom(assessment: Assessment, loan: Int) -> Int {
   found = assessment.loans.get(loan) else return 0
-  found.condition.exact_headroom(found.draft.numerator.units, found.draft.denominator.units)
+  found.condition.exact_headroom(
+    found.unadjusted.numerator.units, found.unadjusted.denominator.units,
+  )
 }
 
 // What booking one item adds to a loan's headroom.
@@ -184,8 +186,8 @@ spec fn best_shift(assessment: Assessment, loan: Int) -> Int {
 }
 
 spec fn straddles(assessment: Assessment, loan: Int) -> Bool {
-  draft = draft_headroom(assessment, loan)
-  draft + worst_shift(assessment, loan) < 0 <= draft + best_shift(assessment, loan)
+  unadjusted = unadjusted_headroom(assessment, loan)
+  unadjusted + worst_shift(assessment, loan) < 0 <= unadjusted + best_shift(assessment, loan)
 }
 
 proof fn mix_is_between(assessment: Assessment, loan: Size, booked: [Int]) {
@@ -198,7 +200,7 @@ proof fn mix_is_between(assessment: Assessment, loan: Size, booked: [Int]) {
   })
 
   claim assessment.is_met_with(loan, mix(assessment, booked))
-    == (draft_headroom(assessment, loan) + moved >= 0)
+    == (unadjusted_headroom(assessment, loan) + moved >= 0)
   claim worst_shift(assessment, loan) <= moved <= best_shift(assessment, loan)
 
   shifts_add_up(assessment, loan, mix(assessment, booked))

@@ -244,7 +244,7 @@ pub State is saved_state.Stored {
     )
     proved require kept_terms
 
-    balances_stay_draft = audits.all_changes(before.audits, (id, was, now) => {
+    balances_stay_unadjusted = audits.all_changes(before.audits, (id, was, now) => {
       earlier = contents(was) else return true
       later = contents(now) else return true
       later.terms.statements.has_same_balances_as(earlier.terms.statements)
@@ -253,11 +253,11 @@ pub State is saved_state.Stored {
         or not before.has_accepted_correction(id)
     })
 
-    kept_draft = tx.keeps_rule(
+    kept_unadjusted = tx.keeps_rule(
       "while a correction is accepted, new balances need the partner's word",
-      balances_stay_draft,
+      balances_stay_unadjusted,
     )
-    proved require kept_draft
+    proved require kept_unadjusted
 
     drafts_follow_on = drafts.all_changes(before.drafts, ((id, number), was, now) => {
       was is none

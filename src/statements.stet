@@ -1,4 +1,5 @@
-// The company's draft financial statements, before any correction.
+// The company's financial statements, as an audit's terms have them. They're unadjusted, which
+// means that no correction is in them, even one that the client has booked.
 part proofs/statements
 
 import json { Json }

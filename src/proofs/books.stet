@@ -69,51 +69,51 @@ pub spec fn weight(statements: Statements, formula: Formula, line: Str) -> Int {
   names_weight(statements, formula.add, line) - names_weight(statements, formula.subtract, line)
 }
 
-// A line's debits in the draft, less its credits.
-pub spec fn draft_debits(line: Line) -> Int { line.balance.units * line.kind.debit_sign }
+// A line's debits before any correction, less its credits.
+pub spec fn unadjusted_debits(line: Line) -> Int { line.balance.units * line.kind.debit_sign }
 
-pub proof fn figure_in_draft(statements: Statements, formula: Formula) {
+pub proof fn unadjusted_figure(statements: Statements, formula: Formula) {
   claim figure(statements, formula, []) == statements.lines.entry_list()
-    .sum(line => draft_debits(line.value) * weight(statements, formula, line.key))
+    .sum(line => unadjusted_debits(line.value) * weight(statements, formula, line.key))
 
-  names_in_draft(statements, formula.add)
-  names_in_draft(statements, formula.subtract)
+  unadjusted_names(statements, formula.add)
+  unadjusted_names(statements, formula.subtract)
 }
 
-proof fn names_in_draft(statements: Statements, names: [Text]) {
+proof fn unadjusted_names(statements: Statements, names: [Text]) {
   claim names.sum(name => named(statements, name, [])) == statements.lines.entry_list()
-    .sum(line => draft_debits(line.value) * names_weight(statements, names, line.key))
+    .sum(line => unadjusted_debits(line.value) * names_weight(statements, names, line.key))
 
   if names.last() is some(last) {
-    names_in_draft(statements, names[..names.size - 1])
-    name_in_draft(statements, last)
+    unadjusted_names(statements, names[..names.size - 1])
+    unadjusted_name(statements, last)
   }
 }
 
-proof fn name_in_draft(statements: Statements, name: Str) {
+proof fn unadjusted_name(statements: Statements, name: Str) {
   claim named(statements, name, []) == statements.lines.entry_list()
-    .sum(line => draft_debits(line.value) * name_weight(statements, name, line.key))
+    .sum(line => unadjusted_debits(line.value) * name_weight(statements, name, line.key))
 
   if Total.from_name(name) is some(which) {
-    total_in_draft(statements, which)
+    unadjusted_total(statements, which)
     sum_same(
       statements.lines.entry_list(),
-      line => draft_debits(line.value) * name_weight(statements, name, line.key),
-      line => draft_debits(line.value) * per_debit(which, line.value.kind),
+      line => unadjusted_debits(line.value) * name_weight(statements, name, line.key),
+      line => unadjusted_debits(line.value) * per_debit(which, line.value.kind),
     )
   } else if statements.lines.position(name) is some(at) {
     sum_differs_at(
       statements.lines.entry_list(),
       at,
-      line => draft_debits(line.value) * name_weight(statements, name, line.key),
+      line => unadjusted_debits(line.value) * name_weight(statements, name, line.key),
       _ => 0,
     )
   }
 }
 
-proof fn total_in_draft(statements: Statements, which: Total) {
+proof fn unadjusted_total(statements: Statements, which: Total) {
   claim total(statements, which, []) == statements.lines.entry_list()
-    .sum(line => draft_debits(line.value) * per_debit(which, line.value.kind))
+    .sum(line => unadjusted_debits(line.value) * per_debit(which, line.value.kind))
 
   cases which
 }

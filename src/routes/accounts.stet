@@ -74,7 +74,7 @@ data NewPassword is Json { old_password: account.Password, new_password: Text }
 // This ends all of the account's sessions, and the reply has the token of a new one.
 fn set_password(caller: SignedIn<Text>, request: Request, sent: NewPassword) -> Response {
   password = account.Password(sent.new_password)
-  members.new_password(request, caller, sent.old_password, password, database, (draft, member) => {
+  members.new_password(request, caller, sent.old_password, password, database, (change, member) => {
     // server/members has sign-up's other rules here too, but not this one.
     if unicode.name_key(sent.new_password) == unicode.name_key(member.name) {
       fail error.bad_request(
@@ -83,7 +83,7 @@ fn set_password(caller: SignedIn<Text>, request: Request, sent: NewPassword) -> 
       )
     }
 
-    draft.tx.allow_when_full()
+    change.tx.allow_when_full()
     http.json_of(200, Person { id: member.id, name: member.name })
   })
 }

@@ -27,15 +27,18 @@ data Summary is Json {
   withdrawn: List<Withdrawn>,
 }
 
-data ConditionSummary is Json {
+data ConditionSummary {
   name: Text,
   must_be: Direction,
   limit: Quotient,
-  draft: Outcome,
+  unadjusted: Outcome,
   reported: Outcome,
   corrected: Outcome,
   is_misreported: Bool,
 }
+
+// Callers know this field as "draft", though it isn't one of the client's drafts.
+ConditionSummary is Json { unadjusted as "draft" }
 
 data Outcome { numerator: Money, denominator: Money, ratio: Quotient?, is_met: Bool }
 Outcome is Json { writes_null = true }
@@ -98,7 +101,7 @@ fn condition_summary(assessment: Assessment, at: Size) -> ConditionSummary {
     name: condition.name,
     must_be: condition.must_be,
     limit: condition.limit,
-    draft: outcome(condition, assessment.loans[at].draft),
+    unadjusted: outcome(condition, assessment.loans[at].unadjusted),
     reported: outcome(condition, assessment.reported(at)),
     corrected: outcome(condition, assessment.corrected(at)),
     is_misreported: assessment.is_misreported(at),
