@@ -171,14 +171,14 @@ pub fn limits_are_hidden(edit state: State, client: Viewer, other: Limits) -> Pr
   proof_only(identical(before, after))
 }
 
-type Outcome<T> = replied(T) | refused(error.Error)
+type Attempt<T> = replied(T) | refused(error.Error)
 
-fn outcome<T>(ask: fn() -> T fails error.Error) -> Outcome<T> {
+fn attempt<T>(ask: fn() -> T fails error.Error) -> Attempt<T> {
   :replied(ask() catch refusal { return :refused(refusal) })
 }
 
-fn Viewer.asks_for_limits(self, state: State) -> (AuditView, Outcome<Terms>, Outcome<Assessment>) {
-  (@audit_view(state), outcome(() => @terms(state)), outcome(() => @assessment(state)))
+fn Viewer.asks_for_limits(self, state: State) -> (AuditView, Attempt<Terms>, Attempt<Assessment>) {
+  (@audit_view(state), attempt(() => @terms(state)), attempt(() => @assessment(state)))
 }
 
 pub fn Viewer.seat(self, state: State, member_id: Str) -> Seat? {

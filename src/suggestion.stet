@@ -1,6 +1,6 @@
 // Suggests which corrections the client should accept, to bring the totals within limits.
 import ./assessment { Assessment, Item, Measure }
-import ./search { Gap }
+import ./search { Constraint }
 
 // `is_fewest` is false if there were too many errors to rule out a shorter list.
 pub data Suggestion { numbers: List<Int>, is_fewest: Bool }
@@ -28,7 +28,7 @@ pub fn suggest(assessment: Assessment, left_out: Set<Int> = Set()) -> Suggestion
   candidates =
     assessment.items.filter(item => { item.is_uncorrected() and not left_out.has(item.number) })
 
-  found = search.close(gaps(assessment, candidates), candidates.size) catch why {
+  found = search.satisfy(constraints(assessment, candidates), candidates.size) catch why {
     if not assessment.uncorrected().any(item => left_out.has(item.number)) {
       panic("accepting every correction leaves nothing to total")
     }
@@ -44,33 +44,36 @@ pub fn suggest(assessment: Assessment, left_out: Set<Int> = Set()) -> Suggestion
   Suggestion { numbers, is_fewest: found.is_fewest }
 }
 
-fn gaps(assessment: Assessment, candidates: [Item]) -> List<Gap> {
-  var gaps = List<Gap>()
+fn constraints(assessment: Assessment, candidates: [Item]) -> List<Constraint> {
+  var constraints = List<Constraint>()
   for measure in Measure.all {
     tally = assessment.tally(measure)
 
-    // One gap keeps the net under the limit, and the other keeps it over minus the limit.
+    // One keeps the net under the limit, and the other keeps it over minus the limit.
     for sign in [1, -1] {
-      gaps.push(Gap {
+      constraints.push(Constraint {
         slack: tally.limit.units - sign * tally.net.units,
         gains: candidates.map(item => i128(sign * item.amount(measure).units)),
       })
     }
   }
 
-  for at in 0..assessment.loans.size { gaps.push(loan_gap(assessment, at, candidates)) }
-  gaps
+  for at in 0..assessment.loans.size {
+    constraints.push(loan_constraint(assessment, at, candidates))
+  }
+
+  constraints
 }
 
 // The reported ratio has to end up on the same side of its limit as the corrected one. That may
 // mean showing a breach.
-fn loan_gap(assessment: Assessment, loan: Size, candidates: [Item]) -> Gap {
+fn loan_constraint(assessment: Assessment, loan: Size, candidates: [Item]) -> Constraint {
   condition = assessment.loans[loan].condition
   headroom = condition.headroom(assessment.reported(loan))
   shifts = candidates.map(item => condition.headroom(item.ratios[loan]))
   if condition.is_met(assessment.corrected(loan)) {
-    Gap { slack: headroom, gains: shifts }
+    Constraint { slack: headroom, gains: shifts }
   } else {
-    Gap { slack: -headroom - 1, gains: shifts.map(shift => -shift) }
+    Constraint { slack: -headroom - 1, gains: shifts.map(shift => -shift) }
   }
 }

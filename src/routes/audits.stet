@@ -16,7 +16,7 @@ import /src/state { State, database, write }
 import /src/team { Role, Seat }
 import /src/words { Name }
 import ./misnamed { name_the_condition }
-import ./paging { Page, Wanted }
+import ./paging { Page, PageQuery }
 
 pub fn add_routes(edit router: http.Router<Text>) {
   router.read("GET /audits", list)
@@ -51,10 +51,10 @@ fn open(caller: SignedIn<Text>, request: Request, body: Body, sent: Later<NewAud
 
 data Heading is Json { id: Text, company: Text, year_end: time.Date, your_role: Role }
 
-fn list(caller: SignedIn<Text>, request: Request, wanted: Wanted) -> Page<Heading> {
+fn list(caller: SignedIn<Text>, request: Request, query: PageQuery) -> Page<Heading> {
   database.read(request, state => {
     seats = state.seats.all_with_key(it => it.member, caller.id)
-    Page.of(seats.page(wanted.from, wanted.limit, ((id, _), _) => {
+    Page.of(seats.page(query.from, query.limit, ((id, _), _) => {
       viewer = try access.find_viewer(state, caller.id, id)
       audit = viewer.audit_view(state)
       Heading { id, company: audit.company, year_end: audit.year_end, your_role: viewer.role }

@@ -11,7 +11,7 @@ import /src/history { StatusSet }
 import /src/state { State, database, withdrawal_is_as_foreseen, write }
 import /src/statements { Statements }
 import /src/words { Note }
-import ./paging { Page, Wanted }
+import ./paging { Page, PageQuery }
 
 pub fn add_routes(edit router: http.Router<Text>) {
   router.write("POST /audits/:id/differences", propose)
@@ -110,12 +110,12 @@ fn list(
   caller: SignedIn<Text>,
   request: Request,
   id: Str,
-  wanted: Wanted,
+  query: PageQuery,
 ) -> Page<DifferenceReply> {
   database.read(request, state => {
     viewer = access.viewer(state, caller.id, id, :see_audit)
     (rows, booked) = (state.differences.all().under(id), viewer.booked(state) else [])
-    Page.of(rows.page(wanted.from, wanted.limit, ((_, number), stored) => {
+    Page.of(rows.page(query.from, query.limit, ((_, number), stored) => {
       reply_for(number, viewer.read_difference(stored), booked.has(number))
     }))
   })

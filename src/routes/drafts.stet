@@ -17,7 +17,7 @@ import /src/statements { Statements }
 import /src/words { Note }
 import ./audits { check_corrections, put_terms }
 import ./differences { checked_entry }
-import ./paging { Page, Wanted }
+import ./paging { Page, PageQuery }
 
 pub fn add_routes(edit router: http.Router<Text>) {
   router.read("GET /audits/:id/drafts", list)
@@ -242,11 +242,11 @@ fn error_for(gap: Gap) -> error.Error {
   error.with_field(why, gap.line)
 }
 
-fn list(caller: SignedIn<Text>, request: Request, id: Str, wanted: Wanted) -> Page<DraftReply> {
+fn list(caller: SignedIn<Text>, request: Request, id: Str, query: PageQuery) -> Page<DraftReply> {
   database.read(request, state => {
     viewer = access.viewer(state, caller.id, id, :see_workpapers)
     rows = state.drafts.all().under(id)
-    Page.of(rows.page(wanted.from, wanted.limit, ((_, number), stored) => {
+    Page.of(rows.page(query.from, query.limit, ((_, number), stored) => {
       reply_for(number, viewer.read_draft(stored))
     }))
   })

@@ -10,7 +10,7 @@ import /src/statements { Statements }
 data UncheckedTerms is Json { statements: Statements, conditions: List<Condition> }
 
 // An error's message is logged, so it can't have a company's names. This has the same fields.
-data Refusal is Json { error: Text, message: Text, field: Text? }
+data ErrorBody is Json { error: Text, message: Text, field: Text? }
 
 // `field` is where the body has its terms, unless they're at the top. If the body was refused for
 // anything else, this fails with that refusal.
@@ -21,7 +21,7 @@ pub fn name_the_condition(refusal: error.Error, body: Body, field: Str?) -> Resp
     for formula in [condition.numerator, condition.denominator] {
       name = formula.unknown_name(terms.statements) else continue
       message = "{refusal.public_message()}: \"{condition.name}\" names \"{name}\""
-      return http.json(400, json.encode(Refusal { error: "bad_request", message, field }))
+      return http.json(400, json.encode(ErrorBody { error: "bad_request", message, field }))
     }
   }
 

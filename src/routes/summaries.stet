@@ -31,17 +31,17 @@ data ConditionSummary {
   name: Text,
   must_be: Direction,
   limit: Quotient,
-  unadjusted: Outcome,
-  reported: Outcome,
-  corrected: Outcome,
+  unadjusted: RatioSummary,
+  reported: RatioSummary,
+  corrected: RatioSummary,
   is_misreported: Bool,
 }
 
 // Callers know this field as "draft", though it isn't one of the client's drafts.
 ConditionSummary is Json { unadjusted as "draft" }
 
-data Outcome { numerator: Money, denominator: Money, ratio: Quotient?, is_met: Bool }
-Outcome is Json { writes_null = true }
+data RatioSummary { numerator: Money, denominator: Money, ratio: Quotient?, is_met: Bool }
+RatioSummary is Json { writes_null = true }
 
 data Uncorrected is Json {
   number: Int,
@@ -51,7 +51,7 @@ data Uncorrected is Json {
   profit: Money,
   assets: Money,
   is_over_a_limit_alone: Bool,
-  if_corrected_alone: Map<Text, Outcome>,  // For each condition that it moves.
+  if_corrected_alone: Map<Text, RatioSummary>,  // For each condition that it moves.
 }
 
 // These count in no total. The amounts are what correcting the error would have added.
@@ -101,19 +101,19 @@ fn condition_summary(assessment: Assessment, at: Size) -> ConditionSummary {
     name: condition.name,
     must_be: condition.must_be,
     limit: condition.limit,
-    unadjusted: outcome(condition, assessment.loans[at].unadjusted),
-    reported: outcome(condition, assessment.reported(at)),
-    corrected: outcome(condition, assessment.corrected(at)),
+    unadjusted: ratio_summary(condition, assessment.loans[at].unadjusted),
+    reported: ratio_summary(condition, assessment.reported(at)),
+    corrected: ratio_summary(condition, assessment.corrected(at)),
     is_misreported: assessment.is_misreported(at),
   }
 }
 
 fn uncorrected(assessment: Assessment, item: Item, reported: [Ratio]) -> Uncorrected {
-  var if_corrected_alone = Map<Text, Outcome>()
+  var if_corrected_alone = Map<Text, RatioSummary>()
   for at, change in item.ratios {
     if change.numerator == 0 and change.denominator == 0 { continue }
     condition = assessment.loans[at].condition
-    if_corrected_alone[condition.name] = outcome(condition, reported[at].plus([change]))
+    if_corrected_alone[condition.name] = ratio_summary(condition, reported[at].plus([change]))
   }
 
   Uncorrected {
@@ -133,8 +133,8 @@ fn withdrawn(item: Item) -> Withdrawn {
   Withdrawn { number, description, year, reason, profit, assets }
 }
 
-fn outcome(condition: Condition, ratio: Ratio) -> Outcome {
-  Outcome {
+fn ratio_summary(condition: Condition, ratio: Ratio) -> RatioSummary {
+  RatioSummary {
     numerator: ratio.numerator,
     denominator: ratio.denominator,
     ratio: ratio.quotient(),
@@ -152,9 +152,9 @@ data SuggestionReply is Json {
 data Suggested is Json { number: Int, description: Text }
 
 // `leave_out` has the numbers of the errors not to ask for, with commas between them.
-data Wanted is http.Query { leave_out: Text = "" }
+data SuggestionQuery is http.Query { leave_out: Text = "" }
 
-fn Wanted.left_out(self, assessment: Assessment) -> Set<Int> {
+fn SuggestionQuery.left_out(self, assessment: Assessment) -> Set<Int> {
   if @leave_out.is_empty() { return Set() }
   listed = @leave_out.split(',').list()
   if listed.any(digits => digits.is_empty() or not digits.bytes.all(byte => byte.is_digit())) {
@@ -177,12 +177,12 @@ fn suggestion(
   caller: SignedIn<Text>,
   request: Request,
   id: Str,
-  wanted: http.Later<Wanted>,
+  query: http.Later<SuggestionQuery>,
 ) -> SuggestionReply {
   database.read(request, state => {
     viewer = access.viewer(state, caller.id, id, :see_workpapers)
     assessment = viewer.assessment(state)
-    left_out = wanted.read().left_out(assessment)
+    left_out = query.read().left_out(assessment)
     Suggestion { numbers, is_fewest } = suggest(assessment, left_out) catch why {
       fail error_for(why)
     }
