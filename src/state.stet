@@ -1,5 +1,5 @@
 // The stored data, and the rules that every change to it has to pass.
-part stored_drafts, stored_figures
+part rules/quota, stored_drafts, stored_figures
 
 import bytes
 import error
@@ -20,77 +20,10 @@ import ./sign_off { SignOff }
 import ./statements { Statements }
 import ./team { Person, Role, Seat }
 
-pub const max_team_size = 200
-
-// How many changes one account can make.
-const max_changes = 50_000
-
-// Terms and drafts store far more than the others. Removing someone has to work whatever the quota,
-// and can only be done once for each time that they were added.
-table changes_for(deed: Deed) -> Size {
-  :set_terms(_)      => 20
-  :took_draft(_)     => 20
-  :removed_person(_) => 0
-  else               => 1
-}
-
-// How much memory one account's changes and kept replies can take. The largest audit takes under a
-// quarter of this, without its drafts.
-const max_bytes = 100_000_000
-
-fn size_of<T: Owned>(row: T) -> Size {
-  Size(bytes.memory_size(row) else panic("a row holds only plain data"))
-}
-
-// A removal's event and its idempotency key. Nothing refuses one, so it's paid for in advance.
-const removal_bytes = 1_000
-
-// The audit's other rows may hold a second copy of an event's data, as of terms and reasons.
-fn bytes_for(event: Event) -> Size {
-  match event.deed {
-    :added_person(_) => 2 * size_of(event) + removal_bytes
-    :removed_person(_) => 0
-    else => 2 * size_of(event)
-  }
-}
-
 pub data SeatIndexes { member: store.Index<Text> }
 
 pub SeatIndexes is store.Indexes<(Text, Text), Private<Seat>> {
   fn add_keys(edit self, key: (Text, Text), _seat: Private<Seat>) { @member.add(key.1) }
-}
-
-// By the name of whoever proposed it.
-pub data DifferenceIndexes { size: store.Index<Text> }
-
-pub DifferenceIndexes is store.Indexes<(Text, Int), Private<Difference>> {
-  fn add_keys(edit self, _key: (Text, Int), stored: Private<Difference>) {
-    difference = stored.read_for_index(@size)
-
-    // Someone else may have given the reason, so it counts with their event.
-    @size.add_amount(difference.proposed_by, size_of(Difference { ..difference, reason: none }))
-  }
-}
-
-// By the id of the partner who took it in.
-pub data DraftIndexes { size: store.Index<Text> }
-
-pub DraftIndexes is store.Indexes<(Text, Int), Private<Draft>> {
-  fn add_keys(edit self, _key: (Text, Int), stored: Private<Draft>) {
-    draft = stored.read_for_index(@size)
-    @size.add_amount(draft.by.id, size_of(draft))
-  }
-}
-
-// Both are by the id of the event's author.
-pub data HistoryIndexes { author: store.Index<Text>, size: store.Index<Text> }
-
-pub HistoryIndexes is store.Indexes<(Text, Int), Private<Event>> {
-  fn add_keys(edit self, _key: (Text, Int), stored: Private<Event>) {
-    event = stored.read_for_index(@author)
-    @author.add_amount(event.by.id, changes_for(event.deed))
-    @size.add_amount(event.by.id, bytes_for(event))
-  }
 }
 
 pub type DifferenceTable =
@@ -118,34 +51,12 @@ pub State is store.Tables
 
 pub const database = saved_state.Database<State>.new()
 
-// Routes call this in place of `database.write`, so that a kept reply counts toward the quota.
-pub inline fn write(
-  request: Request,
-  caller: SignedIn<Text>,
-  change: saved_state.Edit<State, Response>,
-) -> Response {
-  // The store has its own refusal for a header that can't be read.
-  has_key = (request.header_bytes("idempotency-key") is not none) catch error.Error(_) { true }
-  database.write(request, caller, (state, tx) => {
-    response = change(edit state, edit tx)
-    if has_key { state.count_reply(tx, response.bytes()?.size else 0) }
-    response
-  })
-}
-
-fn State.count_reply(edit self, tx: Tx, body_size: Size) {
-  member = tx.members.get(tx.user_id) else panic("accounts are never removed")
-  kept = @replies.get(member.id)
-    else KeptReplies { by: Person { id: member.id, name: member.name } }
-  @replies.put(member.id, kept.with_reply(body_size, tx.now))
-}
-
 pub State is saved_state.Stored {
   keeps_members = true
 
   fn rules(before: State, after: State, edit tx: Tx) {
     // A new table won't compile until it's listed here.
-    State { audits, seats, differences, drafts, sign_offs, history, replies } = after
+    State { audits, seats, differences, drafts, sign_offs, history, replies: _ } = after
 
     audits_stay = audits.all_changes(before.audits, (_, _, audit) => audit is not none)
     kept_audits = tx.keeps_rule("an audit is never removed", audits_stay)
@@ -371,27 +282,7 @@ pub State is saved_state.Stored {
       proved require booked_corrections_stand(before, after)
     }
 
-    // A request may break these rules, so they aren't ones to prove. A message makes that a 409.
-    changes = history.sum_by(it => it.author, tx.user_id)
-    within_quota =
-      changes <= max_changes or changes == before.history.sum_by(it => it.author, tx.user_id)
-    tx.guard_rule("an account has a quota", within_quota, message: "you've made too many changes")
-
-    events_fit = history.all_changes(before.history, (_, _, now) => {
-      contents(now) is some(event)
-        and (event.deed is :removed_person(_) or after.fits_quota(event.by, tx.now))
-    })
-
-    removes_someone = not history.all_changes(before.history, (_, _, now) => {
-      contents(now)?.deed is not some(:removed_person(_))
-    })
-
-    replies_fit = removes_someone or replies.all_changes(before.replies, (_, _, now) => {
-      now is some(kept) and after.fits_quota(kept.by, tx.now)
-    })
-
-    has_room = events_fit and replies_fit
-    tx.guard_rule("an account's data has a limit", has_room, message: "you've stored too much")
+    guard_quota(before, after, edit tx)
   }
 }
 
@@ -432,14 +323,6 @@ fn State.has_accepted_correction(self, audit_id: Str) -> Bool {
   }
 
   false
-}
-
-fn State.fits_quota(self, person: Person, now: Moment) -> Bool {
-  stored = @history.sum_by(it => it.size, person.id)
-    + @differences.sum_by(it => it.size, person.name)
-    + @drafts.sum_by(it => it.size, person.id)
-    + (@replies.get(person.id).map(kept => kept.bytes_at(now)) else 0)
-  stored <= max_bytes
 }
 
 pub fn is_reopened(before: State, after: State, audit_id: Str) -> Bool {

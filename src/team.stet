@@ -1,6 +1,8 @@
 // The people on an audit.
 import json { Json }
 
+pub const max_team_size = 200
+
 // The `reviewer` is the independent one.
 pub type Role = auditor | manager | partner | reviewer | client
 pub Role is Json

@@ -7,8 +7,8 @@ import server/private_rows { Private }
 import server/verbs { Verbs }
 import /src/access
 import /src/history { TeamChange }
-import /src/state { database, max_team_size, write }
-import /src/team { Role, Seat }
+import /src/state { database, write }
+import /src/team { Role, Seat, max_team_size }
 import /src/words { Name }
 
 pub fn add_routes(edit router: http.Router<Text>) {
