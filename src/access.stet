@@ -221,8 +221,7 @@ pub fn Viewer.read_draft(self, stored: Private<Draft>) -> Draft {
 // The corrections in the audit's latest draft, or none if it has no draft. The client may know
 // them.
 pub fn Viewer.booked(self, state: State) -> Booked? {
-  stored = try state.drafts.get((@audit_id(), state.drafts.count_under(@audit_id())))
-  @open(stored).booked
+  @open(try state.latest_draft(@audit_id())).booked
 }
 
 pub fn Viewer.is_booked(self, state: State, number: Int) -> Bool {

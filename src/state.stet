@@ -92,8 +92,8 @@ fn State.role_of(self, audit_id: Str, member_id: Str) -> Role? {
   if seat.is_active { seat.role } else { none }
 }
 
-fn State.latest_draft(self, audit_id: Str) -> Draft? {
-  contents(@drafts.get((audit_id, @drafts.count_under(audit_id))))
+pub fn State.latest_draft(self, audit_id: Str) -> Private<Draft>? {
+  @drafts.get((audit_id, @drafts.count_under(audit_id)))
 }
 
 pub fn is_reopened(before: State, after: State, audit_id: Str) -> Bool {

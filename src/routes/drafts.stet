@@ -144,11 +144,11 @@ fn check_draft(caller: SignedIn<Text>, request: Request, id: Str, new: NewDraft)
 
   database.read(request, state => {
     viewer = access.viewer(state, caller.id, id, :see_workpapers)
-    tied = new.tie_out(state, viewer)
+    tie_out = new.tie_out(state, viewer)
     Checked {
-      ties: tied.gaps.is_empty(),
-      gaps: tied.gaps,
-      conditions_turned: tied.conditions_turned,
+      ties: tie_out.gaps.is_empty(),
+      gaps: tie_out.gaps,
+      conditions_turned: tie_out.conditions_turned,
     }
   })
 }
@@ -181,25 +181,25 @@ fn reply_for(number: Int, draft: Draft) -> DraftReply {
 fn take_draft(caller: SignedIn<Text>, request: Request, id: Str, new: NewDraft) -> Response {
   write(request, caller, (state, tx) => {
     viewer = access.viewer(state, tx.user_id, id, :take_draft)
-    tied = new.tie_out(state, viewer)
-    if tied.gaps.first() is some(gap) { fail error_for(gap) }
+    tie_out = new.tie_out(state, viewer)
+    if tie_out.gaps.first() is some(gap) { fail error_for(gap) }
 
     count = state.drafts.count_under(id)
-    if tied.entries.is_empty() and state.drafts.get((id, count)) is some(stored) {
+    if tie_out.entries.is_empty() and state.latest_draft(id) is some(stored) {
       latest = viewer.read_draft(stored)
-      if latest.booked == tied.booked { return http.json_of(200, reply_for(count, latest)) }
+      if latest.booked == tie_out.booked { return http.json_of(200, reply_for(count, latest)) }
     }
 
     draft = Draft {
       by: viewer.person,
       at: tx.now,
       balances: new.balances,
-      booked: tied.booked,
-      entries: tied.entries,
-      conditions_turned: tied.conditions_turned,
+      booked: tie_out.booked,
+      entries: tie_out.entries,
+      conditions_turned: tie_out.conditions_turned,
     }
 
-    add_draft(edit state, viewer, id, tied.terms, draft)
+    add_draft(edit state, viewer, id, tie_out.terms, draft)
     viewer.reopen(edit state)
     viewer.record(edit state, tx.now, :took_draft(DraftTaken { draft: count + 1 }))
     http.json_of(201, reply_for(count + 1, draft))

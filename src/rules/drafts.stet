@@ -32,7 +32,7 @@ fn keep_draft_rules(before: State, after: State, edit tx: Tx) {
 
   booked_stay_accepted = differences.all_changes(before.differences, ((id, number), was, now) => {
     if contents(was)?.status != :accepted or contents(now)?.status == :accepted { return true }
-    draft = after.latest_draft(id) else return true
+    draft = contents(after.latest_draft(id)) else return true
     not draft.booked.has(number)
   })
 
