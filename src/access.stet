@@ -143,6 +143,14 @@ pub fn Viewer.terms(self, state: State) -> Terms {
   @audit(state).terms
 }
 
+pub fn Viewer.put_terms(self, edit state: State, terms: Terms) {
+  claim identical(state, State { ..old state, audits: state.audits })
+  claim state.audits.differs_only_at((old state).audits, @reader.owner)
+  claim identical(state.statements_of(@reader.owner), some(terms.statements))
+
+  state.audits.put(@audit_id(), Private(@audit_id(), Audit { ..@audit(state), terms }))
+}
+
 // An audit as the viewer may see it. The client doesn't get its limits.
 pub data AuditView { company: Name, year_end: time.Date, terms: TermsView }
 pub data TermsView is Json { statements: Statements, limits: Limits?, conditions: List<Condition> }

@@ -15,6 +15,7 @@ import /src/sign_off { SignOff }
 import /src/state { State, database, write }
 import /src/team { Role, Seat }
 import /src/words { Name }
+import ./checks { check_corrections }
 import ./misnamed { name_the_condition }
 import ./paging { Page, PageQuery }
 
@@ -103,45 +104,11 @@ fn revise_terms(
 
     prove identical(state.statements_of(id), some(current.statements))
     prove state.draft_count(id) == 0 or state.are_alike(id, current.statements, terms.statements)
-    put_terms(edit state, viewer, id, terms)
+    viewer.put_terms(edit state, terms)
     viewer.reopen(edit state)
     viewer.record(edit state, tx.now, :set_terms(TermsSet { terms, before_corrections }))
     http.empty(204)
   })
-}
-
-pub fn put_terms(edit state: State, viewer: Viewer, id: Str, terms: Terms) {
-  claim identical(state, State { ..old state, audits: state.audits })
-  claim state.audits.differs_only_at((old state).audits, id)
-  claim identical(state.statements_of(id), some(terms.statements))
-
-  AuditView { company, year_end, .. } = viewer.audit_view(state)
-  state.audits.put(id, Private(id, Audit { company, year_end, terms }))
-}
-
-// Refuses new statements under which one of the audit's corrections would be wrong.
-pub fn check_corrections(state: State, viewer: Viewer, current: Statements, revised: Statements) {
-  claim if succeeds {
-    state.corrections_carry_over(viewer.audit_id(), current, revised)
-  }
-
-  claim if succeeds { state.kinds_carry_over(viewer.audit_id(), current, revised) }
-
-  for (number, difference) in viewer.differences(state) {
-    if not difference.means_the_same_in(current, revised) {
-      fail error.conflict(
-        "difference {number} uses a line that would go, or change its kind",
-        code: "line_in_use",
-      )
-    }
-
-    if difference.status is not :withdrawn and not difference.is_reversed_as_in(revised) {
-      fail error.conflict(
-        "difference {number} reverses into other retained earnings, so withdraw it first",
-        code: "line_in_use",
-      )
-    }
-  }
 }
 
 // Refuses new balances once a draft has been tied to the current ones.

@@ -11,6 +11,7 @@ import /src/history { StatusSet }
 import /src/state { State, database, withdrawal_is_as_foreseen, write }
 import /src/statements { Statements }
 import /src/words { Note }
+import ./checks { checked_entry }
 import ./paging { Page, PageQuery }
 
 pub fn add_routes(edit router: http.Router<Text>) {
@@ -78,32 +79,6 @@ fn Proposal.difference(self, statements: Statements, proposed_by: Str) -> Differ
   }
 
   Difference { description: @description, entry: reversal, last_years_entry: entry, proposed_by }
-}
-
-// `position` says which of a draft's entries this is, so that a refusal can.
-pub fn checked_entry(statements: Statements, postings: Postings, position: Size? = none) -> Entry {
-  (path, heading): (error.Sentence, error.Sentence) = match position {
-    some(at) => ("entries[{at}].", "entries[{at}]: ")
-    none => ("", "")
-  }
-
-  if postings.find_where(posting => not statements.lines.has(posting.line)) is some(at) {
-    fail error.bad_request(
-      "{path}postings[{at}].line isn't in the statements",
-      code: "unknown_line",
-    )
-  }
-
-  Entry.of(postings) catch e {
-    fail match e {
-      :unbalanced(debits, credits) => error.bad_request(
-        "{heading}the debits are {debits} and the credits {credits}",
-        code: "unbalanced",
-      )
-      :too_large =>
-        error.bad_request("{heading}the debits are over 1,000,000,000,000", code: "too_large")
-    }
-  }
 }
 
 fn list(

@@ -15,8 +15,7 @@ import /src/history { DraftTaken }
 import /src/state { State, database, write }
 import /src/statements { Statements }
 import /src/words { Note }
-import ./audits { check_corrections, put_terms }
-import ./differences { checked_entry }
+import ./checks { check_corrections, checked_entry }
 import ./paging { Page, PageQuery }
 
 pub fn add_routes(edit router: http.Router<Text>) {
@@ -92,7 +91,7 @@ fn check_lines(balances: Balances, statements: Statements) {
 }
 
 fn NewEntry.checked(self, statements: Statements, position: Size) -> ClientEntry {
-  entry = checked_entry(statements, @postings, position)
+  entry = checked_entry(statements, @postings, place: "entries[{position}]")
   ClientEntry {
     description: @description,
     entry,
@@ -232,7 +231,7 @@ fn add_draft(edit state: State, viewer: Viewer, id: Str, terms: Terms, draft: Dr
 
   // Entries change only balances, but the store asks this of any new terms.
   check_corrections(state, viewer, viewer.terms(state).statements, terms.statements)
-  put_terms(edit state, viewer, id, terms)
+  viewer.put_terms(edit state, terms)
   state.drafts.insert((id, state.drafts.count_under(id) + 1), Private(id, draft))
 }
 
