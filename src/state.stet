@@ -5,7 +5,7 @@
 // `not tx.skips_proof` is only proved, and only the tests of the rules skip a proof. The quota only
 // runs.
 part rules/teams, rules/differences, rules/terms, rules/drafts, rules/sign_offs, rules/history
-part rules/quota, stored_drafts, stored_figures
+part rules/quota, stored_drafts, stored_figures, stored_terms
 
 import bytes
 import error
@@ -84,6 +84,12 @@ pub State is saved_state.Stored {
 // The rules read every audit's rows. This is private, so that no route can.
 fn contents<T: Copy>(stored: Private<T>?) -> T? {
   row = try stored
+  row.read(private_rows.read_as(row.owner))
+}
+
+// The same, for the spec functions.
+spec fn inside<T: Copy>(stored: Private<T>?) -> T? {
+  row = stored else return none
   row.read(private_rows.read_as(row.owner))
 }
 

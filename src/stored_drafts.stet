@@ -82,23 +82,6 @@ pub spec fn State.are_alike(self, id: Str, current: Statements, revised: Stateme
   }
 }
 
-// Whether each line that one of the audit's corrections posts to has the same kind in both.
-pub spec fn State.kinds_carry_over(
-  self,
-  id: Str,
-  current: Statements,
-  revised: Statements,
-) -> Bool {
-  opaque
-  every number: Int {
-    if inside(@differences.row((id, number))) is some(difference) {
-      every posting in difference.entry.postings {
-        current.lines.get(posting.line)?.kind == revised.lines.get(posting.line)?.kind
-      }
-    }
-  }
-}
-
 // Whoever adds a signature has to show this. It's true of an audit with no draft.
 pub spec fn State.has_booked_all_accepted(self, id: Str) -> Bool {
   opaque
@@ -180,10 +163,6 @@ pub spec fn State.draft_count(self, id: Str) -> Int { @drafts.count_in(:under(id
 pub spec fn State.last_draft(self, id: Str) -> Draft? {
   number = Size.of(@draft_count(id)) else return none
   if number == 0 { none } else { inside(@drafts.row((id, number))) }
-}
-
-pub spec fn State.statements_of(self, id: Str) -> Statements? {
-  inside(@audits.row(id))?.terms.statements
 }
 
 pub spec fn State.correction(self, id: Str, number: Int) -> Entry? {

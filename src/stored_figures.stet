@@ -140,31 +140,3 @@ pub spec fn State.has_just(self, audit_id: Str, differences: [(Int, Difference)]
       }
     }
 }
-
-// Whether each of the audit's corrections would still be right under the revised statements.
-pub spec fn State.corrections_carry_over(
-  self,
-  audit_id: Str,
-  current: Statements,
-  revised: Statements,
-) -> Bool {
-  opaque
-  every number: Int {
-    if inside(@differences.row((audit_id, number))) is some(difference) {
-      difference.means_the_same_in(current, revised)
-        and (difference.status is :withdrawn or difference.is_reversed_as_in(revised))
-    }
-  }
-}
-
-pub spec fn State.has_none_accepted(self, audit_id: Str) -> Bool {
-  opaque
-  every number: Int {
-    inside(@differences.row((audit_id, number)))?.status != :accepted
-  }
-}
-
-spec fn inside<T: Copy>(stored: Private<T>?) -> T? {
-  row = stored else return none
-  row.read(private_rows.read_as(row.owner))
-}
