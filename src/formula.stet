@@ -16,14 +16,12 @@ pub data Formula { add: Names = [], subtract: Names = [] }
 
 pub Formula is Json
 
-pub fn Formula.fits(self, statements: Statements) -> Bool {
-  (@add + @subtract).all(name => statements.lines.has(name) or Total.from_name(name) is not none)
-}
+pub fn Formula.fits(self, statements: Statements) -> Bool { @unknown_name(statements) is none }
 
 // The first of its names that's neither a line nor a total.
 pub fn Formula.unknown_name(self, statements: Statements) -> Name? {
   names = @add + @subtract
-  names.first_where(name => not Formula { add: [name] }.fits(statements))
+  names.first_where(name => not statements.lines.has(name) and Total.from_name(name) is none)
 }
 
 // A formula that has been worked out for one set of statements.
