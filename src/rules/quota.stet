@@ -122,6 +122,13 @@ pub inline fn write(
 }
 
 fn State.count_reply(edit self, tx: Tx, body_size: Size) {
+  claim identical(self, State { ..old self, replies: @replies })
+
+  // This runs after a withdrawal, whose proof needs the conclusion to stay as the route left it.
+  claim every id: Text {
+    if (old self).concludes(id, :outside_limits) { @concludes(id, :outside_limits) }
+  }
+
   member = tx.members.get(tx.user_id) else panic("accounts are never removed")
   kept = @replies.get(member.id)
     else KeptReplies { by: Person { id: member.id, name: member.name } }
