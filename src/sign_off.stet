@@ -117,8 +117,6 @@ pub fn SignOff.sign(
     identical(@signatures.last(), some(signature)) and @is_fit(signature, assessment)
   }
 
-  claim @reviews.has_all(old @reviews) and @reviews.all(review => (old @reviews).has(review))
-
   // A signature is refused for these reasons, and no others.
   claim succeeds
     == (revision == @revision

@@ -145,6 +145,8 @@ fn withdraw(
   })
 }
 
+// This is apart from its route for the sake of its claim. Without that, the rule that only a
+// partner withdraws into limits isn't proved.
 fn put_withdrawal(
   edit state: State,
   viewer: Viewer,

@@ -127,6 +127,8 @@ fn booked_among(differences: [(Int, Difference)], listed: List<Int>?) -> Booked 
   accepted.filter(number => wanted.has(number))
 }
 
+// This is a function for the sake of its claim. Without that, it takes a long search to prove that
+// `tie_out` has the stored corrections, and a nearby edit can lose the proof.
 fn corrections_of(state: State, viewer: Viewer, numbers: [Int]) -> List<Entry> {
   claim if succeeds {
     result.size == numbers.size

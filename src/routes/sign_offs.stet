@@ -84,6 +84,8 @@ fn review(caller: SignedIn<Text>, request: Request, id: Str, new: NewReview) -> 
   })
 }
 
+// This is apart from its route for the sake of its claim, which puts `SignOff.review`'s in the
+// words of the store's rules. Without that, the two rules about reviews aren't proved.
 fn add_review(edit sign_off: SignOff, state: State, viewer: Viewer, new: NewReview) {
   claim if succeeds {
     sign_off.revision == (old sign_off).revision
