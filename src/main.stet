@@ -1,36 +1,46 @@
 // A service that takes the errors found in an audit through the client's answer and the partner's
-// review, to a signed conclusion. routes/ has the HTTP API, state.stet has the stored data, and
-// access.stet says who may do what.
+// review, to a signed conclusion. routes/ has the HTTP API, state.stet has the stored data, rules/
+// has the rules that every change has to pass, and access.stet says who may do what.
 //
-// What must never happen, and what stops it:
+// This is what must never happen, and what stops it.
+//
+// The figures:
 // - A correction doesn't balance. `Entry`'s claim rules that out.
 // - An uncorrected error is left out of the totals, or hidden by another. See `Assessment.tally`.
 // - A figure isn't what the books would show. See the claims of `assess` and `Statements.reversal`.
-// - Last year's error counts with no asset or liability to reverse. `State.rules` refuses new ones.
-// - Revised terms make a stored correction wrong. `State.rules` refuses that.
-// - New balances count an accepted correction twice. `State.rules` needs a partner's word on that.
+// - A new error of last year's has no asset or liability to reverse. See rules/differences.stet.
+// - A suggestion leaves the totals outside their limits, or asks for an error that's left out, or
+//   stops counting it. See `suggest`'s claims. Its route is a `read`, so it can't change an audit.
+//
+// Terms and drafts:
+// - Revised terms make a stored correction wrong, or count an accepted one twice. rules/terms.stet
+//   refuses the first, and needs a partner's word on the second.
 // - A draft is taken that doesn't tie, or a booked correction gets into the terms and counts twice.
 //   stored_drafts.stet proves that the terms gain just a draft's entries, and stay tied to it.
-// - An audit is signed for a correction that its latest draft lacks. See `SignOff.sign`,
-//   stored_figures.stet and `state.signed_statements_are_the_draft`.
+//
+// What reaches the partner:
 // - An error that decides a loan condition misses the partner. outcomes.stet proves that it's
 //   referred, and stored_figures.stet that a partner reviews it or withdraws it.
-// - A large or answered error vanishes. stored_figures.stet proves that only a partner withdraws
-//   it, and `summaries.summary_of` that it's still listed.
-// - An auditor's withdrawal brings the totals within limits. stored_figures.stet rules that out.
-// - A suggestion leaves the totals outside their limits. `suggest` checks each one.
-// - A suggestion asks for an error that's left out, or stops counting it. See `suggest`'s claims.
-// - Asking for a suggestion changes an audit. Its route is a `read`, so it can't save.
+// - Someone else withdraws a large or answered error, or one that brings the totals within limits.
+//   stored_figures.stet rules that out, and `summaries.summary_of` lists every withdrawn error.
+//
+// Signatures:
 // - An audit is signed by the wrong people, or for the wrong conclusion. See `SignOff`'s claims,
-//   `State.rules` and stored_figures.stet.
-// - Signatures outlast a new error. `State.rules` refuses that, whichever route tries.
-// - A stranger signs up without the join code. See a claim below, and `accounts.join`'s.
-// - A stolen token outlasts a new password. `accounts.set_password` ends every session.
-// - Someone joins who can't be added to an audit. `accounts.join` refuses an email address.
-// - One account fills the server. `State.rules` has quotas on its changes and on their size, which
-//   includes the replies that are kept for its retries. A claim below has every route count those.
+//   rules/sign_offs.stet and stored_figures.stet.
+// - An audit is signed for a correction that its latest draft lacks. See `SignOff.sign`,
+//   stored_figures.stet and `state.signed_statements_are_the_draft`.
+// - Signatures outlast a new error. rules/differences.stet refuses that, whichever route tries.
+//
+// Who sees what:
 // - An outsider reads an audit. A claim below, and `access.find_viewer`'s, refuse that.
 // - The client learns the limits. See `access.limits_are_hidden`, and the test in main.tests.
+//
+// Accounts:
+// - A stranger signs up without the join code. See a claim below, and `accounts.join`'s.
+// - Someone joins who can't be added to an audit. `accounts.join` refuses an email address.
+// - A stolen token outlasts a new password. `accounts.set_password` ends every session.
+// - One account fills the server. rules/quota.stet limits its changes and their size, with the
+//   replies that are kept for its retries. A claim below has every route count those.
 
 import cores
 import settings
