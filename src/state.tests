@@ -1,6 +1,8 @@
-// These tests break each rule in `State.rules` on purpose. The routes never do, so nothing else
-// would notice if a rule were weakened or removed. The rule that signers agree has no test here,
-// since `SignOff.sign` is the only way to add a signature, and it won't add such a one.
+// These tests break the rules in rules/ on purpose. The routes never do, so nothing else would
+// notice if a rule were weakened or removed. Two kinds of rule have no test here:
+// - The six that are only proved never run, so no test can see one broken.
+// - The rule that signers agree can't be broken, since `SignOff.sign` is the only way to add a
+//   signature, and it won't add such a one.
 import json
 import time
 import ./audit { Limits, Terms }
@@ -31,7 +33,7 @@ fn rule_broken_after(
   before.audits.put("a", Private("a", Audit { company: "acme", year_end, terms: samples.terms() }))
   for role in Role.all { before.seat(role.name, role) }
   before.sign_offs.put("a", Private("a", SignOff()))
-  before.propose(1, 10)
+  before.save(1, missed_cost())
   before.sign("manager")
   before.record(1, "partner")
   set_up(edit before)
@@ -60,12 +62,24 @@ fn State.record_deed(edit self, number: Int, member_id: Str, deed: Deed) {
 
 fn State.sign_off(self) -> SignOff { contents(@sign_offs.get("a")) else panic("it has one") }
 
-fn State.put_difference(edit self, number: Int, amount: Amount, status: Status = :open) {
-  @differences.put(("a", number), Private("a", samples.difference("costs", "cash", amount, status)))
+fn missed_cost(status: Status = :open, amount: Amount = 10) -> Difference {
+  samples.difference("costs", "cash", amount, status)
 }
 
-fn State.propose(edit self, number: Int, amount: Amount, status: Status = :open) {
-  @put_difference(number, amount, status)
+// One of last year's errors that debits costs.
+fn from_last_year(credited: Name, status: Status = :open) -> Difference {
+  missed = samples.difference("costs", credited, 10, status)
+  entry = samples.terms().statements.reversal(missed.entry) else panic("it has a cost")
+  Difference { ..missed, entry, last_years_entry: missed.entry }
+}
+
+fn State.put_difference(edit self, number: Int, difference: Difference) {
+  @differences.put(("a", number), Private("a", difference))
+}
+
+// Adds or replaces a difference as a route would, which also reopens the conclusion.
+fn State.save(edit self, number: Int, difference: Difference) {
+  @put_difference(number, difference)
   @reopen()
 }
 
@@ -112,30 +126,26 @@ test "nobody ever has two roles on one audit" {
 
 test "the audit team proposes, and only the client answers" {
   rule = "the audit team proposes, and only the client answers"
-  expect broken_rule(each("auditor", "manager", "partner"), state => state.propose(2, 10)) is none
-  expect broken_rule(each("reviewer", "client", "sam"), state => state.propose(2, 10)) == rule
-  expect broken_rule("client", state => state.propose(1, 10, :accepted)) is none
-  expect broken_rule("client", state => state.propose(2, 10, :accepted)) == rule
-  expect broken_rule("partner", state => state.propose(1, 10, :accepted)) == rule
-  expect broken_rule("client", state => state.propose(1, 10, :withdrawn)) == rule
+  expect broken_rule(each("auditor", "manager", "partner"), state => state.save(2, missed_cost()))
+    is none
+  expect broken_rule(each("reviewer", "client", "sam"), state => state.save(2, missed_cost()))
+    == rule
+  expect broken_rule("client", state => state.save(1, missed_cost(:accepted))) is none
+  expect broken_rule("client", state => state.save(2, missed_cost(:accepted))) == rule
+  expect broken_rule("partner", state => state.save(1, missed_cost(:accepted))) == rule
+  expect broken_rule("client", state => state.save(1, missed_cost(:withdrawn))) == rule
 }
 
 test "a correction is never changed or removed" {
   rule = "a correction is never changed or removed"
-  expect broken_rule("partner", state => state.propose(1, 11)) == rule
+  expect broken_rule("partner", state => state.save(1, missed_cost(amount: 11))) == rule
   expect broken_rule("partner", state => state.differences.remove(("a", 1))) == rule
 }
 
-// Replaces a difference, and reopens the conclusion.
-fn State.replace(edit self, number: Int, difference: Difference) {
-  @differences.put(("a", number), Private("a", difference))
-  @reopen()
-}
-
 test "an answer changes nothing else about a difference" {
-  waived = samples.difference("costs", "cash", 10)
-  expect broken_rule("client", state => state.replace(1, Difference { ..waived, reason: "small" }))
-    is none
+  waived = missed_cost(:waived)
+  explained = Difference { ..waived, reason: "small" }
+  expect broken_rule("client", state => state.save(1, explained)) is none
 
   changed = each(
     Difference { ..waived, last_years_entry: waived.entry },
@@ -143,7 +153,7 @@ test "an answer changes nothing else about a difference" {
     Difference { ..waived, proposed_by: "sam" },
   )
 
-  expect broken_rule("client", state => state.replace(1, changed))
+  expect broken_rule("client", state => state.save(1, changed))
     == "a correction is never changed or removed"
 }
 
@@ -151,40 +161,30 @@ test "a withdrawal is final, and an answer is never wiped" {
   rule = "a withdrawal is final, and an answer is never wiped"
   (user_id, status) = each(("partner", Status.open), ("client", Status.accepted))
   expect rule_broken_after(
-    state => state.propose(1, 10, :withdrawn),
+    state => state.save(1, missed_cost(:withdrawn)),
     user_id,
-    state => state.propose(1, 10, status),
+    state => state.save(1, missed_cost(status)),
   ) == rule
   expect rule_broken_after(
-    state => state.propose(1, 10, :waived),
+    state => state.save(1, missed_cost(:waived)),
     "partner",
-    state => state.propose(1, 10, :open),
+    state => state.save(1, missed_cost(:open)),
   ) == rule
 }
 
 test "last year's error is corrected by its reversal" {
-  missed = samples.difference("costs", "payables", 10, :open)
-  not_reversed = Difference { ..missed, last_years_entry: missed.entry }
-  expect broken_rule("auditor", state => state.replace(2, not_reversed))
+  reversed = from_last_year("payables")
+  not_reversed = Difference { ..reversed, entry: samples.entry("costs", "payables", 10) }
+  expect broken_rule("auditor", state => state.save(2, not_reversed))
     == "last year's error is corrected by its reversal"
-
-  entry = samples.terms().statements.reversal(missed.entry) else panic("it has a cost")
-  expect broken_rule("auditor", state => state.replace(2, Difference { ..not_reversed, entry }))
-    is none
-}
-
-// One of last year's errors that debits costs.
-fn from_last_year(credited: Name, status: Status = :open) -> Difference {
-  missed = samples.difference("costs", credited, 10, status)
-  entry = samples.terms().statements.reversal(missed.entry) else panic("it has a cost")
-  Difference { ..missed, entry, last_years_entry: missed.entry }
+  expect broken_rule("auditor", state => state.save(2, reversed)) is none
 }
 
 test "last year's error names an asset or a liability" {
-  expect broken_rule("auditor", state => state.replace(2, from_last_year(each("cash", "loan"))))
+  expect broken_rule("auditor", state => state.save(2, from_last_year(each("cash", "loan"))))
     is none
   expect broken_rule("auditor", state => {
-    state.replace(2, from_last_year(each("reserves", "sales", "costs")))
+    state.save(2, from_last_year(each("reserves", "sales", "costs")))
   }) == "last year's error names an asset or a liability"
 }
 
@@ -192,24 +192,24 @@ test "one that was stored without either can be answered, withdrawn and carried 
   credited = each<Name>("reserves", "sales")
   (user_id, status) = each(("client", Status.accepted), ("auditor", Status.withdrawn))
   expect rule_broken_after(
-    state => state.replace(2, from_last_year(credited)),
+    state => state.save(2, from_last_year(credited)),
     user_id,
-    state => state.replace(2, from_last_year(credited, status)),
+    state => state.save(2, from_last_year(credited, status)),
   ) is none
   expect rule_broken_after(
-    state => state.replace(2, from_last_year(credited)),
+    state => state.save(2, from_last_year(credited)),
     "partner",
     state => state.revise(samples.terms_json.replace(`"plant"`, `"land"`)),
   ) is none
 }
 
 test "a new or changed error reopens the conclusion" {
-  expect broken_rule("auditor", state => state.put_difference(each(1, 2), 10, :withdrawn))
+  expect broken_rule("auditor", state => state.put_difference(each(1, 2), missed_cost(:withdrawn)))
     == "a new or changed error reopens the conclusion"
 
   // Here the revision goes up, but a review or a signature is there in the new one.
   expect broken_rule("partner", state => {
-    state.propose(2, 10)
+    state.save(2, missed_cost())
     if each(true, false) { state.review("partner") } else { state.sign("partner") }
   }) == "a new or changed error reopens the conclusion"
 }
@@ -222,7 +222,7 @@ test "people sign only as themselves" {
 
 fn State.review(edit self, member_id: Str) {
   var sign_off = @sign_off()
-  assessment = samples.assessed([samples.difference("costs", "cash", 10)])
+  assessment = samples.assessed([missed_cost(:waived)])
   sign_off.review(member_id, sign_off.revision, [1], assessment) catch e { panic("{e}") }
   @sign_offs.put("a", Private("a", sign_off))
 }
@@ -308,13 +308,11 @@ test "revised terms give each error the correction that it has" {
 test "retained earnings only move once the reversals that post to them are withdrawn" {
   rule = "revised terms give each error the correction that it has"
   (status, expected) = each<(Status, Text?)>((:waived, rule), (:withdrawn, none))
-  missed = samples.difference("costs", "payables", 10, status)
-  entry = samples.terms().statements.reversal(missed.entry) else panic("it has a cost")
   moved = samples.terms_json
     .replace(`"loan":`, `"earnings": {"kind": "equity", "balance": 0}, "loan":`)
     .replace(`"retained_earnings": "reserves"`, `"retained_earnings": "earnings"`)
   expect rule_broken_after(
-    state => state.replace(2, Difference { ..missed, entry, last_years_entry: missed.entry }),
+    state => state.save(2, from_last_year("payables", status)),
     "partner",
     state => state.revise(moved),
   ) == expected
@@ -336,7 +334,7 @@ test "while a correction is accepted, new balances need the partner's word" {
 
   expect rule_broken_after(
     state => {
-      state.propose(2, 10, status)
+      state.save(2, missed_cost(status))
       state.record_word(2, before_corrections: true)  // This was for an earlier revision.
     },
     "partner",
@@ -393,7 +391,7 @@ test "once there's a draft, only another changes a balance" {
 
   expect rule_broken_after(
     state => {
-      state.propose(1, 10, status)
+      state.save(1, missed_cost(status))
       state.put_draft(1)
     },
     "partner",
@@ -413,19 +411,19 @@ test "a booked correction stays accepted" {
     each<(Booked, Text?)>(([1], "a booked correction stays accepted"), ([], none))
   expect rule_broken_after(
     state => {
-      state.propose(1, 10, :accepted)
+      state.save(1, missed_cost(:accepted))
       state.put_draft(1, [1])
       state.put_draft(2, latest)
     },
     user_id,
-    state => state.propose(1, 10, status),
+    state => state.save(1, missed_cost(status)),
   ) == expected
 }
 
 test "every change is added to the history, and stays there" {
   rule = "every change is added to the history, and stays there"
   expect broken_rule("partner", state => state.seat("sam", :auditor), is_recorded: false) == rule
-  expect broken_rule("partner", state => state.propose(2, 10), is_recorded: false) == rule
+  expect broken_rule("partner", state => state.save(2, missed_cost()), is_recorded: false) == rule
   expect broken_rule("partner", state => state.record(1, "manager")) == rule
 }
 
@@ -479,9 +477,10 @@ fn State.store_bulk(edit self, bulk: Bulk, total: Int) {
   for number in 3..3 + total / (if bulk is :terms { 49_000 } else { 4_000 }) {
     match bulk {
       :terms => @record_deed(number, "partner", :set_terms(TermsSet { terms }))
-      :description => @store(number, Difference { ..proposed, description: text })
-      :postings => @store(number, Difference { ..proposed, entry })
-      :last_years_postings => @store(number, Difference { ..proposed, last_years_entry: entry })
+      :description => @put_difference(number, Difference { ..proposed, description: text })
+      :postings => @put_difference(number, Difference { ..proposed, entry })
+      :last_years_postings =>
+        @put_difference(number, Difference { ..proposed, last_years_entry: entry })
       :reason => @record_deed(number, "partner", :set_status(StatusSet {
         difference: 1,
         status: :withdrawn,
@@ -499,10 +498,6 @@ fn State.store_bulk(edit self, bulk: Bulk, total: Int) {
   }
 }
 
-fn State.store(edit self, number: Int, difference: Difference) {
-  @differences.put(("a", number), Private("a", difference))
-}
-
 test "an account can't go on past 100 MB, whatever it's made of, and nobody else is held up" {
   set_time_limit(120s)
   bulk = each(Bulk.all)
@@ -515,7 +510,7 @@ test "an account can't go on past 100 MB, whatever it's made of, and nobody else
   expect rule_broken_after(
     state => state.store_bulk(bulk, total),
     user_id,
-    state => state.propose(2, 10),
+    state => state.save(2, missed_cost()),
   ) == rule
 }
 
@@ -559,6 +554,6 @@ test "an account is stopped while it still has room to remove everyone that it h
       for i in 0..added { state.record(3 + i, "partner") }
     },
     "partner",
-    state => state.propose(2, 10),
+    state => state.save(2, missed_cost()),
   ) == rule
 }
