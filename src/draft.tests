@@ -4,31 +4,24 @@ import ./difference { Status }
 import ./entry { Amount }
 import ./samples
 
-fn sample_balances() -> Balances {
-  Map.of(
-    samples.terms().statements.lines.entry_list(),
-    line => (line.key, Money(line.value.balance)),
-  )
-}
-
 test "a line that's a cent out is a gap, and gaps come in name order" {
   statements = samples.terms().statements
   corrections = [samples.entry("costs", "payables", 80), samples.entry("payables", "cash", 5)]
-  expect gaps(statements, [], sample_balances()) == []
-  expect gaps(statements, corrections, sample_balances()) == [
+  expect gaps(statements, [], samples.balances()) == []
+  expect gaps(statements, corrections, samples.balances()) == [
     Gap { line: "cash", expected: 995, found: 1_000 },
     Gap { line: "costs", expected: 8_080, found: 8_000 },
     Gap { line: "payables", expected: 2_175, found: 2_100 },
   ]
 
-  var balances = sample_balances()
+  var balances = samples.balances()
   balances["loan"] = each<Money>(3_899.99, 3_900.01, -3_900)
   expect gaps(statements, [], balances).map(gap => gap.line) == ["loan"]
 }
 
 test "a missing line counts as 0" {
   statements = samples.terms().statements
-  var balances = sample_balances()
+  var balances = samples.balances()
   balances.swap_remove("cash")
   expect gaps(statements, [], balances) == [Gap { line: "cash", expected: 1_000, found: 0 }]
 

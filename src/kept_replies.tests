@@ -1,4 +1,3 @@
-import json
 import tasks
 import server/scenarios { kill, start, stored_rows, wait }
 import ./samples
@@ -56,10 +55,7 @@ test "replies use up a quota until they're gone, and retries and removals still 
     expect stored_rows("kit_keys_used").size == 1
 
     // Each repeat of this draft has a reply of about 1 MB.
-    entry = json.object()
-      .put("description", "{Char(1)}".repeat(3_300))
-      .put("postings", samples.entry("sales", "sales", 1).postings)
-      .finish()
+    entry = samples.entry_json("sales", "sales", 1, "{Char(1)}".repeat(3_300))
     draft = samples.unchanged_draft()
     entries = List.filled(50, entry).join(",")
     expect audit.take_draft(draft.trim_suffix("}") + ",\"entries\":[{entries}]}").status() == 201

@@ -45,10 +45,7 @@ test "whatever fails, a new error is saved together with the reopening, and only
 fn later_draft(name: Str) -> Text {
   `{"balances":{"cash":1000,"receivables":3000,"plant":6000,"payables":2100,"loan":3900,`
     + `"reserves":3005,"sales":8995,"costs":8000},"booked":[2,2],"entries":[`
-    + json.object()
-      .put("description", "an entry at {name}")
-      .put("postings", samples.entry("plant", "plant", 1).postings)
-      .finish()
+    + samples.entry_json("plant", "plant", 1, "an entry at {name}")
     + "]}"
 }
 

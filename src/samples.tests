@@ -4,8 +4,8 @@
 import json
 import ./assessment { Assessment, assess }
 import ./audit { Terms }
-import ./difference { Difference, Status }
-import ./entry { Amount, Entry, Posting }
+import ./difference { Difference, Status, Year }
+import ./entry { Amount, Entry, Money, Posting }
 import ./words { Name }
 
 pub const terms_json = `
@@ -74,17 +74,42 @@ pub fn with_word(terms: Str, before_corrections: Bool = true) -> Text {
 
 pub fn terms() -> Terms { json.decode<Terms>(terms_json) }
 
-// A later draft that has just the terms' balances.
-pub fn unchanged_draft() -> Text {
-  balances = Map.of(terms().statements.lines.entry_list(), line => (line.key, line.value.balance))
-  json.object().put("balances", balances).finish()
+// One line of each kind.
+pub type SampleLine = cash | payables | reserves | sales | costs
+
+pub fn balances() -> Map<Name, Money> {
+  Map.of(terms().statements.lines.entry_list(), line => (line.key, Money(line.value.balance)))
 }
+
+// A draft that has just the terms' balances.
+pub fn unchanged_draft() -> Text { json.object().put("balances", balances()).finish() }
 
 pub fn entry(debited: Name, credited: Name, amount: Amount) -> Entry {
   Entry.of([
     Posting { line: debited, side: :debit, amount },
     Posting { line: credited, side: :credit, amount },
   ])
+}
+
+// A correction to propose, or one of a draft's entries. `year` is only sent if it's given.
+pub fn postings_json(
+  postings: List<Posting>,
+  description: Str = "an error",
+  year: Year? = none,
+) -> Text {
+  body = json.object().put("description", description).put("postings", postings)
+  (if year is some(given) { body.put("year", given) } else { body }).finish()
+}
+
+// The same, with one debit and one credit.
+pub fn entry_json(
+  debited: Name,
+  credited: Name,
+  amount: Amount,
+  description: Str = "an error",
+  year: Year? = none,
+) -> Text {
+  postings_json(entry(debited, credited, amount).postings, description, year)
 }
 
 pub fn difference(

@@ -54,11 +54,8 @@ pub fn Scene.of(drawn: AnyAudit) -> Scene {
   scene = Scene()
   expect scene.partner.put("{scene.path}/terms", json.encode(drawn.terms())).status() == 204
   for at in 0..error_count {
-    proposal = json.object()
-      .put("description", "error {at + 1}")
-      .put("year", drawn.year(at))
-      .put("postings", drawn.postings(at))
-    expect scene.auditor.post("{scene.path}/differences", proposal.finish()).status() == 201
+    proposal = samples.postings_json(drawn.postings(at), "error {at + 1}", drawn.year(at))
+    expect scene.auditor.post("{scene.path}/differences", proposal).status() == 201
 
     reply = match drawn.status(at) {
       :open => continue
@@ -79,8 +76,7 @@ pub fn Scene.add(self, name: Str, role: Str) -> Reply {
 }
 
 pub fn Scene.proposal(self, debited: Str, credited: Str, amount: Amount) -> Text {
-  postings = samples.entry(debited, credited, amount).postings
-  json.object().put("description", "an error at {@company}").put("postings", postings).finish()
+  samples.entry_json(debited, credited, amount, "an error at {@company}")
 }
 
 pub fn Scene.propose(self, debited: Str, credited: Str, amount: Amount) -> Reply {
@@ -88,7 +84,7 @@ pub fn Scene.propose(self, debited: Str, credited: Str, amount: Amount) -> Reply
 }
 
 pub fn Scene.propose_last_year(self, debited: Str, credited: Str, amount: Amount) -> Reply {
-  body = `{"year":"last",` + @proposal(debited, credited, amount).trim_prefix("\{")
+  body = samples.entry_json(debited, credited, amount, "an error at {@company}", year: :last)
   @auditor.post("{@path}/differences", body)
 }
 

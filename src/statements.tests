@@ -1,5 +1,5 @@
 import ./entry { Amount }
-import ./samples
+import ./samples { SampleLine }
 
 fn problem(lines: Str) -> Text {
   _ = json.decode<Statements>(`{"retained_earnings":"reserves","lines":{` + lines + "}}") catch e {
@@ -52,8 +52,6 @@ test "a cost that was missed last year comes out of this year's costs" {
     == samples.entry("reserves", "costs", 70).postings.reversed()
   expect statements.reversal(samples.entry("plant", "cash", 70)) is none
 }
-
-type SampleLine = cash | payables | reserves | sales | costs
 
 test "a reversal undoes last year's effect on profit, and leaves the assets alone" (
   moves: [(SampleLine, SampleLine, u16); 3],

@@ -1,7 +1,7 @@
 import json
 import tasks
 import server/scenarios { checkpoint }
-import /src/samples { with_word }
+import /src/samples { postings_json, with_word }
 import /src/scenes { Scene, new_audit, refusal, sign_up, with_server }
 import /src/words { Name }
 
@@ -220,8 +220,8 @@ test "retained earnings can move while no reversal posts to them" {
     // This left last year's profit as it was, so its reversal takes nothing to retained earnings.
     postings =
       samples.entry("costs", "sales", 5).postings + samples.entry("plant", "cash", 5).postings
-    proposal = json.object().put("description", "old").put("year", "last").put("postings", postings)
-    expect audit.auditor.post("{audit.path}/differences", proposal.finish()).status() == 201
+    proposal = postings_json(postings, year: :last)
+    expect audit.auditor.post("{audit.path}/differences", proposal).status() == 201
 
     moved = samples.terms_json
       .replace(`"loan":`, `"earnings": {"kind": "equity", "balance": 0}, "loan":`)

@@ -1,9 +1,8 @@
-import json
 import tasks
 import server/scenarios
 import /src/any_audit { AnyAudit, error_count }
 import /src/entry { Amount, Money }
-import /src/samples
+import /src/samples { SampleLine, postings_json }
 import /src/scenes { Scene, refusal, with_server }
 
 with scenarios
@@ -39,14 +38,12 @@ test "a correction's debits are limited in total, and its description in bytes" 
     audit = Scene(terms: samples.example_json)
     path = "{audit.path}/differences"
     half = samples.entry("sales", "receivables", 600_000_000_000).postings
-    huge = json.object().put("description", "huge").put("postings", half + half).finish()
-    refused = audit.manager.post(path, huge)
+    refused = audit.manager.post(path, postings_json(half + half))
     expect refusal(refused) == "400 too_large"
     expect refused.text_at("message") == "the debits are over 1,000,000,000,000"
 
     for (letters, status) in [(2_001, 400), (2_000, 201)] {
-      long =
-        audit.proposal("sales", "receivables", 1).replace("an error at acme", "é".repeat(letters))
+      long = samples.entry_json("sales", "receivables", 1, "é".repeat(letters))
       expect audit.manager.post(path, long).status() == status
     }
   })
@@ -350,8 +347,6 @@ test "last year's error is refused without a liability or an asset, and reversed
   })
 }
 
-type SampleLine = cash | payables | reserves | sales | costs
-
 test "last year's error is taken just when it's in both profit and the assets or liabilities" (
   moves: [(SampleLine, SampleLine); 2],
 ) {
@@ -365,8 +360,8 @@ test "last year's error is taken just when it's in both profit and the assets or
       lines.any(line => line is :sales | :costs) and lines.any(line => line is :cash | :payables)
 
     audit = Scene()
-    proposal = json.object().put("description", "old").put("year", "last").put("postings", postings)
-    reply = audit.auditor.post("{audit.path}/differences", proposal.finish())
+    proposal = postings_json(postings, year: :last)
+    reply = audit.auditor.post("{audit.path}/differences", proposal)
     if reverses { expect reply.status() == 201 } else { expect refusal(reply) == "400 no_reversal" }
   })
 }

@@ -4,7 +4,7 @@ import server/scenarios { kill, start }
 import /src/any_audit { AnyAudit, error_count, mix_of }
 import /src/draft { Gap }
 import /src/entry { Amount, Money, max_amount }
-import /src/samples
+import /src/samples { entry_json, postings_json }
 import /src/scenes { Scene, refusal, with_server }
 import /src/statements { Statements }
 import /src/words { Name }
@@ -18,12 +18,9 @@ fn draft(balances: [Money; 5], rest: Str = "") -> Text {
   "\{\"balances\":\{{fields.join(",")}}{rest}}"
 }
 
-fn entry(debited: Str, credited: Str, amount: Amount, description: Str = "A late sale") -> Text {
-  postings = samples.entry(debited, credited, amount).postings
-  json.object().put("description", description).put("postings", postings).finish()
-}
-
 fn entries(list: [Text]) -> Text { ",\"entries\":[{list.join(",")}]" }
+
+fn late_sale() -> Text { entry_json("receivables", "sales", 400, "A late sale") }
 
 // Numbers 1 and 2 are accepted, and number 3 is waived.
 fn answered_audit() -> Scene {
@@ -52,7 +49,7 @@ test "a check shows where a correction was mistyped, and changes nothing" {
 
     expect refusal(audit.client.post("{audit.path}/drafts/check", mistyped)) == "403 wrong_role"
 
-    with_sale = entries([entry("receivables", "sales", 400)])
+    with_sale = entries([late_sale()])
     expect audit.check_draft(draft([10_100, 6_080, 3_000, 9_100, 8_080], with_sale)).body
       == `{"ties":true,"gaps":[],"conditions_turned":["gearing"]}`
     expect audit.progress().int_at("revision") == 7
@@ -76,7 +73,7 @@ test "last year's error is booked as its reversal" {
     expect refusal(audit.check_draft(reversed.replace(`"sales"`, `"cash":0,"sales"`)))
       == "400 unknown_line"
 
-    a_cent_out = entry("costs", "payables", 10).replace("10.00}]", "9.99}]")
+    a_cent_out = entry_json("costs", "payables", 10).replace("10.00}]", "9.99}]")
     refused = audit.check_draft(draft([10_000, 6_000, 2_950, 9_000, 7_950], entries([a_cent_out])))
     expect refusal(refused) == "400 unbalanced"
   })
@@ -105,9 +102,10 @@ test "a draft's refusals come in order, and before its gaps" {
     _ = audit.propose("costs", "payables", 1)
     _ = audit.withdraw(audit.partner, 5)
 
-    (huge, small) = (entry("receivables", "sales", max_amount), entry("costs", "payables", 1))
+    (huge, small) =
+      (entry_json("receivables", "sales", max_amount), entry_json("costs", "payables", 1))
     for (rest, expected) in [
-      (`,"booked":[3,9]` + entries([huge, entry("cash", "sales", 1)]), "400 unknown_line"),
+      (`,"booked":[3,9]` + entries([huge, entry_json("cash", "sales", 1)]), "400 unknown_line"),
       (`,"booked":[3,9]` + entries([huge]), "400 unknown_difference"),
       (`,"booked":[0]`, "400 unknown_difference"),
       (`,"booked":[1,3]` + entries([huge]), "409 not_accepted"),
@@ -115,7 +113,7 @@ test "a draft's refusals come in order, and before its gaps" {
       (`,"booked":[5]`, "409 not_accepted"),
       (entries([huge]), "400 too_large"),
       (entries(List.filled(51, small)), "400 bad_request"),
-      (entries([entry("costs", "payables", 1, description: " ")]), "400 bad_request"),
+      (entries([entry_json("costs", "payables", 1, description: " ")]), "400 bad_request"),
     ] {
       expect refusal(audit.check_draft(draft([0; 5], rest))) == expected
       expect refusal(audit.take_draft(draft([0; 5], rest))) == expected
@@ -136,11 +134,11 @@ test "a draft's refusal names the line or the entry that's at fault" {
   with_server(() => {
     audit = Scene(terms: samples.example_without_loan())
     (balances, sale) =
-      ([Money(10_000), 6_000, 3_000, 9_000, 8_000], entry("receivables", "sales", 1))
+      ([Money(10_000), 6_000, 3_000, 9_000, 8_000], entry_json("receivables", "sales", 1))
     expect audit.draft_refusal(draft(balances).replace(`"sales"`, `"stock":0,"cash":0,"sales"`))
       == "400 unknown_line cash: isn't a line in the statements"
 
-    misspelled = entry("costs", "payabels", 1)
+    misspelled = entry_json("costs", "payabels", 1)
     expect audit.draft_refusal(draft(balances, entries([sale, sale, misspelled])))
       == "400 unknown_line entries[2].postings[1].line isn't in the statements"
 
@@ -171,19 +169,19 @@ fn EntryFault.spoil(self, sale: Str) -> Text {
     :unbalanced => sale.replace("1.00}]", "2.00}]")
     :too_large => {
       postings = samples.entry("receivables", "sales", max_amount).postings
-      json.object().put("description", "huge").put("postings", postings + postings).finish()
+      postings_json(postings + postings)
     }
     :amount => sale.replace("1.00", "0")
     :side => sale.replace(`"debit"`, `"left"`)
     :postings => `{"description":"empty","postings":[]}`
-    :description => entry("receivables", "sales", 1, description: " ")
+    :description => entry_json("receivables", "sales", 1, description: " ")
   }
 }
 
 test "whatever is wrong with an entry, the refusal says which one, and no other" (place: u8) {
   with_server(() => {
     audit = Scene(terms: samples.example_json)
-    (at, sale) = (Int(place) % 50, entry("receivables", "sales", 1))
+    (at, sale) = (Int(place) % 50, entry_json("receivables", "sales", 1))
     for fault in EntryFault.all {
       list = List.filled_by(50, each => if each == at { fault.spoil(sale) } else { sale })
       refused = audit.draft_refusal(draft([0; 5], entries(list)))
@@ -252,7 +250,7 @@ test "gaps come in the order of their names' bytes, and a refusal names the firs
 // In each of these, the client has booked the corrections that its name gives.
 fn first_booked() -> Text { draft([10_000, 6_080, 3_000, 9_000, 8_080], `,"booked":[1]`) }
 
-fn both_booked(rest: Str = entries([entry("receivables", "sales", 400)])) -> Text {
+fn both_booked(rest: Str = entries([late_sale()])) -> Text {
   draft([10_100, 6_080, 3_000, 9_100, 8_080], rest)
 }
 
@@ -447,11 +445,12 @@ test "a new line comes in at 0, and a draft that used it is still listed once it
 
     with_cash = terms.replace(`"sales":`, `"cash": {"kind": "asset", "balance": 0}, "sales":`)
     expect audit.revise(with_cash).status() == 204
-    sold = draft([10_000, 6_000, 3_000, 9_005, 8_000], entries([entry("cash", "sales", 5)]))
+    sold = draft([10_000, 6_000, 3_000, 9_005, 8_000], entries([entry_json("cash", "sales", 5)]))
     expect audit.take_draft(sold.replace(`"sales":`, `"cash":5,"sales":`)).status() == 201
     expect refusal(audit.revise(terms)) == "409 use_a_draft"
 
-    refunded = draft([10_000, 6_000, 3_000, 9_000, 8_000], entries([entry("sales", "cash", 5)]))
+    refunded =
+      draft([10_000, 6_000, 3_000, 9_000, 8_000], entries([entry_json("sales", "cash", 5)]))
     expect audit.take_draft(refunded).json_at("entries.0.assets") == "-5.00"
     listed = audit.partner.get("{audit.path}/drafts")
     expect audit.revise(terms).status() == 204
@@ -538,7 +537,7 @@ test "any company's drafts tie out as they do by hand, and its corrections count
       }))
       .map(loan => "loan {loan}")
 
-    late = json.object().put("description", "late").put("postings", model.postings(last)).finish()
+    late = postings_json(model.postings(last))
     listed = ",\"booked\":{json.encode(booked)}{entries([late])}}"
     (expected, found) = (model.balances(mix_of(booked) | own), model.balances(accepted))
     gaps = expected.keys()
