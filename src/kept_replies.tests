@@ -31,8 +31,7 @@ test "a reply stops counting within two days, even if more keep coming" (ms: u32
 test "a retry of a write that changed nothing doesn't undo a later change" with scenarios {
   with_server(() => {
     audit = Scene()
-    _ = audit.propose("costs", "cash", 5)
-    expect audit.answer(1, "accept").status() == 200
+    audit.add_error("costs", "cash", 5, "accept")
 
     (path, client) =
       ("{audit.path}/differences/1/answer", audit.client.with_header("idempotency-key", "k"))

@@ -56,7 +56,7 @@ fn set_up_customer(name: Str) -> Customer {
   expect audit.add("{name}spare", "partner").status() == 201
   revised = samples.terms_json.replace("250}", `300}, "before_corrections": true`)
   expect audit.partner.put("{audit.path}/terms", revised).status() == 204
-  expect audit.propose("costs", "payables", 60).status() == 201
+  audit.add_error("costs", "payables", 60)
   expect audit.propose_last_year("receivables", "sales", 5).status() == 201
   expect audit.answer(1, "waive").status() == 200
   expect audit.answer(2, "accept").status() == 200
@@ -103,8 +103,8 @@ test "nothing that the client is sent depends on the limits" {
   set_time_limit(5m)
   two_worlds.run(with_server, worlds => {
     audit = Scene()
-    expect audit.propose("costs", "cash", 60).status() == 201
-    expect audit.propose("plant", "cash", 1).status() == 201
+    audit.add_error("costs", "cash", 60)
+    audit.add_error("plant", "cash", 1)
     expect audit.withdraw(audit.auditor, 2).status() == 200
 
     // The first of these changes nothing, so the revision and the history differ too.
@@ -143,7 +143,7 @@ test "the client can't tell from a withdrawal whether the error was over a limit
   set_time_limit(5m)
   two_worlds.run(with_server, worlds => {
     audit = Scene()
-    expect audit.propose("costs", "cash", 60).status() == 201
+    audit.add_error("costs", "cash", 60)
     withdrawn = worlds.secretly_either(
       owner: audit.partner,
       outsiders: [audit.client],
@@ -182,7 +182,7 @@ test "once an account is full, nothing that it sends makes the store grow, with 
     expect other.propose("costs", "cash", 1).status() == 201
     (answer, waive) = ("{other.path}/differences/1/answer", `{"answer":"waive"}`)
     expect full.put(answer, waive).status() == 200
-    expect audit.propose("costs", "cash", 1).status() == 201
+    audit.add_error("costs", "cash", 1)
     expect full.delete("{path}/team/{gone}").status() == 204
     draft = samples.unchanged_draft()
     expect audit.take_draft(draft).status() == 201

@@ -88,7 +88,9 @@ pub fn entry(debited: Name, credited: Name, amount: Amount) -> Entry {
   Entry.of([
     Posting { line: debited, side: :debit, amount },
     Posting { line: credited, side: :credit, amount },
-  ])
+  ]) catch e {
+    panic("{e}")
+  }
 }
 
 // A correction to propose, or one of a draft's entries. `year` is only sent if it's given.

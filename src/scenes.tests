@@ -92,6 +92,15 @@ pub fn Scene.answer(self, number: Int, answer: Str) -> Reply {
   @client.put("{@path}/differences/{number}/answer", json.object().put("answer", answer).finish())
 }
 
+// Proposes an error, which the client answers if there's an `answer`. Both have to succeed.
+pub fn Scene.add_error(self, debited: Str, credited: Str, amount: Amount, answer: Str? = none) {
+  proposed = @propose(debited, credited, amount)
+  expect proposed.status() == 201
+  if answer is some(given) {
+    expect @answer(proposed.int_at("number"), given).status() == 200
+  }
+}
+
 pub fn Scene.withdraw(self, by: TestClient, number: Int) -> Reply {
   by.post("{@path}/differences/{number}/withdrawal", `{"reason":"we misread the invoice"}`)
 }

@@ -140,8 +140,7 @@ test "wherever a condition has an unknown name, the refusal names them both, and
 test "revising the terms reopens a signed audit, and the errors are judged by the new ones" {
   with_server(() => {
     audit = Scene()
-    _ = audit.propose("costs", "cash", 60)
-    _ = audit.answer(1, "waive")
+    audit.add_error("costs", "cash", 60, "waive")
     audit.sign_off()
 
     (path, terms) = ("{audit.path}/terms", audit.partner.get(audit.path).json_at("terms"))
@@ -163,10 +162,10 @@ test "a line that a difference names can't be removed or change its kind" {
   with_server(() => {
     audit = Scene()
     (path, terms) = ("{audit.path}/terms", audit.partner.get(audit.path).json_at("terms"))
-    _ = if each(true, false) {
-      audit.propose("costs", "plant", 5)
+    if each(true, false) {
+      audit.add_error("costs", "plant", 5)
     } else {
-      audit.propose_last_year("costs", "plant", 5)
+      expect audit.propose_last_year("costs", "plant", 5).status() == 201
     }
 
     changed = each(`"land":{"kind":"asset"`, `"plant":{"kind":"expense"`)
@@ -179,7 +178,7 @@ test "a line that a difference names can't be removed or change its kind" {
 test "the retained earnings that a reversal posts to can't be removed" {
   with_server(() => {
     audit = Scene()
-    _ = audit.propose_last_year("costs", "plant", 5)
+    expect audit.propose_last_year("costs", "plant", 5).status() == 201
     renamed = audit.partner.get(audit.path).json_at("terms").replace("reserves", "earnings")
     expect refusal(audit.partner.put("{audit.path}/terms", renamed)) == "409 line_in_use"
   })
@@ -215,7 +214,7 @@ test "retained earnings can't move to another line, and leave last year's error 
 test "retained earnings can move while no reversal posts to them" {
   with_server(() => {
     audit = Scene()
-    _ = audit.propose("reserves", "cash", 5)
+    audit.add_error("reserves", "cash", 5)
 
     // This left last year's profit as it was, so its reversal takes nothing to retained earnings.
     postings =
@@ -233,13 +232,9 @@ test "retained earnings can move while no reversal posts to them" {
 // The waived errors hide a breach of the gearing. Counting the accepted one twice would cover it.
 fn hidden_breach() -> Scene {
   audit = Scene(terms: samples.example_json)
-  _ = audit.propose("payables", "costs", 60)
-  _ = audit.propose("costs", "payables", 95)
-  _ = audit.propose("reserves", "payables", 50)
-  for at, answer in ["accept", "waive", "waive"] {
-    expect audit.answer(at + 1, answer).status() == 200
-  }
-
+  audit.add_error("payables", "costs", 60, "accept")
+  audit.add_error("costs", "payables", 95, "waive")
+  audit.add_error("reserves", "payables", 50, "waive")
   audit
 }
 
@@ -288,7 +283,7 @@ test "new balances are taken on the partner's word, which is for that request al
 test "only an accepted correction holds the balances, and a missing line counts as 0" {
   with_server(() => {
     audit = Scene()
-    _ = audit.propose("costs", "cash", 5)
+    audit.add_error("costs", "cash", 5)
     answer = each("accept", "dispute", "waive")
     expect audit.answer(1, answer).status() == 200
 
@@ -309,8 +304,7 @@ test "only an accepted correction holds the balances, and a missing line counts 
 test "the other refusals of revised terms come first, and the partner's word lifts none" {
   with_server(() => {
     audit = Scene()
-    _ = audit.propose("costs", "plant", 5)
-    expect audit.answer(1, "accept").status() == 200
+    audit.add_error("costs", "plant", 5, "accept")
 
     terms = with_word(samples.terms_json.replace(`"loan"`, `"bond"`), each(true, false))
     expect refusal(audit.manager.put("{audit.path}/terms", terms)) == "403 wrong_role"
@@ -325,7 +319,7 @@ test "the other refusals of revised terms come first, and the partner's word lif
 test "new balances that race with an acceptance are only taken if they come first" {
   with_server(() => {
     audit = Scene()
-    _ = audit.propose("costs", "cash", 5)
+    audit.add_error("costs", "cash", 5)
     renamed = samples.terms_json.replace(`"loan"`, `"bond"`)
     replies = simulate(only: [], () => tasks.map_index(2, i => {
       if i == 0 { audit.revise(renamed) } else { audit.answer(1, "accept") }

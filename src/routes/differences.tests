@@ -97,7 +97,7 @@ test "the client accepts, disputes or waives a correction, and can change their 
 test "a withdrawal is final, even if the client answers at the same time" {
   with_server(() => {
     audit = Scene()
-    _ = audit.propose("costs", "payables", 60)
+    audit.add_error("costs", "payables", 60)
     expect refusal(audit.withdraw(audit.client, 1)) == "403 wrong_role"
 
     _ = simulate(only: [], () => tasks.map_index(2, i => {
@@ -113,7 +113,7 @@ test "a withdrawal is final, even if the client answers at the same time" {
 test "if an auditor withdraws an error as the client answers it, just one of them succeeds" {
   with_server(() => {
     audit = Scene()
-    _ = audit.propose("costs", "payables", 60)
+    audit.add_error("costs", "payables", 60)
     statuses = simulate(only: [], () => tasks.map_index(2, i => {
       (if i == 0 { audit.answer(1, "waive") } else { audit.withdraw(audit.auditor, 1) }).status()
     }))
@@ -127,7 +127,7 @@ test "a refused withdrawal gives each of its grounds, and no others" {
   with_server(() => {
     audit = Scene()
     (is_referred, is_answered, is_large) = (each(true, false), each(true, false), each(true, false))
-    _ = audit.propose(
+    audit.add_error(
       "costs",
       if is_referred { "payables" } else { "reserves" },
       if is_large { 101 } else { 99 },
@@ -145,7 +145,7 @@ test "a refused withdrawal gives each of its grounds, and no others" {
 test "only a partner can withdraw an error that bears on whether a loan condition is met" {
   with_server(() => {
     audit = Scene()
-    for _ in 0..2 { _ = audit.propose("costs", "payables", 40) }
+    for _ in 0..2 { audit.add_error("costs", "payables", 40) }
     expect refusal(audit.withdraw(each(audit.auditor, audit.manager), 1)) == "403 wrong_role"
     expect audit.withdraw(audit.partner, 1).status() == 200
 
@@ -157,8 +157,7 @@ test "only a partner can withdraw an error that bears on whether a loan conditio
 test "a large error that the client disputes only goes if a partner says so, and is still shown" {
   with_server(() => {
     audit = Scene(terms: samples.example_without_loan())
-    _ = audit.propose("sales", "receivables", 5_000)
-    expect audit.answer(1, "dispute").status() == 200
+    audit.add_error("sales", "receivables", 5_000, "dispute")
     for by in [audit.auditor, audit.manager] {
       refused = audit.withdraw(by, 1)
       expect audit.summary().text_at("conclusion") == "outside_limits"
@@ -178,10 +177,9 @@ test "a large error that the client disputes only goes if a partner says so, and
 test "an auditor can withdraw an error that's at the limit, but not one that's over or answered" {
   with_server(() => {
     audit = Scene(terms: samples.example_without_loan())
-    _ = audit.propose("costs", "payables", 100)
-    _ = audit.propose("costs", "payables", 100.01)
-    _ = audit.propose("costs", "payables", 10)
-    expect audit.answer(3, "waive").status() == 200
+    audit.add_error("costs", "payables", 100)
+    audit.add_error("costs", "payables", 100.01)
+    audit.add_error("costs", "payables", 10, "waive")
 
     expect [1, 2, 3].map(number => audit.withdraw(audit.auditor, number).status())
       == [200, 403, 403]
@@ -195,7 +193,7 @@ test "an auditor can withdraw an error that's at the limit, but not one that's o
 test "only a partner makes the withdrawal that brings the totals within limits" {
   with_server(() => {
     audit = Scene(terms: samples.example_without_loan())
-    for _ in 0..10 { _ = audit.propose("sales", "receivables", 90) }
+    for _ in 0..10 { audit.add_error("sales", "receivables", 90) }
     for number in 1..=8 { expect audit.withdraw(audit.auditor, number).status() == 200 }
     before = audit.summary()
     expect before.json_at("profit.net") == "-180.00" and before.int_at("revision") == 19
@@ -218,10 +216,10 @@ test "it takes a partner even if the totals are just a cent outside, or only the
   with_server(() => {
     audit = Scene(terms: samples.example_without_loan())
     if each(true, false) {
-      _ = audit.propose("sales", "receivables", 100)
-      _ = audit.propose("sales", "receivables", 0.01)
+      audit.add_error("sales", "receivables", 100)
+      audit.add_error("sales", "receivables", 0.01)
     } else {
-      for _ in 0..3 { _ = audit.propose("receivables", "payables", 100) }
+      for _ in 0..3 { audit.add_error("receivables", "payables", 100) }
     }
 
     for number in 1..=2 {
@@ -233,8 +231,8 @@ test "it takes a partner even if the totals are just a cent outside, or only the
 test "an auditor can make a withdrawal that takes the totals outside their limits" {
   with_server(() => {
     audit = Scene(terms: samples.example_without_loan())
-    for _ in 0..2 { _ = audit.propose("sales", "receivables", 90) }
-    _ = audit.propose("receivables", "sales", 90)
+    for _ in 0..2 { audit.add_error("sales", "receivables", 90) }
+    audit.add_error("receivables", "sales", 90)
     expect audit.summary().text_at("conclusion") == "within_limits"
     expect audit.withdraw(audit.auditor, 3).status() == 200
     expect audit.summary().text_at("conclusion") == "outside_limits"
@@ -244,7 +242,7 @@ test "an auditor can make a withdrawal that takes the totals outside their limit
 test "two withdrawals that are made at once can't bring the totals within limits between them" {
   with_server(() => {
     audit = Scene(terms: samples.example_without_loan())
-    for _ in 0..3 { _ = audit.propose("sales", "receivables", 90) }
+    for _ in 0..3 { audit.add_error("sales", "receivables", 90) }
     statuses = simulate(only: [], () => tasks.map_index(2, i => {
       audit.withdraw(if i == 0 { audit.auditor } else { audit.manager }, i + 1).status()
     }))
@@ -299,10 +297,10 @@ test "an auditor withdraws any small error, unless that brings the totals within
       (other, size) =
         (if error.is_sale { "sales" } else { "payables" }, 100 - Int(error.size) % 100)
       amount = Amount(Money(size))
-      _ = if error.is_missed {
-        audit.propose("receivables", other, amount)
+      if error.is_missed {
+        audit.add_error("receivables", other, amount)
       } else {
-        audit.propose(other, "receivables", amount)
+        audit.add_error(other, "receivables", amount)
       }
 
       added = if error.is_missed { size } else { -size }
@@ -324,7 +322,7 @@ fn is_within_limits(errors: [(Int, Int)]) -> Bool {
 test "last year's error can't offset a real one unless it touched an asset or a liability" {
   with_server(() => {
     audit = Scene(terms: samples.example_without_loan())
-    _ = audit.propose("costs", "payables", 500)
+    audit.add_error("costs", "payables", 500)
     refused = audit.propose_last_year("costs", "reserves", 500)
     expect audit.summary().text_at("conclusion") == "outside_limits"
     expect refusal(refused) == "400 no_reversal"

@@ -25,13 +25,9 @@ fn late_sale() -> Text { entry_json("receivables", "sales", 400, "A late sale") 
 // Numbers 1 and 2 are accepted, and number 3 is waived.
 fn answered_audit() -> Scene {
   audit = Scene(terms: samples.example_json)
-  _ = audit.propose("costs", "payables", 80)
-  _ = audit.propose("sales", "receivables", 300)
-  _ = audit.propose("costs", "payables", 20)
-  for at, answer in ["accept", "accept", "waive"] {
-    expect audit.answer(at + 1, answer).status() == 200
-  }
-
+  audit.add_error("costs", "payables", 80, "accept")
+  audit.add_error("sales", "receivables", 300, "accept")
+  audit.add_error("costs", "payables", 20, "waive")
   audit
 }
 
@@ -59,8 +55,8 @@ test "a check shows where a correction was mistyped, and changes nothing" {
 test "last year's error is booked as its reversal" {
   with_server(() => {
     audit = Scene(terms: samples.example_json)
-    _ = audit.propose_last_year("costs", "payables", 50)
-    _ = audit.answer(1, "accept")
+    expect audit.propose_last_year("costs", "payables", 50).status() == 201
+    expect audit.answer(1, "accept").status() == 200
     expect audit.check_draft(draft([10_000, 6_050, 3_000, 9_000, 8_050])).json_at("gaps")
       == `[{"line":"costs","expected":7950.00,"found":8050.00},`
         + `{"line":"payables","expected":6000.00,"found":6050.00},`
@@ -98,9 +94,9 @@ test "a draft books just the corrections that it lists, and each of them once" {
 test "a draft's refusals come in order, and before its gaps" {
   with_server(() => {
     audit = answered_audit()
-    _ = audit.propose("costs", "payables", 1)
-    _ = audit.propose("costs", "payables", 1)
-    _ = audit.withdraw(audit.partner, 5)
+    audit.add_error("costs", "payables", 1)
+    audit.add_error("costs", "payables", 1)
+    expect audit.withdraw(audit.partner, 5).status() == 200
 
     (huge, small) =
       (entry_json("receivables", "sales", max_amount), entry_json("costs", "payables", 1))
@@ -207,8 +203,7 @@ test "of any new lines in a draft's balances, the refusal names the first in nam
 test "a draft ties even if a correction takes a line past the limit on the terms' balances" {
   with_server(() => {
     audit = Scene(terms: samples.example_json)
-    _ = audit.propose("receivables", "sales", max_amount)
-    _ = audit.answer(1, "accept")
+    audit.add_error("receivables", "sales", max_amount, "accept")
     huge = draft([max_amount + 10_000, 6_000, 3_000, max_amount + 9_000, 8_000])
     expect audit.check_draft(huge).json_at("ties") == "true"
     expect audit.take_draft(huge).status() == 201
@@ -462,8 +457,8 @@ test "a new line comes in at 0, and a draft that used it is still listed once it
 test "a correction is signed for without being booked, but only until there's a draft" {
   with_server(() => {
     audit = Scene(terms: samples.example_json)
-    _ = audit.propose("costs", "payables", 80)
-    for answer in ["waive", "accept"] { _ = audit.answer(1, answer) }
+    audit.add_error("costs", "payables", 80)
+    for answer in ["waive", "accept"] { expect audit.answer(1, answer).status() == 200 }
     expect audit.review([1]).status() == 204
     audit.sign_off()
     expect audit.progress().json_at("not_booked") == "[1]"

@@ -7,11 +7,10 @@ with scenarios
 test "the history keeps the answers, reviews and signatures that were replaced" {
   with_server(() => {
     audit = Scene()
-    _ = audit.propose("costs", "payables", 60)
-    _ = audit.answer(1, "waive")
-    _ = audit.review([1])
+    audit.add_error("costs", "payables", 60, "waive")
+    expect audit.review([1]).status() == 204
     audit.sign_off()
-    _ = audit.answer(1, "accept")
+    expect audit.answer(1, "accept").status() == 200
 
     // The audit was opened and four people were added before these.
     history = audit.reviewer.get("{audit.path}/history")
@@ -31,12 +30,17 @@ test "the history keeps the answers, reviews and signatures that were replaced" 
 test "the history keeps each reason, each set of terms and who was removed" {
   with_server(() => {
     audit = Scene()
-    _ = audit.propose("costs", "payables", 60)
-    _ = audit.client.put("{audit.path}/differences/1/answer", `{"answer":"waive","reason":"small"}`)
+    audit.add_error("costs", "payables", 60)
+    expect audit.client.put(
+      "{audit.path}/differences/1/answer",
+      `{"answer":"waive","reason":"small"}`,
+    ).status() == 200
     expect audit.withdraw(audit.partner, 1).text_at("reason") == "we misread the invoice"
-    _ = audit.partner.put("{audit.path}/terms", samples.terms_json.replace("250", "300"))
+    expect audit.partner.put("{audit.path}/terms", samples.terms_json.replace("250", "300"))
+        .status()
+      == 204
     member_id = audit.add("acmeauditor", "auditor").text_at("id")
-    _ = audit.partner.delete("{audit.path}/team/{member_id}")
+    expect audit.partner.delete("{audit.path}/team/{member_id}").status() == 204
 
     history = audit.reviewer.get("{audit.path}/history")
     expect history.text_at("items.6.deed.reason") == "small"

@@ -10,13 +10,12 @@ with scenarios
 test "errors that offset on a loan condition reach the partner before anyone signs off" {
   with_server(() => {
     audit = Scene()
-    _ = audit.propose("costs", "payables", 80)
-    _ = audit.propose("payables", "costs", 80)
-    _ = audit.answer(1, "waive")
+    audit.add_error("costs", "payables", 80, "waive")
+    audit.add_error("payables", "costs", 80)
     expect audit.progress().json_at("unanswered") == "[2]"
     expect refusal(audit.sign(audit.manager)) == "409 unanswered"
 
-    _ = audit.answer(2, "dispute")
+    expect audit.answer(2, "dispute").status() == 200
     expect refusal(audit.sign(audit.auditor)) == "403 wrong_role"
     expect refusal(audit.sign(audit.partner)) == "409 out_of_turn"
     expect audit.sign(audit.manager).status() == 201
@@ -37,8 +36,7 @@ test "errors that offset on a loan condition reach the partner before anyone sig
 test "totals outside the limits can only be signed as that" {
   with_server(() => {
     audit = Scene()
-    _ = audit.propose("cash", "sales", 101)
-    _ = audit.answer(1, "waive")
+    audit.add_error("cash", "sales", 101, "waive")
     expect refusal(audit.sign(audit.manager)) == "409 wrong_conclusion"
 
     audit.sign_off("outside_limits")
@@ -49,14 +47,13 @@ test "totals outside the limits can only be signed as that" {
 test "a new error, a new answer or a withdrawal reopens a signed audit" {
   with_server(() => {
     audit = Scene()
-    _ = audit.propose("costs", "payables", 80)
-    _ = audit.answer(1, "accept")
-    _ = audit.review([1])
+    audit.add_error("costs", "payables", 80, "accept")
+    expect audit.review([1]).status() == 204
     audit.sign_off()
     signed = audit.progress().body
     expect audit.answer(1, "accept").status() == 200 and audit.progress().body == signed
 
-    _ = match each(0..4) {
+    changed = match each(0..4) {
       0 => audit.propose("plant", "cash", 0.01)
       1 => audit.answer(1, "waive")
       2 => audit.client.put(
@@ -66,6 +63,7 @@ test "a new error, a new answer or a withdrawal reopens a signed audit" {
       else => audit.withdraw(audit.partner, 1)
     }
 
+    expect changed.status() is 200 | 201
     reopened = audit.progress()
     expect reopened.json_at("conclusion") == "null" and reopened.int_at("signatures.size") == 0
     expect reopened.text_at("next_signer") == "manager" and not reopened.contains("acmepartner")
@@ -85,8 +83,8 @@ test "a refused error reopens nothing" {
 test "an error that's proposed as the reviewer signs leaves the audit open" {
   with_server(() => {
     audit = Scene()
-    _ = audit.sign(audit.manager)
-    _ = audit.sign(audit.partner)
+    expect audit.sign(audit.manager).status() == 201
+    expect audit.sign(audit.partner).status() == 201
     _ = simulate(only: [], () => tasks.map_index(2, i => {
       if i == 0 { audit.sign(audit.reviewer) } else { audit.propose("costs", "cash", 1) }
     }))
@@ -98,8 +96,7 @@ test "an error that's proposed as the reviewer signs leaves the audit open" {
 test "nobody reviews or signs a revision other than the one that they name" {
   with_server(() => {
     audit = Scene()
-    _ = audit.propose("costs", "payables", 80)
-    _ = audit.answer(1, "accept")
+    audit.add_error("costs", "payables", 80, "accept")
     expect audit.progress().int_at("revision") == 3
 
     revision = each(2, 4)
@@ -114,9 +111,8 @@ test "nobody reviews or signs a revision other than the one that they name" {
 // Number 1 is accepted and referred, and number 2 is withdrawn.
 fn audit_with_one_referral() -> Scene {
   audit = Scene(terms: samples.example_json)
-  expect audit.propose("costs", "payables", 80).status() == 201
-  expect audit.answer(1, "accept").status() == 200
-  expect audit.propose("sales", "receivables", 5).status() == 201
+  audit.add_error("costs", "payables", 80, "accept")
+  audit.add_error("sales", "receivables", 5)
   expect audit.withdraw(audit.partner, 2).status() == 200
   audit
 }

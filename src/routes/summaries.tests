@@ -11,8 +11,8 @@ with scenarios
 test "the summary follows the client's answers, and is kept from the client" {
   with_server(() => {
     audit = Scene()
-    _ = audit.propose("costs", "payables", 300)
-    _ = audit.propose("receivables", "sales", 40)
+    audit.add_error("costs", "payables", 300)
+    audit.add_error("receivables", "sales", 40)
 
     summary = audit.reviewer.get("{audit.path}/summary")
     expect summary.text_at("conclusion") == "outside_limits"
@@ -23,7 +23,7 @@ test "the summary follows the client's answers, and is kept from the client" {
     expect summary.json_at("uncorrected.0.is_over_a_limit_alone") == "true"
     expect summary.json_at("uncorrected.1.is_over_a_limit_alone") == "false"
 
-    _ = audit.answer(1, "accept")
+    expect audit.answer(1, "accept").status() == 200
     later = audit.reviewer.get("{audit.path}/summary")
     expect later.text_at("conclusion") == "within_limits" and later.int_at("uncorrected.size") == 1
     expect refusal(audit.client.get("{audit.path}/summary")) == "403 wrong_role"
@@ -40,7 +40,7 @@ test "last year's error reverses into this year's profit, but not its assets" {
     expect refusal(audit.propose_last_year("plant", "cash", 70)) == "400 no_reversal"
 
     // Each is within the limit of 100, but together they aren't.
-    _ = audit.propose("costs", "payables", 40)
+    audit.add_error("costs", "payables", 40)
     summary = audit.manager.get("{audit.path}/summary")
     expect summary.json_at("profit.this_year") == "-40.00"
     expect summary.json_at("profit.last_year") == "-70.00"
@@ -52,10 +52,9 @@ test "last year's error reverses into this year's profit, but not its assets" {
 test "a loan ratio is shown with each error alone, and with them all" {
   with_server(() => {
     audit = Scene()
-    _ = audit.propose("costs", "payables", 90)
-    _ = audit.propose("plant", "costs", 50)
-    _ = audit.propose("cash", "loan", 10)
-    _ = audit.answer(3, "accept")
+    audit.add_error("costs", "payables", 90)
+    audit.add_error("plant", "costs", 50)
+    audit.add_error("cash", "loan", 10, "accept")
 
     summary = audit.partner.get("{audit.path}/summary")
     expect summary.json_at("conditions.0.draft.ratio") == "1.5000"
@@ -96,9 +95,9 @@ test "a loss on negative equity meets a floor on the return, and a second condit
     expect audit.summary().json_at("conditions.0.draft")
       == `{"numerator":-10.00,"denominator":-200.00,"ratio":null,"is_met":true}`
 
-    _ = audit.propose("loan", "reserves", 199.99)
+    audit.add_error("loan", "reserves", 199.99)
     expect audit.summary().json_at("conditions.1.corrected.is_met") == "false"
-    _ = audit.propose("loan", "reserves", 0.01)
+    audit.add_error("loan", "reserves", 0.01)
     expect audit.summary().json_at("conditions.1.corrected.is_met") == "true"
   })
 }
@@ -123,14 +122,14 @@ test "an error between equity and liabilities meets no limit, until a loan condi
 test "once the client accepts what's suggested, the totals are as it foretold" {
   with_server(() => {
     audit = Scene()
-    _ = audit.propose("costs", "cash", 30)
-    _ = audit.propose("sales", "receivables", 400)
+    audit.add_error("costs", "cash", 30)
+    audit.add_error("sales", "receivables", 400)
 
     suggestion = audit.manager.get("{audit.path}/suggestion")
     expect suggestion.int_at("accept.size") == 1 and suggestion.int_at("accept.0.number") == 2
     expect suggestion.text_at("afterward.conclusion") == "within_limits"
 
-    _ = audit.answer(2, "accept")
+    expect audit.answer(2, "accept").status() == 200
     expect suggestion.int_at("revision") == 3
     expect audit.summary().body
       == `{"revision":4,` + suggestion.json_at("afterward").trim_prefix("\{")
@@ -143,7 +142,7 @@ test "the revision is the one that the figures belong to, even while errors are 
     (path, net) = each(("summary", "profit.net"), ("suggestion", "afterward.profit.net"))
     _ = simulate(only: [], () => tasks.map_index(4, i => {
       if i % 2 == 0 {
-        expect audit.propose("costs", "cash", 1).status() == 201
+        audit.add_error("costs", "cash", 1)
       } else {
         // Each error raises the revision by 1, and takes 1.00 off the profit.
         reply = audit.reviewer.get("{audit.path}/{path}")
@@ -225,8 +224,8 @@ test "a suggestion that may not be the shortest says so, and still works" {
     // Each is over one limit and doesn't move the other total, so all 24 have to be accepted.
     audit = Scene()
     for _ in 0..12 {
-      _ = audit.propose("costs", "reserves", 101)
-      _ = audit.propose("plant", "reserves", 251)
+      audit.add_error("costs", "reserves", 101)
+      audit.add_error("plant", "reserves", 251)
     }
 
     suggestion = audit.manager.get("{audit.path}/suggestion")
@@ -235,12 +234,7 @@ test "a suggestion that may not be the shortest says so, and still works" {
   })
 }
 
-// Proposes an error, which the client answers.
-fn Scene.add_error(self, debited: Str, credited: Str, amount: Amount, answer: Str) {
-  expect @answer(@propose(debited, credited, amount).int_at("number"), answer).status() == 200
-}
-
-fn Scene.add_false_sale(self, amount: Amount, answer: Str) {
+fn Scene.add_false_sale(self, amount: Amount, answer: Str? = none) {
   @add_error("sales", "receivables", amount, answer)
 }
 
@@ -249,10 +243,10 @@ fn six_false_sales() -> Scene {
   audit = Scene(terms: samples.example_without_loan())
   audit.add_false_sale(95, "dispute")
   audit.add_false_sale(50, "waive")
-  _ = audit.propose("sales", "receivables", 40)
+  audit.add_false_sale(40)
   audit.add_false_sale(4, "waive")
   audit.add_false_sale(10, "accept")
-  _ = audit.propose("sales", "receivables", 10)
+  audit.add_false_sale(10)
   expect audit.withdraw(audit.partner, 6).status() == 200
   audit
 }
@@ -375,10 +369,10 @@ test "a search that stops early doesn't say that there's no suggestion" {
   with_server(() => {
     // Every mix leaves the net at least 150 from zero, but there are too many to try.
     audit = Scene(terms: samples.example_without_loan())
-    _ = audit.propose("sales", "receivables", 150)
+    audit.add_false_sale(150)
     for _ in 0..12 {
-      _ = audit.propose("sales", "receivables", 300)
-      _ = audit.propose("receivables", "sales", 300)
+      audit.add_false_sale(300)
+      audit.add_error("receivables", "sales", 300)
     }
 
     expect refusal(audit.suggest("1")) == "409 search_stopped"

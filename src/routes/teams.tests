@@ -59,7 +59,9 @@ test "an audit can have 200 people, counting those who were removed" {
       wait(1h)  // Signing up has a rate limit.
       _ = sign_up("person{i}")
       member_id = audit.add("person{i}", "auditor").text_at("id")
-      if i % 2 == 0 { _ = audit.partner.delete("{audit.path}/team/{member_id}") }
+      if i % 2 == 0 {
+        expect audit.partner.delete("{audit.path}/team/{member_id}").status() == 204
+      }
     }
 
     _ = sign_up("sam")
