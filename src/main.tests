@@ -55,7 +55,7 @@ fn set_up_customer(name: Str) -> Customer {
   expect audit.partner.delete("{audit.path}/team/{spare_id}").status() == 204
   expect audit.add("{name}spare", "partner").status() == 201
   revised = samples.terms_json.replace("250}", `300}, "before_corrections": true`)
-  expect audit.partner.put("{audit.path}/terms", revised).status() == 204
+  expect audit.revise(revised).status() == 204
   audit.add_error("costs", "payables", 60)
   expect audit.propose_last_year("receivables", "sales", 5).status() == 201
   expect audit.answer(1, "waive").status() == 200
@@ -108,19 +108,19 @@ test "nothing that the client is sent depends on the limits" {
     expect audit.withdraw(audit.auditor, 2).status() == 200
 
     // The first of these changes nothing, so the revision and the history differ too.
-    (path, client) = ("{audit.path}/terms", audit.client)
+    client = audit.client
     stricter =
       samples.terms_json.replace(`"profit": 100, "assets": 250`, `"profit": 7, "assets": 8`)
     revised = worlds.secretly_either(
       owner: audit.partner,
       outsiders: [client, anonymous()],
-      () => audit.partner.put(path, samples.terms_json),
-      () => audit.partner.put(path, stricter),
+      () => audit.revise(samples.terms_json),
+      () => audit.revise(stricter),
     )
     expect revised.status() == 204
 
     // The client guesses the limits, and tries everything that could confirm the guess.
-    expect client.put(path, samples.terms_json).status() == 403
+    expect audit.revise_as(client, samples.terms_json).status() == 403
     expect audit.answer(1, "dispute").status() == 200
     expect audit.answer(1, "waive").status() == 200
     expect audit.answer(2, "waive").status() == 409
@@ -157,7 +157,7 @@ test "the client can't tell from a withdrawal whether the error was over a limit
     )
 
     expect withdrawn.status() == 200
-    expect audit.client.put("{audit.path}/terms", samples.terms_json).status() == 403
+    expect audit.revise_as(audit.client, samples.terms_json).status() == 403
     expect audit.client.post("{audit.path}/drafts", later_draft("acme")).status() == 403
     signature = `{"revision":3,"conclusion":"within_limits"}`
     expect audit.client.post("{audit.path}/signatures", signature).status() == 403

@@ -52,7 +52,7 @@ pub fn Scene.new(company: Str = "acme", terms: Str = samples.terms_json) -> Scen
 // A generated audit, with its errors proposed, answered and withdrawn.
 pub fn Scene.of(drawn: AnyAudit) -> Scene {
   scene = Scene()
-  expect scene.partner.put("{scene.path}/terms", json.encode(drawn.terms())).status() == 204
+  expect scene.revise(json.encode(drawn.terms())).status() == 204
   for at in 0..error_count {
     proposal = samples.postings_json(drawn.postings(at), "error {at + 1}", drawn.year(at))
     expect scene.auditor.post("{scene.path}/differences", proposal).status() == 201
@@ -105,7 +105,9 @@ pub fn Scene.withdraw(self, by: TestClient, number: Int) -> Reply {
   by.post("{@path}/differences/{number}/withdrawal", `{"reason":"we misread the invoice"}`)
 }
 
-pub fn Scene.revise(self, terms: Str) -> Reply { @partner.put("{@path}/terms", terms) }
+pub fn Scene.revise(self, terms: Str) -> Reply { @revise_as(@partner, terms) }
+
+pub fn Scene.revise_as(self, by: TestClient, terms: Str) -> Reply { by.put("{@path}/terms", terms) }
 
 pub fn Scene.check_draft(self, draft: Str) -> Reply { @auditor.post("{@path}/drafts/check", draft) }
 

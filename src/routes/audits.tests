@@ -76,7 +76,7 @@ test "an unknown name in a condition is refused with both names, before the call
       .replace(`["cash", "receivables"]`, `["proffit"]`)
     since = checkpoint()
     for by in [audit.partner, audit.client] {
-      refused = by.put("{audit.path}/terms", terms)
+      refused = audit.revise_as(by, terms)
       expect refusal(refused) == "400 bad_request"
       expect refused.contains("cover") and refused.contains("proffit")
       expect not refused.contains("gearing")
@@ -143,16 +143,16 @@ test "revising the terms reopens a signed audit, and the errors are judged by th
     audit.add_error("costs", "cash", 60, "waive")
     audit.sign_off()
 
-    (path, terms) = ("{audit.path}/terms", audit.partner.get(audit.path).json_at("terms"))
-    expect audit.partner.put(path, terms).status() == 204
+    terms = audit.partner.get(audit.path).json_at("terms")
+    expect audit.revise(terms).status() == 204
     expect audit.progress().int_at("signatures.size") == 3
 
     (without_conditions, _) = terms.cut_text(`,"conditions"`)
-    expect audit.partner.put(path, without_conditions + "}").status() == 400
+    expect audit.revise(without_conditions + "}").status() == 400
 
     stricter = terms.replace(`"profit":100.00`, `"profit":50`)
-    expect refusal(audit.manager.put(path, stricter)) == "403 wrong_role"
-    expect audit.partner.put(path, stricter).status() == 204
+    expect refusal(audit.revise_as(audit.manager, stricter)) == "403 wrong_role"
+    expect audit.revise(stricter).status() == 204
     expect audit.progress().int_at("signatures.size") == 0
     expect audit.partner.get("{audit.path}/summary").text_at("conclusion") == "outside_limits"
   })
@@ -161,7 +161,7 @@ test "revising the terms reopens a signed audit, and the errors are judged by th
 test "a line that a difference names can't be removed or change its kind" {
   with_server(() => {
     audit = Scene()
-    (path, terms) = ("{audit.path}/terms", audit.partner.get(audit.path).json_at("terms"))
+    terms = audit.partner.get(audit.path).json_at("terms")
     if each(true, false) {
       audit.add_error("costs", "plant", 5)
     } else {
@@ -169,9 +169,9 @@ test "a line that a difference names can't be removed or change its kind" {
     }
 
     changed = each(`"land":{"kind":"asset"`, `"plant":{"kind":"expense"`)
-    expect refusal(audit.partner.put(path, terms.replace(`"plant":{"kind":"asset"`, changed)))
+    expect refusal(audit.revise(terms.replace(`"plant":{"kind":"asset"`, changed)))
       == "409 line_in_use"
-    expect audit.partner.put(path, terms.replace(`"loan"`, `"bond"`)).status() == 204
+    expect audit.revise(terms.replace(`"loan"`, `"bond"`)).status() == 204
   })
 }
 
@@ -180,14 +180,13 @@ test "the retained earnings that a reversal posts to can't be removed" {
     audit = Scene()
     expect audit.propose_last_year("costs", "plant", 5).status() == 201
     renamed = audit.partner.get(audit.path).json_at("terms").replace("reserves", "earnings")
-    expect refusal(audit.partner.put("{audit.path}/terms", renamed)) == "409 line_in_use"
+    expect refusal(audit.revise(renamed)) == "409 line_in_use"
   })
 }
 
 test "retained earnings can't move to another line, and leave last year's error behind" {
   with_server(() => {
     audit = Scene()
-    path = "{audit.path}/terms"
 
     // The second condition is now on reserves, and anything over 50 out of them breaks it.
     right = samples.terms_json
@@ -196,15 +195,15 @@ test "retained earnings can't move to another line, and leave last year's error 
       .replace(`["payables"]`, `["cash"]`)
       .replace("1.5\n", "2.95\n")
     wrong = right.replace(`"retained_earnings": "reserves"`, `"retained_earnings": "capital"`)
-    expect audit.partner.put(path, wrong).status() == 204
+    expect audit.revise(wrong).status() == 204
     expect audit.propose_last_year("costs", "payables", 80).text_at("postings.1.line") == "capital"
 
-    revised = audit.partner.put(path, right)
+    revised = audit.revise(right)
     expect revised.status() == 409 and revised.text_at("error") == "line_in_use"
 
     // The way to mend it is to withdraw the error, and propose it again under the right terms.
     expect audit.withdraw(audit.auditor, 1).status() == 200
-    expect audit.partner.put(path, right).status() == 204
+    expect audit.revise(right).status() == 204
     expect audit.propose_last_year("costs", "payables", 80).text_at("postings.1.line") == "reserves"
     expect audit.manager.get("{audit.path}/summary").text_at("conclusion") == "outside_limits"
     expect audit.progress().int_at("referrals.0.number") == 2
@@ -225,7 +224,7 @@ test "retained earnings can move while no reversal posts to them" {
     moved = samples.terms_json
       .replace(`"loan":`, `"earnings": {"kind": "equity", "balance": 0}, "loan":`)
       .replace(`"retained_earnings": "reserves"`, `"retained_earnings": "earnings"`)
-    expect audit.partner.put("{audit.path}/terms", moved).status() == 204
+    expect audit.revise(moved).status() == 204
   })
 }
 
@@ -307,7 +306,7 @@ test "the other refusals of revised terms come first, and the partner's word lif
     audit.add_error("costs", "plant", 5, "accept")
 
     terms = with_word(samples.terms_json.replace(`"loan"`, `"bond"`), each(true, false))
-    expect refusal(audit.manager.put("{audit.path}/terms", terms)) == "403 wrong_role"
+    expect refusal(audit.revise_as(audit.manager, terms)) == "403 wrong_role"
     expect refusal(audit.revise(terms.replace(`"plant"`, `"land"`))) == "409 line_in_use"
     expect audit.revise(terms.replace("2100", "2101")).status() == 400
     expect audit.revise(terms.replace(`"gearing"`, `"current ratio"`)).status() == 400

@@ -36,9 +36,7 @@ test "the history keeps each reason, each set of terms and who was removed" {
       `{"answer":"waive","reason":"small"}`,
     ).status() == 200
     expect audit.withdraw(audit.partner, 1).text_at("reason") == "we misread the invoice"
-    expect audit.partner.put("{audit.path}/terms", samples.terms_json.replace("250", "300"))
-        .status()
-      == 204
+    expect audit.revise(samples.terms_json.replace("250", "300")).status() == 204
     member_id = audit.add("acmeauditor", "auditor").text_at("id")
     expect audit.partner.delete("{audit.path}/team/{member_id}").status() == 204
 
