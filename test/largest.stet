@@ -4,12 +4,11 @@
 import exec
 import json { Json }
 import random
-import settings
 import unix
 import web
+import ./helpers { Money, Numbered, Opened, Posting, Progress, entry_json, sign_up, start }
 
-type Money = Decimal(2)
-
+const memory: Setting = "512M"
 const line_count = 500
 const condition_count = 20
 const difference_count = 1_000
@@ -41,8 +40,6 @@ fn formula(first: Int, total: Str) -> Text {
   json.object().put("add", add).put("subtract", subtract).finish()
 }
 
-data Posting is Json { line: Text, side: Text, amount: Money }
-
 fn largest_proposal(edit rng: random.Rng) -> Text {
   var postings = List<Posting>()
   for side in ["debit", "credit"] {
@@ -55,7 +52,7 @@ fn largest_proposal(edit rng: random.Rng) -> Text {
     }
   }
 
-  json.object().put("description", "a".repeat(longest_note)).put("postings", postings).finish()
+  entry_json("a".repeat(longest_note), postings)
 }
 
 // Every balance is at its limit, so this lowers them. Its description takes six times the room in
@@ -67,8 +64,7 @@ fn largest_entry(edit rng: random.Rng) -> Text {
     amount: 40_000_000_000,
   })
 
-  description = "{Char(1)}".repeat(longest_note)
-  json.object().put("description", description).put("postings", postings).finish()
+  entry_json("{Char(1)}".repeat(longest_note), postings)
 }
 
 data Gap is Json { line: Text, expected: Money }
@@ -79,31 +75,6 @@ fn tied_draft(client: web.Client, id: Str, rest: Str) -> Text {
   checked = send(client, "POST", "/audits/{id}/drafts/check", `{"balances":{},` + rest + "}")
   balances = Map.of(json.decode<Checked>(checked).gaps, gap => (gap.line, gap.expected))
   `{"balances":` + json.encode(balances) + "," + rest + "}"
-}
-
-// Starts the server, and waits until it says that it's ready.
-fn start() -> exec.Child {
-  program = settings.program("PROGRAM") else panic("PROGRAM isn't set")
-  options = exec.Start {
-    output: :pipe,
-    error: :inherit,
-    settings: [exec.EnvVar { name: "STET_MEMORY", value: "512M" }],
-    overrides: exec.any_environment(),
-  }
-
-  :started(server) = exec.start(program, options) else panic("the server didn't start")
-  if Exec.stream(server, :output)?.next() is none { panic("the server didn't start") }
-  server
-}
-
-data Joined is Json { token: Text }
-
-fn sign_up(name: Str) -> web.Client {
-  url = settings.url("URL") else panic("URL isn't set")
-  var client = web.Client { site: web.site(url) }
-  login = json.object().put("name", name).put("password", "a long password").finish()
-  client.auth = web.bearer_from_secret(client.post_json<Joined>("/join", login).token, url)
-  client
 }
 
 // Sends a request that has to succeed, and prints how long it took if that's noticeable.
@@ -135,13 +106,10 @@ fn post_until_refused(client: web.Client, path: Url, body: Str) -> Int? {
   }
 }
 
-data Opened is Json { id: Text }
 data Member is Json { id: Text, name: Text }
 data Team is Json { members: List<Member> }
-data Numbered is Json { number: Int }
 data Summary is Json { conclusion: Text, uncorrected: List<Numbered>, withdrawn: List<Numbered> }
 data Suggestion is Json { accept: List<Numbered>, afterward: Summary }
-data Progress is Json { revision: Int, conclusion: Text?, referrals: List<Numbered> }
 
 // The path of a suggestion that leaves out the numbers up to `last`.
 fn leaving_out(id: Str, last: Int) -> Url {
@@ -162,7 +130,7 @@ fn sign_off(id: Str, manager: web.Client, partner: web.Client, reviewer: web.Cli
 }
 
 fn main() {
-  var server = start(), rng = random.new(1)
+  var server = start(memory), rng = random.new(1)
   (partner, manager) = (sign_up("partner"), sign_up("manager"))
   (reviewer, client) = (sign_up("reviewer"), sign_up("client"))
 
@@ -231,7 +199,7 @@ fn main() {
 
   // It's all really on the disk.
   _ = exec.stop(server, :kill, 0s)
-  server = start()
+  server = start(memory)
   signed = json.decode<Progress>(send(reviewer, "GET", "/audits/{id}/sign-off"))
   if signed.conclusion != "within_limits" { panic("the signatures are lost") }
 

@@ -2,33 +2,8 @@
 // keys and then with large audits. Someone else's new error still has to reopen their audit.
 import exec
 import json { Json }
-import settings
 import web
-
-// Starts the server, and waits until it says that it's ready.
-fn start() -> exec.Child {
-  program = settings.program("PROGRAM") else panic("PROGRAM isn't set")
-  options = exec.Start {
-    output: :pipe,
-    error: :inherit,
-    settings: [exec.EnvVar { name: "STET_MEMORY", value: "256M" }],
-    overrides: exec.any_environment(),
-  }
-
-  :started(server) = exec.start(program, options) else panic("the server didn't start")
-  if Exec.stream(server, :output)?.next() is none { panic("the server didn't start") }
-  server
-}
-
-data Joined is Json { token: Text }
-
-fn sign_up(name: Str) -> web.Client {
-  url = settings.url("URL") else panic("URL isn't set")
-  var client = web.Client { site: web.site(url) }
-  login = json.object().put("name", name).put("password", "a long password").finish()
-  client.auth = web.bearer_from_secret(client.post_json<Joined>("/join", login).token, url)
-  client
-}
+import ./helpers { Money, Numbered, Opened, Posting, Progress, entry_json, sign_up, start }
 
 data Reply { status: Int, body: Text }
 
@@ -59,19 +34,13 @@ fn new_audit(extra_lines: Size = 0) -> Text {
     + `"retained_earnings":"reserves"},"limits":{"profit":100,"assets":250},"conditions":[]}}`
 }
 
-data Posting is Json { line: Text, side: Text, amount: Int }
-
-fn entry(description: Str, debited: Str, credited: Str, amount: Int) -> Text {
-  postings: List<Posting> = [
+fn entry(description: Str, debited: Str, credited: Str, amount: Money) -> Text {
+  entry_json(description, [
     Posting { line: debited, side: "debit", amount },
     Posting { line: credited, side: "credit", amount },
-  ]
-  json.object().put("description", description).put("postings", postings).finish()
+  ])
 }
 
-data Opened is Json { id: Text }
-data Progress is Json { conclusion: Text? }
-data Numbered is Json { number: Int }
 data Page is Json { items: List<Numbered> }
 
 fn open_audit(partner: web.Client) -> Text {
@@ -97,7 +66,7 @@ fn fill_the_server(eve: web.Client) -> Reply {
 }
 
 fn main() {
-  server = start()
+  server = start(memory: "256M")
   (pat, max, rae) = (sign_up("pat"), sign_up("max"), sign_up("rae"))
   id = open_audit(pat)
   _ = created(post(pat, "/audits/{id}/team", `{"name":"max","role":"manager"}`))
