@@ -57,9 +57,6 @@ None.
 
 - A correction can't be edited. Withdraw it and propose another. A withdrawal is final, and the
   correction then counts as not made, even if the client had accepted it.
-- An error that the client hasn't answered counts as uncorrected.
-- An accepted correction counts as made, whether or not it's booked. In an audit with no draft
-  nothing checks the client's books, so the auditors have to before they sign.
 - The client can change an answer at any time, even after signing, though only its reason while it's
   booked. Any change reopens the conclusion, even one to the reason alone. Repeating an answer
   changes nothing.
@@ -94,11 +91,8 @@ None.
 - Gaps are in the order of their names' bytes, so "Z" comes before "a".
 - An audit's first draft is always taken as a new one, even if it books nothing and has no entries.
 
-### Reviews and signatures
+### Signatures
 
-- An audit may be signed while it's outside its limits, but only under the conclusion
-  `outside_limits`, which each signer has to state.
-- A review counts only for the partner who made it.
 - If a new release judges a part-signed audit differently, the next signature is refused, as
   `signers_disagree`, until the conclusion is reopened.
 
@@ -118,6 +112,5 @@ None.
   the end of the next day, in UTC.
 - A write that changes nothing still uses up its key, so that its retry can't undo a later change.
   So with no room left it gets 409 under a new key, and works without one.
-- Removing someone counts as no change, and still works when a quota or the server's memory is used
-  up. On a full disk it can use the store's reserve. Adding someone counts 1,000 more bytes, which
-  is the room for their removal.
+- Removing someone counts as no change, and on a full disk it can use the store's reserve. Adding
+  someone counts 1,000 more bytes, which is the room for their removal.
