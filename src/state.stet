@@ -87,12 +87,6 @@ fn contents<T: Copy>(stored: Private<T>?) -> T? {
   row.read(private_rows.read_as(row.owner))
 }
 
-// The same, for the spec functions.
-spec fn inside<T: Copy>(stored: Private<T>?) -> T? {
-  row = stored else return none
-  row.read(private_rows.read_as(row.owner))
-}
-
 fn State.role_of(self, audit_id: Str, member_id: Str) -> Role? {
   seat = try contents(@seats.get((audit_id, member_id)))
   if seat.is_active { seat.role } else { none }

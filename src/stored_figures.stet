@@ -140,3 +140,9 @@ pub spec fn State.has_just(self, audit_id: Str, differences: [(Int, Difference)]
       }
     }
 }
+
+// The spec functions read rows by this, so that a slip in the rules' `contents` can't change both.
+spec fn inside<T: Copy>(stored: Private<T>?) -> T? {
+  row = stored else return none
+  row.read(private_rows.read_as(row.owner))
+}
